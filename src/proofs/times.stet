@@ -1,0 +1,28 @@
+part of times
+
+spec fn length_before(spans: [Span], end: Int) -> Int {
+  claim if end <= first_minute { result == 0 }
+  claim if end >= last_minute { result == spans.sum(span => span.end - span.start) }
+
+  last = spans.last() else return 0
+  length_before(spans[..spans.size - 1], end) + min(last.end, end) - min(last.start, end)
+}
+
+proof fn minute_is_in_one_span(spans: [Span], end: Int) {
+  require are_separate(spans)
+  claim length_before(spans, end)
+    == length_before(spans, end - 1) + if covers(spans, end - 1) { 1 } else { 0 }
+
+  if spans.size > 0 { minute_is_in_one_span(spans[..spans.size - 1], end) }
+}
+
+proof fn lengths_count_minutes(spans: [Span], end: Int) {
+  require are_separate(spans)
+  claim covered_before(spans, end) == length_before(spans, end)
+  decreases end - first_minute
+
+  if end > first_minute {
+    lengths_count_minutes(spans, end - 1)
+    minute_is_in_one_span(spans, end)
+  }
+}
