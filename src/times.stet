@@ -76,8 +76,10 @@ pub spec fn covered_before(spans: [Span], end: Int) -> Int {
   covered_before(spans, end - 1) + if covers(spans, end - 1) { 1 } else { 0 }
 }
 
-pub fn Times.union(self, other: Times) -> Times {
-  claim every minute: Int { result.has(minute) == (@has(minute) or other.has(minute)) }
+pub fn Times.union(take self, other: Times) -> Times {
+  claim every minute: Int {
+    result.has(minute) == ((old self).has(minute) or other.has(minute))
+  }
 
   Times.of(@spans + other.spans)
 }

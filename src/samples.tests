@@ -1,0 +1,47 @@
+// A small world for tests, in which days are numbered from 0 and the sun is up from 06:00 to 18:00.
+
+import time { Date }
+import ./protocol { Edge, Season, Sun, SunTable, Target, Window }
+import ./times { Span }
+
+// 05:00 to 08:00
+pub const dawn = Window {
+  from: Edge { event: :sunrise, offset: -60 },
+  to: Edge { event: :sunrise, offset: 120 },
+}
+
+// 17:00 to 19:00
+pub const dusk = Window {
+  from: Edge { event: :sunset, offset: -60 },
+  to: Edge { event: :sunset, offset: 60 },
+}
+
+pub const daylight = Window { from: Edge { event: :sunrise }, to: Edge { event: :sunset } }
+
+pub fn date_of(day: Int) -> Date { Date.from_day_number(day) }
+
+pub fn clock(day: Int, hour: Int, minute: Int = 0) -> Int { (day * 24 + hour) * 60 + minute }
+
+pub fn hours_of(day: Int, from: Int, to: Int) -> Span {
+  Span { start: clock(day, from), end: clock(day, to) }
+}
+
+pub fn steady_sun(days: Int) -> SunTable {
+  var table = Map<Date, Sun>()
+  for day in 0..days {
+    table[date_of(day)] = Sun { sunrise: clock(day, 6), sunset: clock(day, 18) }
+  }
+
+  table
+}
+
+pub fn target_of(
+  window: Window,
+  first: Int,
+  last: Int,
+  minutes: Int = 60,
+  shortest_visit: Int = 1,
+) -> Target {
+  seasons: List<Season> = [Season { first: date_of(first), last: date_of(last) }]
+  Target { name: "", seasons, windows: [window], minutes, shortest_visit }
+}
