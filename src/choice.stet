@@ -1,0 +1,124 @@
+// Chooses the combination of a square's visits that meets the most targets.
+//
+// Taking the earliest or the longest visit can block a better pair, so this is an exact search. It
+// goes through the visits in order, and keeps only the combinations that no other one outdoes.
+
+import ./protocol { Length }
+
+// A visit that could be chosen. `order` tells apart those of one day, and `minutes` has what it
+// earns for each target.
+pub data Candidate { order: Int, day: Int, minutes: List<Size> }
+
+// `goals` has the minutes that each target needs.
+pub data Problem { candidates: List<Candidate>, goals: List<Length>, days_apart: Size }
+  where every candidate in candidates { candidate.minutes.size == goals.size },
+    every at in 1..candidates.size {
+      candidates[at - 1].order <= candidates[at].order
+        and candidates[at - 1].day <= candidates[at].day
+    }
+
+// `picks` has positions among the candidates. `earned` has the minutes for each target, which stop
+// at its goal.
+pub data Combination { picks: List<Size>, earned: List<Size> }
+
+// More targets met is better, and then more minutes.
+pub data Score { met: Size, minutes: Size }
+
+pub fn Score.is_at_least(self, other: Score) -> Bool {
+  (@met, @minutes) >= (other.met, other.minutes)
+}
+
+pub fn Problem.best(self) -> Combination {
+  finalists = @frontiers().pop() else panic("there's always a first frontier")
+  var winner = 0
+  for at, finalist in finalists {
+    if not @score(finalists[winner]).is_at_least(@score(finalist)) { winner = at }
+  }
+
+  finalists[winner]
+}
+
+pub fn Problem.score(self, combination: Combination) -> Score {
+  @settled_score(combination, List.filled(@goals.size, true))
+}
+
+// Scores only the settled targets, which are those that no later candidate earns anything for.
+fn Problem.settled_score(self, combination: Combination, is_settled: [Bool]) -> Score {
+  var score = Score { met: 0, minutes: 0 }
+  for target, earned in combination.earned {
+    if not is_settled[target] { continue }
+    if earned >= @goals[target] { score.met += 1 }
+    score.minutes += earned
+  }
+
+  score
+}
+
+// Item n of the result has the combinations of the first n candidates that are worth building on.
+fn Problem.frontiers(self) -> List<List<Combination>> {
+  settled_after = @settled_after()
+  nothing = Combination { picks: [], earned: List.filled(@goals.size, 0) }
+  var frontiers: List<List<Combination>> = [[nothing]]
+  for at in 0..@candidates.size {
+    is_settled = settled_after.map(last => last <= at)
+    var frontier = frontiers[at]
+    for base in frontiers[@predecessors(at)] {
+      @admit(edit frontier, @extended(base, at), is_settled)
+    }
+
+    frontiers.push(frontier)
+  }
+
+  frontiers
+}
+
+// Returns the position of the last candidate that earns for each target, or -1 if none does.
+fn Problem.settled_after(self) -> List<Int> {
+  List.filled_by(@goals.size, target => {
+    @candidates.find_last_where(candidate => candidate.minutes[target] > 0) else -1
+  })
+}
+
+fn Problem.may_follow(self, earlier: Candidate, later: Candidate) -> Bool {
+  earlier.order < later.order and later.day - earlier.day >= @days_apart
+}
+
+// Counts the candidates that this one may follow, which are the first ones.
+fn Problem.predecessors(self, at: Size) -> Size {
+  var count = at
+  while count > 0 and not @may_follow(@candidates[count - 1], @candidates[at]) { count -= 1 }
+  count
+}
+
+fn Problem.extended(self, base: Combination, at: Size) -> Combination {
+  minutes = @candidates[at].minutes
+  Combination {
+    picks: base.picks + [at],
+    earned: List.filled_by(
+      @goals.size,
+      target => min(base.earned[target] + minutes[target], @goals[target]),
+    ),
+  }
+}
+
+// A tie keeps the combination that's already there, whose last visit is the earlier one.
+fn Problem.admit(
+  self,
+  edit frontier: List<Combination>,
+  take newcomer: Combination,
+  is_settled: [Bool],
+) {
+  if frontier.any(kept => @outdoes(kept, newcomer, is_settled)) { return }
+  frontier.retain(kept => not @outdoes(newcomer, kept, is_settled))
+  frontier.push(newcomer)
+}
+
+// Says that `a` will score at least as well as `b`, whichever later visits are added to both.
+// Settled targets are compared in total, so that past seasons don't multiply the combinations.
+fn Problem.outdoes(self, a: Combination, b: Combination, is_settled: [Bool]) -> Bool {
+  for target in 0..@goals.size {
+    if not is_settled[target] and a.earned[target] < b.earned[target] { return false }
+  }
+
+  @settled_score(a, is_settled).is_at_least(@settled_score(b, is_settled))
+}
