@@ -5,9 +5,9 @@
 
 import ./protocol { Length }
 
-// A visit that could be chosen. `order` tells apart those of one day, and `minutes` has what it
-// earns for each target.
-pub data Candidate { order: Int, day: Int, minutes: List<Size> }
+// A visit that could be chosen, with what it earns for each target. A planned one has yet to be
+// made. Two with the same `order` are versions of one visit, so at most one of them is chosen.
+pub data Candidate { order: Int, day: Int, minutes: List<Size>, is_planned: Bool = false }
 
 // `goals` has the minutes that each target needs.
 pub data Problem { candidates: List<Candidate>, goals: List<Length>, days_apart: Size }
@@ -17,35 +17,60 @@ pub data Problem { candidates: List<Candidate>, goals: List<Length>, days_apart:
         and candidates[at - 1].day <= candidates[at].day
     }
 
-// `picks` has positions among the candidates. `earned` has the minutes for each target, which stop
-// at its goal.
-pub data Combination { picks: List<Size>, earned: List<Size> }
+// `earned` has the minutes for each target, which stop at its goal. `planned` counts visits.
+pub data Tally { earned: List<Size>, planned: Size }
 
-// More targets met is better, and then more minutes.
-pub data Score { met: Size, minutes: Size }
+// `picks` has positions among the candidates.
+pub data Combination { picks: List<Size>, tally: Tally }
+
+// What can be earned by visits that are far enough before a candidate, and far enough after it.
+pub data Neighbors { before: List<Tally>, after: List<Tally> }
+
+// More targets met is better, then fewer planned visits, and then more minutes.
+pub data Score { met: Size, planned: Size, minutes: Size }
 
 pub fn Score.is_at_least(self, other: Score) -> Bool {
-  (@met, @minutes) >= (other.met, other.minutes)
+  (@met, -@planned, @minutes) >= (other.met, -other.planned, other.minutes)
 }
 
 pub fn Problem.best(self) -> Combination {
   finalists = @frontiers().pop() else panic("there's always a first frontier")
   var winner = 0
   for at, finalist in finalists {
-    if not @score(finalists[winner]).is_at_least(@score(finalist)) { winner = at }
+    if not @score(finalists[winner].tally).is_at_least(@score(finalist.tally)) { winner = at }
   }
 
   finalists[winner]
 }
 
-pub fn Problem.score(self, combination: Combination) -> Score {
-  @settled_score(combination, List.filled(@goals.size, true))
+// Returns each candidate's neighbors. For any combination that holds the candidate, some pair of a
+// `before` and an `after` does as well with it.
+pub fn Problem.neighbors(self) -> List<Neighbors> {
+  mirror = @mirrored()
+  (forward, backward) = (@frontiers(), mirror.frontiers())
+  List.filled_by(@candidates.size, at => Neighbors {
+    before: forward[@predecessors(at)].map(combination => combination.tally),
+    after: backward[mirror.predecessors(@candidates.size - 1 - at)].map(
+      combination => combination.tally
+    ),
+  })
+}
+
+// Returns the same problem with time running backward.
+fn Problem.mirrored(self) -> Problem {
+  candidates =
+    @candidates.reversed().map(one => Candidate { ..one, order: -one.order, day: -one.day })
+  Problem { ..self, candidates }
+}
+
+pub fn Problem.score(self, tally: Tally) -> Score {
+  @settled_score(tally, List.filled(@goals.size, true))
 }
 
 // Scores only the settled targets, which are those that no later candidate earns anything for.
-fn Problem.settled_score(self, combination: Combination, is_settled: [Bool]) -> Score {
-  var score = Score { met: 0, minutes: 0 }
-  for target, earned in combination.earned {
+fn Problem.settled_score(self, tally: Tally, is_settled: [Bool]) -> Score {
+  var score = Score { met: 0, planned: tally.planned, minutes: 0 }
+  for target, earned in tally.earned {
     if not is_settled[target] { continue }
     if earned >= @goals[target] { score.met += 1 }
     score.minutes += earned
@@ -57,13 +82,18 @@ fn Problem.settled_score(self, combination: Combination, is_settled: [Bool]) -> 
 // Item n of the result has the combinations of the first n candidates that are worth building on.
 fn Problem.frontiers(self) -> List<List<Combination>> {
   settled_after = @settled_after()
-  nothing = Combination { picks: [], earned: List.filled(@goals.size, 0) }
+  nothing = Combination {
+    picks: [],
+    tally: Tally { earned: List.filled(@goals.size, 0), planned: 0 },
+  }
+
   var frontiers: List<List<Combination>> = [[nothing]]
   for at in 0..@candidates.size {
     is_settled = settled_after.map(last => last <= at)
     var frontier = frontiers[at]
     for base in frontiers[@predecessors(at)] {
-      @admit(edit frontier, @extended(base, at), is_settled)
+      newcomer = Combination { picks: base.picks + [at], tally: @plus(base.tally, @candidates[at]) }
+      @admit(edit frontier, newcomer, is_settled)
     }
 
     frontiers.push(frontier)
@@ -90,14 +120,13 @@ fn Problem.predecessors(self, at: Size) -> Size {
   count
 }
 
-fn Problem.extended(self, base: Combination, at: Size) -> Combination {
-  minutes = @candidates[at].minutes
-  Combination {
-    picks: base.picks + [at],
+fn Problem.plus(self, tally: Tally, candidate: Candidate) -> Tally {
+  Tally {
     earned: List.filled_by(
       @goals.size,
-      target => min(base.earned[target] + minutes[target], @goals[target]),
+      target => min(tally.earned[target] + candidate.minutes[target], @goals[target]),
     ),
+    planned: tally.planned + if candidate.is_planned { 1 } else { 0 },
   }
 }
 
@@ -108,14 +137,14 @@ fn Problem.admit(
   take newcomer: Combination,
   is_settled: [Bool],
 ) {
-  if frontier.any(kept => @outdoes(kept, newcomer, is_settled)) { return }
-  frontier.retain(kept => not @outdoes(newcomer, kept, is_settled))
+  if frontier.any(kept => @outdoes(kept.tally, newcomer.tally, is_settled)) { return }
+  frontier.retain(kept => not @outdoes(newcomer.tally, kept.tally, is_settled))
   frontier.push(newcomer)
 }
 
 // Says that `a` will score at least as well as `b`, whichever later visits are added to both.
 // Settled targets are compared in total, so that past seasons don't multiply the combinations.
-fn Problem.outdoes(self, a: Combination, b: Combination, is_settled: [Bool]) -> Bool {
+fn Problem.outdoes(self, a: Tally, b: Tally, is_settled: [Bool]) -> Bool {
   for target in 0..@goals.size {
     if not is_settled[target] and a.earned[target] < b.earned[target] { return false }
   }

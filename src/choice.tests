@@ -30,7 +30,29 @@ test "a visit after the target is met isn't chosen" {
   expect problem_of([60], 7, [(0, [90]), (20, [120])]).best().picks == [0]
 }
 
-expect problem_of([60], 7, []).best().earned == [0]
+expect problem_of([60], 7, []).best().tally.earned == [0]
+
+test "a visit is planned only if it meets another target" {
+  made = Candidate { order: 0, day: 0, minutes: [20] }
+  planned = Candidate { order: 1, day: 9, minutes: [40], is_planned: true }
+  (goal, picks) = each((20, 1), (60, 2), (61, 1))
+  expect Problem { candidates: [made, planned], goals: [goal], days_apart: 7 }.best().picks.size
+    == picks
+}
+
+test "two versions of one visit don't add up" {
+  so_far = Candidate { order: 0, day: 0, minutes: [20] }
+  whole = Candidate { ..so_far, minutes: [40], is_planned: true }
+  expect Problem { candidates: [so_far, whole], goals: [60], days_apart: 0 }.best().picks == [0]
+}
+
+test "a candidate's neighbors leave out the visits that are too close to it" {
+  problem = problem_of([99], 5, [(0, [1]), (4, [2]), (5, [4]), (9, [32]), (10, [16])])
+  expect problem.neighbors()[2] == Neighbors {
+    before: [Tally { earned: [1], planned: 0 }],
+    after: [Tally { earned: [16], planned: 0 }],
+  }
+}
 
 type Few = Int where 0 <= it <= 4
 type Drawn { days_later: Few, minutes: [Few; 3] }

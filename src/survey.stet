@@ -42,7 +42,7 @@ pub fn Square.progress(self, now: Minute) -> Progress {
     }
   })
 
-  Progress { visits: chosen, earned: best.earned, met: problem.score(best).met }
+  Progress { visits: chosen, earned: best.tally.earned, met: problem.score(best.tally).met }
 }
 
 // `valid` is the part of an outing that's in season, in a window and in good weather. `counted` is
