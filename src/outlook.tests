@@ -1,0 +1,105 @@
+import ./model { Day, HourOfDay, Slot, World }
+import ./protocol { Protocol, Target }
+import ./samples { clock, dawn, dusk, hours_of, steady_sun, target_of }
+import ./survey { Outing, Survey }
+import ./times { Span }
+
+fn square_of(take targets: List<Target>, days_apart: Size, outings: [Span]) -> Square {
+  Square {
+    name: "A1",
+    survey: Frozen.of(Survey(Protocol { targets, days_apart }, steady_sun(20))),
+    outings: outings.map(span => Outing { observer: "Ann", span }),
+    bad_weather: Times.of([]),
+  }
+}
+
+// Lists the day, the target and the minutes of each need.
+fn summary(openings: [Opening]) -> List<(Int, Int, Int)> {
+  openings.flat_map(
+    opening => opening.needs.map(
+      need => (Int(opening.date.day_number()), Int(need.target), Int(need.minutes))
+    )
+  )
+}
+
+test "a date too close to a short visit needs the whole length, and a later one only the rest" {
+  square = square_of([target_of(dawn, 0, 4, 90)], 3, [hours_of(0, 6, 7)])
+  expect summary(Outlook.of(square, clock(2, 0)).openings) == [(2, 0, 90), (3, 0, 30), (4, 0, 30)]
+}
+
+test "a date that would leave no room for another target isn't offered" {
+  square = square_of([target_of(dawn, 0, 5), target_of(dusk, 6, 6)], 5, [])
+  expect summary(Outlook.of(square, 0).openings) == [(0, 0, 60), (1, 0, 60), (6, 1, 60)]
+}
+
+test "a target is done again if its visit blocks the last date for another" {
+  square = square_of([target_of(dawn, 0, 9), target_of(dusk, 2, 2)], 7, [hours_of(0, 6, 7)])
+  expect summary(Outlook.of(square, clock(1, 0)).plan) == [(2, 1, 60), (9, 0, 60)]
+}
+
+test "a visit that's under way can be topped up" {
+  square = square_of([target_of(dawn, 0, 0, 90, 90)], 0, [hours_of(0, 5, 6)])
+  expect Outlook.of(square, clock(0, 7)).plan[0].needs
+    == [Need { target: 0, minutes: 30, hours: Times.of([hours_of(0, 7, 8)]) }]
+  expect Outlook.of(square, clock(0, 7, 31)) == Outlook { reachable: 0, plan: [], openings: [] }
+}
+
+test "the outlook agrees with the model" (world: World, today: Day, hour: HourOfDay) {
+  now = today * 24 + hour
+
+  // Each way has its targets met, minus the number of its further visits, and those visits.
+  var ways = List<((Int, Int), List<Slot>)>()
+  for picked in world.combinations() {
+    for further in [picked.filter(slot => slot.to > now), picked.filter(slot => slot.from >= now)] {
+      (met, _) = world.score(picked, at => {
+        world.was_watched(at, now) or (at >= now and further.any(slot => slot.from <= at < slot.to))
+      })
+
+      ways.push(((met, -further.size), further))
+    }
+  }
+
+  best = ways.map(way => way.0).max() else panic("choosing nothing is a way")
+  useful = world.slots().filter(slot => ways.any(way => way.0 == best and way.1.has(slot)))
+
+  outlook = Outlook.of(world.square(), now * 60)
+  expect (Int(outlook.reachable), -outlook.plan.size) == best
+  expect outlook.openings.size == useful.size
+  for at, slot in useful {
+    expect slot.from * 60 <= outlook.openings[at].needs[0].hours.spans[0].start < slot.to * 60
+  }
+}
+
+// Sends a volunteer out for just the minutes that each opening asks for.
+fn after_making(take square: Square, openings: [Opening], now: Minute) -> Square {
+  for need in openings.flat_map(opening => opening.needs) {
+    var left = Int(need.minutes)
+    for span in need.hours.spans {
+      expect span.start >= now
+      if left == 0 { break }
+      end = min(span.end, span.start + left)
+      square.outings.push(Outing { observer: "Bo", span: Span { start: span.start, end } })
+      left -= end - span.start
+    }
+
+    expect left == 0 and need.hours.intersection(square.bad_weather).is_empty()
+  }
+
+  square
+}
+
+test "volunteers who do what's asked get what's promised" (
+  world: World,
+  today: Day,
+  hour: HourOfDay,
+) {
+  (square, now) = (world.square(), clock(today, hour, each(0, 17)))
+  outlook = Outlook.of(square, now)
+  expect after_making(square, outlook.plan, now).progress(last_minute).met == outlook.reachable
+  expect (outlook.plan + outlook.openings).all(opening => not opening.needs.is_empty())
+  if outlook.plan.size == 1 {
+    for opening in outlook.openings {
+      expect after_making(square, [opening], now).progress(last_minute).met == outlook.reachable
+    }
+  }
+}
