@@ -1,0 +1,168 @@
+// Builds an atlas's squares from the text of the organizer's four files.
+
+import csv
+import time { Date }
+import zone { Zone }
+import ./local_time
+import ./protocol { Protocol, Sun, SunMinute, SunTable }
+import ./protocol_file
+import ./survey { Outing, Square, Survey }
+import ./times { Minute, Span, Times }
+
+pub data Files { protocol: Text, sun: Text, weather: Text, outings: Text }
+
+pub table Source | file_name: Str {
+  protocol       | "protocol.json"
+  sun            | "sun.csv"
+  weather        | "weather.csv"
+  outings        | "outings.csv"
+}
+
+pub data BadInput { source: Source, message: Text }
+
+pub data Atlas { clocks: Zone, squares: List<Square> }
+
+data OutingRow { square: Text, observer: Text, start: Text, end: Text }
+data WeatherRow { square: Text, start: Text, end: Text }
+data SunRow { square: Text, date: Date, sunrise: Text, sunset: Text }
+
+OutingRow is csv.Csv
+WeatherRow is csv.Csv
+SunRow is csv.Csv
+
+// A row of sun times or weather whose square is left empty is for the whole atlas.
+const everywhere: Str = ""
+
+data BadRow { message: Text }
+
+pub fn Atlas.parse(files: Files) -> Atlas {
+  setup = protocol_file.parse(files.protocol) catch e {
+    fail BadInput { source: :protocol, message: e.message }
+  }
+
+  reader = Reader { clocks: setup.clocks, squares: Set.of(setup.squares) }
+  sun_tables = reader.sun_tables(files.sun)
+  weather = reader.weather(files.weather)
+  outings = reader.outings(files.outings)
+
+  var squares = List<Square>(), surveys = Map<Text, Frozen<Survey>>()
+  for name in setup.squares {
+    owner = if sun_tables.has(name) { name[..] } else { everywhere }
+    if not surveys.has(owner) {
+      surveys[owner] = Frozen.of(survey_for(name, setup.rules, sun_tables.get(owner) else Map()))
+    }
+
+    squares.push(Square {
+      name,
+      survey: surveys.get(owner) else panic("it was just added"),
+      outings: outings.get(name) else [],
+      bad_weather: Times.of((weather.get(everywhere) else []) + (weather.get(name) else [])),
+    })
+  }
+
+  Atlas { clocks: setup.clocks, squares }
+}
+
+fn survey_for(square: Str, rules: Protocol, sun_table: SunTable) -> Survey {
+  Survey(rules, sun_table) catch e {
+    fail BadInput { source: :sun, message: "the table for {square} has no row for {e.date}" }
+  }
+}
+
+fn each_row<Row: csv.Csv + Owned>(source: Source, text: Str, add: fn(Row) fails BadRow) {
+  var line = 1
+  {
+    var rows = csv.named_reader(text, ',')
+
+    // Otherwise the only row of a file with no header would be lost.
+    for column in csv.column_names<Row>() {
+      if not rows.names.any(name => name.trim() == column) {
+        fail BadRow { message: "the header has no column \"{column}\"" }
+      }
+    }
+
+    while rows.next() {
+      line = rows.line
+      if rows.row.all(cell => cell.is_blank()) { continue }
+      add(rows.decode<Row>(csv.RecordOptions { trim_cells: true }))
+    }
+  } catch e {
+    message = match e {
+      BadRow(row) => "line {line}: {row.message}"
+      csv.ParseError(problem) => "{problem}"
+      csv.RecordError(problem) => "{problem}"
+    }
+
+    fail BadInput { source, message }
+  }
+}
+
+type Reader { clocks: Zone, squares: Set<Text> }
+
+fn Reader.outings(self, text: Str) -> Map<Text, List<Outing>> {
+  var outings = Map<Text, List<Outing>>()
+  each_row<OutingRow>(:outings, text, row => {
+    @check_square(row.square)
+    outings.get_or_insert(row.square, [])
+      .push(Outing { observer: row.observer, span: @span(row.start, row.end) })
+  })
+
+  outings
+}
+
+fn Reader.weather(self, text: Str) -> Map<Text, List<Span>> {
+  var spans = Map<Text, List<Span>>()
+  each_row<WeatherRow>(:weather, text, row => {
+    if row.square != everywhere { @check_square(row.square) }
+    spans.get_or_insert(row.square, []).push(@span(row.start, row.end))
+  })
+
+  spans
+}
+
+fn Reader.sun_tables(self, text: Str) -> Map<Text, SunTable> {
+  var tables = Map<Text, SunTable>()
+  each_row<SunRow>(:sun, text, row => {
+    if row.square != everywhere { @check_square(row.square) }
+    edit sun_table = tables.get_or_insert(row.square, Map())
+    if sun_table.has(row.date) { fail BadRow { message: "{row.date} is listed twice" } }
+    sun_table[row.date] = @sun(row)
+  })
+
+  tables
+}
+
+fn Reader.sun(self, row: SunRow) -> Sun {
+  var sun = Sun {
+    sunrise: @sun_time(row.date, row.sunrise),
+    sunset: @sun_time(row.date, row.sunset),
+  }
+
+  // In a northern summer the sun may set after midnight.
+  if sun.sunrise is some(rises) and sun.sunset is some(sets) and sets < rises {
+    next = row.date.plus_days(1) else fail BadRow { message: "the sunset is after the year 9999" }
+    sun.sunset = @sun_time(next, row.sunset)
+  }
+
+  sun
+}
+
+fn Reader.sun_time(self, date: Date, cell: Str) -> SunMinute? {
+  if cell.is_empty() { none } else { SunMinute(@minute("{date} {cell}")) }
+}
+
+fn Reader.check_square(self, name: Str) {
+  if not @squares.has(name) {
+    fail BadRow { message: "the protocol has no square \"{name}\"" }
+  }
+}
+
+fn Reader.span(self, from: Str, to: Str) -> Span {
+  (start, end) = (@minute(from), @minute(to))
+  if end <= start { fail BadRow { message: "the end must be after the start" } }
+  Span { start, end }
+}
+
+fn Reader.minute(self, text: Str) -> Minute {
+  local_time.parse(text, @clocks) catch e { fail BadRow { message: "\"{text}\" {e.message}" } }
+}

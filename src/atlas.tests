@@ -1,0 +1,84 @@
+import tasks
+import ./outlook { Outlook }
+import ./samples { clock, hours_of }
+
+const protocol_text = """
+  \{"time_zone": "UTC", "squares": ["A", "B"], "days_apart": 0,
+   "seasons": \{"all": \{"first": "1970-01-01", "last": "1970-01-01"}},
+   "windows": \{"day": \{"from": "sunrise", "to": "sunset"}},
+   "targets": [\{"name": "any", "seasons": ["all"], "windows": ["day"], "minutes": 60}]}
+  """
+
+// Each argument has rows to add to its file.
+fn files_with(sun: Str = "", weather: Str = "", outings: Str = "") -> Files {
+  Files {
+    protocol: protocol_text,
+    sun: "square,date,sunrise,sunset\n,1970-01-01,06:00,18:00\n{sun}",
+    weather: "square,start,end\n,1970-01-01 01:00,1970-01-01 02:00\n{weather}",
+    outings: "square, observer, start, end\nA, Ann, 1970-01-01 05:00, 1970-01-01 08:00\n{outings}",
+  }
+}
+
+test "each square gets its own outings and weather, and the whole atlas's weather" {
+  squares = Atlas.parse(files_with(weather: "B,1970-01-01 03:00,1970-01-01 04:00\n,,\n")).squares
+  expect squares[0].outings == [Outing { observer: "Ann", span: hours_of(0, 5, 8) }]
+  expect squares[1].outings.is_empty()
+  expect squares[0].bad_weather.spans == [hours_of(0, 1, 2)]
+  expect squares[1].bad_weather.spans == [hours_of(0, 1, 2), hours_of(0, 3, 4)]
+}
+
+test "a square may have its own sun table, in which the sun sets after midnight" {
+  squares = Atlas.parse(files_with(sun: "B,1970-01-01,03:00,01:00")).squares
+  expect squares[0].survey.sessions[0].hours.spans == [hours_of(0, 6, 18)]
+  expect squares[1].survey.sessions[0].hours.spans == [hours_of(0, 3, 25)]
+}
+
+test "empty cells mean that the sun neither rises nor sets" {
+  expect Atlas.parse(files_with(sun: "B,1970-01-01,,")).squares[1].survey.sessions.is_empty()
+}
+
+fn refusal(files: Files) -> Text {
+  _ = Atlas.parse(files) catch e { return "{e.source.file_name}: {e.message}" }
+  "accepted"
+}
+
+test "each mistake is named, with its file and line" {
+  expect refusal(files_with(outings: "C,Bo,1970-01-01 05:00,1970-01-01 06:00"))
+    == `outings.csv: line 3: the protocol has no square "C"`
+  expect refusal(files_with(outings: "A,Bo,1970-01-01 05:00,1970-01-01 05:00"))
+    == "outings.csv: line 3: the end must be after the start"
+  expect refusal(files_with(weather: ",soon,later"))
+    == `weather.csv: line 3: "soon" isn't a time such as 2027-04-03 06:15`
+  expect refusal(files_with(sun: ",1970-01-01,06:00,18:00"))
+    == "sun.csv: line 3: 1970-01-01 is listed twice"
+  expect refusal(files_with(sun: "B,1970-01-02,06:00,18:00"))
+    == "sun.csv: the table for B has no row for 1970-01-01"
+  expect refusal(Files { ..files_with(), weather: each("", ",1970-01-01 01:00,1970-01-01 02:00") })
+    == `weather.csv: line 1: the header has no column "square"`
+}
+
+test "a damaged file is refused or assessed, and never crashes" (
+  source: Source,
+  position: u16,
+  new_byte: Ascii?,
+) {
+  var files = files_with()
+  edit text = match source {
+    :protocol => files.protocol
+    :sun => files.sun
+    :weather => files.weather
+    :outings => files.outings
+  }
+
+  at = Int(position) % text.size
+  text = if new_byte is some(byte) {
+    "{text[..at]}{Char(byte)}{text[at + 1..]}"
+  } else {
+    copy text[..at]
+  }
+
+  _ = tasks.isolated(limits: tasks.Limits { cpu: :total(10s) }, () => {
+    parsed = Atlas.parse(files) catch _ { return 0 }
+    parsed.squares.sum(square => Outlook.of(square, clock(0, 7)).reachable)
+  })
+}
