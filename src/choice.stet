@@ -33,7 +33,50 @@ pub fn Score.is_at_least(self, other: Score) -> Bool {
   (@met, -@planned, @minutes) >= (other.met, -other.planned, other.minutes)
 }
 
+// Says that every two of the picks are different visits, at least the required days apart.
+pub spec fn Problem.allows(self, picks: [Size]) -> Bool {
+  (every pick in picks { pick < @candidates.size }) and every later in 0..picks.size {
+    every earlier in 0..later {
+      @are_apart(@candidates[picks[earlier]], @candidates[picks[later]])
+    }
+  }
+}
+
+pub spec fn Problem.are_apart(self, earlier: Candidate, later: Candidate) -> Bool {
+  earlier.order < later.order and earlier.day + @days_apart <= later.day
+}
+
+pub spec fn Problem.total(self, picks: [Size], target: Int) -> Int {
+  claim result >= 0
+
+  picks.sum(pick => @minutes_of(pick, target))
+}
+
+pub spec fn Problem.minutes_of(self, pick: Int, target: Int) -> Int {
+  candidate = @candidates.get(pick) else return 0
+  candidate.minutes.get(target) else 0
+}
+
+pub spec fn Problem.planned_in(self, picks: [Size]) -> Int {
+  picks.count(pick => pick < @candidates.size and @candidates[pick].is_planned)
+}
+
+// Says that the tally is just what the picks earn.
+pub spec fn Problem.adds_up(self, picks: [Size], tally: Tally) -> Bool {
+  tally.planned == @planned_in(picks)
+    and tally.earned.size == @goals.size
+    and every target, goal in @goals { tally.earned[target] == min(@total(picks, target), goal) }
+}
+
+spec fn Problem.is_sound(self, combination: Combination, count: Int) -> Bool {
+  @allows(combination.picks)
+    and @adds_up(combination.picks, combination.tally)
+    and every pick in combination.picks { pick < count }
+}
+
 pub fn Problem.best(self) -> Combination {
+  claim @allows(result.picks) and @adds_up(result.picks, result.tally)
+
   finalists = @frontiers().pop() else panic("there's always a first frontier")
   var winner = 0
   for at, finalist in finalists {
@@ -81,6 +124,11 @@ fn Problem.settled_score(self, tally: Tally, is_settled: [Bool]) -> Score {
 
 // Item n of the result has the combinations of the first n candidates that are worth building on.
 fn Problem.frontiers(self) -> List<List<Combination>> {
+  claim result.size == @candidates.size + 1
+  claim every count, frontier in result {
+    every kept in frontier { @is_sound(kept, count) }
+  }
+
   settled_after = @settled_after()
   nothing = Combination {
     picks: [],
@@ -89,11 +137,17 @@ fn Problem.frontiers(self) -> List<List<Combination>> {
 
   var frontiers: List<List<Combination>> = [[nothing]]
   for at in 0..@candidates.size {
+    invariant frontiers.size == at + 1
+    invariant every count, done in frontiers {
+      every kept in done { @is_sound(kept, count) }
+    }
+
     is_settled = settled_after.map(last => last <= at)
     var frontier = frontiers[at]
     for base in frontiers[@predecessors(at)] {
-      newcomer = Combination { picks: base.picks + [at], tally: @plus(base.tally, @candidates[at]) }
-      @admit(edit frontier, newcomer, is_settled)
+      invariant every kept in frontier { @is_sound(kept, at + 1) }
+
+      @admit(edit frontier, @extended(base, at), is_settled)
     }
 
     frontiers.push(frontier)
@@ -115,19 +169,28 @@ fn Problem.may_follow(self, earlier: Candidate, later: Candidate) -> Bool {
 
 // Counts the candidates that this one may follow, which are the first ones.
 fn Problem.predecessors(self, at: Size) -> Size {
+  require at < @candidates.size
+  claim result <= at
+  claim every other, candidate in @candidates {
+    @are_apart(candidate, @candidates[at]) == (other < result)
+  }
+
   var count = at
   while count > 0 and not @may_follow(@candidates[count - 1], @candidates[at]) { count -= 1 }
   count
 }
 
-fn Problem.plus(self, tally: Tally, candidate: Candidate) -> Tally {
-  Tally {
-    earned: List.filled_by(
-      @goals.size,
-      target => min(tally.earned[target] + candidate.minutes[target], @goals[target]),
-    ),
-    planned: tally.planned + if candidate.is_planned { 1 } else { 0 },
-  }
+fn Problem.extended(self, base: Combination, at: Size) -> Combination {
+  claim result.picks == base.picks + [at]
+  claim if @adds_up(base.picks, base.tally) { @adds_up(result.picks, result.tally) }
+
+  candidate = @candidates[at]
+  earned: List<Size> = List.filled_by(
+    @goals.size,
+    target => min(base.tally.earned[target] + candidate.minutes[target], @goals[target]),
+  )
+  planned = base.tally.planned + if candidate.is_planned { 1 } else { 0 }
+  Combination { picks: base.picks + [at], tally: Tally { earned, planned } }
 }
 
 // A tie keeps the combination that's already there, whose last visit is the earlier one.
