@@ -5,6 +5,8 @@
 
 import ./protocol { Length }
 
+part proofs/choice
+
 // A visit that could be chosen, with what it earns for each target. A planned one has yet to be
 // made. Two with the same `order` are versions of one visit, so at most one of them is chosen.
 pub data Candidate { order: Int, day: Int, minutes: List<Size>, is_planned: Bool = false }
@@ -68,19 +70,56 @@ pub spec fn Problem.adds_up(self, picks: [Size], tally: Tally) -> Bool {
     and every target, goal in @goals { tally.earned[target] == min(@total(picks, target), goal) }
 }
 
-spec fn Problem.is_sound(self, combination: Combination, count: Int) -> Bool {
-  @allows(combination.picks)
-    and @adds_up(combination.picks, combination.tally)
-    and every pick in combination.picks { pick < count }
+pub spec fn Problem.met_by(self, picks: [Size]) -> Int {
+  range_list(0, @goals.size).count(target => @meets(picks, target))
+}
+
+pub spec fn Problem.minutes_by(self, picks: [Size]) -> Int {
+  range_list(0, @goals.size).sum(target => @earned_by(picks, target))
+}
+
+pub spec fn Problem.meets(self, picks: [Size], target: Int) -> Bool {
+  @goals.get(target) is some(goal) and @total(picks, target) >= goal
+}
+
+pub spec fn Problem.earned_by(self, picks: [Size], target: Int) -> Int {
+  min(@total(picks, target), @goals.get(target) else 0)
+}
+
+pub spec fn Problem.is_as_good(self, a: [Size], b: [Size]) -> Bool {
+  if @met_by(a) != @met_by(b) { return @met_by(a) > @met_by(b) }
+  if @planned_in(a) != @planned_in(b) { return @planned_in(a) < @planned_in(b) }
+  @minutes_by(a) >= @minutes_by(b)
+}
+
+pub spec fn Problem.scores(self, picks: [Size], score: Score) -> Bool {
+  score.met == @met_by(picks)
+    and score.planned == @planned_in(picks)
+    and score.minutes == @minutes_by(picks)
 }
 
 pub fn Problem.best(self) -> Combination {
   claim @allows(result.picks) and @adds_up(result.picks, result.tally)
+  claim every rival: [Size] {
+    if @allows(rival) { @is_as_good(result.picks, rival) }
+  }
 
-  finalists = @frontiers().pop() else panic("there's always a first frontier")
+  frontiers = @frontiers()
+  finalists = frontiers[@candidates.size]
   var winner = 0
   for at, finalist in finalists {
+    invariant winner == 0 or 0 <= winner < at
+    invariant every done in 0..at { @is_as_good(finalists[winner].picks, finalists[done].picks) }
+
     if not @score(finalists[winner].tally).is_at_least(@score(finalist.tally)) { winner = at }
+  }
+
+  prove every rival: [Size] {
+    if @allows(rival) {
+      any finalist in finalists { @is_as_good(finalist.picks, rival) }
+    }
+  } by {
+    some_finalist_is_as_good(self, frontiers, rival)
   }
 
   finalists[winner]
@@ -107,13 +146,27 @@ fn Problem.mirrored(self) -> Problem {
 }
 
 pub fn Problem.score(self, tally: Tally) -> Score {
+  claim every picks: [Size] {
+    if @adds_up(picks, tally) { @scores(picks, result) }
+  } by {
+    all_are_settled(self, picks, tally, List.filled(@goals.size, true), @goals.size)
+  }
+
   @settled_score(tally, List.filled(@goals.size, true))
 }
 
 // Scores only the settled targets, which are those that no later candidate earns anything for.
 fn Problem.settled_score(self, tally: Tally, is_settled: [Bool]) -> Score {
+  claim result.planned == tally.planned
+  claim result.met == settled_met(tally, @goals, is_settled, tally.earned.size)
+  claim result.minutes == settled_minutes(tally, is_settled, tally.earned.size)
+
   var score = Score { met: 0, planned: tally.planned, minutes: 0 }
   for target, earned in tally.earned {
+    invariant score.planned == tally.planned
+    invariant score.met == settled_met(tally, @goals, is_settled, target)
+    invariant score.minutes == settled_minutes(tally, is_settled, target)
+
     if not is_settled[target] { continue }
     if earned >= @goals[target] { score.met += 1 }
     score.minutes += earned
@@ -125,6 +178,7 @@ fn Problem.settled_score(self, tally: Tally, is_settled: [Bool]) -> Score {
 // Item n of the result has the combinations of the first n candidates that are worth building on.
 fn Problem.frontiers(self) -> List<List<Combination>> {
   claim result.size == @candidates.size + 1
+  claim @loses_nothing(result)
   claim every count, frontier in result {
     every kept in frontier { @is_sound(kept, count) }
   }
@@ -136,18 +190,45 @@ fn Problem.frontiers(self) -> List<List<Combination>> {
   }
 
   var frontiers: List<List<Combination>> = [[nothing]]
+  proof first_frontier_loses_nothing(self, frontiers)
   for at in 0..@candidates.size {
     invariant frontiers.size == at + 1
+    invariant @loses_nothing(frontiers)
     invariant every count, done in frontiers {
       every kept in done { @is_sound(kept, count) }
     }
 
     is_settled = settled_after.map(last => last <= at)
+    prove @are_settled(is_settled, at + 1)
+    ready = @predecessors(at)
     var frontier = frontiers[at]
-    for base in frontiers[@predecessors(at)] {
+    proof frontier_matches_itself(self, frontier, at + 1)
+    for done, base in frontiers[ready] {
+      invariant every kept in frontiers[at] { @has_match(frontier, kept.picks, at + 1) }
+      invariant every earlier in 0..done {
+        @has_match(frontier, frontiers[ready][earlier].picks + [at], at + 1)
+      }
+
       invariant every kept in frontier { @is_sound(kept, at + 1) }
 
-      @admit(edit frontier, @extended(base, at), is_settled)
+      newcomer = @extended(base, at)
+      spec entrants = frontier + [newcomer]
+      spec before = frontier
+      prove every entrant in entrants { @is_sound(entrant, at + 1) }
+      @admit(edit frontier, newcomer, is_settled)
+      proof pruning_keeps_matches(self, entrants, frontier, is_settled, at + 1)
+      proof frontier_matches_itself(self, entrants, at + 1)
+      prove every picks: [Size] {
+        if @has_match(before, picks, at + 1) { @has_match(entrants, picks, at + 1) }
+      }
+
+      prove @has_match(entrants, entrants[entrants.size - 1].picks, at + 1)
+    }
+
+    prove every rival: [Size] {
+      if @is_among_first(rival, at + 1) { @has_match(frontier, rival, at + 1) }
+    } by {
+      next_frontier_loses_nothing(self, frontiers, frontier, at, ready, rival)
     }
 
     frontiers.push(frontier)
@@ -200,6 +281,14 @@ fn Problem.admit(
   take newcomer: Combination,
   is_settled: [Bool],
 ) {
+  spec entrants = old frontier + [old newcomer]
+  claim every kept in frontier { entrants.has(kept) }
+  claim every entrant in entrants {
+    any kept in frontier {
+      kept == entrant or @dominates(kept.tally, entrant.tally, is_settled)
+    }
+  }
+
   if frontier.any(kept => @outdoes(kept.tally, newcomer.tally, is_settled)) { return }
   frontier.retain(kept => not @outdoes(newcomer.tally, kept.tally, is_settled))
   frontier.push(newcomer)
@@ -208,6 +297,9 @@ fn Problem.admit(
 // Says that `a` will score at least as well as `b`, whichever later visits are added to both.
 // Settled targets are compared in total, so that past seasons don't multiply the combinations.
 fn Problem.outdoes(self, a: Tally, b: Tally, is_settled: [Bool]) -> Bool {
+  require a.earned.size == b.earned.size == is_settled.size == @goals.size
+  claim if result { @dominates(a, b, is_settled) }
+
   for target in 0..@goals.size {
     if not is_settled[target] and a.earned[target] < b.earned[target] { return false }
   }
