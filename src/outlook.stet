@@ -49,17 +49,19 @@ fn Forecast.new(square: Square, now: Minute) -> Forecast {
   survey = square.survey
   watched = square.watched_before(now)
   remaining = Times.between(now, last_minute).without(square.bad_weather)
+  so_far = survey.problem(watched)
 
   // A session that's under way may be here twice: as it stands, and watched to its end.
-  var candidates = survey.candidates(watched)
-  for candidate in survey.candidates(watched.union(remaining)) {
+  var candidates = so_far.candidates
+  for candidate in survey.problem(watched.union(remaining)).candidates {
     if not survey.sessions[candidate.order].hours.intersection(remaining).is_empty() {
       candidates.push(Candidate { ..candidate, is_planned: true })
     }
   }
 
+  candidates.retain(candidate => candidate.minutes.any(earned => earned > 0))
   candidates.sort_by(candidate => candidate.order)
-  Forecast { square, watched, remaining, problem: survey.problem(candidates) }
+  Forecast { square, watched, remaining, problem: Problem { ..so_far, candidates } }
 }
 
 // Returns none unless the visit, with some of its neighbors, does as well as the best combination.

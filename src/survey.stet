@@ -30,13 +30,12 @@ pub fn Progress.is_finished(self) -> Bool { @met == @earned.size }
 // Chooses among the visits that were made before `now`.
 pub fn Square.progress(self, now: Minute) -> Progress {
   watched = @watched_before(now)
-  problem = @survey.problem(@survey.candidates(watched))
+  problem = @survey.problem(watched)
   best = problem.best()
   chosen = best.picks.map(pick => {
-    order = problem.candidates[pick].order
-    visit = @survey.visit(order, watched)
+    visit = @survey.visit(pick, watched)
     ChosenVisit {
-      date: @survey.sessions[order].date,
+      date: @survey.sessions[pick].date,
       parts: visit.parts(),
       minutes: visit.minutes(),
     }
@@ -68,22 +67,14 @@ fn Survey.visit(self, order: Int, watched: Times) -> Visit {
   visit_in(@sessions[order], watched, @rules.targets)
 }
 
-// Lists the visits that earn something. Each one's `order` is the position of its session.
-internal fn Survey.candidates(self, watched: Times) -> List<Candidate> {
-  var candidates = List<Candidate>()
-  for order, session in @sessions {
-    minutes = @visit(order, watched).minutes()
-    if minutes.any(earned => earned > 0) {
-      candidates.push(Candidate { order, day: session.date.day_number(), minutes })
-    }
-  }
-
-  candidates
-}
-
-internal fn Survey.problem(self, take candidates: List<Candidate>) -> Problem {
+// There's a candidate for each session, in the same position, even if it earns nothing.
+internal fn Survey.problem(self, watched: Times) -> Problem {
   Problem {
-    candidates,
+    candidates: List.filled_by(@sessions.size, order => Candidate {
+      order,
+      day: @sessions[order].date.day_number(),
+      minutes: @visit(order, watched).minutes(),
+    }),
     goals: @rules.targets.map(target => target.minutes),
     days_apart: @rules.days_apart,
   }
