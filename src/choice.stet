@@ -98,11 +98,14 @@ pub spec fn Problem.scores(self, picks: [Size], score: Score) -> Bool {
     and score.minutes == @minutes_by(picks)
 }
 
-pub fn Problem.best(self) -> Combination {
-  claim @allows(result.picks) and @adds_up(result.picks, result.tally)
-  claim every rival: [Size] {
-    if @allows(rival) { @is_as_good(result.picks, rival) }
+pub spec fn Problem.is_best(self, picks: [Size]) -> Bool {
+  @allows(picks) and every rival: [Size] {
+    if @allows(rival) { @is_as_good(picks, rival) }
   }
+}
+
+pub fn Problem.best(self) -> Combination {
+  claim @is_best(result.picks) and @adds_up(result.picks, result.tally)
 
   frontiers = @frontiers()
   finalists = frontiers[@candidates.size]

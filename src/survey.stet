@@ -3,15 +3,29 @@
 import time { Date }
 import ./choice { Candidate, Problem }
 import ./protocol { Protocol, SunTable }
-import ./sessions { Session, calendar }
-import ./times { Minute, Span, Times, first_minute }
-import ./visits { Visit, fair_watching, visit_in }
+import ./sessions { Session, calendar, share_no_minute }
+import ./times { Minute, Span, Times, first_minute, last_minute }
+import ./visits { Visit, earnings, fair_watching, visit_in }
+
+part proofs/survey
 
 // A protocol, laid out on the dates of one sun table.
 pub type Survey { pub readonly rules: Protocol, pub readonly sessions: List<Session> }
+  claim every session in @sessions { session.target_hours.size == @rules.targets.size }
+  claim share_no_minute(@sessions)
 
 pub fn Survey.new(rules: Protocol, sun_table: SunTable) -> Survey {
+  claim if succeeds {
+    result.rules == rules and every session in result.sessions { session.follows(rules, sun_table) }
+  }
+
   Survey { rules, sessions: calendar(rules, sun_table) }
+}
+
+pub spec fn Survey.accepts(self, date: Date, minute: Int) -> Bool {
+  any session in @sessions {
+    session.date == date and any hours in session.target_hours { hours.has(minute) }
+  }
 }
 
 pub data Outing { observer: Text, span: Span }
@@ -27,8 +41,49 @@ pub data Progress { visits: List<ChosenVisit>, earned: List<Size>, met: Size }
 
 pub fn Progress.is_finished(self) -> Bool { @met == @earned.size }
 
+pub spec fn Square.was_watched(self, minute: Int) -> Bool {
+  any outing in @outings { outing.span.start <= minute < outing.span.end }
+}
+
+// What lies behind a Progress. Only claims use it.
+pub data Derivation { watched: Times, problem: Problem, picks: List<Size> }
+
+// Says that the progress is what a best choice among the square's valid minutes earns.
+pub spec fn Derivation.explains(self, progress: Progress, square: Square, now: Minute) -> Bool {
+  opaque
+  square.had_fair_watching(@watched, now)
+    and square.survey.poses(@problem, @watched)
+    and @problem.is_best(@picks)
+    and progress.met == @problem.met_by(@picks)
+    and progress.earned.sum() == @problem.minutes_by(@picks)
+}
+
+pub spec fn Square.had_fair_watching(self, watched: Times, now: Minute) -> Bool {
+  every minute: Int {
+    watched.has(minute) == (@was_watched(minute) and not @bad_weather.has(minute) and minute < now)
+  }
+}
+
 // Chooses among the visits that were made before `now`.
 pub fn Square.progress(self, now: Minute) -> Progress {
+  claim any derivation: Derivation { derivation.explains(result, self, now) }
+  claim every at, later in result.visits {
+    every earlier in result.visits[..at] {
+      later.date.day_number() - earlier.date.day_number() >= @survey.rules.days_apart
+    }
+  }
+
+  claim every visit in result.visits {
+    every minute: Int {
+      if visit.parts.has(minute) {
+        @was_watched(minute)
+          and not @bad_weather.has(minute)
+          and minute < now
+          and @survey.accepts(visit.date, minute)
+      }
+    }
+  }
+
   watched = @watched_before(now)
   problem = @survey.problem(watched)
   best = problem.best()
@@ -41,7 +96,42 @@ pub fn Square.progress(self, now: Minute) -> Progress {
     }
   })
 
-  Progress { visits: chosen, earned: best.tally.earned, met: problem.score(best.tally).met }
+  spec derivation = Derivation { watched, problem, picks: best.picks }
+  proof choice.tally_sums_to_minutes(problem, best.picks, best.tally, problem.goals.size)
+  progress = Progress {
+    visits: chosen,
+    earned: best.tally.earned,
+    met: problem.score(best.tally).met,
+  }
+
+  prove derivation.explains(progress, self, now)
+  progress
+}
+
+pub spec fn Progress.is_as_complete_as(self, other: Progress) -> Bool {
+  @met > other.met or (@met == other.met and @earned.sum() >= other.earned.sum())
+}
+
+pub proof fn another_outing_never_hurts(before: Square, after: Square, now: Minute) {
+  require after.survey == before.survey, after.bad_weather == before.bad_weather
+  require every outing in before.outings { after.outings.has(outing) }
+  claim if before.progress(now) returns former and after.progress(now) returns latest {
+    latest.is_as_complete_as(former)
+  } by {
+    more_watching_never_hurts(before, after, before.progress(now), after.progress(now), now)
+  }
+}
+
+// It makes no difference how many people watched each minute.
+pub proof fn companions_add_nothing(alone: Square, together: Square, now: Minute) {
+  require together.survey == alone.survey, together.bad_weather == alone.bad_weather
+  require every minute: Int { together.was_watched(minute) == alone.was_watched(minute) }
+  claim if alone.progress(now) returns one and together.progress(now) returns many {
+    many.met == one.met and many.earned.sum() == one.earned.sum()
+  } by {
+    more_watching_never_hurts(alone, together, alone.progress(now), together.progress(now), now)
+    more_watching_never_hurts(together, alone, together.progress(now), alone.progress(now), now)
+  }
 }
 
 // `valid` is the part of an outing that's in season, in a window and in good weather. `counted` is
@@ -59,6 +149,8 @@ pub fn Square.trimmed_outings(self, now: Minute) -> List<TrimmedOuting> {
 }
 
 internal fn Square.watched_before(self, now: Minute) -> Times {
+  claim @had_fair_watching(result, now)
+
   fair_watching(@outings.map(outing => outing.span), @bad_weather)
     .intersection(Times.between(first_minute, now))
 }
@@ -69,6 +161,8 @@ fn Survey.visit(self, order: Int, watched: Times) -> Visit {
 
 // There's a candidate for each session, in the same position, even if it earns nothing.
 internal fn Survey.problem(self, watched: Times) -> Problem {
+  claim @poses(result, watched)
+
   Problem {
     candidates: List.filled_by(@sessions.size, order => Candidate {
       order,
@@ -78,4 +172,19 @@ internal fn Survey.problem(self, watched: Times) -> Problem {
     goals: @rules.targets.map(target => target.minutes),
     days_apart: @rules.days_apart,
   }
+}
+
+pub spec fn Survey.poses(self, problem: Problem, watched: Times) -> Bool {
+  problem.goals == @rules.targets.map(target => target.minutes)
+    and problem.days_apart == @rules.days_apart
+    and problem.candidates.size == @sessions.size
+    and every order, candidate in problem.candidates {
+      candidate.order == order
+        and candidate.day == @sessions[order].date.day_number()
+        and not candidate.is_planned
+        and every at, target in @rules.targets {
+          candidate.minutes[at]
+            == earnings(watched, @sessions[order].target_hours[at], target.shortest_visit)
+        }
+    }
 }

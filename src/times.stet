@@ -70,10 +70,20 @@ pub fn Times.minutes(self) -> Size {
 
 // Goes through all the minutes before `end` one by one, and counts those that some span covers.
 pub spec fn covered_before(spans: [Span], end: Int) -> Int {
+  claim if spans.size == 0 { result == 0 }
   decreases end - first_minute
 
   if end <= first_minute { return 0 }
   covered_before(spans, end - 1) + if covers(spans, end - 1) { 1 } else { 0 }
+}
+
+// The same, for the minutes that are in both sets.
+pub spec fn shared_before(a: Times, b: Times, end: Int) -> Int {
+  claim result >= 0
+  decreases end - first_minute
+
+  if end <= first_minute { return 0 }
+  shared_before(a, b, end - 1) + if a.has(end - 1) and b.has(end - 1) { 1 } else { 0 }
 }
 
 pub fn Times.union(take self, other: Times) -> Times {

@@ -3,7 +3,7 @@
 
 import ./protocol { Target }
 import ./sessions { Session }
-import ./times { Span, Times, covers }
+import ./times { Span, Times, covered_before, covers, last_minute, shared_before }
 
 // `target_parts` has the minutes that count toward each target, in the protocol's order.
 pub data Visit { target_parts: List<Times> }
@@ -21,7 +21,7 @@ pub fn visit_in(session: Session, watched: Times, targets: [Target]) -> Visit {
   require session.target_hours.size == targets.size
   claim result.target_parts.size == targets.size
   claim every at, target in targets {
-    result.target_parts[at] == valid_part(watched, session.target_hours[at], target.shortest_visit)
+    is_valid_part(result.target_parts[at], watched, session.target_hours[at], target.shortest_visit)
   }
 
   Visit {
@@ -32,18 +32,35 @@ pub fn visit_in(session: Session, watched: Times, targets: [Target]) -> Visit {
   }
 }
 
-pub fn valid_part(watched: Times, hours: Times, shortest_visit: Int) -> Times {
-  spec is_long_enough = watched.intersection(hours).minutes() >= shortest_visit
-  claim every minute: Int {
-    result.has(minute) == (is_long_enough and watched.has(minute) and hours.has(minute))
-  }
+// Counts the watched minutes among the hours, each once, unless there are too few for a visit.
+pub spec fn earnings(watched: Times, hours: Times, shortest_visit: Int) -> Int {
+  count = shared_before(watched, hours, last_minute)
+  if count >= shortest_visit { count } else { 0 }
+}
+
+pub spec fn is_valid_part(part: Times, watched: Times, hours: Times, shortest_visit: Int) -> Bool {
+  covered_before(part.spans, last_minute) == earnings(watched, hours, shortest_visit)
+    and every minute: Int {
+      if part.has(minute) { watched.has(minute) and hours.has(minute) }
+    }
+}
+
+fn valid_part(watched: Times, hours: Times, shortest_visit: Int) -> Times {
+  claim is_valid_part(result, watched, hours, shortest_visit)
 
   part = watched.intersection(hours)
+  proof times.intersection_is_shared(watched, hours, part, last_minute)
   if part.minutes() >= shortest_visit { part } else { Times.of([]) }
 }
 
 // Returns the minutes that count toward at least one target.
-pub fn Visit.parts(self) -> Times { Times.of(@target_parts.flat_map(part => part.spans)) }
+pub fn Visit.parts(self) -> Times {
+  claim every minute: Int {
+    result.has(minute) == any part in @target_parts { part.has(minute) }
+  }
+
+  Times.of(@target_parts.flat_map(part => part.spans))
+}
 
 // Returns what the visit earns for each target.
 pub fn Visit.minutes(self) -> List<Size> { @target_parts.map(part => part.minutes()) }

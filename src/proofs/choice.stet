@@ -333,3 +333,50 @@ proof fn some_finalist_is_as_good(problem: Problem, frontiers: [List<Combination
     is_as_good_with(problem, finalist.picks, rival, all, [])
   }
 }
+
+// Says that the problems are the same, except that candidates may earn more in this one.
+pub spec fn Problem.improves_on(self, other: Problem) -> Bool {
+  @goals == other.goals
+    and @days_apart == other.days_apart
+    and @candidates.size == other.candidates.size
+    and every at, candidate in @candidates {
+      candidate.order == other.candidates[at].order
+        and candidate.day == other.candidates[at].day
+        and every target in 0..@goals.size {
+          candidate.minutes[target] >= other.candidates[at].minutes[target]
+        }
+    }
+}
+
+proof fn same_picks_earn_more(before: Problem, after: Problem, picks: [Size]) {
+  require after.improves_on(before), before.allows(picks)
+  claim after.allows(picks)
+  claim after.met_by(picks) >= before.met_by(picks)
+  claim after.minutes_by(picks) >= before.minutes_by(picks)
+
+  prove every target in 0..after.goals.size {
+    after.total(picks, target) >= before.total(picks, target)
+  }
+}
+
+pub proof fn tally_sums_to_minutes(problem: Problem, picks: [Size], tally: Tally, count: Size) {
+  require problem.adds_up(picks, tally), count <= problem.goals.size
+  claim tally.earned[..count].sum()
+    == range_list(0, count).sum(target => problem.earned_by(picks, target))
+
+  if count > 0 { tally_sums_to_minutes(problem, picks, tally, count - 1) }
+}
+
+// The picks that were best before are still allowed and earn no less, and the new best ones do at
+// least as well as those.
+pub proof fn best_never_worsens(before: Problem, after: Problem, former: [Size], picks: [Size]) {
+  require after.improves_on(before), before.allows(former), after.is_best(picks)
+  require every candidate in after.candidates { not candidate.is_planned }
+  claim after.met_by(picks) >= before.met_by(former)
+  claim after.met_by(picks) > before.met_by(former)
+    or after.minutes_by(picks) >= before.minutes_by(former)
+
+  same_picks_earn_more(before, after, former)
+  prove after.is_as_good(picks, former)
+  prove after.planned_in(picks) == 0 and after.planned_in(former) == 0
+}

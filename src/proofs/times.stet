@@ -26,3 +26,22 @@ proof fn lengths_count_minutes(spans: [Span], end: Int) {
     minute_is_in_one_span(spans, end)
   }
 }
+
+pub proof fn intersection_is_shared(a: Times, b: Times, both: Times, end: Int) {
+  require every minute: Int { both.has(minute) == (a.has(minute) and b.has(minute)) }
+  claim covered_before(both.spans, end) == shared_before(a, b, end)
+  decreases end - first_minute
+
+  if end > first_minute { intersection_is_shared(a, b, both, end - 1) }
+}
+
+pub proof fn more_minutes_share_more(fewer: Times, more: Times, other: Times, end: Int) {
+  require every minute: Int {
+    if fewer.has(minute) { more.has(minute) }
+  }
+
+  claim shared_before(fewer, other, end) <= shared_before(more, other, end)
+  decreases end - first_minute
+
+  if end > first_minute { more_minutes_share_more(fewer, more, other, end - 1) }
+}

@@ -1,0 +1,54 @@
+part of survey
+
+spec fn Square.extends(self, before: Square) -> Bool {
+  @survey == before.survey and @bad_weather == before.bad_weather and every minute: Int {
+    if before.was_watched(minute) { @was_watched(minute) }
+  }
+}
+
+proof fn more_watching_never_hurts(
+  before: Square,
+  after: Square,
+  former: Progress,
+  latest: Progress,
+  now: Minute,
+) {
+  require after.extends(before)
+  require any first: Derivation { first.explains(former, before, now) }
+  require any second: Derivation { second.explains(latest, after, now) }
+  claim latest.is_as_complete_as(former)
+
+  prove every first: Derivation {
+    every second: Derivation {
+      if first.explains(former, before, now) and second.explains(latest, after, now) {
+        latest.is_as_complete_as(former)
+      }
+    }
+  } by {
+    more_watching_improves(
+      before.survey, first.watched, second.watched, first.problem, second.problem,
+    )
+    choice.best_never_worsens(first.problem, second.problem, first.picks, second.picks)
+  }
+}
+
+proof fn more_watching_improves(
+  survey: Survey,
+  fewer: Times,
+  more: Times,
+  first: Problem,
+  second: Problem,
+) {
+  require every minute: Int {
+    if fewer.has(minute) { more.has(minute) }
+  }
+
+  require survey.poses(first, fewer), survey.poses(second, more)
+  claim second.improves_on(first)
+
+  prove every hours: Times {
+    times.shared_before(fewer, hours, last_minute) <= times.shared_before(more, hours, last_minute)
+  } by {
+    times.more_minutes_share_more(fewer, more, hours, last_minute)
+  }
+}
