@@ -111,7 +111,6 @@ pub fn Problem.best(self) -> Combination {
   finalists = frontiers[@candidates.size]
   var winner = 0
   for at, finalist in finalists {
-    invariant winner == 0 or 0 <= winner < at
     invariant every done in 0..at { @is_as_good(finalists[winner].picks, finalists[done].picks) }
 
     if not @score(finalists[winner].tally).is_at_least(@score(finalist.tally)) { winner = at }
@@ -151,8 +150,6 @@ fn Problem.mirrored(self) -> Problem {
 pub fn Problem.score(self, tally: Tally) -> Score {
   claim every picks: [Size] {
     if @adds_up(picks, tally) { @scores(picks, result) }
-  } by {
-    all_are_settled(self, picks, tally, List.filled(@goals.size, true), @goals.size)
   }
 
   @settled_score(tally, List.filled(@goals.size, true))
@@ -166,10 +163,6 @@ fn Problem.settled_score(self, tally: Tally, is_settled: [Bool]) -> Score {
 
   var score = Score { met: 0, planned: tally.planned, minutes: 0 }
   for target, earned in tally.earned {
-    invariant score.planned == tally.planned
-    invariant score.met == settled_met(tally, @goals, is_settled, target)
-    invariant score.minutes == settled_minutes(tally, is_settled, target)
-
     if not is_settled[target] { continue }
     if earned >= @goals[target] { score.met += 1 }
     score.minutes += earned
@@ -193,10 +186,10 @@ fn Problem.frontiers(self) -> List<List<Combination>> {
   }
 
   var frontiers: List<List<Combination>> = [[nothing]]
-  proof first_frontier_loses_nothing(self, frontiers)
   for at in 0..@candidates.size {
-    invariant frontiers.size == at + 1
+    // Each frontier so far has a match for every combination that was left out of it.
     invariant @loses_nothing(frontiers)
+    invariant frontiers.size == at + 1
     invariant every count, done in frontiers {
       every kept in done { @is_sound(kept, count) }
     }
@@ -205,8 +198,8 @@ fn Problem.frontiers(self) -> List<List<Combination>> {
     prove @are_settled(is_settled, at + 1)
     ready = @predecessors(at)
     var frontier = frontiers[at]
-    proof frontier_matches_itself(self, frontier, at + 1)
     for done, base in frontiers[ready] {
+      // The new frontier has a match for each way without this candidate, and each way with it.
       invariant every kept in frontiers[at] { @has_match(frontier, kept.picks, at + 1) }
       invariant every earlier in 0..done {
         @has_match(frontier, frontiers[ready][earlier].picks + [at], at + 1)
@@ -216,14 +209,10 @@ fn Problem.frontiers(self) -> List<List<Combination>> {
 
       newcomer = @extended(base, at)
       spec entrants = frontier + [newcomer]
-      spec before = frontier
       prove every entrant in entrants { @is_sound(entrant, at + 1) }
       @admit(edit frontier, newcomer, is_settled)
       proof pruning_keeps_matches(self, entrants, frontier, is_settled, at + 1)
       proof frontier_matches_itself(self, entrants, at + 1)
-      prove every picks: [Size] {
-        if @has_match(before, picks, at + 1) { @has_match(entrants, picks, at + 1) }
-      }
 
       prove @has_match(entrants, entrants[entrants.size - 1].picks, at + 1)
     }

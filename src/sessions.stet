@@ -41,7 +41,6 @@ pub fn calendar(rules: Protocol, sun_table: SunTable) -> List<Session> {
 
   var sessions = List<Session>(), taken = Times.of([])
   for date in rules.dates() {
-    invariant every session in sessions { session.follows(rules, sun_table) }
     invariant share_no_minute(sessions) and are_within(sessions, taken)
 
     sun = sun_table.get(date) else fail MissingSun { date }

@@ -174,6 +174,7 @@ internal fn Survey.problem(self, watched: Times) -> Problem {
   }
 }
 
+// Says that the problem has the protocol's goals, and just what each session's watching earns.
 pub spec fn Survey.poses(self, problem: Problem, watched: Times) -> Bool {
   problem.goals == @rules.targets.map(target => target.minutes)
     and problem.days_apart == @rules.days_apart

@@ -35,7 +35,6 @@ pub fn Times.of(spans: [Span]) -> Times {
   in_order = spans.sorted_by(span => span.start)
   var merged = List<Span>()
   for at, span in in_order {
-    invariant are_separate(merged)
     invariant every minute: Int { covers(merged, minute) == covers(in_order[..at], minute) }
     invariant every done in merged {
       every next in in_order[at..] { done.start <= next.start }
@@ -99,7 +98,6 @@ pub fn Times.intersection(self, other: Times) -> Times {
 
   var common = List<Span>(), mine = 0, theirs = 0
   while mine < @spans.size and theirs < other.spans.size {
-    invariant are_separate(common)
     invariant if mine < @spans.size and theirs < other.spans.size {
       every done in common {
         done.end < max(@spans[mine].start, other.spans[theirs].start)

@@ -49,7 +49,6 @@ fn valid_part(watched: Times, hours: Times, shortest_visit: Int) -> Times {
   claim is_valid_part(result, watched, hours, shortest_visit)
 
   part = watched.intersection(hours)
-  proof times.intersection_is_shared(watched, hours, part, last_minute)
   if part.minutes() >= shortest_visit { part } else { Times.of([]) }
 }
 

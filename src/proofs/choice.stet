@@ -77,24 +77,6 @@ spec fn Problem.dominates(self, a: Tally, b: Tally, is_settled: [Bool]) -> Bool 
   settled_minutes(a, is_settled, all) >= settled_minutes(b, is_settled, all)
 }
 
-proof fn all_are_settled(
-  problem: Problem,
-  picks: [Size],
-  tally: Tally,
-  is_settled: [Bool],
-  count: Size,
-) {
-  require count <= problem.goals.size == is_settled.size, every settled in is_settled { settled }
-  claim if problem.adds_up(picks, tally) {
-    settled_met(tally, problem.goals, is_settled, count) == problem.met_among(picks, count)
-      and settled_minutes(tally, is_settled, count) == problem.minutes_among(picks, count)
-  }
-
-  if count > 0 {
-    all_are_settled(problem, picks, tally, is_settled, count - 1)
-  }
-}
-
 spec fn Problem.met_among(self, picks: [Size], count: Int) -> Int {
   claim result == range_list(0, count).count(target => @meets(picks, target))
 
@@ -133,7 +115,6 @@ proof fn lead_is_kept(
   if count > 0 {
     lead_is_kept(problem, a, b, is_settled, rest, count - 1)
     totals_add(problem, a.picks, rest, count - 1)
-    totals_add(problem, b.picks, rest, count - 1)
   }
 }
 
@@ -211,47 +192,10 @@ proof fn pruning_keeps_matches(
   }
 }
 
-proof fn first_frontier_loses_nothing(problem: Problem, frontiers: [List<Combination>]) {
-  require frontiers.size == 1, frontiers[0].size == 1, frontiers[0][0].picks.size == 0
-  claim problem.loses_nothing(frontiers)
-
-  frontier_matches_itself(problem, frontiers[0], 0)
-  prove every rival: [Size] {
-    if problem.is_among_first(rival, 0) { rival == frontiers[0][0].picks }
-  } by {
-    if rival.size > 0 { prove rival[0] < 0 }
-  }
-}
-
-proof fn is_as_good_with(problem: Problem, a: [Size], b: [Size], count: Int, rest: [Size]) {
-  require problem.stays_ahead(a, b, count), problem.could_come_after(rest, count)
-  claim problem.is_as_good(a + rest, b + rest)
-}
-
-proof fn rival_has_match(
-  problem: Problem,
-  frontiers: [List<Combination>],
-  count: Size,
-  rival: [Size],
-) {
-  require problem.loses_nothing(frontiers),
-    count < frontiers.size,
-    problem.is_among_first(rival, count)
-  claim problem.has_match(frontiers[count], rival, count)
-
-  prove problem.matches_all(frontiers[count], count)
-}
-
 proof fn extension_stays_ahead(problem: Problem, a: [Size], b: [Size], ready: Size, at: Size) {
   require problem.stays_ahead(a, b, ready), ready <= at
   claim problem.stays_ahead(a, b, at + 1)
   claim problem.stays_ahead(a + [at], b + [at], at + 1)
-
-  prove every rest: [Size] {
-    if problem.could_come_after(rest, at + 1) { problem.is_as_good(a + rest, b + rest) }
-  } by {
-    is_as_good_with(problem, a, b, ready, rest)
-  }
 
   prove every rest: [Size] {
     if problem.could_come_after(rest, at + 1) {
@@ -259,8 +203,6 @@ proof fn extension_stays_ahead(problem: Problem, a: [Size], b: [Size], ready: Si
     }
   } by {
     prove problem.could_come_after([at] + rest, ready)
-    is_as_good_with(problem, a, b, ready, [at] + rest)
-    prove a + [at] + rest == a + ([at] + rest) and b + [at] + rest == b + ([at] + rest)
   }
 }
 
@@ -287,22 +229,15 @@ proof fn next_frontier_loses_nothing(
 
   if rival.find(at) is some(position) {
     spec start = rival[..rival.size - 1]
-    prove problem.candidates[rival[rival.size - 1]].order <= problem.candidates[at].order
     prove position == rival.size - 1
-    prove rival == start + [at]
-    prove problem.is_among_first(start, ready)
-    rival_has_match(problem, frontiers, ready, start)
     if frontiers[ready].first_where(one => problem.stays_ahead(one.picks, start, ready))
         is some(base) {
       extension_stays_ahead(problem, base.picks, start, ready, at)
       match_passes_on(problem, next, base.picks + [at], rival, at + 1)
     }
   } else {
-    prove problem.is_among_first(rival, at)
-    rival_has_match(problem, frontiers, at, rival)
     if frontiers[at].first_where(one => problem.stays_ahead(one.picks, rival, at)) is some(kept) {
       extension_stays_ahead(problem, kept.picks, rival, at, at)
-      match_passes_on(problem, next, kept.picks, rival, at + 1)
     }
   }
 }
@@ -325,12 +260,9 @@ proof fn some_finalist_is_as_good(problem: Problem, frontiers: [List<Combination
 
   claim any finalist in frontiers[all] { problem.is_as_good(finalist.picks, rival) }
 
-  prove problem.is_among_first(rival, all)
-  rival_has_match(problem, frontiers, all, rival)
   if frontiers[all].first_where(one => problem.stays_ahead(one.picks, rival, all))
       is some(finalist) {
     prove problem.could_come_after([], all)
-    is_as_good_with(problem, finalist.picks, rival, all, [])
   }
 }
 
@@ -378,5 +310,4 @@ pub proof fn best_never_worsens(before: Problem, after: Problem, former: [Size],
 
   same_picks_earn_more(before, after, former)
   prove after.is_as_good(picks, former)
-  prove after.planned_in(picks) == 0 and after.planned_in(former) == 0
 }

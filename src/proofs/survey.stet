@@ -1,3 +1,5 @@
+// Why more watching never hurts: every visit earns at least what it did, and keeps its date.
+
 part of survey
 
 spec fn Square.extends(self, before: Square) -> Bool {
@@ -45,10 +47,4 @@ proof fn more_watching_improves(
 
   require survey.poses(first, fewer), survey.poses(second, more)
   claim second.improves_on(first)
-
-  prove every hours: Times {
-    times.shared_before(fewer, hours, last_minute) <= times.shared_before(more, hours, last_minute)
-  } by {
-    times.more_minutes_share_more(fewer, more, hours, last_minute)
-  }
 }

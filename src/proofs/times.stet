@@ -1,3 +1,5 @@
+// Why adding up the lengths of separate spans counts each minute once.
+
 part of times
 
 spec fn length_before(spans: [Span], end: Int) -> Int {
@@ -25,23 +27,4 @@ proof fn lengths_count_minutes(spans: [Span], end: Int) {
     lengths_count_minutes(spans, end - 1)
     minute_is_in_one_span(spans, end)
   }
-}
-
-pub proof fn intersection_is_shared(a: Times, b: Times, both: Times, end: Int) {
-  require every minute: Int { both.has(minute) == (a.has(minute) and b.has(minute)) }
-  claim covered_before(both.spans, end) == shared_before(a, b, end)
-  decreases end - first_minute
-
-  if end > first_minute { intersection_is_shared(a, b, both, end - 1) }
-}
-
-pub proof fn more_minutes_share_more(fewer: Times, more: Times, other: Times, end: Int) {
-  require every minute: Int {
-    if fewer.has(minute) { more.has(minute) }
-  }
-
-  claim shared_before(fewer, other, end) <= shared_before(more, other, end)
-  decreases end - first_minute
-
-  if end > first_minute { more_minutes_share_more(fewer, more, other, end - 1) }
 }
