@@ -61,7 +61,7 @@ test "finished squares are listed, and then the dates left for the others" with 
       Finished: SK12
 
       SK13: 2 of 3 targets met; 1 more visit can finish it
-        Open dates:
+        Any one of these:
           Sun 2027-05-23  late dawn  120 min  within 04:29-07:59
           Mon 2027-05-24  late dawn  120 min  within 04:27-07:57
           Tue 2027-05-25  late dawn  120 min  within 04:26-07:56
@@ -75,7 +75,7 @@ test "finished squares are listed, and then the dates left for the others" with 
         One way:
           Sat 2027-05-22  dusk        45 min  within 20:06-22:06
           Sat 2027-05-29  late dawn  120 min  within 04:22-07:52
-        Open dates:
+        Each of these is part of some way, and needs at least:
           Sat 2027-05-22  dusk        45 min  within 20:06-22:06
           Sun 2027-05-23  late dawn  120 min  within 04:29-07:59
           Sun 2027-05-23  dusk        45 min  within 20:08-22:08

@@ -37,6 +37,20 @@ test "a target is done again if its visit blocks the last date for another" {
   expect summary(Outlook.of(square, clock(1, 0)).plan) == [(2, 1, 60), (9, 0, 60)]
 }
 
+test "a volunteer is never asked for less than the shortest visit that counts" {
+  square = square_of([target_of(dawn, 0, 1, 70, 45)], 1, [hours_of(0, 6, 7)])
+  expect summary(Outlook.of(square, clock(1, 0)).openings) == [(1, 0, 45)]
+}
+
+test "where past visits clash, each opening builds on its own, and the plan on just one" {
+  targets: List<Target> = [target_of(dawn, 0, 1, 90), target_of(dusk, 0, 2, 90)]
+  outlook = Outlook.of(square_of(targets, 1, [hours_of(0, 6, 7), hours_of(0, 17, 18)]), clock(1, 0))
+  expect summary(outlook.openings) == [(1, 0, 30), (2, 1, 30)]
+
+  // Keeping the dawn and keeping the dusk are equally good.
+  expect summary(outlook.plan).map(need => need.2).sorted() == [30, 90]
+}
+
 test "a visit that's under way can be topped up" {
   square = square_of([target_of(dawn, 0, 0, 90, 90)], 0, [hours_of(0, 5, 6)])
   expect Outlook.of(square, clock(0, 7)).plan[0].needs

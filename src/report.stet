@@ -61,13 +61,14 @@ pub fn remaining(atlas: Atlas, now: Minute) -> Text {
     outlook = Outlook.of(square, now)
     targets = square.survey.rules.targets
     others += "\n{heading(square, progress)}; {prospect(outlook, targets.size)}\n"
-    if outlook.plan.size > 1 {
+    if outlook.plan.size == 1 {
+      others += "  Any one of these:\n"
+    } else if outlook.plan.size > 1 {
       others += "  One way:\n{format_openings(outlook.plan, targets, atlas.clocks)}"
+      others += "  Each of these is part of some way, and needs at least:\n"
     }
 
-    if not outlook.openings.is_empty() {
-      others += "  Open dates:\n{format_openings(outlook.openings, targets, atlas.clocks)}"
-    }
+    others += format_openings(outlook.openings, targets, atlas.clocks)
   }
 
   names = if finished.is_empty() { "none" } else { finished.join(", ") }

@@ -21,6 +21,6 @@ B: 0 of 1 target met; no other target can still be met
 Finished: none
 
 B: 0 of 1 target met; 1 more visit can finish it
-  Open dates:
+  Any one of these:
     Thu 2020-04-02  dawn  60 min  within 07:00-08:39
 END
