@@ -18,3 +18,23 @@
 4. No other combination of a square's visits meets more targets than the chosen one.
 5. Adding another outing never makes a square less complete.
 6. No volunteer is sent out for nothing, and no square is given up while it can still be finished.
+
+## Other rules
+- "More complete" means more targets met, and then more minutes in total, counting none beyond a
+  target's length. So a new outing may change which targets are met, but never lowers how many.
+- Days apart are counted between dates: 1 and 8 April are 7 apart, whatever the hour. The rule holds
+  across seasons too.
+- A visit's minutes needn't be unbroken, or by one person, even for `shortest_visit`.
+- A window that runs past midnight belongs to the date of its sunrise or sunset. If it overlaps a
+  later date's window, the earlier date keeps the shared minutes.
+- A window can't run from a sunset to a sunrise. For the night, write one such as `sunset+60` to
+  `sunset+480`. Each end is at most 1,440 minutes from its sunrise or sunset.
+- A sunset that's earlier on the clock than its sunrise is after midnight. An empty sunrise or
+  sunset means that there is none, and the windows that need it stay shut on that date.
+- A square that can't be finished still gets dates for the most targets that it can meet.
+- The suggested way to finish has the fewest visits, but not always the fewest minutes. It may give
+  up a visit that's chosen today.
+- A local time that the clocks skip is refused, and one that they repeat needs an offset, as in
+  `2027-10-31 01:30+01:00`.
+- One bad row, an unknown square or a missing date in a sun table refuses the whole run.
+- Outings that end in the future get a warning on standard error.
