@@ -1,121 +1,187 @@
-// A slow, plain model of the rules, for generated squares. It works hour by hour, tries every
-// combination, and calls nothing of the library's. Only `World.square` does, to describe the same
-// square to it.
+// A slow, plain model of the rules, for generated squares. It works minute by minute, tries every
+// combination, and calls nothing of the library's.
 
-import ./protocol { Protocol }
-import ./samples { dawn, daylight, dusk, steady_sun, target_of }
-import ./survey { Outing, Square, Survey }
+import ./protocol { Target }
+import ./samples { clock, date_of }
 import ./times { Span, Times }
+import ./worlds { World, day_count, the_end }
 
-const day_count = 4
+// One chance to visit. `for_target` has the part of `minutes` that each target accepts.
+pub data Slot { day: Int, minutes: List<Int>, for_target: List<List<Int>> }
 
-pub type Day = Int where 0 <= it < day_count
-pub type Hours = Int where 1 <= it <= 4
-pub type HourOfDay = Int where 0 <= it < 24
+// What has been watched of a slot, and what's left, in good weather, for each target.
+pub data Chance { slot: Size, day: Int, watched: List<List<Int>>, left: List<List<Int>> }
 
-pub table Light | from: Int | to: Int {
-  dawn          | 5         | 8
-  dusk          | 17        | 19
-  daylight      | 6         | 18
+// A further visit is one that a volunteer has yet to make, or to go on with.
+pub data Stop { slot: Size, day: Int, earns: List<Int>, is_further: Bool }
+
+pub data Model { world: World, slots: List<Slot>, chances: List<Chance> }
+
+// Spells out the library's answers, to compare them with the model's.
+pub fn minutes_in(times: Times) -> List<Int> {
+  var minutes = List<Int>()
+  for span in times.spans {
+    for minute in span.start..span.end { minutes.push(minute) }
+  }
+
+  minutes
 }
 
-pub data Need { light: Light, days: (Day, Day), hours: Hours, is_one_visit: Bool }
+fn is_in(spans: [Span], minute: Int) -> Bool { spans.any(span => span.start <= minute < span.end) }
 
-// A stretch begins near a window, so that most of them matter.
-pub data Stretch { day: Day, near: Light, shift: Hours, hours: Hours, is_overnight: Bool }
-
-pub type Needs = List<Need> where 1 <= it.size <= 4
-
-pub data World { needs: Needs, days_apart: Day, outings: List<Stretch>, storm: Stretch? }
-
-// One chance to visit, in hours since the survey began.
-pub data Slot { day: Int, from: Int, to: Int }
-
-fn Stretch.from(self) -> Int { @day * 24 + @near.from + @shift - 3 }
-
-fn Stretch.to(self) -> Int {
-  @from() + @hours + if @is_overnight { 12 } else { 0 }
+fn open_spans(world: World, target: Target, day: Int) -> List<Span> {
+  if not target.seasons.any(season => season.first <= date_of(day) <= season.last) { return [] }
+  target.windows.filter_map(window => {
+    Span { start: try world.time_of(day, window.from), end: try world.time_of(day, window.to) }
+  })
 }
 
-fn Stretch.has(self, hour: Int) -> Bool { @from() <= hour < @to() }
-fn Stretch.span(self) -> Span { Span { start: @from() * 60, end: @to() * 60 } }
-
-pub fn World.square(self) -> Square {
-  targets = @needs.map(need => {
-    window = match need.light {
-      :dawn => dawn
-      :dusk => dusk
-      :daylight => daylight
+// Each unbroken run of a day's open minutes is a slot, less those that an earlier day has.
+fn slots_of(world: World) -> List<Slot> {
+  var slots = List<Slot>(), earlier = List<Span>()
+  for day in 0..day_count {
+    by_target = world.rules.targets.map(target => open_spans(world, target, day))
+    open = by_target.flat_map(spans => spans)
+    var run = List<Int>()
+    for minute in clock(day - 1, 0)..clock(day + 2, 0) {
+      if is_in(open, minute) {
+        if not is_in(earlier, minute) { run.push(minute) }
+      } else if not run.is_empty() {
+        for_target = by_target.map(spans => run.filter(one => is_in(spans, one)))
+        slots.push(Slot { day, minutes: run, for_target })
+        run = []
+      }
     }
 
-    (a, b) = need.days
-    target_of(
-      window,
-      min(a, b),
-      max(a, b),
-      need.hours * 60,
-      if need.is_one_visit { need.hours * 60 } else { 1 },
-    )
-  })
-
-  Square {
-    name: "",
-    survey: Frozen.of(Survey(Protocol { targets, days_apart: @days_apart }, steady_sun(day_count))),
-    outings: @outings.map(stretch => Outing { observer: "", span: stretch.span() }),
-    bad_weather: if @storm is some(storm) { Times.of([storm.span()]) } else { Times.of([]) },
-  }
-}
-
-fn Need.accepts(self, hour: Int) -> Bool {
-  (a, b) = @days
-  min(a, b) <= hour / 24 <= max(a, b) and @light.from <= hour % 24 < @light.to
-}
-
-// Lists each unbroken run of hours that some need accepts.
-pub fn World.slots(self) -> List<Slot> {
-  var slots = List<Slot>(), from = 0
-  for hour in 0..day_count * 24 {
-    if @needs.any(need => need.accepts(hour)) { continue }
-    if from < hour { slots.push(Slot { day: from / 24, from, to: hour }) }
-    from = hour + 1
+    earlier.append(open)
   }
 
   slots
 }
 
-// Lists every set of slots that are far enough apart.
-pub fn World.combinations(self) -> List<List<Slot>> {
-  var all: List<List<Slot>> = [[]]
-  for slot in @slots() {
-    allowed = all.filter(picked => picked.all(other => slot.day - other.day >= @days_apart))
-    all.append(allowed.map(picked => picked + [slot]))
+pub fn Model.new(world: World, now: Int) -> Model {
+  slots = slots_of(world)
+  chances = List.filled_by(slots.size, slot => {
+    fair =
+      slots[slot].for_target.map(minutes => minutes.filter(one => not is_in(world.storms, one)))
+    Chance {
+      slot,
+      day: slots[slot].day,
+      watched: fair.map(minutes => minutes.filter(one => one < now and is_in(world.outings, one))),
+      left: fair.map(minutes => minutes.filter(one => one >= now)),
+    }
+  })
+
+  Model { world, slots, chances }
+}
+
+// Returns what one visit earns from this many valid minutes.
+pub fn Model.earning(self, target: Int, minutes: Int) -> Int {
+  if minutes >= @world.rules.targets[target].shortest_visit { minutes } else { 0 }
+}
+
+// A further visit is watched in every minute that's left.
+pub fn Model.stop(self, chance: Chance, is_further: Bool) -> Stop {
+  earns = List.filled_by(@world.rules.targets.size, target => {
+    @earning(
+      target,
+      chance.watched[target].size + if is_further { chance.left[target].size } else { 0 },
+    )
+  })
+
+  Stop { slot: chance.slot, day: chance.day, earns, is_further }
+}
+
+// Lists every set of visits that are far enough apart, and each earn something.
+pub fn Model.combinations(self, may_go_out: Bool) -> List<List<Stop>> {
+  var all: List<List<Stop>> = [[]]
+  for chance in @chances {
+    var stops: List<Stop> = [@stop(chance, false)]
+    if may_go_out and chance.left.any(minutes => not minutes.is_empty()) {
+      stops.push(@stop(chance, true))
+    }
+
+    allowed =
+      all.filter(picked => picked.all(other => chance.day - other.day >= @world.rules.days_apart))
+    for stop in stops {
+      if stop.earns.sum() > 0 { all.append(allowed.map(picked => picked + [stop])) }
+    }
   }
 
   all
 }
 
-pub fn World.was_watched(self, hour: Int, now: Int) -> Bool {
-  hour < now and @outings.any(outing => outing.has(hour))
-}
-
-// Returns the needs that these slots meet, and the minutes that they earn.
-pub fn World.score(self, picked: [Slot], is_watched: fn(Int) -> Bool) -> (Int, Int) {
+// Returns the targets that these visits meet, and the minutes that they earn.
+pub fn Model.score(self, stops: [Stop]) -> (Int, Int) {
   var met = 0, minutes = 0
-  for need in @needs {
-    var total = 0
-    for slot in picked {
-      var hours = 0
-      for hour in slot.from..slot.to {
-        is_stormy = @storm is some(storm) and storm.has(hour)
-        if need.accepts(hour) and is_watched(hour) and not is_stormy { hours += 1 }
-      }
-
-      if hours >= need.hours or not need.is_one_visit { total += hours }
-    }
-
-    if total >= need.hours { met += 1 }
-    minutes += 60 * min(total, need.hours)
+  for at, target in @world.rules.targets {
+    total = stops.sum(stop => stop.earns[at])
+    if total >= target.minutes { met += 1 }
+    minutes += min(total, target.minutes)
   }
 
   (met, minutes)
+}
+
+// Lists the combinations that meet the most targets, in the fewest further visits.
+pub fn Model.shortest_ways(self) -> List<List<Stop>> {
+  ranked =
+    @combinations(true).map(way => ((@score(way).0, -way.count(stop => stop.is_further)), copy way))
+  best = ranked.map(one => one.0).max() else panic("choosing nothing is a way")
+  ranked.filter(one => one.0 == best).map(one => copy one.1)
+}
+
+pub fn Model.chance_at(self, minute: Int) -> Chance {
+  @chances[@slots.find_where(slot => slot.minutes.has(minute)) else panic("that's in no slot")]
+}
+
+type Hard =
+  | past_midnight
+  | lost_to_an_earlier_date
+  | split_by_an_earlier_date
+  | no_sunset
+  | too_short
+  | visits_clash
+  | three_visits_made
+  | visit_under_way
+  | two_further_visits
+  | three_further_visits
+
+fn Model.has(self, hard: Hard) -> Bool {
+  way = @shortest_ways()[0]
+  further = way.filter(stop => stop.is_further)
+  match hard {
+    :past_midnight => @slots.any(slot => slot.minutes.has(clock(slot.day + 1, 0)))
+    :lost_to_an_earlier_date => @slots.any(slot => {
+      @slots.any(other => other.day < slot.day and other.minutes.last() == slot.minutes[0] - 1)
+    })
+    :split_by_an_earlier_date => @slots.any(slot => {
+      slot.minutes.last() != slot.minutes[0] + slot.minutes.size - 1
+    })
+    :no_sunset => @world.suns.any(sun => sun.sunset is none)
+    :too_short => @chances.any(chance => {
+      chance.watched.map(minutes => Int(minutes.size)) != @stop(chance, false).earns
+    })
+    :visits_clash => @chances.count(chance => @stop(chance, false).earns.sum() > 0)
+      > (@combinations(false).map(stops => stops.size).max() else 0)
+    :three_visits_made => @combinations(false).any(stops => stops.size >= 3)
+    :visit_under_way => further.any(stop => {
+      @chances[stop.slot].watched.any(minutes => not minutes.is_empty())
+    })
+    :two_further_visits => further.size == 2
+    :three_further_visits => further.size >= 3
+  }
+}
+
+test "the generated worlds keep coming to the hard cases" {
+  var counts = Map.of(Hard.all, hard => (hard, 0))
+  for seed in 0..400 {
+    world = World.drawn(u64(seed))
+    model = Model(world, if seed % 4 == 0 { the_end } else { world.now })
+    for hard in Hard.all {
+      if model.has(hard) { counts.increment(hard) }
+    }
+  }
+
+  expect counts.filter((_, count) => count < 16) == Map()
 }

@@ -1,8 +1,9 @@
-import ./model { Day, HourOfDay, Slot, World }
+import ./model { Model }
 import ./protocol { Protocol, Target }
 import ./samples { clock, dawn, dusk, hours_of, steady_sun, target_of }
 import ./survey { Outing, Survey }
 import ./times { Span }
+import ./worlds { World }
 
 fn square_of(take targets: List<Target>, days_apart: Size, outings: [Span]) -> Square {
   Square {
@@ -58,30 +59,18 @@ test "a visit that's under way can be topped up" {
   expect Outlook.of(square, clock(0, 7, 31)) == Outlook { reachable: 0, plan: [], openings: [] }
 }
 
-test "the outlook agrees with the model" (world: World, today: Day, hour: HourOfDay) {
-  now = today * 24 + hour
+test "the outlook agrees with the model" (seed: u32) {
+  world = World.from_seed(seed)
+  now = world.now
+  (outlook, model) = (Outlook.of(world.square(), now), Model(world, now))
+  ways = model.shortest_ways()
+  expect outlook.reachable == model.score(ways[0]).0
+  expect outlook.plan.size == ways[0].count(stop => stop.is_further)
 
-  // Each way has its targets met, minus the number of its further visits, and those visits.
-  var ways = List<((Int, Int), List<Slot>)>()
-  for picked in world.combinations() {
-    for further in [picked.filter(slot => slot.to > now), picked.filter(slot => slot.from >= now)] {
-      (met, _) = world.score(picked, at => {
-        world.was_watched(at, now) or (at >= now and further.any(slot => slot.from <= at < slot.to))
-      })
-
-      ways.push(((met, -further.size), further))
-    }
-  }
-
-  best = ways.map(way => way.0).max() else panic("choosing nothing is a way")
-  useful = world.slots().filter(slot => ways.any(way => way.0 == best and way.1.has(slot)))
-
-  outlook = Outlook.of(world.square(), now * 60)
-  expect (Int(outlook.reachable), -outlook.plan.size) == best
-  expect outlook.openings.size == useful.size
-  for at, slot in useful {
-    expect slot.from * 60 <= outlook.openings[at].needs[0].hours.spans[0].start < slot.to * 60
-  }
+  useful = Set.of(ways.flat_map(way => way.filter(stop => stop.is_further).map(stop => stop.slot)))
+  expect outlook.openings.map(
+    opening => model.chance_at(opening.needs[0].hours.spans[0].start).slot
+  ) == useful.keys().sorted()
 }
 
 // Sends a volunteer out for just the minutes that each opening asks for.
@@ -102,12 +91,9 @@ fn after_making(take square: Square, openings: [Opening], now: Minute) -> Square
   square
 }
 
-test "volunteers who do what's asked get what's promised" (
-  world: World,
-  today: Day,
-  hour: HourOfDay,
-) {
-  (square, now) = (world.square(), clock(today, hour, each(0, 17)))
+test "volunteers who do what's asked get what's promised" (seed: u32) {
+  world = World.from_seed(seed)
+  (square, now) = (world.square(), world.now)
   outlook = Outlook.of(square, now)
   expect after_making(square, outlook.plan, now).progress(last_minute).met == outlook.reachable
   expect (outlook.plan + outlook.openings).all(opening => not opening.needs.is_empty())

@@ -1,6 +1,8 @@
+import ./model { Model, minutes_in }
 import ./protocol { Sun, Target }
 import ./samples { clock, date_of, dawn, daylight, dusk, hours_of, steady_sun, target_of }
 import ./times { Span }
+import ./worlds { World }
 
 fn spans_of(take targets: List<Target>, sun_table: SunTable) -> List<Span> {
   calendar(Protocol { targets, days_apart: 0 }, sun_table).flat_map(session => session.hours.spans)
@@ -40,5 +42,15 @@ test "a date with no sunset has no dusk" {
 test "the sun table has to cover every season" {
   expect spans_of([target_of(dawn, 0, 5)], steady_sun(3)) fails MissingSun {
     date: Date { day: 4, .. },
+  }
+}
+
+test "the calendar agrees with the model" (seed: u32) {
+  world = World.from_seed(seed)
+  (sessions, slots) = (world.square().survey.sessions, Model(world, 0).slots)
+  expect sessions.map(session => session.date) == slots.map(slot => date_of(slot.day))
+  for at, slot in slots {
+    expect minutes_in(sessions[at].hours) == slot.minutes
+    expect sessions[at].target_hours.map(hours => minutes_in(hours)) == slot.for_target
   }
 }

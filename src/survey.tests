@@ -1,38 +1,65 @@
 import time
-import ./model { Day, HourOfDay, Stretch, World }
-import ./samples { clock, dawn, hours_of, steady_sun, target_of }
+import ./model { Model, minutes_in }
+import ./samples { clock, date_of, dawn, hours_of, steady_sun, target_of }
+import ./worlds { World, the_end }
 
-test "progress agrees with the model" (world: World, today: Day, hour: HourOfDay) {
-  now = each(today * 24 + hour, 999)
-  progress = world.square().progress(now * 60)
-  scores = world.combinations().map(picked => world.score(picked, at => world.was_watched(at, now)))
+test "progress agrees with the model" (seed: u32) {
+  world = World.from_seed(seed)
+  now = each(world.now, the_end)
+  (progress, model) = (world.square().progress(now), Model(world, now))
+  scores = model.combinations(false).map(stops => model.score(stops))
   expect scores.max() == (Int(progress.met), progress.earned.sum())
 }
 
-test "chosen visits are far enough apart, and hold the minutes that are reported" (world: World) {
-  progress = world.square().progress(clock(9, 0))
+test "chosen visits are far enough apart, and hold the minutes that are reported" (seed: u32) {
+  world = World.from_seed(seed)
+  progress = world.square().progress(the_end)
   for at, later in progress.visits {
     for earlier in progress.visits[..at] {
-      expect time.days_between(earlier.date, later.date) >= world.days_apart
+      expect time.days_between(earlier.date, later.date) >= world.rules.days_apart
       expect earlier.parts.intersection(later.parts).is_empty()
     }
   }
 
-  for target, need in world.needs {
-    total = progress.visits.sum(visit => visit.minutes[target])
-    expect progress.earned[target] == min(total, need.hours * 60)
+  for at, target in world.rules.targets {
+    total = progress.visits.sum(visit => visit.minutes[at])
+    expect progress.earned[at] == min(total, target.minutes)
   }
 }
 
-test "another outing never makes a square less complete" (world: World, another: Stretch) {
-  before = world.square().progress(clock(9, 0))
-  after = World { ..world, outings: world.outings + [another] }.square().progress(clock(9, 0))
-  expect (after.met, after.earned.sum()) >= (before.met, before.earned.sum())
+test "each chosen visit is all that was watched of one of the model's slots" (seed: u32) {
+  world = World.from_seed(seed)
+  model = Model(world, the_end)
+  for visit in world.square().progress(the_end).visits {
+    chance = model.chance_at(visit.parts.spans[0].start)
+    expect visit.date == date_of(chance.day)
+    expect visit.minutes.map(minutes => Int(minutes)) == model.stop(chance, false).earns
+
+    var counted = Set<Int>()
+    for target, minutes in chance.watched {
+      if model.earning(target, minutes.size) > 0 { counted.extend(minutes) }
+    }
+
+    expect minutes_in(visit.parts) == counted.keys().sorted()
+  }
 }
 
-test "a companion on every outing changes nothing, and nor does their order" (world: World) {
+test "another outing never makes a square less complete" (seed: u32) {
+  world = World.from_seed(seed)
+  square = world.square()
+  after = square.progress(the_end)
+  for at in 0..square.outings.size {
+    var fewer = copy square
+    fewer.outings.remove(at)
+    before = fewer.progress(the_end)
+    expect (after.met, after.earned.sum()) >= (before.met, before.earned.sum())
+  }
+}
+
+test "a companion on every outing changes nothing, and nor does their order" (seed: u32) {
+  world = World.from_seed(seed)
   in_pairs = World { ..world, outings: world.outings.reversed() + world.outings }
-  expect in_pairs.square().progress(clock(9, 0)) == world.square().progress(clock(9, 0))
+  expect in_pairs.square().progress(the_end) == world.square().progress(the_end)
 }
 
 test "an outing is split into what's valid and what's counted" {
