@@ -80,16 +80,15 @@ pub fn Model.earning(self, target: Int, minutes: Int) -> Int {
   if minutes >= @world.rules.targets[target].shortest_visit { minutes } else { 0 }
 }
 
+// Returns the visit after it has been watched for this many more minutes for each target.
+pub fn Model.stop_after(self, chance: Chance, more: [Int]) -> Stop {
+  earns = List.filled_by(more.size, at => @earning(at, chance.watched[at].size + more[at]))
+  Stop { slot: chance.slot, day: chance.day, earns, is_further: more.sum() > 0 }
+}
+
 // A further visit is watched in every minute that's left.
 pub fn Model.stop(self, chance: Chance, is_further: Bool) -> Stop {
-  earns = List.filled_by(@world.rules.targets.size, target => {
-    @earning(
-      target,
-      chance.watched[target].size + if is_further { chance.left[target].size } else { 0 },
-    )
-  })
-
-  Stop { slot: chance.slot, day: chance.day, earns, is_further }
+  @stop_after(chance, chance.left.map(minutes => if is_further { Int(minutes.size) } else { 0 }))
 }
 
 // Lists every set of visits that are far enough apart, and each earn something.
@@ -129,6 +128,20 @@ pub fn Model.shortest_ways(self) -> List<List<Stop>> {
     @combinations(true).map(way => ((@score(way).0, -way.count(stop => stop.is_further)), copy way))
   best = ranked.map(one => one.0).max() else panic("choosing nothing is a way")
   ranked.filter(one => one.0 == best).map(one => copy one.1)
+}
+
+// Counts up to the fewest minutes of this chance that meet each target, beside the way's other
+// visits. That's 0 if there are too few left.
+pub fn Model.least_minutes(self, chance: Chance, way: [Stop]) -> List<Int> {
+  List.filled_by(@world.rules.targets.size, at => {
+    others = way.sum(stop => if stop.slot == chance.slot { 0 } else { stop.earns[at] })
+    for more in 0..=chance.left[at].size {
+      earned = others + @earning(at, chance.watched[at].size + more)
+      if earned >= @world.rules.targets[at].minutes { return more }
+    }
+
+    0
+  })
 }
 
 pub fn Model.chance_at(self, minute: Int) -> Chance {

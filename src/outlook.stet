@@ -103,7 +103,10 @@ fn Forecast.plan(self, picks: [Size]) -> List<Opening> {
     )
     shares = @shares(visit, others)
     plan.push(@opening(visit, shares))
-    visits[at].minutes = shares
+
+    // A visit that's under way keeps what it has earned, however little more is asked of it.
+    so_far = @square.survey.visit(visit.order, @watched).minutes()
+    visits[at].minutes = List.filled_by(shares.size, target => max(shares[target], so_far[target]))
   }
 
   plan.reversed()

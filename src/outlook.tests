@@ -1,6 +1,6 @@
-import ./model { Model }
-import ./protocol { Protocol, Target }
-import ./samples { clock, dawn, dusk, hours_of, steady_sun, target_of }
+import ./model { Chance, Model, minutes_in }
+import ./protocol { Edge, Protocol, Target, Window }
+import ./samples { clock, date_of, dawn, dusk, hours_of, steady_sun, target_of }
 import ./survey { Outing, Survey }
 import ./times { Span }
 import ./worlds { World }
@@ -59,6 +59,15 @@ test "a visit that's under way can be topped up" {
   expect Outlook.of(square, clock(0, 7, 31)) == Outlook { reachable: 0, plan: [], openings: [] }
 }
 
+test "the plan doesn't ask again for what a later date's visit has already earned" {
+  // This opens at 07:00 on the date before, so day 1's visit is under way before day 0's dusk.
+  vigil = Window { from: Edge { event: :sunrise, offset: -1380 }, to: Edge { event: :sunrise } }
+  either = Target { ..target_of(dusk, 0, 1), windows: [dusk, vigil] }
+  square =
+    square_of([target_of(dusk, 0, 0), target_of(dawn, 1, 1), either], 1, [hours_of(0, 10, 11)])
+  expect summary(Outlook.of(square, clock(0, 12)).plan) == [(0, 0, 60), (1, 1, 60)]
+}
+
 test "the outlook agrees with the model" (seed: u32) {
   world = World.from_seed(seed)
   now = world.now
@@ -71,6 +80,68 @@ test "the outlook agrees with the model" (seed: u32) {
   expect outlook.openings.map(
     opening => model.chance_at(opening.needs[0].hours.spans[0].start).slot
   ) == useful.keys().sorted()
+}
+
+// Finds the opening's slot, and checks that it has that date and offers all the hours that are
+// left.
+fn chance_for(model: Model, opening: Opening) -> Chance {
+  chance = model.chance_at(opening.needs[0].hours.spans[0].start)
+  expect opening.date == date_of(chance.day)
+  expect opening.needs.map(need => need.target)
+    == Set.of(opening.needs.map(need => need.target)).keys()
+  for need in opening.needs {
+    expect minutes_in(need.hours) == chance.left[need.target]
+    expect 0 < need.minutes <= need.hours.minutes()
+  }
+
+  chance
+}
+
+// Returns the minutes that the opening asks for each target.
+fn asked(model: Model, opening: Opening) -> List<Int> {
+  var minutes = List.filled(model.world.rules.targets.size, 0)
+  for need in opening.needs { minutes[need.target] = need.minutes }
+  minutes
+}
+
+test "each listed date asks for minutes that some shortest way needs, and no way needs fewer" (
+  seed: u32,
+) {
+  world = World.from_seed(seed)
+  model = Model(world, world.now)
+  ways = model.shortest_ways()
+  for opening in Outlook.of(world.square(), world.now).openings {
+    chance = chance_for(model, opening)
+    choices = ways
+      .filter(way => way.has(model.stop(chance, true)))
+      .map(way => model.least_minutes(chance, way))
+    expect choices.has(asked(model, opening))
+    expect choices.map(minutes => minutes.sum()).min() == asked(model, opening).sum()
+  }
+}
+
+test "the plan is a shortest way, from which no minute can be spared" (seed: u32) {
+  world = World.from_seed(seed)
+  model = Model(world, world.now)
+  plan = Outlook.of(world.square(), world.now).plan
+  chances = plan.map(opening => chance_for(model, opening))
+  expect model.shortest_ways().any(way => {
+    if way.filter(stop => stop.is_further) != chances.map(chance => model.stop(chance, true)) {
+      return false
+    }
+
+    var cut = way.filter(stop => not stop.is_further)
+    for at, opening in plan {
+      cut.push(model.stop_after(chances[at], asked(model, opening)))
+    }
+
+    var is_tight = model.score(cut).0 == model.score(way).0
+    for at, opening in plan {
+      if model.least_minutes(chances[at], cut) != asked(model, opening) { is_tight = false }
+    }
+
+    is_tight
+  })
 }
 
 // Sends a volunteer out for just the minutes that each opening asks for.

@@ -155,7 +155,7 @@ internal fn Square.watched_before(self, now: Minute) -> Times {
     .intersection(Times.between(first_minute, now))
 }
 
-fn Survey.visit(self, order: Int, watched: Times) -> Visit {
+internal fn Survey.visit(self, order: Int, watched: Times) -> Visit {
   visit_in(@sessions[order], watched, @rules.targets)
 }
 
