@@ -77,3 +77,22 @@ test "an outing is split into what's valid and what's counted" {
     == [[hours_of(1, 7, 8)], [hours_of(2, 6, 8)], [], []]
   expect trimmed.map(one => one.counted.minutes()) == [0, 120, 0, 0]
 }
+
+test "each outing is trimmed to the model's valid minutes, and to those of the chosen visits" (
+  seed: u32,
+) {
+  world = World.from_seed(seed)
+  now = each(world.now, the_end)
+  square = world.square()
+  valid = Set.of(Model(world, now).chances.flat_map(chance => chance.watched.flat_map(all => all)))
+  counted = Set.of(square.progress(now).visits.flat_map(visit => minutes_in(visit.parts)))
+
+  trimmed = square.trimmed_outings(now)
+  expect trimmed.map(one => one.outing.span) == world.outings.sorted_by(span => span.start)
+  for one in trimmed {
+    whole = minutes_in(Times.of([one.outing.span]))
+    expect minutes_in(one.valid) == whole.filter(minute => valid.has(minute))
+    expect minutes_in(one.counted) == whole.filter(minute => counted.has(minute))
+    expect one.counted.without(one.valid).is_empty()
+  }
+}
