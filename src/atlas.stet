@@ -133,18 +133,17 @@ fn Reader.sun_tables(self, text: Str) -> Map<Text, SunTable> {
 }
 
 fn Reader.sun(self, row: SunRow) -> Sun {
-  var sun = Sun {
-    sunrise: @sun_time(row.date, row.sunrise),
-    sunset: @sun_time(row.date, row.sunset),
+  sunrise = @sun_time(row.date, row.sunrise)
+
+  // In a northern summer the sun may set after midnight. That's settled before the time is read,
+  // since the clocks may skip it on the row's date and not on the next.
+  var sets_on = row.date
+  if sunrise is some(rises) and local_time.is_before("{row.date} {row.sunset}", rises, @clocks) {
+    sets_on = row.date.plus_days(1)
+      else fail BadRow { message: "the sunset is after the year 9999" }
   }
 
-  // In a northern summer the sun may set after midnight.
-  if sun.sunrise is some(rises) and sun.sunset is some(sets) and sets < rises {
-    next = row.date.plus_days(1) else fail BadRow { message: "the sunset is after the year 9999" }
-    sun.sunset = @sun_time(next, row.sunset)
-  }
-
-  sun
+  Sun { sunrise, sunset: @sun_time(sets_on, row.sunset) }
 }
 
 fn Reader.sun_time(self, date: Date, cell: Str) -> SunMinute? {

@@ -1,6 +1,8 @@
 import tasks
 import ./outlook { Outlook }
 import ./samples { clock, hours_of }
+import ./world_files { Week }
+import ./worlds { World, the_end }
 
 const protocol_text = """
   \{"time_zone": "UTC", "squares": ["A", "B"], "days_apart": 0,
@@ -35,6 +37,48 @@ test "a square may have its own sun table, in which the sun sets after midnight"
 
 test "empty cells mean that the sun neither rises nor sets" {
   expect Atlas.parse(files_with(sun: "B,1970-01-01,,")).squares[1].survey.sessions.is_empty()
+}
+
+test "a sunset after midnight may be at a time that its own date's clocks skip or repeat" {
+  (date, sunset) = each(("2027-03-28", "2027-03-29T00:30Z"), ("2027-10-31", "2027-11-01T01:30Z"))
+  files = Files {
+    ..files_with(),
+    protocol: protocol_text.replace("UTC", "Europe/London").replace("1970-01-01", date),
+    sun: "square,date,sunrise,sunset\n,{date},03:00,01:30\n",
+  }
+
+  atlas = Atlas.parse(files)
+  expect atlas.squares[0].survey.sessions[0].hours.spans[0].end
+    == local_time.parse(sunset, atlas.clocks)
+}
+
+fn moved(times: Times, minutes: Int) -> Times {
+  Times.of(times.spans.map(span => Span { start: span.start + minutes, end: span.end + minutes }))
+}
+
+test "a clock change alters nothing but the times that are written" (seed: u32, week: Week) {
+  world = World.from_seed(seed)
+  atlas = Atlas.parse(week.files(world))
+  (parsed, plain, start) = (atlas.squares[0], world.square(), week.start())
+
+  expect parsed.bad_weather == moved(plain.bad_weather, start)
+  expect parsed.outings.map(outing => (outing.span.start - start, outing.span.end - start))
+    == world.outings.map(span => (Int(span.start), Int(span.end)))
+  expect parsed.survey.sessions.size == plain.survey.sessions.size
+  for at, session in plain.survey.sessions {
+    (found, day) = (parsed.survey.sessions[at], session.date.day_number())
+    expect found.date == week.date(day)
+    expect found.target_hours == session.target_hours.map(hours => moved(hours, start))
+    expect local_time.format_hours(found.hours, found.date, atlas.clocks)
+      == session.hours.spans
+        .map(span => "{week.reported(span.start, day)}-{week.reported(span.end, day)}")
+        .join(", ")
+  }
+
+  expect parsed.progress(start + the_end).earned == plain.progress(the_end).earned
+  expect Outlook.of(parsed, start + world.now).openings.map(one => (one.date, one.needs[0].minutes))
+    == Outlook.of(plain, world.now).openings
+      .map(one => (week.date(one.date.day_number()), one.needs[0].minutes))
 }
 
 fn refusal(files: Files) -> Text {

@@ -26,6 +26,16 @@ pub fn parse(text: Str, clocks: Zone) -> Minute {
   minute_of(moment)
 }
 
+// Says whether a time is before `minute`. If the clocks skip or repeat it, this goes by what they
+// show. It's false for a text that isn't a time.
+pub fn is_before(text: Str, minute: Minute, clocks: Zone) -> Bool {
+  parsed = zone.parse_iso8601(text) else return false
+  moment = Moment.from_seconds(minute * 60)
+  if parsed.moment_in(clocks) is :unique(only) { return only < moment }
+  (shown, other) = (parsed.local_time(), clocks.to_local(moment))
+  shown.date.at(shown.time) < other.date.at(other.time)
+}
+
 pub fn minute_of(moment: Moment) -> Minute { moment.ms().floor_div(60_000) }
 
 pub fn date_of(minute: Minute, clocks: Zone) -> Date {
