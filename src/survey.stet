@@ -1,11 +1,11 @@
 // The library's entry point: describe a Square, and ask for its progress.
 
 import time { Date }
-import ./choice { Candidate, Problem }
-import ./protocol { Protocol, SunTable }
+import ./choice { Candidate, Problem, Tally }
+import ./protocol { Protocol, SunTable, Target }
 import ./sessions { Session, calendar, share_no_minute }
 import ./times { Minute, Span, Times, first_minute, last_minute }
-import ./visits { Visit, earnings, fair_watching, visit_in }
+import ./visits { Visit, earnings, fair_watching, is_earning, visit_in }
 
 part proofs/survey
 
@@ -41,6 +41,37 @@ pub data Progress { visits: List<ChosenVisit>, earned: List<Size>, met: Size }
 
 pub fn Progress.is_finished(self) -> Bool { @met == @earned.size }
 
+// Adds up what the listed visits earn for one target.
+pub spec fn Progress.listed_minutes(self, target: Int) -> Int {
+  @visits.sum(visit => visit.minutes.get(target) else 0)
+}
+
+// Says that the score is just what the listed visits earn, target by target.
+pub spec fn Progress.adds_up(self, targets: [Target]) -> Bool {
+  @earned.size == targets.size
+    and (every at, target in targets { @earned[at] == min(@listed_minutes(at), target.minutes) })
+    and @met == range_list(0, targets.size).count(at => @meets(targets, at))
+}
+
+pub spec fn Progress.meets(self, targets: [Target], at: Int) -> Bool {
+  targets.get(at) is some(target) and @listed_minutes(at) >= target.minutes
+}
+
+// Says that the visit has the date of the session at `order`, and all that its watching earns.
+pub spec fn Survey.yields(self, visit: ChosenVisit, order: Int, watched: Times) -> Bool {
+  session = @sessions.get(order) else return false
+  visit.date == session.date
+    and visit.minutes.size == @rules.targets.size
+    and (every at, target in @rules.targets {
+      visit.minutes[at] == earnings(watched, session.target_hours[at], target.shortest_visit)
+    })
+    and every minute: Int {
+      visit.parts.has(minute) == any at, target in @rules.targets {
+        is_earning(minute, watched, session.target_hours[at], target.shortest_visit)
+      }
+    }
+}
+
 pub spec fn Square.was_watched(self, minute: Int) -> Bool {
   any outing in @outings { outing.span.start <= minute < outing.span.end }
 }
@@ -48,12 +79,14 @@ pub spec fn Square.was_watched(self, minute: Int) -> Bool {
 // What lies behind a Progress. Only claims use it.
 pub data Derivation { watched: Times, problem: Problem, picks: List<Size> }
 
-// Says that the progress is what a best choice among the square's valid minutes earns.
+// Says that the progress lists a best choice among the square's valid minutes, and what that earns.
 pub spec fn Derivation.explains(self, progress: Progress, square: Square, now: Minute) -> Bool {
   opaque
   square.had_fair_watching(@watched, now)
     and square.survey.poses(@problem, @watched)
     and @problem.is_best(@picks)
+    and progress.visits.size == @picks.size
+    and (every at, pick in @picks { square.survey.yields(progress.visits[at], pick, @watched) })
     and progress.met == @problem.met_by(@picks)
     and progress.earned.sum() == @problem.minutes_by(@picks)
 }
@@ -67,6 +100,7 @@ pub spec fn Square.had_fair_watching(self, watched: Times, now: Minute) -> Bool 
 // Chooses among the visits that were made before `now`.
 pub fn Square.progress(self, now: Minute) -> Progress {
   claim any derivation: Derivation { derivation.explains(result, self, now) }
+  claim result.adds_up(@survey.rules.targets)
   claim every at, later in result.visits {
     every earlier in result.visits[..at] {
       later.date.day_number() - earlier.date.day_number() >= @survey.rules.days_apart
@@ -87,16 +121,10 @@ pub fn Square.progress(self, now: Minute) -> Progress {
   watched = @watched_before(now)
   problem = @survey.problem(watched)
   best = problem.best()
-  chosen = best.picks.map(pick => {
-    visit = @survey.visit(pick, watched)
-    ChosenVisit {
-      date: @survey.sessions[pick].date,
-      parts: visit.parts(),
-      minutes: visit.minutes(),
-    }
-  })
+  chosen = best.picks.map(pick => @survey.chosen_visit(pick, watched))
 
   spec derivation = Derivation { watched, problem, picks: best.picks }
+  spec tally = best.tally
   proof choice.tally_sums_to_minutes(problem, best.picks, best.tally, problem.goals.size)
   progress = Progress {
     visits: chosen,
@@ -104,8 +132,17 @@ pub fn Square.progress(self, now: Minute) -> Progress {
     met: problem.score(best.tally).met,
   }
 
+  proof listed_visits_add_up(@survey, derivation, tally, progress)
   prove derivation.explains(progress, self, now)
   progress
+}
+
+pub proof fn finished_means_every_target_is_met(square: Square, now: Minute) {
+  claim if square.progress(now) returns progress {
+    progress.is_finished() == every at, target in square.survey.rules.targets {
+      progress.listed_minutes(at) >= target.minutes
+    }
+  }
 }
 
 pub spec fn Progress.is_as_complete_as(self, other: Progress) -> Bool {
@@ -157,6 +194,13 @@ internal fn Square.watched_before(self, now: Minute) -> Times {
 
 internal fn Survey.visit(self, order: Int, watched: Times) -> Visit {
   visit_in(@sessions[order], watched, @rules.targets)
+}
+
+fn Survey.chosen_visit(self, order: Int, watched: Times) -> ChosenVisit {
+  claim @yields(result, order, watched)
+
+  visit = @visit(order, watched)
+  ChosenVisit { date: @sessions[order].date, parts: visit.parts(), minutes: visit.minutes() }
 }
 
 // There's a candidate for each session, in the same position, even if it earns nothing.

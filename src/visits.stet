@@ -38,10 +38,17 @@ pub spec fn earnings(watched: Times, hours: Times, shortest_visit: Int) -> Int {
   if count >= shortest_visit { count } else { 0 }
 }
 
+// Says that the minute is one of those.
+pub spec fn is_earning(minute: Int, watched: Times, hours: Times, shortest_visit: Int) -> Bool {
+  watched.has(minute)
+    and hours.has(minute)
+    and shared_before(watched, hours, last_minute) >= shortest_visit
+}
+
 pub spec fn is_valid_part(part: Times, watched: Times, hours: Times, shortest_visit: Int) -> Bool {
   covered_before(part.spans, last_minute) == earnings(watched, hours, shortest_visit)
     and every minute: Int {
-      if part.has(minute) { watched.has(minute) and hours.has(minute) }
+      part.has(minute) == is_earning(minute, watched, hours, shortest_visit)
     }
 }
 

@@ -48,3 +48,24 @@ proof fn more_watching_improves(
   require survey.poses(first, fewer), survey.poses(second, more)
   claim second.improves_on(first)
 }
+
+proof fn listed_visits_add_up(
+  survey: Survey,
+  derivation: Derivation,
+  tally: Tally,
+  progress: Progress,
+) {
+  spec problem = derivation.problem
+  spec picks = derivation.picks
+
+  require survey.poses(problem, derivation.watched), problem.adds_up(picks, tally)
+  require progress.visits.size == picks.size
+  require every at, pick in picks { survey.yields(progress.visits[at], pick, derivation.watched) }
+  require progress.earned == tally.earned, progress.met == problem.met_by(picks)
+
+  claim progress.adds_up(survey.rules.targets)
+
+  prove every target in 0..problem.goals.size {
+    progress.listed_minutes(target) == problem.total(picks, target)
+  }
+}
