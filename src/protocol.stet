@@ -57,9 +57,12 @@ fn Window.hours(self, sun: Sun) -> Times {
   Times.between(opens + @from.offset, closes + @to.offset)
 }
 
+pub spec fn Target.is_in_season(self, date: Date) -> Bool {
+  any season in @seasons { season.first <= date <= season.last }
+}
+
 pub spec fn Target.accepts(self, date: Date, sun: Sun, minute: Int) -> Bool {
-  (any season in @seasons { season.first <= date <= season.last })
-    and any window in @windows { window.is_open(sun, minute) }
+  @is_in_season(date) and any window in @windows { window.is_open(sun, minute) }
 }
 
 // Returns the hours of this date in which watching counts toward the target.
@@ -79,12 +82,37 @@ pub fn Target.hours(self, date: Date, sun: Sun) -> Times {
   hours
 }
 
+pub spec fn Protocol.is_in_season(self, date: Date) -> Bool {
+  any target in @targets { target.is_in_season(date) }
+}
+
 // Lists each date that's in some target's season, in order.
 pub fn Protocol.dates(self) -> List<Date> {
+  claim every date: Date { result.has(date) == @is_in_season(date) }
+  claim every later in 0..result.size {
+    every earlier in 0..later { result[earlier] < result[later] }
+  }
+
   var dates = Set<Date>()
-  for target in @targets {
-    for season in target.seasons { dates.extend(season.first.through(season.last)) }
+  for at, target in @targets {
+    invariant every date: Date {
+      dates.has(date) == any done in @targets[..at] { done.is_in_season(date) }
+    }
+
+    dates.extend(target.dates())
   }
 
   dates.keys().sorted()
+}
+
+fn Target.dates(self) -> List<Date> {
+  claim every date: Date { result.has(date) == @is_in_season(date) }
+
+  @seasons.flat_map(season => season.dates())
+}
+
+fn Season.dates(self) -> List<Date> {
+  claim every date: Date { result.has(date) == (@first <= date <= @last) }
+
+  @first.through(@last)
 }

@@ -5,6 +5,8 @@ import time { Date }
 import ./protocol { Protocol, SunTable }
 import ./times { Times }
 
+part proofs/sessions
+
 // `target_hours` has the part of `hours` that's valid for each target, in the protocol's order.
 pub data Session { date: Date, hours: Times, target_hours: List<Times> }
 
@@ -30,44 +32,114 @@ pub spec fn share_no_minute(sessions: [Session]) -> Bool {
   }
 }
 
+// Says that one of this date's windows is open at that minute, for a target that's in season.
+pub spec fn is_open(rules: Protocol, sun_table: SunTable, date: Date, minute: Int) -> Bool {
+  sun_table.get(date) is some(sun)
+    and any target in rules.targets { target.accepts(date, sun, minute) }
+}
+
+// In a short night, dusk may run into the next date's dawn, and then keeps those minutes.
+pub spec fn belongs_to(rules: Protocol, sun_table: SunTable, date: Date, minute: Int) -> Bool {
+  is_open(rules, sun_table, date, minute) and every earlier: Date {
+    if earlier < date { not is_open(rules, sun_table, earlier, minute) }
+  }
+}
+
+pub spec fn stays_open(rules: Protocol, sun_table: SunTable, date: Date, a: Int, b: Int) -> Bool {
+  every minute in a..=b { is_open(rules, sun_table, date, minute) }
+}
+
+// Says that the session is one visit, and all of it: two of a date's minutes are in it together
+// just if its windows don't shut between them.
+pub spec fn Session.is_one_visit(self, rules: Protocol, sun_table: SunTable) -> Bool {
+  @hours.spans.size > 0
+    and (every minute: Int {
+      if @hours.has(minute) { belongs_to(rules, sun_table, @date, minute) }
+    })
+    and every mine: Int {
+      every other: Int {
+        if @hours.has(mine) and belongs_to(rules, sun_table, @date, other) {
+          @hours.has(other)
+            == stays_open(rules, sun_table, @date, min(mine, other), max(mine, other))
+        }
+      }
+    }
+}
+
+pub spec fn have_minute(sessions: [Session], date: Date, minute: Int) -> Bool {
+  any session in sessions { session.date == date and session.hours.has(minute) }
+}
+
+// Says that no valid minute is left out, and that they're grouped as the protocol has it.
+pub spec fn is_calendar(sessions: [Session], rules: Protocol, sun_table: SunTable) -> Bool {
+  opaque
+  (every session in sessions {
+    session.follows(rules, sun_table) and session.is_one_visit(rules, sun_table)
+  })
+    and every date: Date {
+      every minute: Int {
+        if belongs_to(rules, sun_table, date, minute) { have_minute(sessions, date, minute) }
+      }
+    }
+}
+
 // Lists the sessions in order. It fails if the table lacks a date of some season, since leaving
 // that date out would lose its outings unnoticed.
 pub fn calendar(rules: Protocol, sun_table: SunTable) -> List<Session> {
+  claim succeeds == every date: Date {
+    if rules.is_in_season(date) { sun_table.has(date) }
+  }
+
+  claim if succeeds { is_calendar(result, rules, sun_table) }
   claim if succeeds {
     every session in result { session.follows(rules, sun_table) }
   }
 
   claim if succeeds { share_no_minute(result) }
 
+  dates = rules.dates()
   var sessions = List<Session>(), taken = Times.of([])
-  for date in rules.dates() {
+  for at, date in dates {
+    invariant every done in dates[..at] { sun_table.has(done) }
+    invariant every minute: Int {
+      taken.has(minute) == any done in dates[..at] { is_open(rules, sun_table, done, minute) }
+    }
+
+    invariant every session in sessions {
+      session.follows(rules, sun_table) and session.is_one_visit(rules, sun_table)
+    }
+
     invariant share_no_minute(sessions) and are_within(sessions, taken)
+    invariant every done in dates[..at] {
+      every minute: Int {
+        if belongs_to(rules, sun_table, done, minute) { have_minute(sessions, done, minute) }
+      }
+    }
 
     sun = sun_table.get(date) else fail MissingSun { date }
     valid = rules.targets.map(target => target.hours(date, sun))
-    for span in Times.of(valid.flat_map(hours => hours.spans)).spans {
-      invariant every session in sessions { session.follows(rules, sun_table) }
-      invariant share_no_minute(sessions) and are_within(sessions, taken)
-
-      // In a short night, dusk may run into the next date's dawn, and then keeps those minutes.
-      hours = Times.of([span]).without(taken)
-      if hours.is_empty() { continue }
-      taken = taken.union(hours)
-      sessions.push(Session {
-        date,
-        hours,
-        target_hours: valid.map(all => all.intersection(hours)),
-      })
+    open = Times.of(valid.flat_map(hours => hours.spans))
+    prove every minute: Int { open.has(minute) == is_open(rules, sun_table, date, minute) }
+    prove every minute: Int {
+      belongs_to(rules, sun_table, date, minute) == (open.has(minute) and not taken.has(minute))
     }
+
+    runs = open.runs_without(taken)
+    today = runs.map(hours => Session {
+      date,
+      hours,
+      target_hours: valid.map(all => all.intersection(hours)),
+    })
+
+    prove every session in today { session.follows(rules, sun_table) }
+    prove every session in today { session.is_one_visit(rules, sun_table) } by {
+      run_is_one_visit(session, rules, sun_table, open, taken)
+    }
+
+    prove share_no_minute(today)
+    sessions.append(today)
+    taken = taken.union(open)
   }
 
   sessions
-}
-
-spec fn are_within(sessions: [Session], taken: Times) -> Bool {
-  every session in sessions {
-    every minute: Int {
-      if session.hours.has(minute) { taken.has(minute) }
-    }
-  }
 }

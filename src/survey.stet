@@ -3,23 +3,34 @@
 import time { Date }
 import ./choice { Candidate, Problem, Tally }
 import ./protocol { Protocol, SunTable, Target }
-import ./sessions { Session, calendar, share_no_minute }
+import ./sessions { Session, calendar, is_calendar, share_no_minute }
 import ./times { Minute, Span, Times, first_minute, last_minute }
 import ./visits { Visit, earnings, fair_watching, is_earning, visit_in }
 
 part proofs/survey
 
 // A protocol, laid out on the dates of one sun table.
-pub type Survey { pub readonly rules: Protocol, pub readonly sessions: List<Session> }
+pub type Survey {
+  pub readonly rules: Protocol,
+  pub readonly sun_table: SunTable,
+  pub readonly sessions: List<Session>,
+}
   claim every session in @sessions { session.target_hours.size == @rules.targets.size }
+  claim is_calendar(@sessions, @rules, @sun_table)
   claim share_no_minute(@sessions)
 
 pub fn Survey.new(rules: Protocol, sun_table: SunTable) -> Survey {
+  claim succeeds == every date: Date {
+    if rules.is_in_season(date) { sun_table.has(date) }
+  }
+
   claim if succeeds {
     result.rules == rules and every session in result.sessions { session.follows(rules, sun_table) }
   }
 
-  Survey { rules, sessions: calendar(rules, sun_table) }
+  claim if succeeds { identical(result.sun_table, sun_table) }
+
+  Survey { rules, sun_table, sessions: calendar(rules, sun_table) }
 }
 
 pub spec fn Survey.accepts(self, date: Date, minute: Int) -> Bool {

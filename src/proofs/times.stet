@@ -28,3 +28,11 @@ proof fn lengths_count_minutes(spans: [Span], end: Int) {
     minute_is_in_one_span(spans, end)
   }
 }
+
+// Spans never touch, so two minutes are in the same one just if no minute between them is missing.
+pub proof fn one_span_joins(times: Times, at: Size, a: Int, b: Int) {
+  require at < times.spans.size, times.spans[at].start <= a < times.spans[at].end
+  claim times.joins(a, b) == (times.spans[at].start <= b < times.spans[at].end)
+
+  prove not times.has(times.spans[at].end) and not times.has(times.spans[at].start - 1)
+}
