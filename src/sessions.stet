@@ -66,10 +66,6 @@ pub spec fn Session.is_one_visit(self, rules: Protocol, sun_table: SunTable) -> 
     }
 }
 
-pub spec fn have_minute(sessions: [Session], date: Date, minute: Int) -> Bool {
-  any session in sessions { session.date == date and session.hours.has(minute) }
-}
-
 // Says that no valid minute is left out, and that they're grouped as the protocol has it.
 pub spec fn is_calendar(sessions: [Session], rules: Protocol, sun_table: SunTable) -> Bool {
   opaque
@@ -78,7 +74,9 @@ pub spec fn is_calendar(sessions: [Session], rules: Protocol, sun_table: SunTabl
   })
     and every date: Date {
       every minute: Int {
-        if belongs_to(rules, sun_table, date, minute) { have_minute(sessions, date, minute) }
+        if is_open(rules, sun_table, date, minute) {
+          any session in sessions { session.hours.has(minute) }
+        }
       }
     }
 }
@@ -110,9 +108,9 @@ pub fn calendar(rules: Protocol, sun_table: SunTable) -> List<Session> {
     }
 
     invariant share_no_minute(sessions) and are_within(sessions, taken)
-    invariant every done in dates[..at] {
-      every minute: Int {
-        if belongs_to(rules, sun_table, done, minute) { have_minute(sessions, done, minute) }
+    invariant every minute: Int {
+      if taken.has(minute) {
+        any session in sessions { session.hours.has(minute) }
       }
     }
 

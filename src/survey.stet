@@ -3,7 +3,7 @@
 import time { Date }
 import ./choice { Candidate, Problem, Tally }
 import ./protocol { Protocol, SunTable, Target }
-import ./sessions { Session, calendar, is_calendar, share_no_minute }
+import ./sessions { Session, calendar, is_calendar, is_open, share_no_minute }
 import ./times { Minute, Span, Times, first_minute, last_minute }
 import ./visits { Visit, earnings, fair_watching, is_earning, visit_in }
 
@@ -39,7 +39,14 @@ pub spec fn Survey.accepts(self, date: Date, minute: Int) -> Bool {
   }
 }
 
+// Says that some target's season and window have this minute, going by the protocol alone.
+pub spec fn Survey.is_open_at(self, minute: Int) -> Bool {
+  any date: Date { is_open(@rules, @sun_table, date, minute) }
+}
+
 pub data Outing { observer: Text, span: Span }
+
+pub spec fn Outing.has(self, minute: Int) -> Bool { @span.start <= minute < @span.end }
 
 // Squares that have the same sun table share one Survey.
 pub data Square { name: Text, survey: Frozen<Survey>, outings: List<Outing>, bad_weather: Times }
@@ -51,6 +58,10 @@ pub data ChosenVisit { date: Date, parts: Times, minutes: List<Size> }
 pub data Progress { visits: List<ChosenVisit>, earned: List<Size>, met: Size }
 
 pub fn Progress.is_finished(self) -> Bool { @met == @earned.size }
+
+pub spec fn Progress.counts(self, minute: Int) -> Bool {
+  any visit in @visits { visit.parts.has(minute) }
+}
 
 // Adds up what the listed visits earn for one target.
 pub spec fn Progress.listed_minutes(self, target: Int) -> Int {
@@ -84,7 +95,7 @@ pub spec fn Survey.yields(self, visit: ChosenVisit, order: Int, watched: Times) 
 }
 
 pub spec fn Square.was_watched(self, minute: Int) -> Bool {
-  any outing in @outings { outing.span.start <= minute < outing.span.end }
+  any outing in @outings { outing.has(minute) }
 }
 
 // What lies behind a Progress. Only claims use it.
@@ -187,13 +198,69 @@ pub proof fn companions_add_nothing(alone: Square, together: Square, now: Minute
 pub data TrimmedOuting { outing: Outing, valid: Times, counted: Times }
 
 pub fn Square.trimmed_outings(self, now: Minute) -> List<TrimmedOuting> {
-  in_session = Times.of(@survey.sessions.flat_map(session => session.hours.spans))
-  valid = @watched_before(now).intersection(in_session)
-  counted = Times.of(@progress(now).visits.flat_map(visit => visit.parts.spans))
-  @outings.sorted_by(outing => outing.span.start).map(outing => {
-    whole = Times.of([outing.span])
-    TrimmedOuting { outing, valid: whole.intersection(valid), counted: whole.intersection(counted) }
-  })
+  claim is_permutation(result.map(one => one.outing), @outings)
+  claim every one in result {
+    every minute: Int {
+      one.valid.has(minute)
+        == (one.outing.has(minute)
+          and minute < now
+          and not @bad_weather.has(minute)
+          and @survey.is_open_at(minute))
+    }
+  }
+
+  claim if @progress(now) returns progress {
+    every one in result {
+      every minute: Int {
+        one.counted.has(minute) == (one.outing.has(minute) and progress.counts(minute))
+      }
+    }
+  }
+
+  claim every one in result {
+    every minute: Int {
+      if one.counted.has(minute) { one.valid.has(minute) }
+    }
+  }
+
+  proof sessions_have_the_open_minutes(@survey)
+  valid = @watched_before(now).intersection(@survey.open_hours())
+  counted = @progress(now).counted()
+  in_order = @outings.sorted_by(outing => outing.span.start)
+  trimmed = in_order.map(outing => outing.trimmed(valid, counted))
+  prove trimmed.map(one => one.outing) == in_order
+  trimmed
+}
+
+fn Outing.trimmed(self, valid: Times, counted: Times) -> TrimmedOuting {
+  claim result.outing == self
+  claim every minute: Int {
+    result.valid.has(minute) == (@has(minute) and valid.has(minute))
+  }
+
+  claim every minute: Int {
+    result.counted.has(minute) == (@has(minute) and counted.has(minute))
+  }
+
+  whole = Times.of([@span])
+  TrimmedOuting {
+    outing: self,
+    valid: whole.intersection(valid),
+    counted: whole.intersection(counted),
+  }
+}
+
+fn Survey.open_hours(self) -> Times {
+  claim every minute: Int { result.has(minute) == @is_open_at(minute) }
+
+  proof sessions_have_the_open_minutes(self)
+  Times.of(@sessions.flat_map(session => session.hours.spans))
+}
+
+fn Progress.counted(self) -> Times {
+  claim every minute: Int { result.has(minute) == @counts(minute) }
+
+  Times.of(@visits.flat_map(visit => visit.parts.spans))
 }
 
 internal fn Square.watched_before(self, now: Minute) -> Times {

@@ -69,3 +69,15 @@ proof fn listed_visits_add_up(
     progress.listed_minutes(target) == problem.total(picks, target)
   }
 }
+
+proof fn sessions_have_the_open_minutes(survey: Survey) {
+  claim every minute: Int {
+    survey.is_open_at(minute) == any session in survey.sessions { session.hours.has(minute) }
+  }
+
+  claim every date: Date {
+    every minute: Int {
+      if survey.accepts(date, minute) { survey.is_open_at(minute) }
+    }
+  }
+}
