@@ -5,8 +5,10 @@
 
 import time { Date }
 import ./choice { Candidate, Neighbors, Problem, Score }
-import ./survey { Square }
+import ./survey { Square, Survey }
 import ./times { Minute, Times, last_minute }
+
+part proofs/outlook
 
 // Watch for `minutes` within `hours`, for the target at this position in the protocol.
 pub data Need { target: Size, minutes: Size, hours: Times }
@@ -23,10 +25,44 @@ pub data Outlook {
   openings: List<Opening>,
 }
 
+// Says that `later` could be all the fair watching that the square ends up with: it has just what
+// was watched before now, and any minutes from now on that aren't in bad weather.
+pub spec fn is_possible(later: Times, square: Square, now: Minute) -> Bool {
+  every minute: Int {
+    if minute < now {
+      later.has(minute) == (square.was_watched(minute) and not square.bad_weather.has(minute))
+    } else {
+      not (later.has(minute) and square.bad_weather.has(minute))
+    }
+  }
+}
+
+// Counts the picked sessions in which someone has yet to watch.
+pub spec fn further_visits(picks: [Size], later: Times, square: Square, now: Minute) -> Int {
+  picks.count(order => square.survey.earns_from(now, later, order))
+}
+
+// Says that whatever is watched from now on, no choice of sessions meets more targets than this, or
+// as many with fewer further visits.
+pub spec fn cannot_be_beaten(targets: Int, visits: Int, square: Square, now: Minute) -> Bool {
+  opaque
+  every later: Times {
+    every picks: [Size] {
+      if is_possible(later, square, now) and square.survey.allows(picks) {
+        met = square.survey.met_by(picks, later)
+        met < targets or (met == targets and further_visits(picks, later, square, now) >= visits)
+      }
+    }
+  }
+}
+
 pub fn Outlook.of(square: Square, now: Minute) -> Outlook {
+  claim cannot_be_beaten(result.reachable, result.plan.size, square, now)
+
   forecast = Forecast(square, now)
   best = forecast.problem.best()
   score = forecast.problem.score(best.tally)
+  proof best_cannot_be_beaten(forecast, best.picks)
   if score.planned == 0 {
     return Outlook { reachable: score.met, plan: [], openings: [] }
   }
@@ -43,25 +79,43 @@ pub fn Outlook.of(square: Square, now: Minute) -> Outlook {
   Outlook { reachable: score.met, plan: forecast.plan(best.picks), openings }
 }
 
-type Forecast { square: read Square, watched: Times, remaining: Times, problem: Problem }
+// `hoped` is what will have been watched if no remaining minute is missed.
+type Forecast {
+  square: read Square,
+  now: Minute,
+  watched: Times,
+  remaining: Times,
+  hoped: Times,
+  problem: Problem,
+}
 
 fn Forecast.new(square: Square, now: Minute) -> Forecast {
+  claim identical(result.square, square) and result.now == now and result.is_faithful()
+
   survey = square.survey
   watched = square.watched_before(now)
   remaining = Times.between(now, last_minute).without(square.bad_weather)
-  so_far = survey.problem(watched)
+  hoped = watched.union(remaining)
+  (so_far, at_best) = (survey.problem(watched), survey.problem(hoped))
 
   // A session that's under way may be here twice: as it stands, and watched to its end.
-  var candidates = so_far.candidates
-  for candidate in survey.problem(watched.union(remaining)).candidates {
-    if not survey.sessions[candidate.order].hours.intersection(remaining).is_empty() {
-      candidates.push(Candidate { ..candidate, is_planned: true })
-    }
+  planned = at_best.candidates
+    .filter(one => not survey.sessions[one.order].hours.intersection(remaining).is_empty())
+    .map(one => Candidate { ..one, is_planned: true })
+  candidates = worth_weighing(so_far.candidates + planned)
+  Forecast { square, now, watched, remaining, hoped, problem: Problem { ..so_far, candidates } }
+}
+
+// Returns the candidates that earn something, in order.
+fn worth_weighing(take candidates: List<Candidate>) -> List<Candidate> {
+  claim every kept in result { (old candidates).has(kept) }
+  claim every one in old candidates {
+    if any earned in one.minutes { earned > 0 } { result.has(one) }
   }
 
   candidates.retain(candidate => candidate.minutes.any(earned => earned > 0))
   candidates.sort_by(candidate => candidate.order)
-  Forecast { square, watched, remaining, problem: Problem { ..so_far, candidates } }
+  candidates
 }
 
 // Returns none unless the visit, with some of its neighbors, does as well as the best combination.
@@ -93,8 +147,14 @@ fn Forecast.lightest_opening(
 // Cuts each planned visit down to what the rest leave for it. The last is cut first, so that the
 // work is done early and there's time to make up for a washout.
 fn Forecast.plan(self, picks: [Size]) -> List<Opening> {
+  proved require @problem.allows(picks)
+  claim result.size == @problem.planned_in(picks)
+
   var visits = picks.map(pick => copy @problem.candidates[pick]), plan = List<Opening>()
   for at in reverse 0..visits.size {
+    invariant visits.size == picks.size and plan.size == @problem.planned_in(picks[at..])
+    invariant every ahead in 0..at { visits[ahead] == @problem.candidates[picks[ahead]] }
+
     visit = visits[at]
     if not visit.is_planned { continue }
     others = List.filled_by(

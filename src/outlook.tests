@@ -1,7 +1,7 @@
 import ./model { Chance, Model, minutes_in }
 import ./protocol { Edge, Protocol, Target, Window }
 import ./samples { clock, date_of, dawn, dusk, hours_of, steady_sun, target_of }
-import ./survey { Outing, Survey }
+import ./survey { Outing }
 import ./times { Span }
 import ./worlds { World }
 

@@ -44,6 +44,48 @@ pub spec fn Survey.is_open_at(self, minute: Int) -> Bool {
   any date: Date { is_open(@rules, @sun_table, date, minute) }
 }
 
+// Says that the picks are different sessions, in order, at least the required days apart.
+pub spec fn Survey.allows(self, picks: [Size]) -> Bool {
+  (every pick in picks { pick < @sessions.size }) and every later in 0..picks.size {
+    every earlier in 0..later {
+      picks[earlier] < picks[later]
+        and @sessions[picks[earlier]].date.day_number() + @rules.days_apart
+          <= @sessions[picks[later]].date.day_number()
+    }
+  }
+}
+
+// Returns what watching at these times earns for a target, in the session at `order`.
+pub spec fn Survey.earns(self, watched: Times, order: Int, target: Int) -> Int {
+  claim result >= 0
+
+  if not (0 <= order < @sessions.size and 0 <= target < @rules.targets.size) { return 0 }
+  earnings(watched, @sessions[order].target_hours[target], @rules.targets[target].shortest_visit)
+}
+
+pub spec fn Survey.total(self, picks: [Size], watched: Times, target: Int) -> Int {
+  picks.sum(order => @earns(watched, order, target))
+}
+
+pub spec fn Survey.meets(self, picks: [Size], watched: Times, target: Int) -> Bool {
+  @rules.targets.get(target) is some(goal) and @total(picks, watched, target) >= goal.minutes
+}
+
+// Counts the targets that these sessions meet, with watching at these times.
+pub spec fn Survey.met_by(self, picks: [Size], watched: Times) -> Int {
+  range_list(0, @rules.targets.size).count(target => @meets(picks, watched, target))
+}
+
+// Says that some minute from `now` on earns something in the session at `order`.
+pub spec fn Survey.earns_from(self, now: Int, watched: Times, order: Int) -> Bool {
+  session = @sessions.get(order) else return false
+  any at, target in @rules.targets {
+    any minute: Int {
+      minute >= now and is_earning(minute, watched, session.target_hours[at], target.shortest_visit)
+    }
+  }
+}
+
 pub data Outing { observer: Text, span: Span }
 
 pub spec fn Outing.has(self, minute: Int) -> Bool { @span.start <= minute < @span.end }
