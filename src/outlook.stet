@@ -6,7 +6,7 @@
 import time { Date }
 import ./choice { Candidate, Neighbors, Problem, Score }
 import ./survey { Square, Survey }
-import ./times { Minute, Times, last_minute }
+import ./times { Minute, Times, covered_before, last_minute, shared_before }
 
 part proofs/outlook
 
@@ -56,16 +56,55 @@ pub spec fn cannot_be_beaten(targets: Int, visits: Int, square: Square, now: Min
   }
 }
 
+// Says that the opening is for the session at `order`, and can be done: each need offers just the
+// fair minutes that are left of its target's hours, and asks for some, but no more than there are.
+pub spec fn Opening.is_for(self, order: Int, square: Square, now: Minute) -> Bool {
+  session = square.survey.sessions.get(order) else return false
+  @date == session.date and every need in @needs {
+    0 < need.minutes <= covered_before(need.hours.spans, last_minute)
+      and session.target_hours.get(need.target) is some(hours)
+      and every minute: Int {
+        need.hours.has(minute)
+          == (hours.has(minute) and minute >= now and not square.bad_weather.has(minute))
+      }
+  }
+}
+
+pub spec fn Opening.can_be_done(self, square: Square, now: Minute) -> Bool {
+  opaque
+  any order in 0..square.survey.sessions.size { @is_for(order, square, now) }
+}
+
+// Says that these times have the minutes that are asked for, wherever in the hours they fall.
+pub spec fn Opening.is_done(self, later: Times) -> Bool {
+  every need in @needs {
+    shared_before(later, need.hours, last_minute) >= need.minutes
+  }
+}
+
+// Says that if all that's asked is done, some choice of sessions meets this many targets.
+pub spec fn is_enough(plan: [Opening], targets: Int, square: Square, now: Minute) -> Bool {
+  opaque
+  any picks: [Size] {
+    square.survey.allows(picks) and every later: Times {
+      if is_possible(later, square, now) and every opening in plan { opening.is_done(later) } {
+        square.survey.met_by(picks, later) >= targets
+      }
+    }
+  }
+}
+
 pub fn Outlook.of(square: Square, now: Minute) -> Outlook {
   claim cannot_be_beaten(result.reachable, result.plan.size, square, now)
+  claim is_enough(result.plan, result.reachable, square, now)
+  claim every opening in result.plan { opening.can_be_done(square, now) }
 
   forecast = Forecast(square, now)
   best = forecast.problem.best()
   score = forecast.problem.score(best.tally)
   proof best_cannot_be_beaten(forecast, best.picks)
-  if score.planned == 0 {
-    return Outlook { reachable: score.met, plan: [], openings: [] }
-  }
+  plan = forecast.plan(best.picks)
+  if plan.is_empty() { return Outlook { reachable: score.met, plan, openings: [] } }
 
   var openings = List<Opening>()
   for at, neighbors in forecast.problem.neighbors() {
@@ -76,7 +115,7 @@ pub fn Outlook.of(square: Square, now: Minute) -> Outlook {
     }
   }
 
-  Outlook { reachable: score.met, plan: forecast.plan(best.picks), openings }
+  Outlook { reachable: score.met, plan, openings }
 }
 
 // `hoped` is what will have been watched if no remaining minute is missed.
@@ -125,6 +164,8 @@ fn Forecast.lightest_opening(
   neighbors: Neighbors,
   best: Score,
 ) -> Opening? {
+  proved require @is_faithful(), @describes(visit), visit.is_planned
+
   var ways = List<Opening>()
   for before in neighbors.before {
     for after in neighbors.after {
@@ -147,13 +188,31 @@ fn Forecast.lightest_opening(
 // Cuts each planned visit down to what the rest leave for it. The last is cut first, so that the
 // work is done early and there's time to make up for a washout.
 fn Forecast.plan(self, picks: [Size]) -> List<Opening> {
-  proved require @problem.allows(picks)
+  proved require @is_faithful(), @problem.allows(picks)
   claim result.size == @problem.planned_in(picks)
+  claim is_enough(result, @problem.met_by(picks), @square, @now)
+  claim every opening in result { opening.can_be_done(@square, @now) }
 
   var visits = picks.map(pick => copy @problem.candidates[pick]), plan = List<Opening>()
+  prove every target in 0..@problem.goals.size {
+    total_of(visits, target) == @problem.total(picks, target)
+  }
+
   for at in reverse 0..visits.size {
     invariant visits.size == picks.size and plan.size == @problem.planned_in(picks[at..])
     invariant every ahead in 0..at { visits[ahead] == @problem.candidates[picks[ahead]] }
+    invariant every opening in plan { opening.can_be_done(@square, @now) }
+    invariant every done, cut in visits {
+      cut.order == @problem.candidates[picks[done]].order
+        and cut.minutes.size == @problem.goals.size
+    }
+
+    // The visits still meet the same targets, and the plan makes sure of those that have been cut.
+    invariant every target, goal in @problem.goals {
+      if @problem.meets(picks, target) { total_of(visits, target) >= goal }
+    }
+
+    invariant every done in at..visits.size { @is_secured(visits[done], plan) }
 
     visit = visits[at]
     if not visit.is_planned { continue }
@@ -161,20 +220,35 @@ fn Forecast.plan(self, picks: [Size]) -> List<Opening> {
       visit.minutes.size,
       target => visits.sum(one => one.minutes[target]) - visit.minutes[target],
     )
+    prove every target, other in others {
+      other == total_of(visits, target) - visit.minutes[target]
+    }
+
     shares = @shares(visit, others)
-    plan.push(@opening(visit, shares))
+    opening = @opening(visit, shares)
 
     // A visit that's under way keeps what it has earned, however little more is asked of it.
     so_far = @square.survey.visit(visit.order, @watched).minutes()
-    visits[at].minutes = List.filled_by(shares.size, target => max(shares[target], so_far[target]))
+    kept: List<Size> = List.filled_by(shares.size, target => max(shares[target], so_far[target]))
+    proof earnings_are_kept(self, opening, visit.order, shares, kept)
+    plan.push(opening)
+    visits[at].minutes = kept
   }
 
-  plan.reversed()
+  in_order = plan.reversed()
+  proof secured_visits_are_enough(self, picks, visits, in_order)
+  in_order
 }
 
 // Returns what the visit has to earn for each target, given what the other visits earn. That's 0
 // if they meet the target without it, or can't even with it.
 fn Forecast.shares(self, visit: Candidate, others: [Int]) -> List<Size> {
+  proved require @is_faithful(), @describes(visit), others.size == visit.minutes.size
+  claim @can_earn(visit, result)
+  claim every target, goal in @problem.goals {
+    if others[target] + visit.minutes[target] >= goal { others[target] + result[target] >= goal }
+  }
+
   List.filled_by(others.size, at => {
     target = @square.survey.rules.targets[at]
     missing = target.minutes - others[at]
@@ -183,14 +257,24 @@ fn Forecast.shares(self, visit: Candidate, others: [Int]) -> List<Size> {
 }
 
 fn Forecast.opening(self, visit: Candidate, shares: [Size]) -> Opening {
+  proved require @has_its_times(), @describes(visit), visit.is_planned, @can_earn(visit, shares)
+  claim result.is_for(visit.order, @square, @now)
+  claim @secures(result, visit.order, shares)
+
   session = @square.survey.sessions[visit.order]
-  var needs = List<Need>()
+  var opening = Opening { date: session.date, needs: [] }
   for target, hours in session.target_hours {
-    minutes = shares[target] - hours.intersection(@watched).minutes()
+    invariant opening.is_for(visit.order, @square, @now)
+    invariant every done in 0..target { @asks_enough(opening, visit.order, done, shares[done]) }
+
+    minutes = shares[target] - @watched.intersection(hours).minutes()
     if minutes > 0 {
-      needs.push(Need { target, minutes, hours: hours.intersection(@remaining) })
+      need = Need { target, minutes, hours: hours.intersection(@remaining) }
+      proof times.shares_split(@hoped, @watched, need.hours, hours, last_minute)
+      opening.needs.push(need)
     }
   }
 
-  Opening { date: session.date, needs }
+  proof asking_enough_secures(self, opening, visit, shares)
+  opening
 }

@@ -44,3 +44,23 @@ pub proof fn shares_no_more(fewer: Times, more: Times, hours: Times, end: Int) {
 
   claim shared_before(fewer, hours, end) <= shared_before(more, hours, end)
 }
+
+// Compares what `all` has of the hours with what's in two parts of them that have no minute in
+// common, `past` and `left`.
+pub proof fn shares_split(all: Times, past: Times, left: Times, hours: Times, end: Int) {
+  require every minute: Int {
+    if past.has(minute) { all.has(minute) and not left.has(minute) }
+  }
+
+  require every minute: Int {
+    if left.has(minute) { hours.has(minute) }
+  }
+
+  require every minute: Int {
+    if all.has(minute) and hours.has(minute) { past.has(minute) or left.has(minute) }
+  }
+
+  claim shared_before(all, hours, end)
+    == shared_before(past, hours, end) + shared_before(all, left, end)
+  claim shared_before(all, left, end) <= covered_before(left.spans, end)
+}
