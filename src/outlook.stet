@@ -5,7 +5,7 @@
 
 import time { Date }
 import ./choice { Candidate, Neighbors, Problem, Score }
-import ./survey { Square, Survey }
+import ./survey { Derivation, Progress, Square, Survey }
 import ./times { Minute, Times, covered_before, last_minute, shared_before }
 
 part proofs/outlook
@@ -116,6 +116,53 @@ pub fn Outlook.of(square: Square, now: Minute) -> Outlook {
   }
 
   Outlook { reachable: score.met, plan, openings }
+}
+
+// Says that `later` is the same square, after any outings from now on.
+pub spec fn continues(later: Square, square: Square, now: Minute) -> Bool {
+  identical(later.survey, square.survey)
+    and later.bad_weather == square.bad_weather
+    and every minute: Int {
+      if minute < now { later.was_watched(minute) == square.was_watched(minute) }
+    }
+}
+
+pub proof fn no_square_is_given_up(square: Square, now: Minute, later: Square, then: Minute) {
+  require continues(later, square, now), now <= then
+  claim if Outlook.of(square, now) returns outlook and later.progress(then) returns progress {
+    progress.met <= outlook.reachable
+      and (progress.met < outlook.reachable or progress.visits_from(now) >= outlook.plan.size)
+  } by {
+    progress_stays_within(square, now, Outlook.of(square, now), later, then, later.progress(then))
+  }
+}
+
+pub proof fn the_plan_keeps_its_promise(square: Square, now: Minute, later: Square, then: Minute) {
+  require continues(later, square, now), now <= then
+  claim if Outlook.of(square, now) returns outlook and later.progress(then) returns progress {
+    if were_done(outlook.plan, later, then) { progress.met == outlook.reachable }
+  } by {
+    progress_stays_within(square, now, Outlook.of(square, now), later, then, later.progress(then))
+    progress_has_enough(square, now, Outlook.of(square, now), later, then, later.progress(then))
+  }
+}
+
+pub spec fn were_done(openings: [Opening], square: Square, now: Minute) -> Bool {
+  every watched: Times {
+    if square.had_fair_watching(watched, now) {
+      every opening in openings { opening.is_done(watched) }
+    }
+  }
+}
+
+// There's a plan just if it meets more targets than the square has met already.
+pub proof fn nobody_is_sent_for_nothing(square: Square, now: Minute) {
+  claim if Outlook.of(square, now) returns outlook and square.progress(now) returns progress {
+    (outlook.plan.size > 0) == (outlook.reachable > progress.met)
+  } by {
+    no_square_is_given_up(square, now, square, now)
+    the_plan_keeps_its_promise(square, now, square, now)
+  }
 }
 
 // `hoped` is what will have been watched if no remaining minute is missed.

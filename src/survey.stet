@@ -105,6 +105,15 @@ pub spec fn Progress.counts(self, minute: Int) -> Bool {
   any visit in @visits { visit.parts.has(minute) }
 }
 
+// Counts the listed visits that have a minute from `now` on.
+pub spec fn Progress.visits_from(self, now: Int) -> Int {
+  @visits.count(visit => visit.goes_on_from(now))
+}
+
+pub spec fn ChosenVisit.goes_on_from(self, now: Int) -> Bool {
+  any minute: Int { minute >= now and @parts.has(minute) }
+}
+
 // Adds up what the listed visits earn for one target.
 pub spec fn Progress.listed_minutes(self, target: Int) -> Int {
   @visits.sum(visit => visit.minutes.get(target) else 0)

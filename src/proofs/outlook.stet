@@ -428,3 +428,78 @@ proof fn secured_visits_are_enough(
     }
   }
 }
+
+// A later progress is one of the futures that the outlook weighed.
+proof fn progress_is_a_future(
+  square: Square,
+  now: Minute,
+  later: Square,
+  then: Minute,
+  progress: Progress,
+  derivation: Derivation,
+) {
+  spec picks = derivation.picks
+  spec watched = derivation.watched
+
+  require continues(later, square, now), now <= then, derivation.explains(progress, later, then)
+
+  claim later.had_fair_watching(watched, then) and is_possible(watched, square, now)
+  claim square.survey.allows(picks) and progress.met == square.survey.met_by(picks, watched)
+  claim progress.visits_from(now) == further_visits(picks, watched, square, now)
+  claim every rival: [Size] {
+    if square.survey.allows(rival) { square.survey.met_by(rival, watched) <= progress.met }
+  } by {
+    survey.problem_agrees(square.survey, derivation.problem, watched, rival)
+  }
+
+  survey.problem_agrees(square.survey, derivation.problem, watched, picks)
+  prove every at, visit in progress.visits {
+    visit.goes_on_from(now) == square.survey.earns_from(now, watched, picks[at])
+  }
+}
+
+proof fn progress_stays_within(
+  square: Square,
+  now: Minute,
+  outlook: Outlook,
+  later: Square,
+  then: Minute,
+  progress: Progress,
+) {
+  require continues(later, square, now), now <= then
+  require cannot_be_beaten(outlook.reachable, outlook.plan.size, square, now)
+  require any derivation: Derivation { derivation.explains(progress, later, then) }
+  claim progress.met <= outlook.reachable
+    and (progress.met < outlook.reachable or progress.visits_from(now) >= outlook.plan.size)
+
+  prove every derivation: Derivation {
+    if derivation.explains(progress, later, then) {
+      progress.met <= outlook.reachable
+        and (progress.met < outlook.reachable or progress.visits_from(now) >= outlook.plan.size)
+    }
+  } by {
+    progress_is_a_future(square, now, later, then, progress, derivation)
+  }
+}
+
+proof fn progress_has_enough(
+  square: Square,
+  now: Minute,
+  outlook: Outlook,
+  later: Square,
+  then: Minute,
+  progress: Progress,
+) {
+  require continues(later, square, now), now <= then
+  require is_enough(outlook.plan, outlook.reachable, square, now)
+  require any derivation: Derivation { derivation.explains(progress, later, then) }
+  claim if were_done(outlook.plan, later, then) { progress.met >= outlook.reachable }
+
+  prove every derivation: Derivation {
+    if derivation.explains(progress, later, then) and were_done(outlook.plan, later, then) {
+      progress.met >= outlook.reachable
+    }
+  } by {
+    progress_is_a_future(square, now, later, then, progress, derivation)
+  }
+}

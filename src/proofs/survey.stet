@@ -81,3 +81,13 @@ proof fn sessions_have_the_open_minutes(survey: Survey) {
     }
   }
 }
+
+pub proof fn problem_agrees(survey: Survey, problem: Problem, watched: Times, picks: [Size]) {
+  require survey.poses(problem, watched)
+  claim problem.allows(picks) == survey.allows(picks)
+  claim problem.met_by(picks) == survey.met_by(picks, watched)
+
+  prove every target in 0..problem.goals.size {
+    problem.total(picks, target) == survey.total(picks, watched, target)
+  }
+}
