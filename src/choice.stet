@@ -5,7 +5,7 @@
 
 import ./protocol { Length }
 
-part proofs/choice
+part proofs/choice, proofs/neighbors
 
 // A visit that could be chosen, with what it earns for each target. A planned one has yet to be
 // made. Two with the same `order` are versions of one visit, so at most one of them is chosen.
@@ -127,21 +127,75 @@ pub fn Problem.best(self) -> Combination {
   finalists[winner]
 }
 
-// Returns each candidate's neighbors. For any combination that holds the candidate, some pair of a
-// `before` and an `after` does as well with it.
+// Says that the picks hold the candidate `at`, and that the rest of them earn these two tallies.
+pub spec fn Problem.surrounds(self, picks: [Size], at: Size, before: Tally, after: Tally) -> Bool {
+  @allows(picks)
+    and picks.has(at)
+    and @planned_in(picks) == before.planned + @planned_in([at]) + after.planned
+    and before.earned.size == after.earned.size == @goals.size
+    and every target, goal in @goals {
+      min(@total(picks, target) - @minutes_of(at, target), goal)
+        == min(before.earned[target] + after.earned[target], goal)
+    }
+}
+
+pub spec fn Problem.can_surround(self, at: Size, before: Tally, after: Tally) -> Bool {
+  any picks: [Size] { @surrounds(picks, at, before, after) }
+}
+
+pub spec fn Problem.has_pair_for(self, rival: [Size], at: Size, neighbors: Neighbors) -> Bool {
+  any before in neighbors.before {
+    any after in neighbors.after {
+      any picks: [Size] {
+        @surrounds(picks, at, before, after) and @is_as_good(picks, rival)
+      }
+    }
+  }
+}
+
+// Says that each pair of a `before` and an `after` can be earned along with the candidate, and that
+// for any combination that holds it, some pair does as well.
+pub spec fn Problem.are_neighbors(self, at: Size, neighbors: Neighbors) -> Bool {
+  opaque
+  (every before in neighbors.before {
+    every after in neighbors.after { @can_surround(at, before, after) }
+  })
+    and every rival: [Size] {
+      if @allows(rival) and rival.has(at) { @has_pair_for(rival, at, neighbors) }
+    }
+}
+
+// Returns each candidate's neighbors.
 pub fn Problem.neighbors(self) -> List<Neighbors> {
+  claim result.size == @candidates.size
+  claim every at, neighbors in result { @are_neighbors(at, neighbors) }
+
   mirror = @mirrored()
   (forward, backward) = (@frontiers(), mirror.frontiers())
-  List.filled_by(@candidates.size, at => Neighbors {
-    before: forward[@predecessors(at)].map(combination => combination.tally),
-    after: backward[mirror.predecessors(@candidates.size - 1 - at)].map(
-      combination => combination.tally
-    ),
+  List.filled_by(@candidates.size, at => {
+    ready = @predecessors(at)
+    ready_after = mirror.predecessors(@candidates.size - 1 - at)
+    neighbors = Neighbors {
+      before: forward[ready].map(combination => combination.tally),
+      after: backward[ready_after].map(combination => combination.tally),
+    }
+
+    proof frontiers_are_neighbors(
+      self,
+      mirror,
+      at,
+      Side { count: ready, frontier: forward[ready] },
+      Side { count: ready_after, frontier: backward[ready_after] },
+      neighbors,
+    )
+    neighbors
   })
 }
 
 // Returns the same problem with time running backward.
 fn Problem.mirrored(self) -> Problem {
+  claim result.mirrors(self)
+
   candidates =
     @candidates.reversed().map(one => Candidate { ..one, order: -one.order, day: -one.day })
   Problem { ..self, candidates }
