@@ -192,6 +192,25 @@ pub fn Problem.neighbors(self) -> List<Neighbors> {
   })
 }
 
+// Counts the targets that a candidate meets along with a pair of its neighbors.
+pub fn Problem.met_around(self, at: Size, before: Tally, after: Tally) -> Size {
+  claim every picks: [Size] {
+    if @surrounds(picks, at, before, after) { result == @met_by(picks) }
+  }
+
+  minutes = @candidates[at].minutes
+  var met = 0
+  for target, goal in @goals {
+    invariant every picks: [Size] {
+      if @surrounds(picks, at, before, after) { met == @met_among(picks, target) }
+    }
+
+    if before.earned[target] + minutes[target] + after.earned[target] >= goal { met += 1 }
+  }
+
+  met
+}
+
 // Returns the same problem with time running backward.
 fn Problem.mirrored(self) -> Problem {
   claim result.mirrors(self)

@@ -4,11 +4,11 @@
 // give up a visit that's chosen today, if that one blocks the only dates left for another target.
 
 import time { Date }
-import ./choice { Candidate, Neighbors, Problem, Score }
+import ./choice { Candidate, Neighbors, Problem, Score, Tally }
 import ./survey { Derivation, Progress, Square, Survey }
 import ./times { Minute, Times, covered_before, last_minute, shared_before }
 
-part proofs/outlook
+part proofs/outlook, proofs/openings
 
 // Watch for `minutes` within `hours`, for the target at this position in the protocol.
 pub data Need { target: Size, minutes: Size, hours: Times }
@@ -94,28 +94,89 @@ pub spec fn is_enough(plan: [Opening], targets: Int, square: Square, now: Minute
   }
 }
 
+// Says that these times have every fair minute that's left of the session at `order`.
+pub spec fn is_watched_out(order: Int, later: Times, square: Square, now: Minute) -> Bool {
+  square.survey.sessions.get(order) is some(session) and every minute: Int {
+    if session.hours.has(minute) and minute >= now and not square.bad_weather.has(minute) {
+      later.has(minute)
+    }
+  }
+}
+
+// Says that doing what the opening asks, and watching out the `others`, meets this many targets.
+pub spec fn Opening.is_enough_with(
+  self,
+  others: [Size],
+  targets: Int,
+  square: Square,
+  now: Minute,
+) -> Bool {
+  any picks: [Size] {
+    square.survey.allows(picks) and every later: Times {
+      if is_possible(later, square, now)
+          and @is_done(later)
+          and every order in others { is_watched_out(order, later, square, now) } {
+        square.survey.met_by(picks, later) >= targets
+      }
+    }
+  }
+}
+
+// Says that the opening is one of at most this many further visits that meet this many targets.
+pub spec fn Opening.is_on_a_way(
+  self,
+  targets: Int,
+  visits: Int,
+  square: Square,
+  now: Minute,
+) -> Bool {
+  opaque
+  any others: [Size] {
+    others.size < visits and @is_enough_with(others, targets, square, now)
+  }
+}
+
+// Says that any way to do as well as the plan has all of its further visits among the openings.
+pub spec fn Outlook.lists_every_way(self, square: Square, now: Minute) -> Bool {
+  opaque
+  every later: Times {
+    every picks: [Size] {
+      every order in picks {
+        if is_possible(later, square, now)
+            and square.survey.allows(picks)
+            and square.survey.met_by(picks, later) == @reachable
+            and further_visits(picks, later, square, now) == @plan.size
+            and square.survey.earns_from(now, later, order) {
+          any opening in @openings { opening.is_for(order, square, now) }
+        }
+      }
+    }
+  }
+}
+
 pub fn Outlook.of(square: Square, now: Minute) -> Outlook {
   claim cannot_be_beaten(result.reachable, result.plan.size, square, now)
   claim is_enough(result.plan, result.reachable, square, now)
   claim every opening in result.plan { opening.can_be_done(square, now) }
+  claim every opening in result.openings {
+    opening.can_be_done(square, now)
+      and opening.is_on_a_way(result.reachable, result.plan.size, square, now)
+  }
+
+  claim result.lists_every_way(square, now)
 
   forecast = Forecast(square, now)
   best = forecast.problem.best()
   score = forecast.problem.score(best.tally)
-  proof best_cannot_be_beaten(forecast, best.picks)
-  plan = forecast.plan(best.picks)
-  if plan.is_empty() { return Outlook { reachable: score.met, plan, openings: [] } }
-
-  var openings = List<Opening>()
-  for at, neighbors in forecast.problem.neighbors() {
-    candidate = forecast.problem.candidates[at]
-    if not candidate.is_planned { continue }
-    if forecast.lightest_opening(candidate, neighbors, score) is some(opening) {
-      openings.push(opening)
-    }
+  outlook = Outlook {
+    reachable: score.met,
+    plan: forecast.plan(best.picks),
+    openings: forecast.openings(score),
   }
 
-  Outlook { reachable: score.met, plan, openings }
+  proof best_cannot_be_beaten(forecast, best.picks)
+  proof every_way_is_listed(forecast, score, outlook)
+  outlook
 }
 
 // Says that `later` is the same square, after any outings from now on.
@@ -143,7 +204,37 @@ pub proof fn the_plan_keeps_its_promise(square: Square, now: Minute, later: Squa
     if were_done(outlook.plan, later, then) { progress.met == outlook.reachable }
   } by {
     progress_stays_within(square, now, Outlook.of(square, now), later, then, later.progress(then))
-    progress_has_enough(square, now, Outlook.of(square, now), later, then, later.progress(then))
+    progress_has_enough(
+      square,
+      now,
+      Outlook.of(square, now).plan,
+      Outlook.of(square, now).reachable,
+      later,
+      then,
+      later.progress(then),
+    )
+  }
+}
+
+// If one visit is enough, any of the openings will do.
+pub proof fn any_one_will_do(square: Square, now: Minute, later: Square, then: Minute) {
+  require continues(later, square, now), now <= then
+  claim if Outlook.of(square, now) returns outlook and later.progress(then) returns progress {
+    every opening in outlook.openings {
+      if outlook.plan.size == 1 and were_done([opening], later, then) {
+        progress.met == outlook.reachable
+      }
+    }
+  } by {
+    no_square_is_given_up(square, now, later, then)
+    lone_openings_are_enough(
+      square,
+      now,
+      Outlook.of(square, now),
+      later,
+      then,
+      later.progress(then),
+    )
   }
 }
 
@@ -204,32 +295,85 @@ fn worth_weighing(take candidates: List<Candidate>) -> List<Candidate> {
   candidates
 }
 
+// Lists the planned visits that are in some combination which does as well as the best.
+fn Forecast.openings(self, best: Score) -> List<Opening> {
+  proved require @is_faithful(), @is_top(best)
+  claim every opening in result {
+    opening.can_be_done(@square, @now)
+      and opening.is_on_a_way(best.met, best.planned, @square, @now)
+  }
+
+  claim every at in 0..@problem.candidates.size { @is_listed(at, result, best) }
+
+  var openings = List<Opening>()
+  if best.planned == 0 { return openings }
+  for at, neighbors in @problem.neighbors() {
+    invariant every opening in openings {
+      opening.can_be_done(@square, @now)
+        and opening.is_on_a_way(best.met, best.planned, @square, @now)
+    }
+
+    invariant every done in 0..at { @is_listed(done, openings, best) }
+
+    if not @problem.candidates[at].is_planned { continue }
+    if @lightest_opening(at, neighbors, best) is some(opening) { openings.push(opening) }
+  }
+
+  openings
+}
+
 // Returns none unless the visit, with some of its neighbors, does as well as the best combination.
-fn Forecast.lightest_opening(
-  self,
-  visit: Candidate,
-  neighbors: Neighbors,
-  best: Score,
-) -> Opening? {
-  proved require @is_faithful(), @describes(visit), visit.is_planned
+fn Forecast.lightest_opening(self, at: Size, neighbors: Neighbors, best: Score) -> Opening? {
+  proved require @is_faithful(), @is_top(best), @is_planned(at)
+  proved require @problem.are_neighbors(at, neighbors)
+  claim if result is some(opening) { @is_opening_for(at, opening, best) }
+  claim if @is_needed(at, best) { result is not none }
 
   var ways = List<Opening>()
-  for before in neighbors.before {
-    for after in neighbors.after {
-      if before.planned + 1 + after.planned != best.planned { continue }
-      var met = 0
-      for target, goal in @problem.goals {
-        if before.earned[target] + visit.minutes[target] + after.earned[target] >= goal { met += 1 }
+  for row, before in neighbors.before {
+    invariant every way in ways { @is_opening_for(at, way, best) }
+    invariant every done in neighbors.before[..row] {
+      every after in neighbors.after {
+        if @ties(at, done, after, best) { ways.size > 0 }
+      }
+    }
+
+    spec found = ways.size
+    for column, after in neighbors.after {
+      invariant ways.size >= found and every way in ways { @is_opening_for(at, way, best) }
+      invariant every done in neighbors.after[..column] {
+        if @ties(at, before, done, best) { ways.size > 0 }
       }
 
-      if met < best.met { continue }
-      others =
-        List.filled_by(visit.minutes.size, target => before.earned[target] + after.earned[target])
-      ways.push(@opening(visit, @shares(visit, others)))
+      if @opening_between(at, before, after, best) is some(opening) { ways.push(opening) }
     }
   }
 
   ways.min_by(way => way.needs.sum(need => need.minutes))
+}
+
+// The same, for one pair of neighbors.
+fn Forecast.opening_between(self, at: Size, before: Tally, after: Tally, best: Score) -> Opening? {
+  proved require @is_faithful(), @is_planned(at), @problem.can_surround(at, before, after)
+  claim if result is some(opening) { @is_opening_for(at, opening, best) }
+  claim if @ties(at, before, after, best) { result is not none }
+
+  if before.planned + 1 + after.planned != best.planned { return none }
+  if @problem.met_around(at, before, after) < best.met { return none }
+  visit = @problem.candidates[at]
+  others =
+    List.filled_by(visit.minutes.size, target => before.earned[target] + after.earned[target])
+  shares = @shares(visit, others)
+  opening = @opening(visit, shares)
+  prove every picks: [Size] {
+    if @problem.surrounds(picks, at, before, after) {
+      opening.is_on_a_way(best.met, best.planned, @square, @now)
+    }
+  } by {
+    shares_make_a_way(self, picks, at, shares, opening, best)
+  }
+
+  opening
 }
 
 // Cuts each planned visit down to what the rest leave for it. The last is cut first, so that the

@@ -485,19 +485,20 @@ proof fn progress_stays_within(
 proof fn progress_has_enough(
   square: Square,
   now: Minute,
-  outlook: Outlook,
+  plan: [Opening],
+  targets: Int,
   later: Square,
   then: Minute,
   progress: Progress,
 ) {
   require continues(later, square, now), now <= then
-  require is_enough(outlook.plan, outlook.reachable, square, now)
+  require is_enough(plan, targets, square, now)
   require any derivation: Derivation { derivation.explains(progress, later, then) }
-  claim if were_done(outlook.plan, later, then) { progress.met >= outlook.reachable }
+  claim if were_done(plan, later, then) { progress.met >= targets }
 
   prove every derivation: Derivation {
-    if derivation.explains(progress, later, then) and were_done(outlook.plan, later, then) {
-      progress.met >= outlook.reachable
+    if derivation.explains(progress, later, then) and were_done(plan, later, then) {
+      progress.met >= targets
     }
   } by {
     progress_is_a_future(square, now, later, then, progress, derivation)

@@ -1,0 +1,255 @@
+// Why the openings are the right ones: each comes from a combination that ties with the best, and
+// for any other that ties, some pair of a visit's neighbors ties too.
+
+part of outlook
+
+// Says that no combination meets more targets, or as many with fewer planned visits.
+spec fn Forecast.is_top(self, best: Score) -> Bool {
+  every rival: [Size] {
+    if @problem.allows(rival) {
+      @problem.met_by(rival) < best.met
+        or (@problem.met_by(rival) == best.met and @problem.planned_in(rival) >= best.planned)
+    }
+  }
+}
+
+spec fn Forecast.is_shortest(self, picks: [Size], best: Score) -> Bool {
+  @problem.allows(picks)
+    and @problem.met_by(picks) == best.met
+    and @problem.planned_in(picks) == best.planned
+}
+
+spec fn Forecast.is_planned(self, at: Int) -> Bool {
+  @problem.candidates.get(at) is some(candidate) and candidate.is_planned
+}
+
+spec fn Forecast.is_needed(self, at: Int, best: Score) -> Bool {
+  @is_planned(at) and any picks: [Size] { @is_shortest(picks, best) and picks.has(at) }
+}
+
+spec fn Forecast.ties(self, at: Size, before: Tally, after: Tally, best: Score) -> Bool {
+  any picks: [Size] {
+    @problem.surrounds(picks, at, before, after) and @is_shortest(picks, best)
+  }
+}
+
+spec fn Forecast.is_opening_for(self, at: Int, opening: Opening, best: Score) -> Bool {
+  @problem.candidates.get(at) is some(visit)
+    and opening.is_for(visit.order, @square, @now)
+    and opening.is_on_a_way(best.met, best.planned, @square, @now)
+}
+
+spec fn Forecast.is_listed(self, at: Int, openings: [Opening], best: Score) -> Bool {
+  not @is_needed(at, best) or any opening in openings { @is_opening_for(at, opening, best) }
+}
+
+proof fn watching_out_earns_all(forecast: Forecast, visit: Candidate, later: Times) {
+  spec survey = forecast.square.survey
+
+  require forecast.has_its_times(), forecast.describes(visit)
+  require is_possible(later, forecast.square, forecast.now)
+  require not visit.is_planned or is_watched_out(visit.order, later, forecast.square, forecast.now)
+
+  claim forecast.earns_at_least(later, visit.order, visit.minutes)
+
+  sessions_hold_their_hours(survey)
+  prove every target, minutes in visit.minutes {
+    minutes <= survey.earns(later, visit.order, target)
+  } by {
+    past_earnings_stay(forecast, later, visit.order, target)
+    if visit.is_planned {
+      times.shares_no_more(
+        forecast.hoped,
+        later,
+        survey.sessions[visit.order].target_hours[target],
+        last_minute,
+      )
+    }
+  }
+}
+
+// The other visits earn all that they offer, and the one at `position` earns its shares.
+proof fn shares_meet_the_targets(
+  forecast: Forecast,
+  picks: [Size],
+  position: Size,
+  shares: List<Size>,
+  later: Times,
+) {
+  spec problem = forecast.problem
+  spec orders = forecast.orders_of(picks)
+
+  require forecast.is_faithful(), problem.allows(picks), position < picks.size
+  require forecast.fill_in(picks, picks[position], shares)
+  require forecast.earns_at_least(later, problem.candidates[picks[position]].order, shares)
+  require every at, pick in picks {
+    at == position
+      or forecast.earns_at_least(
+        later,
+        problem.candidates[pick].order,
+        problem.candidates[pick].minutes,
+      )
+  }
+
+  claim forecast.square.survey.met_by(orders, later) >= problem.met_by(picks)
+
+  orders_are_allowed(forecast, picks)
+  spec whole = picks.map(pick => problem.candidates[pick])
+  spec visits = whole.with_item_at(position, Candidate { ..whole[position], minutes: shares })
+  prove every target in 0..problem.goals.size {
+    problem.total(picks, target) - problem.minutes_of(picks[position], target) + shares[target]
+      <= forecast.square.survey.total(orders, later, target)
+  } by {
+    prove total_of(whole, target) == problem.total(picks, target)
+    earned_visits_add_up(forecast, orders, visits, later, target)
+  }
+}
+
+// Says that the picks meet the same targets if the one at `at` earns only these shares.
+spec fn Forecast.fill_in(self, picks: [Size], at: Int, shares: [Size]) -> Bool {
+  shares.size == @problem.goals.size and every target, goal in @problem.goals {
+    if @problem.meets(picks, target) {
+      @problem.total(picks, target) - @problem.minutes_of(at, target) + shares[target] >= goal
+    }
+  }
+}
+
+proof fn shares_make_a_way(
+  forecast: Forecast,
+  picks: [Size],
+  at: Size,
+  shares: List<Size>,
+  opening: Opening,
+  best: Score,
+) {
+  spec problem = forecast.problem
+  spec square = forecast.square
+
+  require forecast.is_faithful(), forecast.is_planned(at), problem.allows(picks), picks.has(at)
+  require problem.met_by(picks) >= best.met, problem.planned_in(picks) == best.planned
+  require forecast.fill_in(picks, at, shares)
+  require forecast.secures(opening, problem.candidates[at].order, shares)
+
+  claim opening.is_on_a_way(best.met, best.planned, square, forecast.now)
+
+  if picks.find(at) is some(position) {
+    spec planned = picks.without(position).filter(pick => forecast.is_planned(pick))
+    spec others = forecast.orders_of(planned)
+    spec orders = forecast.orders_of(picks)
+    orders_are_allowed(forecast, picks)
+    prove others.size < best.planned
+    prove every later: Times {
+      if is_possible(later, square, forecast.now)
+          and opening.is_done(later)
+          and every order in others { is_watched_out(order, later, square, forecast.now) } {
+        square.survey.met_by(orders, later) >= best.met
+      }
+    } by {
+      prove every other, pick in picks {
+        if other != position {
+          forecast.earns_at_least(
+            later,
+            problem.candidates[pick].order,
+            problem.candidates[pick].minutes,
+          )
+        }
+      } by {
+        prove if forecast.is_planned(pick) { planned.has(pick) }
+        watching_out_earns_all(forecast, problem.candidates[pick], later)
+      }
+
+      shares_meet_the_targets(forecast, picks, position, shares, later)
+    }
+
+    prove opening.is_enough_with(others, best.met, square, forecast.now)
+  }
+}
+
+proof fn stand_ins_have_each(forecast: Forecast, orders: [Size], later: Times, order: Size) {
+  require orders.has(order)
+  claim if forecast.stand_in(order, later) is some(pick) {
+    forecast.stand_ins(orders, later).has(pick)
+  }
+
+  if orders[orders.size - 1] != order {
+    stand_ins_have_each(forecast, orders[..orders.size - 1], later, order)
+  }
+}
+
+proof fn further_visit_is_listed(
+  forecast: Forecast,
+  best: Score,
+  openings: [Opening],
+  later: Times,
+  picks: [Size],
+  order: Size,
+) {
+  spec square = forecast.square
+
+  require forecast.is_faithful(), forecast.is_top(best)
+  require every at in 0..forecast.problem.candidates.size { forecast.is_listed(at, openings, best) }
+  require is_possible(later, square, forecast.now), square.survey.allows(picks), picks.has(order)
+  require square.survey.met_by(picks, later) == best.met
+  require further_visits(picks, later, square, forecast.now) == best.planned
+  require square.survey.earns_from(forecast.now, later, order)
+
+  claim any opening in openings { opening.is_for(order, square, forecast.now) }
+
+  stand_ins_do_as_well(forecast, picks, later)
+  stand_in_earns_as_much(forecast, order, later)
+  stand_ins_have_each(forecast, picks, later, order)
+  prove forecast.is_shortest(forecast.stand_ins(picks, later), best)
+  if forecast.stand_in(order, later) is some(at) { prove forecast.is_needed(at, best) }
+}
+
+proof fn every_way_is_listed(forecast: Forecast, best: Score, outlook: Outlook) {
+  spec square = forecast.square
+
+  require forecast.is_faithful(), forecast.is_top(best)
+  require outlook.reachable == best.met, outlook.plan.size == best.planned
+  require every at in 0..forecast.problem.candidates.size {
+    forecast.is_listed(at, outlook.openings, best)
+  }
+
+  claim outlook.lists_every_way(square, forecast.now)
+
+  prove every later: Times {
+    every picks: [Size] {
+      every order in picks {
+        if is_possible(later, square, forecast.now)
+            and square.survey.allows(picks)
+            and square.survey.met_by(picks, later) == best.met
+            and further_visits(picks, later, square, forecast.now) == best.planned
+            and square.survey.earns_from(forecast.now, later, order) {
+          any opening in outlook.openings { opening.is_for(order, square, forecast.now) }
+        }
+      }
+    }
+  } by {
+    further_visit_is_listed(forecast, best, outlook.openings, later, picks, order)
+  }
+}
+
+proof fn lone_openings_are_enough(
+  square: Square,
+  now: Minute,
+  outlook: Outlook,
+  later: Square,
+  then: Minute,
+  progress: Progress,
+) {
+  require continues(later, square, now), now <= then
+  require every opening in outlook.openings {
+    opening.is_on_a_way(outlook.reachable, outlook.plan.size, square, now)
+  }
+
+  require any derivation: Derivation { derivation.explains(progress, later, then) }
+  claim every opening in outlook.openings {
+    if outlook.plan.size == 1 and were_done([opening], later, then) {
+      progress.met >= outlook.reachable
+    }
+  } by {
+    prove is_enough([opening], outlook.reachable, square, now)
+    progress_has_enough(square, now, [opening], outlook.reachable, later, then, progress)
+  }
+}
