@@ -37,6 +37,9 @@ pub data Target {
 pub data Protocol { targets: List<Target>, days_apart: Size }
 
 fn Sun.time_of(self, event: SunEvent) -> SunMinute? {
+  // The code and its claims both call this, so they'd agree on a slip in it.
+  claim result == if event == :sunrise { @sunrise } else { @sunset }
+
   match event {
     :sunrise => @sunrise
     :sunset => @sunset
