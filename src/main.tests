@@ -100,6 +100,32 @@ test "a square that can't be finished is still offered for the targets that it c
   })
 }
 
+test "a visit that serves two targets is one opening, with a line for each" with scenarios {
+  with_tool(() => {
+    write_file(
+      "example/protocol.json",
+      """
+        \{"time_zone": "Europe/London", "squares": ["SK12", "SK13", "SK22", "SK23"], "days_apart": 7,
+         "seasons": \{"last": \{"first": "2027-05-31", "last": "2027-05-31"}},
+         "windows": \{"dawn": \{"from": "sunrise-30", "to": "sunrise+180"},
+                     "song": \{"from": "sunrise", "to": "sunrise+60"}},
+         "targets": [\{"name": "dawn", "seasons": ["last"], "windows": ["dawn"], "minutes": 120},
+                     \{"name": "song", "seasons": ["last"], "windows": ["song"], "minutes": 30}]}
+        """,
+    )
+
+    expect run_command("remaining example --square SK12 --now 2027-05-22T12:00").stdout == """
+      Finished: none
+
+      SK12: 0 of 2 targets met; 1 more visit can finish it
+        Any one of these:
+          Mon 2027-05-31  dawn  120 min  within 04:20-07:50
+            and           song   30 min  within 04:50-05:50
+
+      """
+  })
+}
+
 test "each kind of mistake has its exit code" with scenarios {
   with_tool(() => {
     expect run_command("visits example --square X")
