@@ -262,7 +262,6 @@ fn Problem.frontiers(self) -> List<List<Combination>> {
   for at in 0..@candidates.size {
     // Each frontier so far has a match for every combination that was left out of it.
     invariant @loses_nothing(frontiers)
-    invariant frontiers.size == at + 1
     invariant every count, done in frontiers {
       every kept in done { @is_sound(kept, count) }
     }

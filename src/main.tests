@@ -105,7 +105,8 @@ test "a visit that serves two targets is one opening, with a line for each" with
     write_file(
       "example/protocol.json",
       """
-        \{"time_zone": "Europe/London", "squares": ["SK12", "SK13", "SK22", "SK23"], "days_apart": 7,
+        \{"time_zone": "Europe/London", "squares": ["SK12", "SK13", "SK22", "SK23"],
+         "days_apart": 7,
          "seasons": \{"last": \{"first": "2027-05-31", "last": "2027-05-31"}},
          "windows": \{"dawn": \{"from": "sunrise-30", "to": "sunrise+180"},
                      "song": \{"from": "sunrise", "to": "sunrise+60"}},

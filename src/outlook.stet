@@ -308,13 +308,6 @@ fn Forecast.openings(self, best: Score) -> List<Opening> {
   var openings = List<Opening>()
   if best.planned == 0 { return openings }
   for at, neighbors in @problem.neighbors() {
-    invariant every opening in openings {
-      opening.can_be_done(@square, @now)
-        and opening.is_on_a_way(best.met, best.planned, @square, @now)
-    }
-
-    invariant every done in 0..at { @is_listed(done, openings, best) }
-
     if not @problem.candidates[at].is_planned { continue }
     if @lightest_opening(at, neighbors, best) is some(opening) { openings.push(opening) }
   }
@@ -338,9 +331,7 @@ fn Forecast.lightest_opening(self, at: Size, neighbors: Neighbors, best: Score) 
       }
     }
 
-    spec found = ways.size
     for column, after in neighbors.after {
-      invariant ways.size >= found and every way in ways { @is_opening_for(at, way, best) }
       invariant every done in neighbors.after[..column] {
         if @ties(at, before, done, best) { ways.size > 0 }
       }
@@ -385,10 +376,6 @@ fn Forecast.plan(self, picks: [Size]) -> List<Opening> {
   claim every opening in result { opening.can_be_done(@square, @now) }
 
   var visits = picks.map(pick => copy @problem.candidates[pick]), plan = List<Opening>()
-  prove every target in 0..@problem.goals.size {
-    total_of(visits, target) == @problem.total(picks, target)
-  }
-
   for at in reverse 0..visits.size {
     invariant visits.size == picks.size and plan.size == @problem.planned_in(picks[at..])
     invariant every ahead in 0..at { visits[ahead] == @problem.candidates[picks[ahead]] }

@@ -98,7 +98,6 @@ pub fn calendar(rules: Protocol, sun_table: SunTable) -> List<Session> {
   dates = rules.dates()
   var sessions = List<Session>(), taken = Times.of([])
   for at, date in dates {
-    invariant every done in dates[..at] { sun_table.has(done) }
     invariant every minute: Int {
       taken.has(minute) == any done in dates[..at] { is_open(rules, sun_table, done, minute) }
     }
@@ -134,7 +133,6 @@ pub fn calendar(rules: Protocol, sun_table: SunTable) -> List<Session> {
       run_is_one_visit(session, rules, sun_table, open, taken)
     }
 
-    prove share_no_minute(today)
     sessions.append(today)
     taken = taken.union(open)
   }

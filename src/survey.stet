@@ -206,6 +206,8 @@ pub fn Square.progress(self, now: Minute) -> Progress {
   }
 
   proof listed_visits_add_up(@survey, derivation, tally, progress)
+
+  // This is the derivation that the first claim says there is.
   prove derivation.explains(progress, self, now)
   progress
 }

@@ -160,16 +160,9 @@ pub fn Times.runs_without(self, other: Times) -> List<Times> {
 
   var runs = List<Times>()
   for at, span in @spans {
-    invariant every run in runs { @has_run(run, other) }
     invariant every minute: Int {
       (any run in runs { run.has(minute) })
         == (covers(@spans[..at], minute) and not other.has(minute))
-    }
-
-    invariant every later in 0..runs.size {
-      every earlier in 0..later {
-        every minute: Int { not (runs[earlier].has(minute) and runs[later].has(minute)) }
-      }
     }
 
     run = Times.between(span.start, span.end).without(other)

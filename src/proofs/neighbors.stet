@@ -32,15 +32,6 @@ spec fn Problem.earns_alike(self, picks: [Size], other: Problem, theirs: [Size])
     and every target in 0..@goals.size { @total(picks, target) == other.total(theirs, target) }
 }
 
-proof fn mirror_is_mutual(problem: Problem, mirror: Problem) {
-  require mirror.mirrors(problem)
-  claim problem.mirrors(mirror)
-
-  prove every at in 0..problem.candidates.size {
-    mirror.candidates[problem.candidates.size - 1 - at].order == -problem.candidates[at].order
-  }
-}
-
 proof fn flipping_keeps_earnings(problem: Problem, mirror: Problem, picks: [Size]) {
   require mirror.mirrors(problem), every pick in picks { pick < problem.candidates.size }
   claim problem.earns_alike(picks, mirror, problem.flipped(picks))
@@ -61,19 +52,11 @@ proof fn alike_picks_score_alike(problem: Problem, picks: [Size], other: Problem
   claim problem.minutes_by(picks) == other.minutes_by(theirs)
 }
 
-proof fn picks_rise(problem: Problem, picks: [Size]) {
-  require problem.allows(picks)
-  claim every later in 0..picks.size {
-    every earlier in 0..later { picks[earlier] < picks[later] }
-  }
-}
-
 proof fn rising_picks_fit(problem: Problem, picks: [Size], count: Size) {
   require problem.allows(picks), count <= problem.candidates.size
   require every pick in picks { pick >= count }
   claim problem.could_come_after(picks, count)
 
-  picks_rise(problem, picks)
   if picks.size > 0 { rising_picks_fit(problem, picks[1..], picks[0] + 1) }
 }
 
@@ -135,7 +118,6 @@ proof fn pair_surrounds(
   claim problem.surrounds(picks, at, head.tally, tail.tally)
   claim picks.size <= problem.candidates.size
 
-  mirror_is_mutual(problem, mirror)
   flipping_keeps_distance(mirror, problem, tail.picks)
   flipping_keeps_earnings(mirror, problem, tail.picks)
   parts_are_allowed(problem, head.picks, at, mirror.flipped(tail.picks))
@@ -156,7 +138,6 @@ proof fn match_replaces_head(
   require problem.allows([at] + tail)
   claim problem.is_as_good(kept + [at] + tail, head + [at] + tail)
 
-  picks_rise(problem, [at] + tail)
   rising_picks_fit(problem, [at] + tail, side.count)
 }
 
@@ -180,8 +161,6 @@ proof fn mirror_scores_alike(
   claim problem.planned_in(picks) == mirror.planned_in(their_head + [twin] + their_tail)
   claim problem.minutes_by(picks) == mirror.minutes_by(their_head + [twin] + their_tail)
 
-  parts_add_up(problem, head, at, tail)
-  parts_add_up(mirror, their_head, twin, their_tail)
   alike_picks_score_alike(problem, picks, mirror, their_head + [twin] + their_tail)
 }
 
@@ -204,13 +183,8 @@ proof fn match_replaces_tail(
   claim problem.is_as_good(head + [at] + mirror.flipped(kept), head + [at] + tail)
 
   spec rest = problem.flipped(head)
-  prove every pick in head { (head + [at]).has(pick) }
-  mirror_is_mutual(problem, mirror)
   flipping_keeps_distance(problem, mirror, head + [at])
-  prove problem.flipped(head + [at]) == [twin] + rest
   match_replaces_head(mirror, twin, side, kept, problem.flipped(tail), rest)
-  flipping_keeps_earnings(problem, mirror, head)
-  flipping_keeps_earnings(problem, mirror, tail)
   flipping_keeps_earnings(mirror, problem, kept)
   mirror_scores_alike(problem, mirror, at, head, tail, problem.flipped(tail), rest)
   mirror_scores_alike(problem, mirror, at, head, mirror.flipped(kept), kept, rest)
@@ -268,9 +242,7 @@ proof fn rival_has_pair(
       spec start = before.frontier[first]
       spec end = after.frontier[second]
       spec picks = start.picks + [at] + mirror.flipped(end.picks)
-      prove rival == head + [at] + tail
       match_replaces_head(problem, at, before, start.picks, head, tail)
-      parts_are_allowed(problem, start.picks, at, [])
       match_replaces_tail(problem, mirror, at, after, end.picks, start.picks, tail)
       pair_surrounds(problem, mirror, at, before, after, start, end)
       prove problem.surrounds(picks, at, neighbors.before[first], neighbors.after[second])

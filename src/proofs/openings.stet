@@ -44,28 +44,11 @@ spec fn Forecast.is_listed(self, at: Int, openings: [Opening], best: Score) -> B
 }
 
 proof fn watching_out_earns_all(forecast: Forecast, visit: Candidate, later: Times) {
-  spec survey = forecast.square.survey
-
   require forecast.has_its_times(), forecast.describes(visit)
   require is_possible(later, forecast.square, forecast.now)
   require not visit.is_planned or is_watched_out(visit.order, later, forecast.square, forecast.now)
 
   claim forecast.earns_at_least(later, visit.order, visit.minutes)
-
-  sessions_hold_their_hours(survey)
-  prove every target, minutes in visit.minutes {
-    minutes <= survey.earns(later, visit.order, target)
-  } by {
-    past_earnings_stay(forecast, later, visit.order, target)
-    if visit.is_planned {
-      times.shares_no_more(
-        forecast.hoped,
-        later,
-        survey.sessions[visit.order].target_hours[target],
-        last_minute,
-      )
-    }
-  }
 }
 
 // The other visits earn all that they offer, and the one at `position` earns its shares.
@@ -198,8 +181,9 @@ proof fn further_visit_is_listed(
   stand_ins_do_as_well(forecast, picks, later)
   stand_in_earns_as_much(forecast, order, later)
   stand_ins_have_each(forecast, picks, later, order)
+
+  // The stand-ins do at least as well as the best, so they tie with it.
   prove forecast.is_shortest(forecast.stand_ins(picks, later), best)
-  if forecast.stand_in(order, later) is some(at) { prove forecast.is_needed(at, best) }
 }
 
 proof fn every_way_is_listed(forecast: Forecast, best: Score, outlook: Outlook) {
@@ -249,7 +233,6 @@ proof fn lone_openings_are_enough(
       progress.met >= outlook.reachable
     }
   } by {
-    prove is_enough([opening], outlook.reachable, square, now)
     progress_has_enough(square, now, [opening], outlook.reachable, later, then, progress)
   }
 }

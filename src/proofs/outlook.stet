@@ -82,31 +82,14 @@ proof fn stand_in_earns_as_much(forecast: Forecast, order: Size, later: Times) {
 
   prove every target in 0..survey.rules.targets.size {
     survey.earns(later, order, target) <= survey.earns(forecast.hoped, order, target)
-  } by {
-    times.shares_no_more(
-      later,
-      forecast.hoped,
-      survey.sessions[order].target_hours[target],
-      last_minute,
-    )
   }
 
-  if survey.earns_from(forecast.now, later, order) {
-    sessions_hold_their_hours(survey)
-    prove forecast.has_time_in(order)
-    prove any target in 0..survey.rules.targets.size { survey.earns(later, order, target) > 0 }
-  } else {
+  // A session that earns nothing from now on is as it stands.
+  if not survey.earns_from(forecast.now, later, order) {
     prove every target in 0..survey.rules.targets.size {
       if survey.earns(later, order, target) > 0 {
         survey.earns(later, order, target) <= survey.earns(forecast.watched, order, target)
       }
-    } by {
-      times.shares_no_more(
-        later,
-        forecast.watched,
-        survey.sessions[order].target_hours[target],
-        last_minute,
-      )
     }
   }
 }
@@ -188,19 +171,11 @@ proof fn best_cannot_be_beaten(forecast: Forecast, best: [Size]) {
     }
   } by {
     stand_ins_do_as_well(forecast, picks, later)
-    prove problem.is_as_good(best, forecast.stand_ins(picks, later))
   }
 }
 
-proof fn sessions_hold_their_hours(survey: Survey) {
-  claim every session in survey.sessions {
-    every hours in session.target_hours {
-      every minute: Int {
-        if hours.has(minute) { session.hours.has(minute) }
-      }
-    }
-  }
-}
+// Why the plan delivers: each visit that it cuts down still earns its share if the volunteer does
+// what's asked, and the shares still add up to each target that was met.
 
 spec fn total_of(visits: [Candidate], target: Int) -> Int {
   visits.sum(visit => visit.minutes.get(target) else 0)
@@ -245,47 +220,6 @@ spec fn Forecast.is_secured(self, visit: Candidate, plan: [Opening]) -> Bool {
     or any opening in plan { @secures(opening, visit.order, visit.minutes) }
 }
 
-proof fn past_earnings_stay(forecast: Forecast, later: Times, order: Int, target: Int) {
-  spec survey = forecast.square.survey
-
-  require forecast.has_its_times(), is_possible(later, forecast.square, forecast.now)
-
-  claim survey.earns(forecast.watched, order, target) <= survey.earns(later, order, target)
-
-  if survey.sessions.get(order) is some(session)
-      and session.target_hours.get(target) is some(hours) {
-    times.shares_no_more(forecast.watched, later, hours, last_minute)
-  }
-}
-
-proof fn asking_enough_earns(
-  forecast: Forecast,
-  opening: Opening,
-  later: Times,
-  order: Size,
-  target: Size,
-  share: Size,
-) {
-  spec survey = forecast.square.survey
-
-  require forecast.has_its_times(), is_possible(later, forecast.square, forecast.now)
-  require opening.is_for(order, forecast.square, forecast.now), opening.is_done(later)
-  require target < survey.rules.targets.size, share >= survey.rules.targets[target].shortest_visit
-  require forecast.asks_enough(opening, order, target, share)
-
-  claim share <= survey.earns(later, order, target)
-
-  spec hours = survey.sessions[order].target_hours[target]
-  times.shares_no_more(forecast.watched, later, hours, last_minute)
-  prove every need in opening.needs {
-    if need.target == target {
-      shared_before(later, hours, last_minute) >= forecast.watched_for(order, target) + need.minutes
-    }
-  } by {
-    times.shares_split(later, forecast.watched, need.hours, hours, last_minute)
-  }
-}
-
 proof fn asking_enough_secures(
   forecast: Forecast,
   opening: Opening,
@@ -299,18 +233,6 @@ proof fn asking_enough_secures(
   }
 
   claim forecast.secures(opening, visit.order, shares)
-
-  prove every later: Times {
-    every target, share in shares {
-      if is_possible(later, forecast.square, forecast.now)
-          and opening.is_done(later)
-          and share > 0 {
-        share <= forecast.square.survey.earns(later, visit.order, target)
-      }
-    }
-  } by {
-    asking_enough_earns(forecast, opening, later, visit.order, target, share)
-  }
 }
 
 proof fn earnings_are_kept(
@@ -329,16 +251,6 @@ proof fn earnings_are_kept(
   }
 
   claim forecast.secures(opening, order, kept)
-
-  prove every later: Times {
-    every target in 0..kept.size {
-      if is_possible(later, forecast.square, forecast.now) {
-        survey.earns(forecast.watched, order, target) <= survey.earns(later, order, target)
-      }
-    }
-  } by {
-    past_earnings_stay(forecast, later, order, target)
-  }
 }
 
 spec fn Forecast.orders_of(self, picks: [Size]) -> [Size] {
@@ -363,13 +275,6 @@ proof fn secured_visit_is_earned(
   require forecast.has_its_times(), is_possible(later, forecast.square, forecast.now)
   require forecast.is_secured(visit, plan), every opening in plan { opening.is_done(later) }
   claim forecast.earns_at_least(later, visit.order, visit.minutes)
-
-  prove every target in 0..visit.minutes.size {
-    forecast.square.survey.earns(forecast.watched, visit.order, target)
-      <= forecast.square.survey.earns(later, visit.order, target)
-  } by {
-    past_earnings_stay(forecast, later, visit.order, target)
-  }
 }
 
 proof fn earned_visits_add_up(

@@ -37,8 +37,6 @@ proof fn run_is_one_visit(
       }
     } by {
       times.one_span_joins(open, at, mine, other)
-      prove open.joins(mine, other)
-        == stays_open(rules, sun_table, date, min(mine, other), max(mine, other))
     }
   }
 }

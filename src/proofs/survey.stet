@@ -49,6 +49,7 @@ proof fn more_watching_improves(
   claim second.improves_on(first)
 }
 
+// Each listed visit has the minutes of its pick, so the two add up alike.
 proof fn listed_visits_add_up(
   survey: Survey,
   derivation: Derivation,

@@ -37,14 +37,6 @@ pub proof fn one_span_joins(times: Times, at: Size, a: Int, b: Int) {
   prove not times.has(times.spans[at].end) and not times.has(times.spans[at].start - 1)
 }
 
-pub proof fn shares_no_more(fewer: Times, more: Times, hours: Times, end: Int) {
-  require every minute: Int {
-    if fewer.has(minute) and hours.has(minute) { more.has(minute) }
-  }
-
-  claim shared_before(fewer, hours, end) <= shared_before(more, hours, end)
-}
-
 // Compares what `all` has of the hours with what's in two parts of them that have no minute in
 // common, `past` and `left`.
 pub proof fn shares_split(all: Times, past: Times, left: Times, hours: Times, end: Int) {
