@@ -34,6 +34,9 @@
 - A square that can't be finished still gets dates for the most targets that it can meet.
 - The suggested way to finish has the fewest visits, but not always the fewest minutes. It may give
   up a visit that's chosen today.
+- A listed date asks for the least that any way with the fewest visits needs of it. If it serves
+  several targets, that's the least in total, so another way may need less for one of them.
+- Remaining dates take the weather file as it stands, and treat every other hour as fair.
 - A local time that the clocks skip is refused, and one that they repeat needs an offset, as in
   `2027-10-31 01:30+01:00`.
 - One bad row, an unknown square or a missing date in a sun table refuses the whole run.

@@ -62,24 +62,58 @@ slows to seconds or more for each square if several overlapping targets each nee
 
 ## What's proved
 
-These hold for every call of `Square.progress` that returns:
+The proofs are about the library, from a `Protocol`, a `SunTable` and a `Square` to its answers.
+They cover every call that returns, and don't say how long it takes.
+
+**The calendar** (`Survey`)
+
+- Every minute in a target's season and window is in just one session, that of the earliest date
+  whose windows have it. No other minute is in any.
+- Two of a date's minutes are in the same visit just if its windows don't shut between them.
+- A sun table is refused just if it lacks a date of some season.
+
+**Trimming** (`Square.trimmed_outings`)
+
+- Each outing is listed once. Its valid part is just its minutes that are before now, outside bad
+  weather, and in a target's season and window.
+- Its counted part is just its minutes that are in a chosen visit, and those are all valid.
+
+**Progress** (`Square.progress`)
 
 - A chosen visit has only minutes that someone watched, before now, outside bad weather, and in a
-  target's season and window.
+  target's season and window. For each target it earns all such minutes of its session, or none if
+  they're fewer than `shortest_visit`.
 - Each minute earns once toward a target, however many people watched it.
 - The chosen visits are at least the required days apart.
+- Each target's minutes are what the listed visits earn for it, up to its length. A square is
+  finished just if those visits meet every target.
 - No other combination of visits meets more targets, or as many with more minutes.
 - Adding outings never lowers the number of targets met. If that stays the same, the total of
   minutes toward them doesn't fall.
 
+**What remains** (`Outlook.of`), provided that the bad weather and the watching before now stay as
+they were given
+
+- No further outings can bring a square to more targets than its outlook says, or to as many in
+  fewer visits than its plan has.
+- If volunteers watch for the minutes that the plan asks, anywhere in the hours given, the square
+  meets that many targets. There's a plan just if that's more than it has met already.
+- The hours given are just those left for that target and session outside bad weather, and there
+  are enough of them for the minutes asked.
+- Every visit of every way to do as well as the plan is listed.
+- Each listed visit is part of such a way: its minutes are enough if the way's other visits are
+  watched in full. If one visit is enough, any listed one will do.
+
 ## What's only tested
 
-- That every valid minute is offered to the search, grouped into the right visits, and that the
-  remaining dates are the right ones. Both are compared with a plain model that tries every
-  combination, on generated squares.
-- That the visits listed for each target add up to its minutes.
-- That volunteers who watch for the minutes asked of them get what's promised.
-- The split of each outing in the `outings` report, reading the files, time zones and the reports'
-  text.
+- That volunteers aren't asked for more minutes than are needed, in the plan or on a listed date.
+- That outings and dates are listed in order, and no visit is listed twice.
+- Reading the files, time zones, the command's options and the reports' text. So a report could
+  misprint an answer that's proved.
+
+The calendar, trimming, progress and the outlook are also compared with a plain model that goes
+minute by minute and tries every combination (src/model.tests). Its generated squares have six days,
+up to four targets, and nights, storms and dates with no sunrise or sunset. The same squares are
+written out as files and read back, across both of London's clock changes.
 
 Indexes, sums and the order of the search's input are checked at run time.
