@@ -1,6 +1,6 @@
 import ./model { Chance, Model, minutes_in }
 import ./protocol { Edge, Protocol, Target, Window }
-import ./samples { clock, date_of, dawn, dusk, hours_of, steady_sun, target_of }
+import ./samples { clock, date_of, dawn, dusk, hours_of, night, steady_sun, target_of }
 import ./survey { Outing }
 import ./times { Span }
 import ./worlds { World }
@@ -66,6 +66,23 @@ test "the plan doesn't ask again for what a later date's visit has already earne
   square =
     square_of([target_of(dusk, 0, 0), target_of(dawn, 1, 1), either], 1, [hours_of(0, 10, 11)])
   expect summary(Outlook.of(square, clock(0, 12)).plan) == [(0, 0, 60), (1, 1, 60)]
+}
+
+test "a dawn that's watched in full counts in full, though the night before runs into it" {
+  targets: List<Target> = [target_of(dawn, 0, 9, 180), target_of(night, 0, 9, 600)]
+  square = square_of(targets, each(0, 1, 7), [hours_of(1, 5, 8)])
+  expect square.progress(clock(2, 0)).earned[0] == 180
+}
+
+test "a target with both of two windows that overlap earns each minute, and only once" {
+  either = Target { ..target_of(dawn, 0, 9, 600), windows: [dawn, night] }
+  square = square_of([either], each(0, 1, 2, 7), [hours_of(1, 5, 8)])
+  expect square.progress(clock(2, 0)).earned == [180]
+}
+
+test "a square isn't given up because every night runs into the next dawn" {
+  square = square_of([target_of(dawn, 0, 9, 120, 120), target_of(night, 0, 9)], 7, [])
+  expect Outlook.of(square, clock(0, 12)).reachable == 2
 }
 
 test "the outlook agrees with the model" (seed: u32) {

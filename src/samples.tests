@@ -16,6 +16,12 @@ pub const dusk = Window {
   to: Edge { event: :sunset, offset: 60 },
 }
 
+// 19:00 to 07:00, so it has the first two hours of the next date's dawn.
+pub const night = Window {
+  from: Edge { event: :sunset, offset: 60 },
+  to: Edge { event: :sunset, offset: 780 },
+}
+
 pub const daylight = Window { from: Edge { event: :sunrise }, to: Edge { event: :sunset } }
 
 pub fn date_of(day: Int) -> Date { Date.from_day_number(day) }
