@@ -2,7 +2,7 @@
 // Windows of one date that overlap or touch make one session, and no minute is in two sessions.
 
 import time { Date }
-import ./protocol { Protocol, SunTable }
+import ./protocol { Protocol, SunTable, Target }
 import ./times { Times }
 
 part proofs/sessions
@@ -11,6 +11,11 @@ part proofs/sessions
 pub data Session { date: Date, hours: Times, target_hours: List<Times> }
 
 pub data MissingSun { date: Date }
+
+// Says that the minute is valid for the target at this position in the protocol.
+pub spec fn Session.offers(self, target: Int, minute: Int) -> Bool {
+  @target_hours.get(target) is some(hours) and hours.has(minute)
+}
 
 // Says that each target gets the minutes of the session that are in its season and windows.
 pub spec fn Session.follows(self, rules: Protocol, sun_table: SunTable) -> Bool {
@@ -27,6 +32,30 @@ pub spec fn share_no_minute(sessions: [Session]) -> Bool {
     every earlier in 0..later {
       every minute: Int {
         not (sessions[earlier].hours.has(minute) and sessions[later].hours.has(minute))
+      }
+    }
+  }
+}
+
+// Says that the target is in season on this date, and one of its windows is open at that minute.
+pub spec fn is_open_for(target: Target, sun_table: SunTable, date: Date, minute: Int) -> Bool {
+  sun_table.get(date) is some(sun) and target.accepts(date, sun, minute)
+}
+
+// Says that nobody who keeps to a target's window watches in vain. Each minute earns for that
+// target on the window's date, or else in a visit that's early enough to be chosen as well.
+pub spec fn waste_no_minute(sessions: [Session], rules: Protocol, sun_table: SunTable) -> Bool {
+  opaque
+  every at, target in rules.targets {
+    every date: Date {
+      every minute: Int {
+        if is_open_for(target, sun_table, date, minute) {
+          any session in sessions {
+            session.offers(at, minute)
+              and (session.date == date
+                or session.date.day_number() + rules.days_apart <= date.day_number())
+          }
+        }
       }
     }
   }
@@ -94,6 +123,7 @@ pub fn calendar(rules: Protocol, sun_table: SunTable) -> List<Session> {
   }
 
   claim if succeeds { share_no_minute(result) }
+  claim if succeeds { waste_no_minute(result, rules, sun_table) }
 
   dates = rules.dates()
   var sessions = List<Session>(), taken = Times.of([])
