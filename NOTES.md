@@ -26,7 +26,8 @@
   across seasons too.
 - A visit's minutes needn't be unbroken, or by one person, even for `shortest_visit`.
 - A window that runs past midnight belongs to the date of its sunrise or sunset. If it overlaps a
-  later date's window, the earlier date keeps the shared minutes.
+  later date's window, each target still gets its own window's minutes. For a target that has both
+  windows, the earlier date keeps the shared minutes if the two dates could both be chosen.
 - A window can't run from a sunset to a sunrise. For the night, write one such as `sunset+60` to
   `sunset+480`. Each end is at most 1,440 minutes from its sunrise or sunset.
 - A sunset that's earlier on the clock than its sunrise is after midnight. An empty sunrise or

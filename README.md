@@ -67,8 +67,9 @@ They cover every call that returns, and don't say how long it takes.
 
 **The calendar** (`Survey`)
 
-- Every minute in a target's season and window is in just one session, that of the earliest date
-  whose windows have it. No other minute is in any.
+- Every minute in a target's season and window is valid for that target on the window's date, and no
+  other minute is. The exception is a minute that the target already has on a date that's early
+  enough to be chosen as well, so no target can earn a minute twice.
 - Two of a date's minutes are in the same visit just if its windows don't shut between them.
 - A sun table is refused just if it lacks a date of some season.
 

@@ -1,6 +1,7 @@
 // A slow, plain model of the rules, for generated squares. It works minute by minute, tries every
 // combination, and calls nothing of the library's.
 
+import time { Date }
 import ./protocol { Target }
 import ./samples { clock, date_of }
 import ./times { Span, Times }
@@ -36,27 +37,39 @@ fn open_spans(world: World, target: Target, day: Int) -> List<Span> {
   })
 }
 
-// Each unbroken run of a day's open minutes is a slot, less those that an earlier day has.
+// Each unbroken run of a day's open minutes is a slot. A target doesn't get the minutes that it has
+// on an earlier day, if both days could be chosen.
 fn slots_of(world: World) -> List<Slot> {
-  var slots = List<Slot>(), earlier = List<Span>()
+  var slots = List<Slot>()
   for day in 0..day_count {
     by_target = world.rules.targets.map(target => open_spans(world, target, day))
+    taken = world.rules.targets.map(target => earlier_spans(world, target, day))
     open = by_target.flat_map(spans => spans)
     var run = List<Int>()
     for minute in clock(day - 1, 0)..clock(day + 2, 0) {
       if is_in(open, minute) {
-        if not is_in(earlier, minute) { run.push(minute) }
+        run.push(minute)
       } else if not run.is_empty() {
-        for_target = by_target.map(spans => run.filter(one => is_in(spans, one)))
+        for_target = List.filled_by(taken.size, at => {
+          run.filter(one => is_in(by_target[at], one) and not is_in(taken[at], one))
+        })
+
         slots.push(Slot { day, minutes: run, for_target })
         run = []
       }
     }
-
-    earlier.append(open)
   }
 
   slots
+}
+
+fn earlier_spans(world: World, target: Target, day: Int) -> List<Span> {
+  var spans = List<Span>()
+  for earlier in 0..day {
+    if day - earlier >= world.rules.days_apart { spans.append(open_spans(world, target, earlier)) }
+  }
+
+  spans
 }
 
 pub fn Model.new(world: World, now: Int) -> Model {
@@ -144,12 +157,15 @@ pub fn Model.least_minutes(self, chance: Chance, way: [Stop]) -> List<Int> {
   })
 }
 
-pub fn Model.chance_at(self, minute: Int) -> Chance {
-  @chances[@slots.find_where(slot => slot.minutes.has(minute)) else panic("that's in no slot")]
+pub fn Model.chance_at(self, date: Date, hours: Times) -> Chance {
+  found =
+    @slots.find_where(slot => date_of(slot.day) == date and slot.minutes.has(hours.spans[0].start))
+  @chances[found else panic("that's in no slot")]
 }
 
 type Hard =
   | past_midnight
+  | shared_with_an_earlier_date
   | lost_to_an_earlier_date
   | split_by_an_earlier_date
   | no_sunset
@@ -160,17 +176,36 @@ type Hard =
   | two_further_visits
   | three_further_visits
 
+// Tests each minute that a target loses from a slot, along with those that it keeps there.
+fn Model.has_loss(self, is_wanted: fn(Int, [Int]) -> Bool) -> Bool {
+  for slot in @slots {
+    for at, kept in slot.for_target {
+      target = @world.rules.targets[at]
+      (open, taken) =
+        (open_spans(@world, target, slot.day), earlier_spans(@world, target, slot.day))
+      if slot.minutes.any(one => is_in(open, one) and is_in(taken, one) and is_wanted(one, kept)) {
+        return true
+      }
+    }
+  }
+
+  false
+}
+
 fn Model.has(self, hard: Hard) -> Bool {
   way = @shortest_ways()[0]
   further = way.filter(stop => stop.is_further)
   match hard {
     :past_midnight => @slots.any(slot => slot.minutes.has(clock(slot.day + 1, 0)))
-    :lost_to_an_earlier_date => @slots.any(slot => {
-      @slots.any(other => other.day < slot.day and other.minutes.last() == slot.minutes[0] - 1)
+    :shared_with_an_earlier_date => @slots.any(slot => {
+      slot.for_target.any(minutes => {
+        minutes.first() is some(first)
+          and @slots.any(other => other.day < slot.day and other.minutes.has(first))
+      })
     })
-    :split_by_an_earlier_date => @slots.any(slot => {
-      slot.minutes.last() != slot.minutes[0] + slot.minutes.size - 1
-    })
+    :lost_to_an_earlier_date => @has_loss((_, _) => true)
+    :split_by_an_earlier_date =>
+      @has_loss((lost, kept) => kept.size > 0 and kept[0] < lost < kept[kept.size - 1])
     :no_sunset => @world.suns.any(sun => sun.sunset is none)
     :too_short => @chances.any(chance => {
       chance.watched.map(minutes => Int(minutes.size)) != @stop(chance, false).earns

@@ -94,16 +94,14 @@ test "the outlook agrees with the model" (seed: u32) {
   expect outlook.plan.size == ways[0].count(stop => stop.is_further)
 
   useful = Set.of(ways.flat_map(way => way.filter(stop => stop.is_further).map(stop => stop.slot)))
-  expect outlook.openings.map(
-    opening => model.chance_at(opening.needs[0].hours.spans[0].start).slot
-  ) == useful.keys().sorted()
+  expect outlook.openings.map(opening => model.chance_at(opening.date, opening.needs[0].hours).slot)
+    == useful.keys().sorted()
 }
 
 // Finds the opening's slot, and checks that it has that date and offers all the hours that are
 // left.
 fn chance_for(model: Model, opening: Opening) -> Chance {
-  chance = model.chance_at(opening.needs[0].hours.spans[0].start)
-  expect opening.date == date_of(chance.day)
+  chance = model.chance_at(opening.date, opening.needs[0].hours)
   expect opening.needs.map(need => need.target)
     == Set.of(opening.needs.map(need => need.target)).keys()
   for need in opening.needs {

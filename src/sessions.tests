@@ -24,14 +24,18 @@ test "windows that overlap make one session, in which each target keeps its own 
   ]
 }
 
-test "a dusk that runs into the next dawn keeps the minutes that they share" {
+test "a dusk that runs into the next dawn takes only minutes that a target could earn twice" {
   var sun_table = steady_sun(2)
   sun_table[date_of(0)] = Sun { sunrise: clock(0, 1), sunset: clock(0, 23, 30) }
   sun_table[date_of(1)] = Sun { sunrise: clock(1, 1), sunset: clock(1, 23, 30) }
-  expect spans_of([target_of(dusk, 0, 0), target_of(dawn, 1, 1)], sun_table) == [
-    Span { start: clock(0, 22, 30), end: clock(1, 0, 30) },
-    Span { start: clock(1, 0, 30), end: clock(1, 3) },
-  ]
+  either = Target { ..target_of(dusk, 0, 1), windows: [dusk, dawn] }
+  (days_apart, start) = each((0, clock(1, 0, 30)), (1, clock(1, 0, 30)), (2, clock(1, 0)))
+
+  sessions = calendar(Protocol { targets: [either, target_of(dawn, 1, 1)], days_apart }, sun_table)
+  expect sessions[1].target_hours
+    == [Times.between(clock(0, 22, 30), clock(1, 0, 30)), Times.of([])]
+  expect sessions[2].target_hours
+    == [Times.between(start, clock(1, 3)), Times.of([hours_of(1, 0, 3)])]
 }
 
 test "a date with no sunset has no dusk" {

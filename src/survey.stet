@@ -3,7 +3,9 @@
 import time { Date }
 import ./choice { Candidate, Problem, Tally }
 import ./protocol { Protocol, SunTable, Target }
-import ./sessions { Session, calendar, is_calendar, is_open, share_no_minute }
+import ./sessions {
+  Session, are_in_order, calendar, is_calendar, is_open, repeat_no_minute, waste_no_minute,
+}
 import ./times { Minute, Span, Times, first_minute, last_minute }
 import ./visits { Visit, earnings, fair_watching, is_earning, visit_in }
 
@@ -17,7 +19,9 @@ pub type Survey {
 }
   claim every session in @sessions { session.target_hours.size == @rules.targets.size }
   claim is_calendar(@sessions, @rules, @sun_table)
-  claim share_no_minute(@sessions)
+  claim are_in_order(@sessions)
+  claim repeat_no_minute(@sessions, @rules.days_apart)
+  claim waste_no_minute(@sessions, @rules, @sun_table)
 
 pub fn Survey.new(rules: Protocol, sun_table: SunTable) -> Survey {
   claim succeeds == every date: Date {

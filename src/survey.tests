@@ -17,7 +17,6 @@ test "chosen visits are far enough apart, and hold the minutes that are reported
   for at, later in progress.visits {
     for earlier in progress.visits[..at] {
       expect time.days_between(earlier.date, later.date) >= world.rules.days_apart
-      expect earlier.parts.intersection(later.parts).is_empty()
     }
   }
 
@@ -27,12 +26,26 @@ test "chosen visits are far enough apart, and hold the minutes that are reported
   }
 }
 
+test "no minute is in two chosen visits for the same target" (seed: u32) {
+  square = World.from_seed(seed).square()
+  chosen = square.progress(the_end).visits
+  for at in 0..square.survey.rules.targets.size {
+    var counted = Times.of([])
+    for visit in chosen.filter(one => one.minutes[at] > 0) {
+      for session in square.survey.sessions.filter(one => one.date == visit.date) {
+        counted = counted.union(visit.parts.intersection(session.target_hours[at]))
+      }
+    }
+
+    expect chosen.sum(visit => visit.minutes[at]) == counted.minutes()
+  }
+}
+
 test "each chosen visit is all that was watched of one of the model's slots" (seed: u32) {
   world = World.from_seed(seed)
   model = Model(world, the_end)
   for visit in world.square().progress(the_end).visits {
-    chance = model.chance_at(visit.parts.spans[0].start)
-    expect visit.date == date_of(chance.day)
+    chance = model.chance_at(visit.date, visit.parts)
     expect visit.minutes.map(minutes => Int(minutes)) == model.stop(chance, false).earns
 
     var counted = Set<Int>()

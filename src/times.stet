@@ -132,46 +132,6 @@ pub spec fn Times.joins(self, a: Int, b: Int) -> Bool {
   every minute in min(a, b)..=max(a, b) { @has(minute) }
 }
 
-pub spec fn Times.is_rest_of(self, span: Span, other: Times) -> Bool {
-  every minute: Int {
-    @has(minute) == (span.start <= minute < span.end and not other.has(minute))
-  }
-}
-
-// Says that `run` is what's left of one unbroken run of these minutes, after taking out `other`.
-pub spec fn Times.has_run(self, run: Times, other: Times) -> Bool {
-  run.spans.size > 0 and any span in @spans { run.is_rest_of(span, other) }
-}
-
-// Returns what's left of each unbroken run, if anything is, after taking out the other minutes.
-pub fn Times.runs_without(self, other: Times) -> List<Times> {
-  claim every run in result { @has_run(run, other) }
-  claim every minute: Int {
-    (any run in result { run.has(minute) }) == (@has(minute) and not other.has(minute))
-  }
-
-  claim every later in 0..result.size {
-    every earlier in 0..later {
-      every minute: Int {
-        not (result[earlier].has(minute) and result[later].has(minute))
-      }
-    }
-  }
-
-  var runs = List<Times>()
-  for at, span in @spans {
-    invariant every minute: Int {
-      (any run in runs { run.has(minute) })
-        == (covers(@spans[..at], minute) and not other.has(minute))
-    }
-
-    run = Times.between(span.start, span.end).without(other)
-    if not run.is_empty() { runs.push(run) }
-  }
-
-  runs
-}
-
 fn Times.complement(self) -> Times {
   claim every minute: Int {
     result.has(minute) == (first_minute <= minute < last_minute and not @has(minute))
