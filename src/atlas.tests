@@ -52,6 +52,18 @@ test "a sunset after midnight may be at a time that its own date's clocks skip o
     == local_time.parse(sunset, atlas.clocks)
 }
 
+fn only_sun(files: Files) -> Sun { Atlas.parse(files).squares[1].survey.sun_table.values()[0] }
+
+test "the first sunset after the midnight sun is at the end of its date" {
+  expect only_sun(files_with(sun: "B,1970-01-01,,00:37"))
+    == Sun { sunrise: none, sunset: clock(1, 0, 37) }
+}
+
+test "a sunrise before midnight doesn't move that date's sunset to the next" {
+  expect only_sun(files_with(sun: "B,1970-01-01,23:55,21:40"))
+    == Sun { sunrise: clock(-1, 23, 55), sunset: clock(0, 21, 40) }
+}
+
 fn moved(times: Times, minutes: Int) -> Times {
   Times.of(times.spans.map(span => Span { start: span.start + minutes, end: span.end + minutes }))
 }
