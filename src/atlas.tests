@@ -64,6 +64,48 @@ test "a sunrise before midnight doesn't move that date's sunset to the next" {
     == Sun { sunrise: clock(-1, 23, 55), sunset: clock(0, 21, 40) }
 }
 
+// Hours ahead of UTC in 1970.
+table Place | time_zone: Str     | ahead: Int {
+  greenwich | "UTC"              | 0
+  new_york  | "America/New_York" | -5
+  tokyo     | "Asia/Tokyo"       | 9
+}
+
+// The sun is highest between these times on the clock, even at the edge of a wide time zone.
+type Noon = Int where 9 * 60 <= it <= 16 * 60
+type HalfDay = Int where 0 < it < 12 * 60
+
+fn clock_text(minute: Int) -> Text {
+  in_day = minute.floor_mod(24 * 60)
+  "{(in_day / 60).zero_pad(2)}:{(in_day % 60).zero_pad(2)}"
+}
+
+test "a row gives the sunrise before its date's noon, and the sunset after it" (
+  noon: Noon,
+  half_day: HalfDay,
+  place: Place,
+  is_in_utc: Bool,
+) {
+  highest = noon - 60 * place.ahead
+  sun = Sun {
+    sunrise: if each(true, false) { highest - half_day } else { none },
+    sunset: if each(true, false) { highest + half_day } else { none },
+  }
+
+  cells = [sun.sunrise, sun.sunset].map(event => match event {
+    some(minute) if is_in_utc => "{clock_text(minute)}Z"
+    some(minute) => clock_text(minute + 60 * place.ahead)
+    none => ""
+  })
+
+  files = Files {
+    ..files_with(sun: "B,1970-01-01,{cells.join(",")}"),
+    protocol: protocol_text.replace("UTC", place.time_zone),
+  }
+
+  expect only_sun(files) == sun
+}
+
 fn moved(times: Times, minutes: Int) -> Times {
   Times.of(times.spans.map(span => Span { start: span.start + minutes, end: span.end + minutes }))
 }
