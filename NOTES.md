@@ -30,8 +30,10 @@
   windows, the earlier date keeps the shared minutes if the two dates could both be chosen.
 - A window can't run from a sunset to a sunrise. For the night, write one such as `sunset+60` to
   `sunset+480`. Each end is at most 1,440 minutes from its sunrise or sunset.
-- A sunset that's earlier on the clock than its sunrise is after midnight. An empty sunrise or
-  sunset means that there is none, and the windows that need it stay shut on that date.
+- A row of sun.csv is for the daylight around its date's noon. A sunrise from 18:00 on is on the
+  evening before. A sunset is the first after its sunrise, or after 06:00 if there's none.
+- An empty sunrise or sunset means that there is none, and the windows that need it stay shut on
+  that date.
 - A square that can't be finished still gets dates for the most targets that it can meet.
 - The suggested way to finish has the fewest visits, but not always the fewest minutes. It may give
   up a visit that's chosen today.

@@ -1,8 +1,8 @@
 // Builds an atlas's squares from the text of the organizer's four files.
 
 import csv
-import time { Date }
-import zone { Zone }
+import time { Date, TimeOfDay }
+import zone { LocalTime, Zone }
 import ./local_time
 import ./protocol { Protocol, Sun, SunMinute, SunTable }
 import ./protocol_file
@@ -132,22 +132,28 @@ fn Reader.sun_tables(self, text: Str) -> Map<Text, SunTable> {
   tables
 }
 
+// A row is for the daylight around its date's noon. Far north, that may begin the evening before,
+// or end after midnight. So a sunrise is within 12 hours of 06:00, and a sunset follows its
+// sunrise.
 fn Reader.sun(self, row: SunRow) -> Sun {
-  sunrise = @sun_time(row.date, row.sunrise)
-
-  // In a northern summer the sun may set after midnight. That's settled before the time is read,
-  // since the clocks may skip it on the row's date and not on the next.
-  var sets_on = row.date
-  if sunrise is some(rises) and local_time.is_before("{row.date} {row.sunset}", rises, @clocks) {
-    sets_on = row.date.plus_days(1)
-      else fail BadRow { message: "the sunset is after the year 9999" }
-  }
-
-  Sun { sunrise, sunset: @sun_time(sets_on, row.sunset) }
+  morning = LocalTime { date: row.date, time: TimeOfDay { hour: 6, minute: 0, second: 0, ms: 0 } }
+  evening_before = morning.plus(-12h) else fail out_of_range()
+  sunrise = @sun_time(row.date, row.sunrise, evening_before)
+  risen = sunrise.map(minute => local_time.shown_at(minute, @clocks)) else morning
+  Sun { sunrise, sunset: @sun_time(row.date, row.sunset, risen) }
 }
 
-fn Reader.sun_time(self, date: Date, cell: Str) -> SunMinute? {
-  if cell.is_empty() { none } else { SunMinute(@minute("{date} {cell}")) }
+// Returns the first time from `from` on that the cell could mean. Its date is settled before it's
+// read, since the clocks may skip it on the row's date and not on the right one.
+fn Reader.sun_time(self, row_date: Date, cell: Str, from: LocalTime) -> SunMinute? {
+  if cell.is_empty() { return none }
+  days = local_time.days_to_follow("{row_date} {cell}", from, @clocks)
+  date = row_date.plus_days(days) else fail out_of_range()
+  SunMinute(@minute("{date} {cell}"))
+}
+
+fn out_of_range() -> BadRow {
+  BadRow { message: "its day reaches outside the years 0 to 9999" }
 }
 
 fn Reader.check_square(self, name: Str) {

@@ -1,7 +1,7 @@
 // Converts between Minutes and what the atlas's clocks show.
 
 import time { Date }
-import zone { Zone }
+import zone { LocalTime, Zone }
 import ./times { Minute, Times }
 
 pub table Unreadable | message: Str {
@@ -26,21 +26,26 @@ pub fn parse(text: Str, clocks: Zone) -> Minute {
   minute_of(moment)
 }
 
-// Says whether a time is before `minute`. If the clocks skip or repeat it, this goes by what they
-// show. It's false for a text that isn't a time.
-pub fn is_before(text: Str, minute: Minute, clocks: Zone) -> Bool {
-  parsed = zone.parse_iso8601(text) else return false
-  moment = Moment.from_seconds(minute * 60)
-  if parsed.moment_in(clocks) is :unique(only) { return only < moment }
-  (shown, other) = (parsed.local_time(), clocks.to_local(moment))
-  shown.date.at(shown.time) < other.date.at(other.time)
+// Counts the days to add to a time's date, so that the clocks show it in the 24 hours that begin at
+// `from`. It's 0 for a text that isn't a time, which is for `parse` to refuse.
+pub fn days_to_follow(text: Str, from: LocalTime, clocks: Zone) -> Int {
+  parsed = zone.parse_iso8601(text) else return 0
+  shown = if parsed.moment() is some(moment) {
+    clocks.to_local(moment)
+  } else {
+    parsed.local_time()
+  }
+
+  time.days_between(shown.date, from.date) + if shown.time < from.time { 1 } else { 0 }
 }
 
 pub fn minute_of(moment: Moment) -> Minute { moment.ms().floor_div(60_000) }
 
-pub fn date_of(minute: Minute, clocks: Zone) -> Date {
-  clocks.to_local(Moment.from_seconds(minute * 60)).date
+pub fn shown_at(minute: Minute, clocks: Zone) -> LocalTime {
+  clocks.to_local(Moment.from_seconds(minute * 60))
 }
+
+pub fn date_of(minute: Minute, clocks: Zone) -> Date { shown_at(minute, clocks).date }
 
 // Writes hours that belong to `date`, as in "05:10-06:00, 23:30-00:15(+1d)".
 pub fn format_hours(hours: Times, date: Date, clocks: Zone) -> Text {
