@@ -4,10 +4,10 @@ A library for a bird atlas, with a small command. It trims outings to the parts 
 chooses the visits that meet the most of each map square's targets, and lists the dates and hours on
 which a volunteer could complete each unfinished square.
 
-    stet build
-    tmp/main outings example --now "2027-05-22 12:00"     # the parts of each outing that count
-    tmp/main visits example --now "2027-05-22 12:00"      # the visits chosen for each target
-    tmp/main remaining example --now "2027-05-22 12:00"   # finished squares, and dates for the rest
+    stet build src/birdsurvey/main.stet -o tmp/birdsurvey
+    tmp/birdsurvey outings example --now "2027-05-22 12:00"    # the parts of each outing that count
+    tmp/birdsurvey visits example --now "2027-05-22 12:00"     # the visits chosen for each target
+    tmp/birdsurvey remaining example --now "2027-05-22 12:00"  # what's finished, and the dates left
 
 The last one prints:
 
@@ -41,10 +41,11 @@ The folder holds four files, as example/ does. Times are local, in whole minutes
 
 ## The library
 
+Add it to a Stet program with `stet add DIR local/birdsurvey`, where DIR is this folder.
+birdsurvey.stet lists its types. A `Minute` counts minutes since 1970 began in UTC.
+
 ```stet
-import /src/atlas { Atlas, Files }
-import /src/outlook { Outlook }
-import /src/times { Minute }
+import local/birdsurvey { Atlas, Files, Minute, Outlook }
 
 pub fn print_next_dates(files: Files, now: Minute) {
   for square in Atlas.parse(files).squares {

@@ -35,7 +35,7 @@ const everywhere: Str = ""
 
 data BadRow { message: Text }
 
-pub fn Atlas.parse(files: Files) -> Atlas {
+pub fn Atlas.parse(files: Files) -> Atlas fails BadInput {
   setup = protocol_file.parse(files.protocol) catch e {
     fail BadInput { source: :protocol, message: e.message }
   }

@@ -4,7 +4,8 @@ import time { Date }
 import ./choice { Candidate, Problem, Tally }
 import ./protocol { Protocol, SunTable, Target }
 import ./sessions {
-  Session, are_in_order, calendar, is_calendar, is_open, repeat_no_minute, waste_no_minute,
+  MissingSun, Session, are_in_order, calendar, is_calendar, is_open, repeat_no_minute,
+  waste_no_minute,
 }
 import ./times { Minute, Span, Times, first_minute, last_minute }
 import ./visits { Visit, earnings, fair_watching, is_earning, visit_in }
@@ -23,7 +24,7 @@ pub type Survey {
   claim repeat_no_minute(@sessions, @rules.days_apart)
   claim waste_no_minute(@sessions, @rules, @sun_table)
 
-pub fn Survey.new(rules: Protocol, sun_table: SunTable) -> Survey {
+pub fn Survey.new(rules: Protocol, sun_table: SunTable) -> Survey fails MissingSun {
   claim succeeds == every date: Date {
     if rules.is_in_season(date) { sun_table.has(date) }
   }
@@ -354,7 +355,7 @@ internal fn Survey.problem(self, watched: Times) -> Problem {
 }
 
 // Says that the problem has the protocol's goals, and just what each session's watching earns.
-pub spec fn Survey.poses(self, problem: Problem, watched: Times) -> Bool {
+internal spec fn Survey.poses(self, problem: Problem, watched: Times) -> Bool {
   problem.goals == @rules.targets.map(target => target.minutes)
     and problem.days_apart == @rules.days_apart
     and problem.candidates.size == @sessions.size

@@ -4,7 +4,11 @@ import json
 import os
 import random
 import subprocess
+import tempfile
 from datetime import datetime, timedelta
+
+folder = tempfile.TemporaryDirectory()
+os.chdir(folder.name)
 
 random.seed(1)
 squares = [f"S{number}" for number in range(1000)]

@@ -2,6 +2,10 @@
 # Runs the built program, $PROGRAM, on a two-day survey, by the real clock and as of an earlier time.
 set -e
 
+folder=$(mktemp -d)
+trap 'rm -rf "$folder"' EXIT
+cd "$folder"
+
 cat > protocol.json <<'END'
 {"time_zone": "Europe/Oslo", "squares": ["A", "B"], "days_apart": 1,
  "seasons": {"early": {"first": "2020-04-01", "last": "2020-04-02"}},

@@ -1,10 +1,10 @@
 // These tests run the real main on a simulated machine that holds the example.
 import server/scenarios { CommandResult, run_command, start_command, write_file }
 
-const protocol_json: [u8] = embed "../example/protocol.json"
-const sun_csv: [u8] = embed "../example/sun.csv"
-const weather_csv: [u8] = embed "../example/weather.csv"
-const outings_csv: [u8] = embed "../example/outings.csv"
+const protocol_json: [u8] = embed "../../example/protocol.json"
+const sun_csv: [u8] = embed "../../example/sun.csv"
+const weather_csv: [u8] = embed "../../example/weather.csv"
+const outings_csv: [u8] = embed "../../example/outings.csv"
 
 fn with_tool(scene: fn()) {
   scenarios.run(

@@ -3,9 +3,9 @@
 import cli
 import io
 import system
-import ./atlas { Atlas, BadInput, Files, Source }
-import ./local_time
-import ./report
+import ../atlas { Atlas, BadInput, Files, Source }
+import ../local_time
+import ../report
 
 // Works out which bird survey visits count, and when each square still needs one. FOLDER holds
 // protocol.json, sun.csv, weather.csv and outings.csv.
