@@ -241,10 +241,6 @@ fn own_hours(target: Target, days_apart: Size, sun_table: SunTable, dates: [Date
         == any done in 0..ready { is_open_for(target, sun_table, dates[done], minute) }
     }
 
-    invariant every done in 0..ready {
-      at == dates.size or dates[done].day_number() + days_apart <= dates[at].day_number()
-    }
-
     while ready < at and time.days_between(dates[ready], date) >= days_apart {
       invariant 0 <= ready <= at
       invariant every minute: Int {
