@@ -10,6 +10,17 @@
   dawn target and an early-season target.
 - **Which remaining dates are worth listing?** Here, those that belong to a way of finishing the
   square in the fewest further visits. A date that would only help in a longer way is left out.
+- **Which date does a visit after midnight have?** Here, that of its window's sunrise or sunset. So
+  02:00 on 2 June, in the night of 1 June, is 7 days from the dawn of 8 June. With 1 day required,
+  one hour at the end of a night can be two visits. Going by the clock's date would be stricter.
+- **May a new outing change which targets are met?** Here it may, though never to fewer. Keeping
+  every target that's been met would sometimes mean not meeting the most.
+- **Is any outing too long to believe?** Here none is, so an end that's mistyped by a week can
+  finish a square. The protocol could set a longest outing.
+- **Do sun tables go by daylight or by the calendar?** Here a sunset at 00:10 ends its row's day. An
+  almanac that lists it under the next date needs those cells moved up a row.
+- **Must the search be exact for very long targets?** Here it is, and README.md says when that's too
+  slow. A time limit would give up rules 4 and 6 below.
 
 ## Rules that must always hold
 1. Only minutes that someone watched, in a target's season and window and in good weather, count.

@@ -58,8 +58,17 @@ pub fn print_next_dates(files: Files, now: Minute) {
 It reads no files and no clock. To do without the file formats, build a `Square` (src/survey.stet)
 from a `Protocol` and a `SunTable` (src/protocol.stet).
 
-The search is exact. With six targets, 1,000 squares and 20,000 outings take about a second. It
-slows to seconds or more for each square if several overlapping targets each need dozens of visits.
+The search is exact. With six targets in one year, 1,000 squares and 20,000 outings take about a
+second. Finding the remaining dates slows sharply when several targets each need many visits, and
+their seasons overlap or come round again. With dawn and dusk targets for an early and a late season,
+each spread over four years, one unfinished square takes about:
+
+| Each target's length | Time |
+|-|-|
+| 1 or 2 hours | 4 ms |
+| 5 hours | 0.1 s |
+| 10 hours | 4 s, and 400 MB |
+| 20 hours | more than 3 minutes |
 
 ## What's proved
 
@@ -86,7 +95,7 @@ They cover every call that returns, and don't say how long it takes.
   target's season and window. For each target it earns all such minutes of its session, or none if
   they're fewer than `shortest_visit`.
 - Each minute earns once toward a target, however many people watched it.
-- The chosen visits are at least the required days apart.
+- The chosen visits are at least the required days apart, going by the dates of their windows.
 - Each target's minutes are what the listed visits earn for it, up to its length. A square is
   finished just if those visits meet every target.
 - No other combination of visits meets more targets, or as many with more minutes.
@@ -110,8 +119,8 @@ they were given
 
 - That volunteers aren't asked for more minutes than are needed, in the plan or on a listed date.
 - That outings and dates are listed in order, and no visit is listed twice.
-- Reading the files, time zones, the command's options and the reports' text. So a report could
-  misprint an answer that's proved.
+- Reading the files, which date a sun time falls on, time zones, the command's options and the
+  reports' text. So a report could misprint an answer that's proved.
 
 The calendar, trimming, progress and the outlook are also compared with a plain model that goes
 minute by minute and tries every combination (src/model.tests). Its generated squares have six days,
