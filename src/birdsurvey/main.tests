@@ -149,6 +149,62 @@ test "each kind of mistake has its exit code" with scenarios {
   })
 }
 
+const every_report: List<Text> = ["outings", "visits", "remaining"]
+
+const too_long = CommandResult {
+  exit_code: 1,
+  stderr: "birdsurvey: outings.csv: line 16: an outing can't last more than 24 hours: check its dates, or enter a longer watch as several rows\n",
+}
+
+// Gives the example one more outing than it came with, on line 16.
+fn set_extra_outing(start: Str, end: Str) {
+  write_file("example/outings.csv", concat([outings_csv, "SK22,Eli,{start},{end}\n"]))
+}
+
+test "an outing whose end is mistyped by weeks is refused, whatever is asked" with scenarios {
+  with_tool(() => {
+    set_extra_outing("2027-04-03 05:30", "2027-05-20 06:30")
+    for command in every_report {
+      for options in ["", "--now 2027-05-22T12:00", "--square SK12", "--now '2027-04-01 00:00'"] {
+        expect run_command("{command} example {options}") == too_long
+      }
+    }
+  })
+}
+
+test "an outing may last 24 hours, and not a minute more" with scenarios {
+  with_tool(() => {
+    set_extra_outing("2027-05-10 05:30", "2027-05-11 05:30")
+    expect run_command("visits example --square SK22 --now 2027-05-22T12:00").stdout == """
+      SK22: 2 of 3 targets met
+        early dawn  120 of 120 min  135 on 2027-04-17
+        late dawn   120 of 120 min  169 on 2027-05-10
+        dusk           0 of 45 min
+
+      """
+
+    set_extra_outing("2027-05-10 05:30", "2027-05-11 05:31")
+    expect run_command("visits example") == too_long
+  })
+}
+
+test "an outing's length goes by elapsed time, and not by the clock" with scenarios {
+  with_tool(() => {
+    set_extra_outing("2027-03-27 12:00", "2027-03-28 13:00")
+    expect run_command("visits example").exit_code == 0
+    set_extra_outing("2027-10-30 12:00", "2027-10-31 12:00")
+    expect run_command("visits example") == too_long
+  })
+}
+
+test "bad weather may last for weeks" with scenarios {
+  with_tool(() => {
+    write_file("example/weather.csv", concat([weather_csv, ",2027-05-01 00:00,2027-05-15 00:00\n"]))
+    result = run_command("visits example --square SK12 --now 2027-05-22T12:00")
+    expect result.exit_code == 0 and result.stdout.starts_with("SK12: 2 of 3 targets met\n")
+  })
+}
+
 test "a reader that goes away ends the tool with 141" with scenarios {
   with_tool(() => {
     process = start_command("visits example")
