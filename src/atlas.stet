@@ -35,7 +35,16 @@ const everywhere: Str = ""
 
 data BadRow { message: Text }
 
+spec fn last_a_day_at_most(outings: [Outing]) -> Bool {
+  every outing in outings { outing.span.end - outing.span.start <= 24 * 60 }
+}
+
 pub fn Atlas.parse(files: Files) -> Atlas fails BadInput {
+  // No one row can stand in for days of watching.
+  claim if succeeds {
+    every square in result.squares { last_a_day_at_most(square.outings) }
+  }
+
   setup = protocol_file.parse(files.protocol) catch e {
     fail BadInput { source: :protocol, message: e.message }
   }

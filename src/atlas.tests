@@ -155,6 +155,30 @@ test "each mistake is named, with its file and line" {
     == `weather.csv: line 1: the header has no column "square"`
 }
 
+// The clocks change early on day 3, so some of the outings that start at these times run across it.
+type Start = Int where 24 * 60 <= it <= 4 * 24 * 60
+type AboutADay = Int where 22 * 60 <= it <= 26 * 60
+type UpToTwoMonths = Int where 1 <= it <= 60 * 24 * 60
+
+test "an outing is read in full if it lasts at most 24 hours, and is otherwise refused by its line" (
+  seed: u32,
+  week: Week,
+  start: Start,
+  about_a_day: AboutADay,
+  any_length: UpToTwoMonths,
+) {
+  length = each(24 * 60, 24 * 60 + 1, Int(about_a_day), Int(any_length))
+  var world = World.drawn(u64(seed))
+  world.outings.push(Span { start, end: start + length })
+  files = week.files(world)
+  if length <= 24 * 60 {
+    expect Atlas.parse(files).squares[0].outings.last()?.span
+      == Span { start: week.start() + start, end: week.start() + start + length }
+  } else {
+    expect refusal(files).starts_with("outings.csv: line {1 + world.outings.size}: ")
+  }
+}
+
 test "a damaged file is refused or assessed, and never crashes" (
   source: Source,
   position: u16,
