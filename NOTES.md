@@ -15,8 +15,6 @@
   one hour at the end of a night can be two visits. Going by the clock's date would be stricter.
 - **May a new outing change which targets are met?** Here it may, though never to fewer. Keeping
   every target that's been met would sometimes mean not meeting the most.
-- **Is any outing too long to believe?** Here none is, so an end that's mistyped by a week can
-  finish a square. The protocol could set a longest outing.
 - **Do sun tables go by daylight or by the calendar?** Here a sunset at 00:10 ends its row's day. An
   almanac that lists it under the next date needs those cells moved up a row.
 - **Must the search be exact for very long targets?** Here it is, and README.md says when that's too
@@ -29,6 +27,7 @@
 4. No other combination of a square's visits meets more targets than the chosen one.
 5. Adding another outing never makes a square less complete.
 6. No volunteer is sent out for nothing, and no square is given up while it can still be finished.
+7. No outing of more than 24 hours in the organizer's file earns anything, or is dropped unnoticed.
 
 ## Other rules
 - "More complete" means more targets met, and then more minutes in total, counting none beyond a
@@ -54,4 +53,5 @@
 - A local time that the clocks skip is refused, and one that they repeat needs an offset, as in
   `2027-10-31 01:30+01:00`.
 - One bad row, an unknown square or a missing date in a sun table refuses the whole run.
+- The 24-hour limit is on rows of outings.csv. A program that builds its own `Square` has none.
 - Outings that end in the future get a warning on standard error.

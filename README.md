@@ -37,7 +37,7 @@ The folder holds four files, as example/ does. Times are local, in whole minutes
 | protocol.json | The time zone, the squares, `days_apart`, named seasons and windows, and the targets. A window runs between two times such as `sunrise-30` and `sunset+60`. A target needs `minutes` in all, in any of its seasons and windows. A visit shorter than its optional `shortest_visit` earns nothing toward it. |
 | sun.csv | `square,date,sunrise,sunset` for every date of the seasons. Rows with no square are the table for every square that has none of its own. |
 | weather.csv | `square,start,end` for bad weather, past or forecast. A row with no square is for them all. |
-| outings.csv | `square,observer,start,end` |
+| outings.csv | `square,observer,start,end`. An outing that lasts more than 24 hours, by elapsed time, is refused. Enter a longer watch as several rows, which earn the same. Bad weather may be any length. |
 
 ## The library
 

@@ -33,6 +33,9 @@ SunRow is csv.Csv
 // A row of sun times or weather whose square is left empty is for the whole atlas.
 const everywhere: Str = ""
 
+// A longer outing probably has a mistyped date, and could finish a square that nobody watched.
+const longest_outing_hours = 24
+
 data BadRow { message: Text }
 
 spec fn last_a_day_at_most(outings: [Outing]) -> Bool {
@@ -109,11 +112,23 @@ fn each_row<Row: csv.Csv + Owned>(source: Source, text: Str, add: fn(Row) fails 
 type Reader { clocks: Zone, squares: Set<Text> }
 
 fn Reader.outings(self, text: Str) -> Map<Text, List<Outing>> {
+  claim if succeeds {
+    every _, listed in result { last_a_day_at_most(listed) }
+  }
+
   var outings = Map<Text, List<Outing>>()
   each_row<OutingRow>(:outings, text, row => {
+    invariant every _, listed in outings { last_a_day_at_most(listed) }
+
     @check_square(row.square)
-    outings.get_or_insert(row.square, [])
-      .push(Outing { observer: row.observer, span: @span(row.start, row.end) })
+    span = @span(row.start, row.end)
+    if span.end - span.start > longest_outing_hours * 60 {
+      fail BadRow {
+        message: "an outing can't last more than {longest_outing_hours} hours: check its dates, or enter a longer watch as several rows",
+      }
+    }
+
+    outings.get_or_insert(row.square, []).push(Outing { observer: row.observer, span })
   })
 
   outings

@@ -197,6 +197,23 @@ test "an outing's length goes by elapsed time, and not by the clock" with scenar
   })
 }
 
+test "a longer watch earns in full when it's entered as several rows" with scenarios {
+  with_tool(() => {
+    write_file(
+      "example/outings.csv",
+      """
+        square,observer,start,end
+        SK22,Eli,2027-05-10 07:00,2027-05-11 07:00
+        SK22,Eli,2027-05-11 07:00,2027-05-11 12:00
+        """,
+    )
+
+    // The dawn of 11 May is split between the rows, and is still one visit of 210 minutes.
+    expect run_command("visits example --square SK22 --now 2027-05-22T12:00").stdout
+      .contains("late dawn   120 of 120 min  210 on 2027-05-11\n")
+  })
+}
+
 test "bad weather may last for weeks" with scenarios {
   with_tool(() => {
     write_file("example/weather.csv", concat([weather_csv, ",2027-05-01 00:00,2027-05-15 00:00\n"]))
