@@ -110,6 +110,17 @@ pub spec fn Progress.counts(self, minute: Int) -> Bool {
   any visit in @visits { visit.parts.has(minute) }
 }
 
+// Says that no minute is in two of the listed visits, whatever their targets.
+pub spec fn Progress.counts_no_minute_twice(self) -> Bool {
+  every later in 0..@visits.size {
+    every earlier in 0..later {
+      every minute: Int {
+        not (@visits[earlier].parts.has(minute) and @visits[later].parts.has(minute))
+      }
+    }
+  }
+}
+
 // Counts the listed visits that have a minute from `now` on.
 pub spec fn Progress.visits_from(self, now: Int) -> Int {
   @visits.count(visit => visit.goes_on_from(now))
@@ -185,6 +196,7 @@ pub fn Square.progress(self, now: Minute) -> Progress {
     }
   }
 
+  claim if @survey.rules.days_apart >= 1 { result.counts_no_minute_twice() }
   claim every visit in result.visits {
     every minute: Int {
       if visit.parts.has(minute) {

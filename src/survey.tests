@@ -41,6 +41,15 @@ test "no minute is in two chosen visits for the same target" (seed: u32) {
   }
 }
 
+test "if any days are required between visits, no minute is in two chosen visits" (seed: u32) {
+  world = World.from_seed(seed)
+  chosen = world.square().progress(the_end).visits
+  if world.rules.days_apart == 0 { return }
+  for at, later in chosen {
+    for earlier in chosen[..at] { expect earlier.parts.intersection(later.parts).is_empty() }
+  }
+}
+
 test "each chosen visit is all that was watched of one of the model's slots" (seed: u32) {
   world = World.from_seed(seed)
   model = Model(world, the_end)
