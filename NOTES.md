@@ -11,8 +11,8 @@
 - **Which remaining dates are worth listing?** Here, those that belong to a way of finishing the
   square in the fewest further visits. A date that would only help in a longer way is left out.
 - **Which date does a visit after midnight have?** Here, that of its window's sunrise or sunset. So
-  02:00 on 2 June, in the night of 1 June, is 7 days from the dawn of 8 June. With 1 day required,
-  one hour at the end of a night can be two visits. Going by the clock's date would be stricter.
+  02:00 on 2 June, in the night of 1 June, is 7 days from the dawn of 8 June. Going by the clock's
+  date would be stricter.
 - **May a new outing change which targets are met?** Here it may, though never to fewer. Keeping
   every target that's been met would sometimes mean not meeting the most.
 - **Do sun tables go by daylight or by the calendar?** Here a sunset at 00:10 ends its row's day. An
@@ -28,6 +28,8 @@
 5. Adding another outing never makes a square less complete.
 6. No volunteer is sent out for nothing, and no square is given up while it can still be finished.
 7. No outing of more than 24 hours in the organizer's file earns anything, or is dropped unnoticed.
+8. When any days are required between visits, no minute counts in two chosen visits.
+9. Nobody who keeps to a target's window loses minutes to another target's window.
 
 ## Other rules
 - "More complete" means more targets met, and then more minutes in total, counting none beyond a
@@ -35,11 +37,14 @@
 - Days apart are counted between dates: 1 and 8 April are 7 apart, whatever the hour. The rule holds
   across seasons too.
 - A visit's minutes needn't be unbroken, or by one person, even for `shortest_visit`.
-- A window that runs past midnight belongs to the date of its sunrise or sunset. If it overlaps a
-  later date's window, each target still gets its own window's minutes. For a target that has both
-  windows, the earlier date keeps the shared minutes if the two dates could both be chosen.
+- Where two dates' windows overlap and the protocol is accepted, each target gets its own window's
+  minutes. For a target that has both windows, the earlier date keeps the shared minutes if the two
+  dates could both be chosen.
+- In refusing a protocol, two dates "could both be chosen" if they're at least `days_apart` apart,
+  even if a `shortest_visit` is too long for one of them ever to earn.
 - A window can't run from a sunset to a sunrise. For the night, write one such as `sunset+60` to
-  `sunset+480`. Each end is at most 1,440 minutes from its sunrise or sunset.
+  `sunset+480`. With `days_apart` 1, that may be refused: in summer it can run into the next dawn.
+- Each end of a window is at most 1,440 minutes from its sunrise or sunset.
 - A row of sun.csv is for the daylight around its date's noon. A sunrise from 18:00 on is on the
   evening before. A sunset is the first after its sunrise, or after 06:00 if there's none.
 - An empty sunrise or sunset means that there is none, and the windows that need it stay shut on

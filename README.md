@@ -39,6 +39,15 @@ The folder holds four files, as example/ does. Times are local, in whole minutes
 | weather.csv | `square,start,end` for bad weather, past or forecast. A row with no square is for them all. |
 | outings.csv | `square,observer,start,end`. An outing that lasts more than 24 hours, by elapsed time, is refused. Enter a longer watch as several rows, which earn the same. Bad weather may be any length. |
 
+When `days_apart` is 1 or more, a protocol is refused if some minute would be valid on two dates that
+could both be chosen, as when one target's night runs into another's dawn and 1 day is required. The
+message names the first square affected, and the two dates and a target of each. Shorten a window or
+change `days_apart`. Windows may still touch, and may overlap if:
+
+- their dates are too close for both to be chosen,
+- every target that has the minute on the later date has it on the earlier one, which keeps it, or
+- `days_apart` is 0.
+
 ## The library
 
 Add it to a Stet program with `stet add DIR local/birdsurvey`, where DIR is this folder.
@@ -56,7 +65,8 @@ pub fn print_next_dates(files: Files, now: Minute) {
 ```
 
 It reads no files and no clock. To do without the file formats, build a `Square` (src/survey.stet)
-from a `Protocol` and a `SunTable` (src/protocol.stet).
+from a `Protocol` and a `SunTable` (src/protocol.stet). `Survey(rules, sun_table)` fails with
+`MissingSun` if the table lacks a date, or `SharedMinute` if a minute could count in two visits.
 
 The search is exact. With six targets in one year, 1,000 squares and 20,000 outings take about a
 second. Finding the remaining dates slows sharply when several targets each need many visits, and
@@ -72,8 +82,13 @@ each spread over four years, one unfinished square takes about:
 
 ## What's proved
 
-The proofs are about the library, from a `Protocol`, a `SunTable` and a `Square` to its answers.
-They cover every call that returns, and don't say how long it takes.
+The first proof is about the files. The rest go from a `Protocol`, a `SunTable` and a `Square` to the
+library's answers. They cover every call that returns, and don't say how long it takes.
+
+**The files** (`Atlas.parse`)
+
+- No square gets an outing of more than 24 hours. That the row is refused, and not dropped or cut
+  short, is only tested.
 
 **The calendar** (`Survey`)
 
@@ -81,7 +96,10 @@ They cover every call that returns, and don't say how long it takes.
   other minute is. The exception is a minute that the target already has on a date that's early
   enough to be chosen as well, so no target can earn a minute twice.
 - Two of a date's minutes are in the same visit just if its windows don't shut between them.
-- A sun table is refused just if it lacks a date of some season.
+- It fails with `MissingSun` just if the sun table lacks a date of some season.
+- Otherwise it fails just if days are required between visits, and some minute is valid on two dates
+  that are at least that far apart. The `SharedMinute` has the earliest such minute, with two such
+  dates and a target that it's valid for on each.
 
 **Trimming** (`Square.trimmed_outings`)
 
@@ -96,6 +114,7 @@ They cover every call that returns, and don't say how long it takes.
   they're fewer than `shortest_visit`.
 - Each minute earns once toward a target, however many people watched it.
 - The chosen visits are at least the required days apart, going by the dates of their windows.
+- If any days are required between visits, no minute is in two chosen visits, for any targets.
 - Each target's minutes are what the listed visits earn for it, up to its length. A square is
   finished just if those visits meet every target.
 - No other combination of visits meets more targets, or as many with more minutes.
@@ -119,12 +138,13 @@ they were given
 
 - That volunteers aren't asked for more minutes than are needed, in the plan or on a listed date.
 - That outings and dates are listed in order, and no visit is listed twice.
-- Reading the files, which date a sun time falls on, time zones, the command's options and the
-  reports' text. So a report could misprint an answer that's proved.
+- Reading the files, which date a sun time falls on, time zones, the command's options, and the
+  text of reports and refusals, including which square is named. So a report could misprint an
+  answer that's proved.
 
-The calendar, trimming, progress and the outlook are also compared with a plain model that goes
-minute by minute and tries every combination (src/model.tests). Its generated squares have six days,
-up to four targets, and nights, storms and dates with no sunrise or sunset. The same squares are
-written out as files and read back, across both of London's clock changes.
+The calendar, its refusals, trimming, progress and the outlook are also compared with a plain model
+that goes minute by minute and tries every combination (src/model.tests). Its generated squares have
+six days, up to four targets, and nights, storms and dates with no sunrise or sunset. The squares
+that are accepted are written out as files and read back, across both of London's clock changes.
 
 Indexes, sums and the order of the search's input are checked at run time.

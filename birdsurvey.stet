@@ -4,6 +4,7 @@ pub module
 
 import ./src/atlas
 import ./src/outlook
+import ./src/overlaps
 import ./src/protocol
 import ./src/sessions
 import ./src/survey
@@ -26,8 +27,10 @@ pub type Target = protocol.Target
 pub type Window = protocol.Window
 
 // The calendar.
+pub type Credit = overlaps.Credit
 pub type MissingSun = sessions.MissingSun
 pub type Session = sessions.Session
+pub type SharedMinute = overlaps.SharedMinute
 pub type Sun = protocol.Sun
 pub type SunMinute = protocol.SunMinute
 pub type SunTable = protocol.SunTable

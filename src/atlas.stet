@@ -4,8 +4,10 @@ import csv
 import time { Date, TimeOfDay }
 import zone { LocalTime, Zone }
 import ./local_time
+import ./overlaps { Credit, SharedMinute }
 import ./protocol { Protocol, Sun, SunMinute, SunTable }
 import ./protocol_file
+import ./sessions { MissingSun }
 import ./survey { Outing, Square, Survey }
 import ./times { Minute, Span, Times }
 
@@ -77,8 +79,21 @@ pub fn Atlas.parse(files: Files) -> Atlas fails BadInput {
 
 fn survey_for(square: Str, rules: Protocol, sun_table: SunTable) -> Survey {
   Survey(rules, sun_table) catch e {
-    fail BadInput { source: :sun, message: "the table for {square} has no row for {e.date}" }
+    fail match e {
+      MissingSun(missing) => BadInput {
+        source: :sun,
+        message: "the table for {square} has no row for {missing.date}",
+      }
+      SharedMinute(found) => BadInput {
+        source: :protocol,
+        message: "in square {square}, the same minute would count {describe(found.earlier, rules)} and {describe(found.later, rules)}: shorten a window or change days_apart",
+      }
+    }
   }
+}
+
+fn describe(credit: Credit, rules: Protocol) -> Text {
+  "on {credit.date} for \"{rules.targets[credit.target].name}\""
 }
 
 fn each_row<Row: csv.Csv + Owned>(source: Source, text: Str, add: fn(Row) fails BadRow) {

@@ -155,6 +155,33 @@ test "each mistake is named, with its file and line" {
     == `weather.csv: line 1: the header has no column "square"`
 }
 
+test "a shared minute is laid to the first square whose sun table has one" {
+  // The atlas's own table has no sunset, and so no night.
+  files = Files {
+    ..files_with(),
+    protocol: """
+      \{"time_zone": "UTC", "squares": ["A", "C", "B"], "days_apart": 1,
+       "seasons": \{"all": \{"first": "1970-01-01", "last": "1970-01-02"}},
+       "windows": \{"day": \{"from": "sunrise", "to": "sunset"},
+                   "night": \{"from": "sunset", "to": "sunset+720"}},
+       "targets": [\{"name": "larks", "seasons": ["all"], "windows": ["day"], "minutes": 60},
+                   \{"name": "owls", "seasons": ["all"], "windows": ["night"], "minutes": 60}]}
+      """,
+    sun: """
+      square,date,sunrise,sunset
+      ,1970-01-01,06:00,
+      ,1970-01-02,06:00,
+      B,1970-01-01,04:00,20:00
+      B,1970-01-02,04:00,20:00
+      C,1970-01-01,06:00,18:00
+      C,1970-01-02,05:59,18:00
+      """,
+  }
+
+  expect refusal(files)
+    == `protocol.json: in square C, the same minute would count on 1970-01-01 for "owls" and on 1970-01-02 for "larks": shorten a window or change days_apart`
+}
+
 // The clocks change early on day 3, so some of the outings that start at these times run across it.
 type Start = Int where 24 * 60 <= it <= 4 * 24 * 60
 type AboutADay = Int where 22 * 60 <= it <= 26 * 60

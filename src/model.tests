@@ -88,6 +88,35 @@ pub fn Model.new(world: World, now: Int) -> Model {
   Model { world, slots, chances }
 }
 
+// Lists the targets for which the minute is valid on this day.
+pub fn Model.targets_at(self, day: Int, minute: Int) -> List<Int> {
+  var targets = List<Int>()
+  for slot in @slots.filter(one => one.day == day) {
+    for at, minutes in slot.for_target {
+      if minutes.has(minute) { targets.push(at) }
+    }
+  }
+
+  targets
+}
+
+// Returns the first minute that's valid on two days which could both be chosen, if any days are
+// required between visits. The protocol is refused just if there is one.
+pub fn Model.first_shared_minute(self) -> Int? {
+  if @world.rules.days_apart == 0 { return none }
+  valid = @slots.map(slot => Set.of(slot.for_target.flat_map(minutes => minutes)))
+  var both = List<Int>()
+  for later, slot in @slots {
+    for earlier, other in @slots {
+      if slot.day - other.day >= @world.rules.days_apart {
+        both.append(valid[earlier].intersection(valid[later]).keys())
+      }
+    }
+  }
+
+  both.min()
+}
+
 // Returns what one visit earns from this many valid minutes.
 pub fn Model.earning(self, target: Int, minutes: Int) -> Int {
   if minutes >= @world.rules.targets[target].shortest_visit { minutes } else { 0 }

@@ -279,8 +279,28 @@ fn Forecast.new(square: Square, now: Minute) -> Forecast {
   planned = at_best.candidates
     .filter(one => not survey.sessions[one.order].hours.intersection(remaining).is_empty())
     .map(one => Candidate { ..one, is_planned: true })
+  spec versions = planned
   candidates = worth_weighing(so_far.candidates + planned)
-  Forecast { square, now, watched, remaining, hoped, problem: Problem { ..so_far, candidates } }
+  forecast = Forecast {
+    square,
+    now,
+    watched,
+    remaining,
+    hoped,
+    problem: Problem { ..so_far, candidates },
+  }
+
+  // Without these steps, the search for a proof is long, and a change to Survey can lose it.
+  prove every order, one in at_best.candidates {
+    if forecast.has_time_in(order) and any earned in one.minutes { earned > 0 } {
+      forecast.version_of(order, true) is not none
+    }
+  } by {
+    prove versions.has(Candidate { ..one, is_planned: true })
+    prove forecast.problem.candidates.has(Candidate { ..one, is_planned: true })
+  }
+
+  forecast
 }
 
 // Returns the candidates that earn something, in order.

@@ -70,7 +70,7 @@ test "the plan doesn't ask again for what a later date's visit has already earne
 
 test "a dawn that's watched in full counts in full, though the night before runs into it" {
   targets: List<Target> = [target_of(dawn, 0, 9, 180), target_of(night, 0, 9, 600)]
-  square = square_of(targets, each(0, 1, 7), [hours_of(1, 5, 8)])
+  square = square_of(targets, each(0, 2, 7), [hours_of(1, 5, 8)])
   expect square.progress(clock(2, 0)).earned[0] == 180
 }
 

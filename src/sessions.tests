@@ -50,8 +50,8 @@ test "the sun table has to cover every season" {
 }
 
 test "the calendar agrees with the model" (seed: u32) {
-  world = World.from_seed(seed)
-  (sessions, slots) = (world.square().survey.sessions, Model(world, 0).slots)
+  world = World.unfiltered(seed)
+  (sessions, slots) = (calendar(world.rules, world.sun_table()), Model(world, 0).slots)
   expect sessions.map(session => session.date) == slots.map(slot => date_of(slot.day))
   for at, slot in slots {
     expect minutes_in(sessions[at].hours) == slot.minutes

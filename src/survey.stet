@@ -2,6 +2,7 @@
 
 import time { Date }
 import ./choice { Candidate, Problem, Tally }
+import ./overlaps { Credit, SharedMinute, earliest_shared_minute, shares_no_minute }
 import ./protocol { Protocol, SunTable, Target }
 import ./sessions {
   MissingSun, Session, are_in_order, calendar, is_calendar, is_open, repeat_no_minute,
@@ -23,11 +24,16 @@ pub type Survey {
   claim are_in_order(@sessions)
   claim repeat_no_minute(@sessions, @rules.days_apart)
   claim waste_no_minute(@sessions, @rules, @sun_table)
+  claim shares_no_minute(@rules, @sun_table)
 
-pub fn Survey.new(rules: Protocol, sun_table: SunTable) -> Survey fails MissingSun {
-  claim succeeds == every date: Date {
+pub fn Survey.new(rules: Protocol, sun_table: SunTable) -> Survey fails MissingSun | SharedMinute {
+  spec has_every_date = every date: Date {
     if rules.is_in_season(date) { sun_table.has(date) }
   }
+
+  claim succeeds == (has_every_date and shares_no_minute(rules, sun_table))
+  claim (fails MissingSun(_)) == not has_every_date
+  claim if fails SharedMinute(found) { found.is_earliest(rules, sun_table) }
 
   claim if succeeds {
     result.rules == rules and every session in result.sessions { session.follows(rules, sun_table) }
@@ -35,7 +41,9 @@ pub fn Survey.new(rules: Protocol, sun_table: SunTable) -> Survey fails MissingS
 
   claim if succeeds { identical(result.sun_table, sun_table) }
 
-  Survey { rules, sun_table, sessions: calendar(rules, sun_table) }
+  sessions = calendar(rules, sun_table)
+  if earliest_shared_minute(sessions, rules, sun_table) is some(found) { fail found }
+  Survey { rules, sun_table, sessions }
 }
 
 pub spec fn Survey.accepts(self, date: Date, minute: Int) -> Bool {
@@ -223,6 +231,7 @@ pub fn Square.progress(self, now: Minute) -> Progress {
   }
 
   proof listed_visits_add_up(@survey, derivation, tally, progress)
+  proof listed_visits_share_nothing(@survey, derivation, progress)
 
   // This is the derivation that the first claim says there is.
   prove derivation.explains(progress, self, now)

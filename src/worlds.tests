@@ -5,6 +5,7 @@
 // that the hard cases keep coming up.
 
 import random { Rng }
+import ./overlaps { SharedMinute }
 import ./protocol { Edge, Protocol, Season, Sun, SunEvent, SunTable, Target, Window }
 import ./samples { clock, date_of }
 import ./survey { Outing, Square, Survey }
@@ -50,8 +51,25 @@ pub const the_end = clock(day_count + 3, 0)
 // Each seed gives a batch of worlds, and the test that calls this runs once for each.
 pub fn World.from_seed(seed: u32) -> World { World.drawn(u64(seed) * 16 + u64(each(0..16))) }
 
+// A protocol that's refused draws its days apart again. It keeps its windows, since those that
+// overlap make the hardest cases.
 pub fn World.drawn(seed: u64) -> World {
   var rng = random.new(seed)
+  var world = draw_world(edit rng)
+  while refusal(world.rules, world.sun_table()) is not none {
+    world.rules.days_apart = rng.below(4)
+  }
+
+  world
+}
+
+// The same as `from_seed`, but its protocol may be one that's refused.
+pub fn World.unfiltered(seed: u32) -> World {
+  var rng = random.new(u64(seed) * 16 + u64(each(0..16)))
+  draw_world(edit rng)
+}
+
+fn draw_world(edit rng: Rng) -> World {
   targets = List.filled_by(1 + rng.below(4), at => draw_target(edit rng, "T{at}"))
   usual = Sky.all[rng.below(Sky.all.size - 2)]
   var world = World {
@@ -128,12 +146,21 @@ pub fn World.time_of(self, day: Int, edge: Edge) -> Int? {
   (try if edge.event == :sunrise { sun.sunrise } else { sun.sunset }) + edge.offset
 }
 
-pub fn World.square(self) -> Square {
+pub fn World.sun_table(self) -> SunTable {
   var sun_table: SunTable = Map()
   for day, sun in @suns { sun_table[date_of(day)] = sun }
+  sun_table
+}
+
+pub fn refusal(rules: Protocol, sun_table: SunTable) -> SharedMinute? {
+  _ = Survey(rules, sun_table) catch SharedMinute(found) { return found }
+  none
+}
+
+pub fn World.square(self) -> Square {
   Square {
     name: "A1",
-    survey: Frozen.of(Survey(@rules, sun_table)),
+    survey: Frozen.of(Survey(@rules, @sun_table())),
     outings: @outings.map(span => Outing { observer: "Ann", span }),
     bad_weather: Times.of(@storms),
   }

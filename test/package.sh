@@ -1,5 +1,6 @@
 #!/bin/sh
 # Adds the library to a new program, as a user would, and runs README.md's example there.
+# That program also has to tell the two ways in which a survey is refused apart.
 set -e
 
 project=$(cd "$(dirname "$0")/.." && pwd)
@@ -12,7 +13,9 @@ stet add "$project" local/birdsurvey
 sed -n '/^```stet$/,/^```$/p' "$project/README.md" | grep -v '^```' > src/next_dates.stet
 cp "$project"/example/* src/
 cat > src/main.stet <<'END'
-import local/birdsurvey { Files }
+import local/birdsurvey {
+  Atlas, Edge, Files, MissingSun, Protocol, SharedMinute, SunTable, Survey, Window,
+}
 import time { Date }
 import ./next_dates { print_next_dates }
 
@@ -21,9 +24,29 @@ const sun: Str = embed "sun.csv"
 const weather: Str = embed "weather.csv"
 const outings: Str = embed "outings.csv"
 
+fn verdict(rules: Protocol, sun_table: SunTable) -> Text {
+  _ = Survey(rules, sun_table) catch e {
+    return match e {
+      MissingSun(missing) => "no sun on {missing.date}"
+      SharedMinute(found) => "shared by {found.earlier.date} and {found.later.date}"
+    }
+  }
+
+  "accepted"
+}
+
 fn main() {
+  files = Files { protocol, sun, weather, outings }
   now = Date { year: 2027, month: 5, day: 29 }.start_of_day().seconds() / 60
-  print_next_dates(Files { protocol, sun, weather, outings }, now)
+  print_next_dates(files, now)
+
+  // The dusk becomes a night that runs into the next dawn.
+  survey = Atlas.parse(files).squares[0].survey
+  var rules = Protocol { ..survey.rules, days_apart: 1 }
+  rules.targets[2].windows =
+    [Window { from: Edge { event: :sunset }, to: Edge { event: :sunset, offset: 720 } }]
+  Console.print(verdict(rules, survey.sun_table))
+  Console.print(verdict(rules, Map()))
 }
 END
 
@@ -31,4 +54,6 @@ stet run > out
 diff - out <<'END'
 SK13 2027-05-29
 SK22 2027-05-29
+shared by 2027-04-01 and 2027-04-02
+no sun on 2027-04-01
 END

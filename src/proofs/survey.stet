@@ -71,6 +71,56 @@ proof fn listed_visits_add_up(
   }
 }
 
+// A minute in two listed visits would be one that the protocol is refused for.
+proof fn listed_visits_share_nothing(survey: Survey, derivation: Derivation, progress: Progress) {
+  spec picks = derivation.picks
+
+  require survey.poses(derivation.problem, derivation.watched), derivation.problem.allows(picks)
+  require progress.visits.size == picks.size
+  require every at, pick in picks { survey.yields(progress.visits[at], pick, derivation.watched) }
+
+  claim if survey.rules.days_apart >= 1 { progress.counts_no_minute_twice() }
+
+  prove every later in 0..picks.size {
+    every earlier in 0..later {
+      every minute: Int {
+        if survey.rules.days_apart >= 1 {
+          not (progress.visits[earlier].parts.has(minute)
+            and progress.visits[later].parts.has(minute))
+        }
+      }
+    }
+  } by {
+    apart_sessions_share_nothing(survey, picks[earlier], picks[later], minute)
+  }
+}
+
+proof fn apart_sessions_share_nothing(survey: Survey, earlier: Size, later: Size, minute: Int) {
+  require earlier < survey.sessions.size, later < survey.sessions.size
+
+  spec first = survey.sessions[earlier]
+  spec second = survey.sessions[later]
+
+  require survey.rules.days_apart >= 1
+  require first.date.day_number() + survey.rules.days_apart <= second.date.day_number()
+
+  claim every a in first.target_hours {
+    every b in second.target_hours { not (a.has(minute) and b.has(minute)) }
+  }
+
+  prove every mine, a in first.target_hours {
+    every theirs, b in second.target_hours {
+      if a.has(minute) and b.has(minute) {
+        SharedMinute {
+          minute,
+          earlier: Credit { date: first.date, target: mine },
+          later: Credit { date: second.date, target: theirs },
+        }.arises(survey.rules, survey.sun_table)
+      }
+    }
+  }
+}
+
 proof fn sessions_have_the_open_minutes(survey: Survey) {
   claim every minute: Int {
     survey.is_open_at(minute) == any session in survey.sessions { session.hours.has(minute) }
