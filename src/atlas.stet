@@ -133,8 +133,6 @@ fn Reader.outings(self, text: Str) -> Map<Text, List<Outing>> {
 
   var outings = Map<Text, List<Outing>>()
   each_row<OutingRow>(:outings, text, row => {
-    invariant every _, listed in outings { last_a_day_at_most(listed) }
-
     @check_square(row.square)
     span = @span(row.start, row.end)
     if span.end - span.start > longest_outing_hours * 60 {

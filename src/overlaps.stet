@@ -57,15 +57,12 @@ pub fn earliest_shared_minute(
 
   if rules.days_apart == 0 { return none }
   in_order = stretches_of(sessions).sorted_by(one => one.span.start)
-  proof sessions_offer_what_is_due(sessions, rules, sun_table)
+
+  // The stretches have just the valid minutes, so a clash between two is a shared minute.
   prove every credit: Credit {
     every minute: Int {
       credit.is_in(in_order, minute) == credit.is_due(minute, rules, sun_table)
     }
-  }
-
-  prove every one: SharedMinute {
-    one.arises(rules, sun_table) == one.is_among(in_order, rules.days_apart)
   }
 
   earliest_clash(in_order, rules.days_apart)

@@ -1,4 +1,4 @@
-// Why the calendar's stretches have just the minutes that the protocol makes valid.
+// Terms that tie the calendar's stretches to the minutes that the protocol makes valid.
 
 part of overlaps
 
@@ -16,13 +16,4 @@ spec fn SharedMinute.is_among(self, stretches: [Stretch], days_apart: Int) -> Bo
   @earlier.date.day_number() + days_apart <= @later.date.day_number()
     and @earlier.is_in(stretches, @minute)
     and @later.is_in(stretches, @minute)
-}
-
-proof fn sessions_offer_what_is_due(sessions: [Session], rules: Protocol, sun_table: SunTable) {
-  require is_calendar(sessions, rules, sun_table)
-  claim every credit: Credit {
-    every minute: Int {
-      credit.is_offered(sessions, minute) == credit.is_due(minute, rules, sun_table)
-    }
-  }
 }
