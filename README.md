@@ -39,6 +39,13 @@ The folder holds four files, as example/ does. Times are local, in whole minutes
 | weather.csv | `square,start,end` for bad weather, past or forecast. A row with no square is for them all. |
 | outings.csv | `square,observer,start,end`. An outing that lasts more than 24 hours, by elapsed time, is refused. Enter a longer watch as several rows, which earn the same. Bad weather may be any length. |
 
+A row of sun.csv goes by daylight: it has the sunrise before its date's noon, and the sunset after
+it. If your almanac goes by the calendar, move each sunset after midnight up to the row of the date
+before, and each sunrise before midnight down to the row of the date after.
+
+A visit has its window's date, even after midnight, and days apart are counted between those dates.
+So 02:00 on 2 June, in the night of 1 June, is 7 days from the dawn of 8 June.
+
 When `days_apart` is 1 or more, a protocol is refused if some minute would be valid on two dates that
 could both be chosen, as when one target's night runs into another's dawn and 1 day is required. The
 message names the first square affected, and the two dates and a target of each. Shorten a window or
@@ -68,10 +75,10 @@ It reads no files and no clock. To do without the file formats, build a `Square`
 from a `Protocol` and a `SunTable` (src/protocol.stet). `Survey(rules, sun_table)` fails with
 `MissingSun` if the table lacks a date, or `SharedMinute` if a minute could count in two visits.
 
-The search is exact. With six targets in one year, 1,000 squares and 20,000 outings take about a
-second. Finding the remaining dates slows sharply when several targets each need many visits, and
-their seasons overlap or come round again. With dawn and dusk targets for an early and a late season,
-each spread over four years, one unfinished square takes about:
+The search is exact, and has no time limit. With six targets in one year, 1,000 squares and 20,000
+outings take about a second. Finding the remaining dates slows sharply when several targets each need
+many visits, and their seasons overlap or come round again. With dawn and dusk targets for an early
+and a late season, each spread over four years, one unfinished square takes about:
 
 | Each target's length | Time |
 |-|-|

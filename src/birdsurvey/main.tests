@@ -346,3 +346,15 @@ test "windows may overlap if the earlier date keeps the minutes for every target
       """)
   })
 }
+
+test "a visit after midnight has the date of its night" with scenarios {
+  with_tool(() => {
+    outings = "A,Ann,2027-06-02 02:00,2027-06-02 03:00\nA,Ann,2027-06-08 06:00,2027-06-08 07:00\n"
+    write_june(7, outings: outings)
+    expect_june_visits("""
+      A: 2 of 2 targets met
+        night  60 of 60 min  60 on 2027-06-01
+        dawn   60 of 60 min  60 on 2027-06-08
+      """)
+  })
+}
