@@ -13,6 +13,11 @@ None.
 7. No outing of more than 24 hours in the organizer's file earns anything, or is dropped unnoticed.
 8. When any days are required between visits, no minute counts in two chosen visits.
 9. Nobody who keeps to a target's window loses minutes to another target's window.
+10. The rota never sends anyone outside their free hours, or to two places at once, or leaves them too
+    little time to travel.
+11. If every booking and trip is kept, in the weather given, each square meets just the number of
+    targets that the rota shows.
+12. Without any one trip, or its first or last minute, its square would meet fewer targets.
 
 ## Other rules
 - Minutes add up over visits. A target that has to be done in one visit sets its `shortest_visit` to
@@ -49,4 +54,9 @@ None.
   `2027-10-31 01:30+01:00`.
 - One bad row, an unknown square or a missing date in a sun table refuses the whole run.
 - The 24-hour limit is on rows of outings.csv. A program that builds its own `Square` has none.
-- Outings that end in the future get a warning on standard error.
+- Outings that end in the future get a warning on standard error, except from `rota`.
+- Where two dates' windows overlap, a trip with a minute in both is the one trip of both visits.
+- Spaces around a name are dropped, in free.csv as in outings.csv. Capitals matter.
+- Bookings are taken as given, even if they overlap, leave no time to travel or are outside free hours.
+- A square that bookings will finish is still in the rota's second table, until it's finished.
+- Only `rota` takes `--travel`.
