@@ -9,6 +9,7 @@ import ./src/protocol
 import ./src/sessions
 import ./src/survey
 import ./src/times
+import ./src/volunteers
 
 // The organizer's files.
 pub type Atlas = atlas.Atlas
@@ -47,6 +48,10 @@ pub type TrimmedOuting = survey.TrimmedOuting
 pub type Need = outlook.Need
 pub type Opening = outlook.Opening
 pub type Outlook = outlook.Outlook
+
+// Who goes where.
+pub type BadFreeHours = atlas.BadFreeHours
+pub type FreeHours = volunteers.FreeHours
 
 // Sets of minutes.
 pub type Minute = times.Minute

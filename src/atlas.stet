@@ -1,4 +1,4 @@
-// Builds an atlas's squares from the text of the organizer's four files.
+// Builds an atlas's squares from the text of the organizer's four files, and reads free.csv.
 
 import csv
 import time { Date, TimeOfDay }
@@ -10,6 +10,7 @@ import ./protocol_file
 import ./sessions { MissingSun }
 import ./survey { Outing, Square, Survey }
 import ./times { Minute, Span, Times }
+import ./volunteers { FreeHours }
 
 pub data Files { protocol: Text, sun: Text, weather: Text, outings: Text }
 
@@ -22,6 +23,9 @@ pub table Source | file_name: Str {
 
 pub data BadInput { source: Source, message: Text }
 
+// free.csv isn't a Source, since callers match on those and may read them all to build an Atlas.
+pub data BadFreeHours { message: Text }
+
 pub data Atlas { clocks: Zone, squares: List<Square> }
 
 data OutingRow { square: Text, observer: Text, start: Text, end: Text }
@@ -32,7 +36,7 @@ OutingRow is csv.Csv
 WeatherRow is csv.Csv
 SunRow is csv.Csv
 
-// A row of sun times or weather whose square is left empty is for the whole atlas.
+// A row of sun times, weather or free hours whose square is left empty is for the whole atlas.
 const everywhere: Str = ""
 
 // A longer outing probably has a mistyped date, and could finish a square that nobody watched.
@@ -77,6 +81,12 @@ pub fn Atlas.parse(files: Files) -> Atlas fails BadInput {
   Atlas { clocks: setup.clocks, squares }
 }
 
+// Reads the text of free.csv, which has the same columns as outings.csv.
+pub fn Atlas.parse_free_hours(self, text: Str) -> List<FreeHours> fails BadFreeHours {
+  reader = Reader { clocks: @clocks, squares: Set.of(@squares.map(square => copy square.name)) }
+  reader.free_hours(text) catch e { fail BadFreeHours { message: e.message } }
+}
+
 fn survey_for(square: Str, rules: Protocol, sun_table: SunTable) -> Survey {
   Survey(rules, sun_table) catch e {
     fail match e {
@@ -97,6 +107,11 @@ fn describe(credit: Credit, rules: Protocol) -> Text {
 }
 
 fn each_row<Row: csv.Csv + Owned>(source: Source, text: Str, add: fn(Row) fails BadRow) {
+  read_rows<Row>(text, add) catch e { fail BadInput { source, message: e.message } }
+}
+
+// Its failure says which line is at fault.
+fn read_rows<Row: csv.Csv + Owned>(text: Str, add: fn(Row) fails BadRow) {
   var line = 1
   {
     var rows = csv.named_reader(text, ',')
@@ -120,7 +135,7 @@ fn each_row<Row: csv.Csv + Owned>(source: Source, text: Str, add: fn(Row) fails 
       csv.RecordError(problem) => "{problem}"
     }
 
-    fail BadInput { source, message }
+    fail BadRow { message }
   }
 }
 
@@ -145,6 +160,21 @@ fn Reader.outings(self, text: Str) -> Map<Text, List<Outing>> {
   })
 
   outings
+}
+
+fn Reader.free_hours(self, text: Str) -> List<FreeHours> {
+  var free = List<FreeHours>()
+  read_rows<OutingRow>(text, row => {
+    if row.square != everywhere { @check_square(row.square) }
+    if row.observer.is_blank() { fail BadRow { message: "the observer needs a name" } }
+    free.push(FreeHours {
+      square: if row.square == everywhere { none } else { row.square },
+      observer: row.observer,
+      span: @span(row.start, row.end),
+    })
+  })
+
+  free
 }
 
 fn Reader.weather(self, text: Str) -> Map<Text, List<Span>> {

@@ -231,3 +231,26 @@ test "a damaged file is refused or assessed, and never crashes" (
     parsed.squares.sum(square => Outlook.of(square, clock(0, 7)).reachable)
   })
 }
+
+fn free_hours_in(rows: Str) -> List<FreeHours> {
+  Atlas.parse(files_with()).parse_free_hours("square,observer,start,end\n{rows}")
+}
+
+test "free hours are for one square or for any, and may be any length" {
+  rows = "B, Ann ,1970-01-01 05:00,1970-01-01 08:00\n,,,\n,bo,1970-01-01 05:00,1970-01-31 00:00\n"
+  expect free_hours_in(rows) == [
+    FreeHours { square: "B", observer: "Ann", span: hours_of(0, 5, 8) },
+    FreeHours { square: none, observer: "bo", span: hours_of(0, 5, 30 * 24) },
+  ]
+}
+
+test "a bad row of free hours is refused by its line" {
+  (row, message) = each(
+    ("A,,1970-01-01 05:00,1970-01-01 08:00", "the observer needs a name"),
+    (", ,1970-01-01 05:00,1970-01-01 08:00", "the observer needs a name"),
+    ("C,Ann,1970-01-01 05:00,1970-01-01 08:00", "the protocol has no square \"C\""),
+    ("A,Ann,1970-01-01 05:00,1970-01-01 05:00", "the end must be after the start"),
+    ("A,Ann,1970-01-01,1970-01-02", "\"1970-01-01\" isn't a time such as 2027-04-03 06:15"),
+  )
+  expect free_hours_in(row) fails BadFreeHours { message: "line 2: {message}" }
+}
