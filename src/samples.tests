@@ -1,8 +1,9 @@
 // A small world for tests, in which days are numbered from 0 and the sun is up from 06:00 to 18:00.
 
 import time { Date }
-import ./protocol { Edge, Season, Sun, SunTable, Target, Window }
-import ./times { Span }
+import ./protocol { Edge, Protocol, Season, Sun, SunTable, Target, Window }
+import ./survey { Outing, Square, Survey }
+import ./times { Span, Times }
 
 // 05:00 to 08:00
 pub const dawn = Window {
@@ -50,4 +51,14 @@ pub fn target_of(
 ) -> Target {
   seasons: List<Season> = [Season { first: date_of(first), last: date_of(last) }]
   Target { name: "", seasons, windows: [window], minutes, shortest_visit }
+}
+
+pub fn out(observer: Str, day: Int, from: Int, to: Int) -> Outing {
+  Outing { observer, span: hours_of(day, from, to) }
+}
+
+// The square has six days of fair weather.
+pub fn square_of(targets: [Target], days_apart: Size, outings: [Outing] = []) -> Square {
+  survey = Survey(Protocol { targets, days_apart }, steady_sun(6))
+  Square { name: "A", survey: Frozen.of(survey), outings, bad_weather: Times.of([]) }
 }

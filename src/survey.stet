@@ -349,6 +349,11 @@ internal fn Square.watched_before(self, now: Minute) -> Times {
     .intersection(Times.between(first_minute, now))
 }
 
+// Returns the fair watching that the square ends up with, if all its outings and these are kept.
+internal fn Square.watched_with(self, more: [Outing]) -> Times {
+  fair_watching(@outings.map(outing => outing.span) + more.map(outing => outing.span), @bad_weather)
+}
+
 internal fn Survey.visit(self, order: Int, watched: Times) -> Visit {
   visit_in(@sessions[order], watched, @rules.targets)
 }

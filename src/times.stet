@@ -59,6 +59,11 @@ pub fn Times.between(start: Minute, end: Minute) -> Times {
 
 pub fn Times.is_empty(self) -> Bool { @spans.is_empty() }
 
+// Says that the set has at least one of the span's minutes.
+pub fn Times.touches(self, span: Span) -> Bool {
+  @spans.any(mine => mine.start < span.end and span.start < mine.end)
+}
+
 pub fn Times.minutes(self) -> Size {
   // Each minute is counted once.
   claim result == covered_before(@spans, last_minute)

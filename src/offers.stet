@@ -1,0 +1,131 @@
+// Chooses one square's trips, each at its longest.
+//
+// The search for the best visits also says which trips are part of some best way. The first of
+// those is taken and counted as watched, and the search is run again for the next.
+
+import ./choice { Candidate, Neighbors, Problem, Score }
+import ./survey { Outing, Square, Survey }
+import ./times { Span, Times }
+
+// A trip that could be made, and what its visit would then earn in all.
+data Offer { trip: Outing, visit: Candidate }
+
+// Returns the fewest trips that meet the most targets, in order. Among equal ways, each starts as
+// early as it can, and then comes from as early in `available` as it can.
+pub fn choose_trips(square: Square, available: [Outing]) -> List<Outing> {
+  var offers = offers_for(square, available), trips = List<Outing>()
+  while not offers.is_empty() {
+    at = first_on_a_best_way(square.survey.problem(square.watched_with(trips)), offers) else break
+    trip = offers[at].trip
+    closed = visits_touched(square.survey, trip.span)
+    offers = offers[at + 1..].filter(offer => not closed.touches(offer.trip.span))
+    trips.push(trip)
+  }
+
+  trips
+}
+
+// Returns the hours of each session that the span has a minute of. That's more than one only where
+// two dates' windows overlap.
+fn visits_touched(survey: Survey, span: Span) -> Times {
+  var spans = List<Span>()
+  for session in survey.sessions {
+    if session.hours.touches(span) { spans.extend(session.hours.spans) }
+  }
+
+  Times.of(spans)
+}
+
+// Lists the offers in order of preference.
+fn offers_for(square: Square, available: [Outing]) -> List<Offer> {
+  booked = square.watched_with([])
+  var offers = List<Offer>()
+  for order in 0..square.survey.sessions.size {
+    offers.append(offers_in(square, order, booked, available))
+  }
+
+  offers.sorted_by(offer => offer.trip.span.start)
+}
+
+// Leaves out a trip that earns no more than the visit has already, or than one that's preferred.
+fn offers_in(square: Square, order: Size, booked: Times, available: [Outing]) -> List<Offer> {
+  survey = square.survey
+  session = survey.sessions[order]
+  so_far = survey.visit(order, booked).minutes()
+  fair = session.hours.without(square.bad_weather)
+  var offers = List<Offer>()
+  for trip in session.hours.spans.flat_map(window => trips_within(window, available)) {
+    minutes = survey.visit(order, Times.of([trip.span]).intersection(fair).union(booked)).minutes()
+    if not exceeds(minutes, so_far) { continue }
+    if offers.all(offer => exceeds(minutes, offer.visit.minutes)) {
+      visit = Candidate { order, day: session.date.day_number(), minutes, is_planned: true }
+      offers.push(Offer { trip, visit })
+    }
+  }
+
+  offers
+}
+
+// Returns the part of each available time that's in the window, in order of preference.
+fn trips_within(window: Span, available: [Outing]) -> List<Outing> {
+  var trips = List<Outing>()
+  for one in available {
+    (start, end) = (max(one.span.start, window.start), min(one.span.end, window.end))
+    if start >= end { continue }
+
+    // A trip that holds this one is preferred to it, and earns as much.
+    if trips.any(trip => trip.span.start <= start and end <= trip.span.end) { continue }
+    trips.push(Outing { observer: one.observer, span: Span { start, end } })
+  }
+
+  trips.sorted_by(trip => trip.span.start)
+}
+
+// Says that these minutes are more than the others for some target.
+fn exceeds(minutes: [Size], others: [Size]) -> Bool {
+  for target, earned in minutes {
+    if earned > others[target] { return true }
+  }
+
+  false
+}
+
+// Returns none if no trips would meet more targets than the visits so far.
+fn first_on_a_best_way(take so_far: Problem, offers: [Offer]) -> Size? {
+  made = so_far.candidates.filter(visit => visit.minutes.any(earned => earned > 0))
+  candidates = (made + strongest(offers)).sorted_by(visit => visit.order)
+  problem = Problem { ..so_far, candidates }
+  best = problem.score(problem.best().tally)
+  if best.planned == 0 { return none }
+
+  // Every version of a visit has the same neighbors.
+  neighbors = problem.neighbors()
+  offers.find_where(offer => {
+    version = problem.candidates.partition_point(visit => visit.order < offer.visit.order)
+    does_as_well(problem, offer.visit, neighbors[version], best)
+  })
+}
+
+// Lists the offered visits that no other for the same session outdoes. The search needs only these.
+fn strongest(offers: [Offer]) -> List<Candidate> {
+  visits = offers.map(offer => copy offer.visit).sorted_by(visit => visit.order)
+  visits.chunks_by(visit => visit.order).flat_map(rivals => {
+    rivals.filter(one => rivals.all(other => other == one or exceeds(one.minutes, other.minutes)))
+  })
+}
+
+fn does_as_well(problem: Problem, visit: Candidate, neighbors: Neighbors, best: Score) -> Bool {
+  for before in neighbors.before {
+    for after in neighbors.after {
+      if before.planned + 1 + after.planned != best.planned { continue }
+      var met = 0
+      for target, goal in problem.goals {
+        if before.earned[target] + visit.minutes[target] + after.earned[target] >= goal { met += 1 }
+      }
+
+      if met == best.met { return true }
+    }
+  }
+
+  false
+}
