@@ -354,6 +354,12 @@ internal fn Square.watched_with(self, more: [Outing]) -> Times {
   fair_watching(@outings.map(outing => outing.span) + more.map(outing => outing.span), @bad_weather)
 }
 
+// Counts the targets that it then meets.
+internal fn Square.met_with(self, more: [Outing]) -> Size {
+  problem = @survey.problem(@watched_with(more))
+  problem.score(problem.best().tally).met
+}
+
 internal fn Survey.visit(self, order: Int, watched: Times) -> Visit {
   visit_in(@sessions[order], watched, @rules.targets)
 }
