@@ -6,6 +6,7 @@ import ./src/atlas
 import ./src/outlook
 import ./src/overlaps
 import ./src/protocol
+import ./src/rota
 import ./src/sessions
 import ./src/survey
 import ./src/times
@@ -52,6 +53,10 @@ pub type Outlook = outlook.Outlook
 // Who goes where.
 pub type BadFreeHours = atlas.BadFreeHours
 pub type FreeHours = volunteers.FreeHours
+pub type Rota = rota.Rota
+pub type Standing = rota.Standing
+pub type Travel = volunteers.Travel
+pub type Trip = volunteers.Trip
 
 // Sets of minutes.
 pub type Minute = times.Minute

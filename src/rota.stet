@@ -1,0 +1,71 @@
+// Who goes where. The squares are served one at a time, from the hours that earlier ones leave.
+
+import ./offers { choose_trips }
+import ./outlook { Outlook }
+import ./shorten { shortened }
+import ./survey { Outing, Square }
+import ./times { Minute }
+import ./volunteers { Diaries, FreeHours, Travel, Trip }
+
+pub const usual_travel: Travel = 30
+
+// The targets that the square at this position meets: now, with its bookings, with its trips as
+// well, and at most, whoever might be free.
+pub data Standing { square: Size, now: Size, booked: Size, with_trips: Size, possible: Size }
+
+// The trips are in order of their starts, and then of their squares. Each square that's unfinished
+// now has a standing, in order.
+pub data Rota { trips: List<Trip>, standings: List<Standing> }
+
+pub fn Rota.of(
+  squares: [Square],
+  free: [FreeHours],
+  now: Minute,
+  travel: Travel = usual_travel,
+) -> Rota {
+  trips =
+    serve_in_turn(squares, free, now, travel).sorted_by(trip => (trip.span.start, trip.square))
+  var standings = List<Standing>()
+  for at, square in squares {
+    if standing_of(square, at, trips, now) is some(standing) { standings.push(standing) }
+  }
+
+  Rota { trips, standings }
+}
+
+fn serve_in_turn(squares: [Square], free: [FreeHours], now: Minute, travel: Travel) -> List<Trip> {
+  var diaries = Diaries(squares, free), trips = List<Trip>()
+  for at in turns(squares) {
+    square = squares[at]
+    available = diaries.available(at, square.name, now, travel)
+    for outing in shortened(square, choose_trips(square, available)) {
+      trip = Trip { square: at, observer: outing.observer, span: outing.span }
+      diaries.add(trip)
+      trips.push(trip)
+    }
+  }
+
+  trips
+}
+
+// Lists the squares' positions, with those that meet the most targets first, counting bookings.
+fn turns(squares: [Square]) -> List<Size> {
+  booked = squares.map(square => square.met_with([]))
+  List.filled_by(squares.size, at => Size(at)).sorted_by(at => -booked[at])
+}
+
+fn standing_of(square: Square, at: Size, trips: [Trip], now: Minute) -> Standing? {
+  progress = square.progress(now)
+  if progress.is_finished() { return none }
+  own = trips.filter(trip => trip.square == at)
+  Standing {
+    square: at,
+    now: progress.met,
+    booked: square.met_with([]),
+    with_trips: square.met_with(own.map(trip => Outing {
+      observer: trip.observer,
+      span: trip.span,
+    })),
+    possible: Outlook.of(square, now).reachable,
+  }
+}
