@@ -7,6 +7,7 @@ import ./atlas { Atlas }
 import ./local_time { date_of, format_hours }
 import ./outlook { Opening, Outlook }
 import ./protocol { Target }
+import ./rota { Rota }
 import ./survey { Progress, Square }
 import ./times { Minute, Times }
 
@@ -73,6 +74,28 @@ pub fn remaining(atlas: Atlas, now: Minute) -> Text {
 
   names = if finished.is_empty() { "none" } else { finished.join(", ") }
   "Finished: {names}\n{others}"
+}
+
+// Shows the trips, and then how far they take each unfinished square.
+pub fn rota_tables(atlas: Atlas, plan: Rota) -> Text {
+  var trips: List<List<Text>> = [["date", "hours", "square", "observer"]]
+  for trip in plan.trips {
+    date = date_of(trip.span.start, atlas.clocks)
+    trips.push([
+      zone.format("%a %F", date.start_of_day()),
+      format_hours(Times.of([trip.span]), date, atlas.clocks),
+      atlas.squares[trip.square].name,
+      trip.observer,
+    ])
+  }
+
+  var standings: List<List<Text>> = [["square", "now", "booked", "rota", "possible"]]
+  for one in plan.standings {
+    name = atlas.squares[one.square].name
+    standings.push([name, "{one.now}", "{one.booked}", "{one.with_trips}", "{one.possible}"])
+  }
+
+  "{unicode.format_table(trips, [])}\n{unicode.format_table(standings, [])}"
 }
 
 fn heading(square: Square, progress: Progress) -> Text {

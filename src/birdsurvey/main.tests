@@ -358,3 +358,179 @@ test "a visit after midnight has the date of its night" with scenarios {
       """)
   })
 }
+
+const free_csv: [u8] = embed "../../example/free.csv"
+
+test "the example's rota has its trips, and then its unfinished squares" with scenarios {
+  with_tool(() => {
+    write_file("example/free.csv", free_csv)
+    expect run_command("rota example --now 2027-05-22T12:00") == CommandResult {
+      stdout: """
+        date            hours        square  observer
+        Sat 2027-05-22  20:06-20:51  SK22    Eli
+        Fri 2027-05-28  06:00-06:45  SK13    Dee
+        Sat 2027-05-29  04:22-06:22  SK22    Gus
+
+        square  now  booked  rota  possible
+        SK13    2    2       3     3
+        SK22    1    1       3     3
+        SK23    2    2       2     2
+
+        """,
+    }
+
+    expect run_command("rota example --now 2027-05-22T12:00 --square SK12").stdout
+      == "date  hours  square  observer\n\nsquare  now  booked  rota  possible\n"
+  })
+}
+
+// Writes a row of free.csv or outings.csv.
+fn in_may(square: Str, observer: Str, day: Int, from: Str, to: Str) -> Text {
+  "{square},{observer},2027-05-{day} {from},2027-05-{day} {to}\n"
+}
+
+fn set_free(rows: [Text]) {
+  write_file("example/free.csv", "square,observer,start,end\n{rows.join("")}")
+}
+
+fn set_booking(row: Str) {
+  write_file("example/outings.csv", concat([outings_csv, row]))
+}
+
+// Takes all of the trips and some of the second table's lines, with one space between columns.
+fn expect_rota(trips: [Str], standings: [Str], options: Str = "", now: Str = "2027-05-22T12:00") {
+  result = run_command("rota example --now {now} {options}")
+  expect result.exit_code == 0 and result.stderr == ""
+  lines = result.stdout.lines().map(line => line.words().list().join(" "))
+  blank = lines.find("") else panic("there's only one table")
+  expect lines[1..blank].join("\n") == trips.join("\n")
+  expect lines[blank..].filter(line => standings.has(line)).join("\n") == standings.join("\n")
+}
+
+test "a volunteer has time to travel between squares, whichever is shown" with scenarios {
+  with_tool(() => {
+    set_free([in_may("SK22", "Eli", 22, "19:00", "23:00"), in_may("", "Gus", 29, "04:00", "09:00")])
+    eli: Str = "Sat 2027-05-22 20:06-20:51 SK22 Eli"
+    first: Str = "Sat 2027-05-29 04:22-05:07 SK13 Gus"
+    second: Str = "Sat 2027-05-29 05:37-07:37 SK22 Gus"
+    expect_rota([eli, first, second], ["SK13 2 2 3 3", "SK22 1 1 3 3"])
+    expect_rota([eli, second], ["SK22 1 1 3 3"], "--square SK22")
+    expect_rota(
+      [eli, first, "Sat 2027-05-29 05:52-07:52 SK22 Gus"],
+      ["SK22 1 1 3 3"],
+      "--travel 45",
+    )
+    expect_rota([eli, first], ["SK22 1 1 2 3"], "--travel 46")
+  })
+}
+
+test "squares are served by the targets that they meet, counting bookings" with scenarios {
+  with_tool(() => {
+    write_file(
+      "example/protocol.json",
+      protocol_json.replace(`"SK12", "SK13", "SK22", "SK23"`, `"SK23", "SK22", "SK13", "SK12"`),
+    )
+
+    set_free([in_may("", "Gus", 29, "04:00", "06:30")])
+    expect_rota(["Sat 2027-05-29 04:22-05:07 SK13 Gus"], ["SK13 2 2 3 3"])
+    set_booking(in_may("SK22", "Eli", 22, "20:30", "21:15"))
+    expect_rota(
+      ["Sat 2027-05-29 04:22-06:22 SK22 Gus"],
+      ["SK23 2 2 2 2", "SK22 1 2 3 3", "SK13 2 2 2 3"],
+    )
+  })
+}
+
+test "a booking earns in its own square, and needs travel from another" with scenarios {
+  with_tool(() => {
+    set_free([in_may("SK13", "Dee", 28, "06:00", "07:00")])
+    set_booking(in_may("SK13", "Dee", 28, "05:00", "05:45"))
+    expect_rota([], ["SK13 2 3 3 3"])
+    set_booking(in_may("SK13", "Dee", 28, "05:00", "05:30"))
+    expect_rota(["Fri 2027-05-28 06:00-06:15 SK13 Dee"], ["SK13 2 2 3 3"])
+    set_booking(in_may("SK23", "Dee", 28, "05:00", "05:45"))
+    expect_rota(["Fri 2027-05-28 06:15-07:00 SK13 Dee"], ["SK13 2 2 3 3"])
+    set_booking(in_may("SK23", "Dee", 28, "05:00", "05:46"))
+    expect_rota([], ["SK13 2 2 2 3"])
+  })
+}
+
+test "a trip may wait out bad weather, which earns nothing" with scenarios {
+  with_tool(() => {
+    set_free([in_may("SK13", "Dee", 29, "05:30", "08:00")])
+    expect_rota(["Sat 2027-05-29 05:30-07:00 SK13 Dee"], ["SK13 2 2 3 3"])
+    expect_rota(["Sat 2027-05-29 05:50-07:20 SK13 Dee"], ["SK13 2 2 3 3"], now: "2027-05-29T05:50")
+    set_free([in_may("SK13", "Dee", 29, "06:10", "08:00")])
+    expect_rota(["Sat 2027-05-29 06:45-07:30 SK13 Dee"], ["SK13 2 2 3 3"])
+  })
+}
+
+test "a visit that's too soon to top up is replaced, if one person's rows allow" with scenarios {
+  with_tool(() => {
+    first = in_may("SK13", "Dee", 27, "05:00", "06:00")
+    set_free([first])
+    expect_rota([], ["SK13 2 2 2 3"])
+    set_free([first, in_may("", "Dee", 27, "06:00", "07:00")])
+    expect_rota(["Thu 2027-05-27 05:00-07:00 SK13 Dee"], ["SK13 2 2 3 3"])
+    set_free([first, in_may("", "Gus", 27, "06:00", "07:00")])
+    expect_rota([], ["SK13 2 2 2 3"])
+  })
+}
+
+test "the fewest trips are chosen, ties go by name, and the last is shortened" with scenarios {
+  with_tool(() => {
+    rows: List<Text> = [
+      in_may("SK22", "Gus", 23, "05:00", "06:30"),
+      in_may("SK22", "Gus", 31, "05:00", "06:30"),
+      in_may("SK22", "Eli", 31, "05:00", "06:00"),
+    ]
+
+    set_free(rows)
+    expect_rota(
+      ["Sun 2027-05-23 05:00-06:30 SK22 Gus", "Mon 2027-05-31 05:00-05:30 SK22 Eli"],
+      ["SK22 1 1 2 3"],
+    )
+    set_free(rows + [in_may("SK22", "Hal", 26, "05:00", "08:00")])
+    expect_rota(["Wed 2027-05-26 05:00-07:00 SK22 Hal"], ["SK22 1 1 2 3"])
+  })
+}
+
+fn other_reports() -> List<CommandResult> {
+  every_report.map(command => run_command("{command} example --now 2027-05-22T12:00"))
+}
+
+test "a missing or bad free.csv stops the rota, and no other report" with scenarios {
+  with_tool(() => {
+    expect run_command("rota example") == CommandResult {
+      exit_code: 2,
+      stderr: "birdsurvey: \"example/free.csv\": no such file or folder\n",
+    }
+
+    usual = other_reports()
+    for (row, message) in [
+      (in_may("SK13", "", 28, "06:00", "07:00"), "the observer needs a name"),
+      (in_may("X", "Dee", 28, "06:00", "07:00"), "the protocol has no square \"X\""),
+      (in_may("SK13", "Dee", 28, "07:00", "06:00"), "the end must be after the start"),
+    ] {
+      set_free([row])
+      expect run_command("rota example")
+        == CommandResult { exit_code: 1, stderr: "birdsurvey: free.csv: line 2: {message}\n" }
+      expect other_reports() == usual
+    }
+  })
+}
+
+test "travel is from 0 to 1440 minutes, and only for a rota" with scenarios {
+  with_tool(() => {
+    set_free([])
+    for minutes in [0, 1440] { expect_rota([], ["SK13 2 2 2 3"], "--travel {minutes}") }
+    for arguments in [
+      "rota example --travel 1441",
+      "rota example --travel -1",
+      "visits example --travel 30",
+    ] {
+      result = run_command(arguments)
+      expect result.exit_code == 2 and result.stdout == ""
+    }
+  })
+}
