@@ -1,4 +1,7 @@
+import ./rota_model { County, holds }
 import ./samples { dawn, dusk, hours_of, out, square_of, target_of }
+import ./times { Span }
+import ./worlds { the_end }
 
 test "the square that's nearest to finished is served first, and the rest get what's left" {
   targets = [target_of(dawn, 0, 5), target_of(dusk, 0, 5)]
@@ -29,3 +32,83 @@ test "the square that's nearest to finished is served first, and the rest get wh
 }
 
 expect Rota.of([], [], 0) == Rota { trips: [], standings: [] }
+
+fn rota_for(county: County) -> Rota {
+  Rota.of(county.squares([]), county.free, county.world.now, county.travel)
+}
+
+test "the trips are the model's, unless someone is free in two dates' windows at once" (seed: u32) {
+  county = County.from_seed(seed)
+  if not county.has_free_overlap() { expect rota_for(county).trips == county.trips() }
+}
+
+test "every trip can be made, and is the only one for its visit" (seed: u32) {
+  county = County.from_seed(seed)
+  trips = rota_for(county).trips
+  for at, trip in trips {
+    others = trips[..at] + trips[at + 1..]
+    for minute in trip.span.start..trip.span.end {
+      expect county.can_go(trip.observer, trip.square, minute, others)
+    }
+
+    touched = county.slots.filter(slot => slot.minutes.any(minute => holds(trip.span, minute)))
+    expect touched.any(
+      slot => slot.minutes.has(trip.span.start) and slot.minutes.has(trip.span.end - 1)
+    )
+    for other in others.filter(one => one.square == trip.square) {
+      expect not touched.any(slot => slot.minutes.any(minute => holds(other.span, minute)))
+    }
+  }
+}
+
+test "keeping the rota meets just the targets that it shows" (seed: u32) {
+  county = County.from_seed(seed)
+  plan = rota_for(county)
+  (booked, kept) = (county.squares([]), county.squares(plan.trips))
+  for standing in plan.standings {
+    at = standing.square
+    expect standing.booked == booked[at].progress(the_end).met == county.met(at, [])
+    expect standing.with_trips == kept[at].progress(the_end).met == county.met(at, plan.trips)
+    expect standing.now <= standing.booked <= standing.with_trips <= standing.possible
+  }
+}
+
+test "no trip can spare its first minute or its last" (seed: u32) {
+  county = County.from_seed(seed)
+  trips = rota_for(county).trips
+  for at, trip in trips {
+    Span { start: first, end: last } = trip.span
+    for (start, end) in [(first + 1, last), (first, last - 1), (first, first)] {
+      var fewer = trips[..at] + trips[at + 1..]
+      if start < end { fewer.push(Trip { ..trip, span: Span { start, end } }) }
+      expect county.met(trip.square, fewer) < county.met(trip.square, trips)
+    }
+  }
+}
+
+type Hard = several_trips | held_up_by_travel | waits_out_a_storm | begins_now | in_two_dates
+
+fn is_case_of(hard: Hard, trip: Trip, trips: [Trip], county: County) -> Bool {
+  match hard {
+    :several_trips => trips.count(other => other.square == trip.square) >= 2
+    :held_up_by_travel => trips.any(other => {
+      other.observer == trip.observer and other.span.end + county.travel == trip.span.start
+    })
+    :waits_out_a_storm => county.storms[trip.square].any(storm => holds(trip.span, storm.start))
+    :begins_now => trip.span.start == county.world.now
+    :in_two_dates => county.slots.count(slot => slot.minutes.has(trip.span.start)) >= 2
+  }
+}
+
+test "the generated counties keep coming to the hard cases" {
+  var counts = Map.of(Hard.all, hard => (hard, 0))
+  for seed in 0..400 {
+    county = County.drawn(u64(seed))
+    trips = rota_for(county).trips
+    for hard in Hard.all {
+      if trips.any(trip => is_case_of(hard, trip, trips, county)) { counts.increment(hard) }
+    }
+  }
+
+  expect counts.filter((_, count) => count < 16) == Map()
+}

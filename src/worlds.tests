@@ -133,7 +133,7 @@ fn draw_target(edit rng: Rng, name: Str) -> Target {
 }
 
 // A span begins near the start of some target's window, so that most of them matter.
-fn World.draw_span(self, edit rng: Rng) -> Span {
+pub fn World.draw_span(self, edit rng: Rng) -> Span {
   day = rng.below(day_count)
   windows = @rules.targets.flat_map(target => target.windows)
   opens = @time_of(day, windows[rng.below(windows.size)].from) else clock(day, 12)
