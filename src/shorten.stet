@@ -9,7 +9,7 @@ pub fn shortened(square: Square, trips: [Outing]) -> List<Outing> {
   targets = square.met_with(trips)
   var done = List<Outing>()
   for at, trip in reverse trips {
-    if shortest(square, trips[..at] + done, trip, targets) is some(cut) { done.insert(0, cut) }
+    if shortest(square, trips[..at] + copy done, trip, targets) is some(cut) { done.insert(0, cut) }
   }
 
   done

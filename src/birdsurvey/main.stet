@@ -72,7 +72,7 @@ fn run(options: Options) -> Text {
 
 fn run_report(options: Options, folder: Path, write: fn(Atlas, Minute) -> Text) -> Text {
   var atlas = Atlas.parse(read_files(folder))
-  if options.chosen_square(atlas) is some(at) { atlas.squares = [atlas.squares[at]] }
+  if options.chosen_square(atlas) is some(at) { atlas.squares = [copy atlas.squares[at]] }
   now = options.chosen_time(atlas)
 
   // This is often a mistyped date, which would otherwise lose a volunteer's work unnoticed.
