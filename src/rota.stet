@@ -23,29 +23,31 @@ pub fn Rota.of(
   now: Minute,
   travel: Travel = usual_travel,
 ) -> Rota {
-  trips =
-    serve_in_turn(squares, free, now, travel).sorted_by(trip => (trip.span.start, trip.square))
+  by_square = serve_in_turn(squares, free, now, travel)
   var standings = List<Standing>()
   for at, square in squares {
-    if standing_of(square, at, trips, now) is some(standing) { standings.push(standing) }
+    if standing_of(square, at, by_square[at], now) is some(standing) { standings.push(standing) }
   }
 
-  Rota { trips, standings }
+  Rota { trips: in_order(by_square), standings }
 }
 
-fn serve_in_turn(squares: [Square], free: [FreeHours], now: Minute, travel: Travel) -> List<Trip> {
-  var diaries = Diaries(squares, free), trips = List<Trip>()
+// Returns each square's trips.
+fn serve_in_turn(
+  squares: [Square],
+  free: [FreeHours],
+  now: Minute,
+  travel: Travel,
+) -> List<List<Outing>> {
+  var diaries = Diaries(squares, free), by_square = List.filled(squares.size, List<Outing>())
   for at in turns(squares) {
     square = squares[at]
-    available = diaries.available(at, square.name, now, travel)
-    for outing in shortened(square, choose_trips(square, available)) {
-      trip = Trip { square: at, observer: outing.observer, span: outing.span }
-      diaries.add(trip)
-      trips.push(trip)
-    }
+    trips = shortened(square, choose_trips(square, diaries.available(at, square.name, now, travel)))
+    diaries.add(at, trips)
+    by_square[at] = trips
   }
 
-  trips
+  by_square
 }
 
 // Lists the squares' positions, with those that meet the most targets first, counting bookings.
@@ -54,18 +56,20 @@ fn turns(squares: [Square]) -> List<Size> {
   List.filled_by(squares.size, at => Size(at)).sorted_by(at => -booked[at])
 }
 
-fn standing_of(square: Square, at: Size, trips: [Trip], now: Minute) -> Standing? {
+fn in_order(by_square: [List<Outing>]) -> List<Trip> {
+  var trips = List<Trip>()
+  for at, own in by_square { trips.append(own.map(outing => Trip.of(at, outing))) }
+  trips.sorted_by(trip => (trip.span.start, trip.square))
+}
+
+fn standing_of(square: Square, at: Size, trips: [Outing], now: Minute) -> Standing? {
   progress = square.progress(now)
   if progress.is_finished() { return none }
-  own = trips.filter(trip => trip.square == at)
   Standing {
     square: at,
     now: progress.met,
     booked: square.met_with([]),
-    with_trips: square.met_with(own.map(trip => Outing {
-      observer: trip.observer,
-      span: trip.span,
-    })),
+    with_trips: square.met_with(trips),
     possible: Outlook.of(square, now).reachable,
   }
 }

@@ -12,6 +12,10 @@ pub type Travel = Int where 0 <= it <= 1440
 // An unbroken time that a volunteer spends in the square at this position in the atlas.
 pub data Trip { square: Size, observer: Text, span: Span }
 
+internal fn Trip.of(square: Size, outing: Outing) -> Trip {
+  Trip { square, observer: outing.observer, span: outing.span }
+}
+
 // Returns the time in which this trip keeps its volunteer from another in that square.
 fn Trip.blocked(self, square: Size, travel: Travel) -> Span {
   gap = if square == @square { 0 } else { travel }
@@ -23,16 +27,15 @@ pub type Diaries { free: Map<Text, List<FreeHours>>, busy: Map<Text, List<Trip>>
 
 pub fn Diaries.new(squares: [Square], free: [FreeHours]) -> Diaries {
   var diaries = Diaries { free: free.group_by(row => copy row.observer), busy: Map() }
-  for at, square in squares {
-    for outing in square.outings {
-      diaries.add(Trip { square: at, observer: outing.observer, span: outing.span })
-    }
-  }
-
+  for at, square in squares { diaries.add(at, square.outings) }
   diaries
 }
 
-pub fn Diaries.add(edit self, trip: Trip) { @busy.get_or_insert(trip.observer, []).push(trip) }
+pub fn Diaries.add(edit self, square: Size, outings: [Outing]) {
+  for outing in outings {
+    @busy.get_or_insert(outing.observer, []).push(Trip.of(square, outing))
+  }
+}
 
 // Lists each unbroken time from now on that someone could spend in the square with this position
 // and name, at its longest. They're in order of the volunteers' names.

@@ -24,7 +24,7 @@ test "outings and trips take their own time, and travel too if they're elsewhere
   ]
 
   var diaries = Diaries(squares, [free_for(none, "Ann", 0, 24)])
-  diaries.add(Trip { square: 1, observer: "Ann", span: hours_of(0, 12, 13) })
+  diaries.add(1, [out("Ann", 0, 12, 13)])
   expect diaries.available(0, "A", clock(0, 2), 60)
     == [out("Ann", 0, 3, 6), out("Ann", 0, 7, 11), out("Ann", 0, 14, 24)]
   expect diaries.available(1, "B", clock(0, 2), 60)
