@@ -5,16 +5,31 @@
 
 import ./choice { Candidate, Neighbors, Problem, Score }
 import ./survey { Outing, Square, Survey }
-import ./times { Span, Times }
+import ./times { Span, Times, covers }
 
 // A trip that could be made, and what its visit would then earn in all.
 data Offer { trip: Outing, visit: Candidate }
 
+spec fn Offer.is_from(self, available: [Outing], survey: Survey) -> Bool {
+  survey.is_in_one_visit(@trip.span) and any one in available { @trip.is_part_of(one) }
+}
+
 // Returns the fewest trips that meet the most targets, in order. Among equal ways, each starts as
 // early as it can, and then comes from as early in `available` as it can.
 pub fn choose_trips(square: Square, available: [Outing]) -> List<Outing> {
+  claim every trip in result {
+    any one in available { trip.is_part_of(one) }
+  }
+
+  claim square.survey.has_a_visit_each(result)
+
   var offers = offers_for(square, available), trips = List<Outing>()
   while not offers.is_empty() {
+    invariant every offer in offers { offer.is_from(available, square.survey) }
+    invariant every offer in offers {
+      every done in trips { square.survey.keeps_apart(done.span, offer.trip.span) }
+    }
+
     at = first_on_a_best_way(square.survey.problem(square.watched_with(trips)), offers) else break
     trip = offers[at].trip
     closed = visits_touched(square.survey, trip.span)
@@ -28,8 +43,16 @@ pub fn choose_trips(square: Square, available: [Outing]) -> List<Outing> {
 // Returns the hours of each session that the span has a minute of. That's more than one only where
 // two dates' windows overlap.
 fn visits_touched(survey: Survey, span: Span) -> Times {
+  claim every other: Span { result.touches(other) or survey.keeps_apart(span, other) }
+
   var spans = List<Span>()
-  for session in survey.sessions {
+  for at, session in survey.sessions {
+    invariant every done in survey.sessions[..at] {
+      every minute: Int {
+        if done.hours.touches(span) and done.hours.has(minute) { covers(spans, minute) }
+      }
+    }
+
     if session.hours.touches(span) { spans.extend(session.hours.spans) }
   }
 
@@ -38,6 +61,8 @@ fn visits_touched(survey: Survey, span: Span) -> Times {
 
 // Lists the offers in order of preference.
 fn offers_for(square: Square, available: [Outing]) -> List<Offer> {
+  claim every offer in result { offer.is_from(available, square.survey) }
+
   booked = square.watched_with([])
   var offers = List<Offer>()
   for order in 0..square.survey.sessions.size {
@@ -49,6 +74,8 @@ fn offers_for(square: Square, available: [Outing]) -> List<Offer> {
 
 // Leaves out a trip that earns no more than the visit has already, or than one that's preferred.
 fn offers_in(square: Square, order: Size, booked: Times, available: [Outing]) -> List<Offer> {
+  claim every offer in result { offer.is_from(available, square.survey) }
+
   survey = square.survey
   session = survey.sessions[order]
   so_far = survey.visit(order, booked).minutes()
@@ -68,6 +95,12 @@ fn offers_in(square: Square, order: Size, booked: Times, available: [Outing]) ->
 
 // Returns the part of each available time that's in the window, in order of preference.
 fn trips_within(window: Span, available: [Outing]) -> List<Outing> {
+  claim every trip in result {
+    window.start <= trip.span.start
+      and trip.span.end <= window.end
+      and any one in available { trip.is_part_of(one) }
+  }
+
   var trips = List<Outing>()
   for one in available {
     (start, end) = (max(one.span.start, window.start), min(one.span.end, window.end))

@@ -7,6 +7,8 @@ import ./survey { Outing, Square }
 import ./times { Minute }
 import ./volunteers { Diaries, FreeHours, Travel, Trip }
 
+part proofs/rota
+
 pub const usual_travel: Travel = 30
 
 // The targets that the square at this position meets: now, with its bookings, with its trips as
@@ -17,12 +19,46 @@ pub data Standing { square: Size, now: Size, booked: Size, with_trips: Size, pos
 // now has a standing, in order.
 pub data Rota { trips: List<Trip>, standings: List<Standing> }
 
+// Says that the trip is from now on, in one visit's windows and in its volunteer's free hours for
+// its square, and leaves time for all of their outings.
+pub spec fn can_be_made(
+  trip: Trip,
+  squares: [Square],
+  free: [FreeHours],
+  now: Minute,
+  travel: Travel,
+) -> Bool {
+  square = squares.get(trip.square) else return false
+  square.survey.is_in_one_visit(trip.span)
+    and (every minute in trip.span.start..trip.span.end {
+      minute >= now and any row in free { row.allows(trip.observer, square.name, minute) }
+    })
+    and every at, other in squares {
+      every outing in other.outings { trip.leaves_time_for(Trip.of(at, outing), travel) }
+    }
+}
+
+// Says that there's time for both trips, and that they aren't for the same visit.
+pub spec fn can_both_be_made(one: Trip, other: Trip, squares: [Square], travel: Travel) -> Bool {
+  one.leaves_time_for(other, travel)
+    and (one.square != other.square
+      or (squares.get(one.square) is some(square)
+        and square.survey.keeps_apart(one.span, other.span)))
+}
+
 pub fn Rota.of(
   squares: [Square],
   free: [FreeHours],
   now: Minute,
   travel: Travel = usual_travel,
 ) -> Rota {
+  claim every trip in result.trips { can_be_made(trip, squares, free, now, travel) }
+  claim every at, trip in result.trips {
+    every earlier in 0..at {
+      can_both_be_made(result.trips[earlier], trip, squares, travel)
+    }
+  }
+
   by_square = serve_in_turn(squares, free, now, travel)
   var standings = List<Standing>()
   for at, square in squares {
@@ -39,10 +75,44 @@ fn serve_in_turn(
   now: Minute,
   travel: Travel,
 ) -> List<List<Outing>> {
+  claim is_workable(result, squares, free, now, travel)
+
   var diaries = Diaries(squares, free), by_square = List.filled(squares.size, List<Outing>())
   for at in turns(squares) {
+    invariant is_workable(by_square, squares, free, now, travel)
+    invariant every other, own in by_square {
+      every trip in own { diaries.has_trip(Trip.of(other, trip)) }
+    }
+
+    invariant every other, one in squares {
+      every outing in one.outings { diaries.has_trip(Trip.of(other, outing)) }
+    }
+
     square = squares[at]
-    trips = shortened(square, choose_trips(square, diaries.available(at, square.name, now, travel)))
+    available = diaries.available(at, square.name, now, travel)
+    trips = shortened(square, choose_trips(square, available))
+
+    // Each trip is part of a time that's available, so it fits wherever that does.
+    prove every trip in trips {
+      any whole in available { trip.is_part_of(whole) }
+    }
+
+    prove every trip in trips {
+      every other: Trip {
+        if diaries.has_trip(other) { Trip.of(at, trip).leaves_time_for(other, travel) }
+      }
+    }
+
+    prove every trip in trips {
+      every minute: Int {
+        if trip.has(minute) {
+          minute >= now and diaries.is_free(trip.observer, square.name, minute)
+        }
+      }
+    }
+
+    prove every trip in trips { can_be_made(Trip.of(at, trip), squares, free, now, travel) }
+    proof one_more_square(by_square, at, trips, travel)
     diaries.add(at, trips)
     by_square[at] = trips
   }
@@ -57,6 +127,11 @@ fn turns(squares: [Square]) -> List<Size> {
 }
 
 fn in_order(by_square: [List<Outing>]) -> List<Trip> {
+  claim lists(result, by_square)
+  claim if every own in by_square { own.all_distinct(trip => trip) } {
+    result.all_distinct(trip => trip)
+  }
+
   var trips = List<Trip>()
   for at, own in by_square { trips.append(own.map(outing => Trip.of(at, outing))) }
   trips.sorted_by(trip => (trip.span.start, trip.square))

@@ -6,9 +6,21 @@ import ./times { Minute, Span }
 // Shortens the trips, last first, as far as keeps the targets that they meet. One that isn't needed
 // at all is left out.
 pub fn shortened(square: Square, trips: [Outing]) -> List<Outing> {
+  claim every cut in result {
+    any trip in trips { cut.is_part_of(trip) }
+  }
+
+  claim if square.survey.has_a_visit_each(trips) { square.survey.has_a_visit_each(result) }
+
   targets = square.met_with(trips)
   var done = List<Outing>()
   for at, trip in reverse trips {
+    invariant every cut in done {
+      any later in at..trips.size { cut.is_part_of(trips[later]) }
+    }
+
+    invariant if square.survey.has_a_visit_each(trips) { square.survey.has_a_visit_each(done) }
+
     if shortest(square, trips[..at] + copy done, trip, targets) is some(cut) { done.insert(0, cut) }
   }
 
@@ -18,6 +30,8 @@ pub fn shortened(square: Square, trips: [Outing]) -> List<Outing> {
 // Shortens one trip from its end, and then from its start. More watching never hurts, so a binary
 // search finds each length.
 fn shortest(square: Square, others: [Outing], trip: Outing, targets: Size) -> Outing? {
+  claim if result is some(cut) { cut.is_part_of(trip) }
+
   first = trip.span.start
   end = first + (trip.span.end - first).partition_point(length => {
     met_beside(square, others, part_of(trip, first, first + length)) < targets

@@ -103,6 +103,32 @@ pub data Outing { observer: Text, span: Span }
 
 pub spec fn Outing.has(self, minute: Int) -> Bool { @span.start <= minute < @span.end }
 
+internal spec fn Outing.is_part_of(self, whole: Outing) -> Bool {
+  @observer == whole.observer and whole.span.start <= @span.start and @span.end <= whole.span.end
+}
+
+// Says that the span is all within one visit's windows.
+pub spec fn Survey.is_in_one_visit(self, span: Span) -> Bool {
+  any session in @sessions {
+    any window in session.hours.spans { window.start <= span.start and span.end <= window.end }
+  }
+}
+
+// Says that no visit has a minute of both spans.
+pub spec fn Survey.keeps_apart(self, one: Span, other: Span) -> Bool {
+  every session in @sessions {
+    not (session.hours.touches(one) and session.hours.touches(other))
+  }
+}
+
+// Says that each trip is within one visit, and no visit has a minute of two.
+internal spec fn Survey.has_a_visit_each(self, trips: [Outing]) -> Bool {
+  every at, trip in trips {
+    @is_in_one_visit(trip.span)
+      and every earlier in 0..at { @keeps_apart(trips[earlier].span, trip.span) }
+  }
+}
+
 // Squares that have the same sun table share one Survey.
 pub data Square { name: Text, survey: Frozen<Survey>, outings: List<Outing>, bad_weather: Times }
 

@@ -61,6 +61,12 @@ pub fn Times.is_empty(self) -> Bool { @spans.is_empty() }
 
 // Says that the set has at least one of the span's minutes.
 pub fn Times.touches(self, span: Span) -> Bool {
+  claim result == any minute in span.start..span.end { @has(minute) }
+
+  prove every mine in @spans {
+    if span.start < mine.end { @has(max(mine.start, span.start)) }
+  }
+
   @spans.any(mine => mine.start < span.end and span.start < mine.end)
 }
 

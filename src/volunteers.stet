@@ -6,6 +6,12 @@ import ./times { Minute, Span, Times, first_minute, last_minute }
 // Hours when a volunteer could go to the square with this name, or to any if there's none.
 pub data FreeHours { square: Text?, observer: Text, span: Span }
 
+pub spec fn FreeHours.allows(self, observer: Str, name: Str, minute: Int) -> Bool {
+  @observer == observer
+    and (@square is none or @square == name)
+    and @span.start <= minute < @span.end
+}
+
 // The minutes that a volunteer needs between two squares.
 pub type Travel = Int where 0 <= it <= 1440
 
@@ -16,6 +22,14 @@ internal fn Trip.of(square: Size, outing: Outing) -> Trip {
   Trip { square, observer: outing.observer, span: outing.span }
 }
 
+// Says that whoever makes this trip could also make the other.
+pub spec fn Trip.leaves_time_for(self, other: Trip, travel: Int) -> Bool {
+  gap = if other.square == @square { 0 } else { travel }
+  @observer != other.observer
+    or @span.end + gap <= other.span.start
+    or other.span.end + gap <= @span.start
+}
+
 // Returns the time in which this trip keeps its volunteer from another in that square.
 fn Trip.blocked(self, square: Size, travel: Travel) -> Span {
   gap = if square == @square { 0 } else { travel }
@@ -23,15 +37,36 @@ fn Trip.blocked(self, square: Size, travel: Travel) -> Span {
 }
 
 // Each volunteer's free hours, and the outings and trips that they have already, by name.
-pub type Diaries { free: Map<Text, List<FreeHours>>, busy: Map<Text, List<Trip>> }
+pub type Diaries { pub readonly free: Map<Text, List<FreeHours>>, busy: Map<Text, List<Trip>> }
+
+pub spec fn Diaries.has_trip(self, trip: Trip) -> Bool {
+  @busy.get(trip.observer) is some(trips) and trips.has(trip)
+}
+
+pub spec fn Diaries.is_free(self, observer: Str, name: Str, minute: Int) -> Bool {
+  @free.get(observer) is some(rows) and any row in rows { row.allows(row.observer, name, minute) }
+}
 
 pub fn Diaries.new(squares: [Square], free: [FreeHours]) -> Diaries {
+  claim every at, square in squares {
+    every outing in square.outings { result.has_trip(Trip.of(at, outing)) }
+  }
+
+  claim every observer, rows in result.free {
+    every row in rows { row.observer == observer and free.has(row) }
+  }
+
   var diaries = Diaries { free: free.group_by(row => copy row.observer), busy: Map() }
   for at, square in squares { diaries.add(at, square.outings) }
   diaries
 }
 
 pub fn Diaries.add(edit self, square: Size, outings: [Outing]) {
+  claim every outing in outings { @has_trip(Trip.of(square, outing)) }
+  claim every trip: Trip {
+    if (old self).has_trip(trip) { @has_trip(trip) }
+  }
+
   for outing in outings {
     @busy.get_or_insert(outing.observer, []).push(Trip.of(square, outing))
   }
@@ -40,18 +75,57 @@ pub fn Diaries.add(edit self, square: Size, outings: [Outing]) {
 // Lists each unbroken time from now on that someone could spend in the square with this position
 // and name, at its longest. They're in order of the volunteers' names.
 pub fn Diaries.available(self, at: Size, name: Str, now: Minute, travel: Travel) -> List<Outing> {
+  claim every one in result {
+    every minute: Int {
+      if one.has(minute) { minute >= now and @is_free(one.observer, name, minute) }
+    }
+  }
+
+  claim every one in result {
+    every other: Trip {
+      if @has_trip(other) { Trip.of(at, one).leaves_time_for(other, travel) }
+    }
+  }
+
   @free.keys().sorted().flat_map(observer => {
     @hours(observer, at, name, now, travel).spans.map(span => Outing { observer, span })
   })
 }
 
 fn Diaries.hours(self, observer: Str, at: Size, name: Str, now: Minute, travel: Travel) -> Times {
+  claim every minute: Int {
+    if result.has(minute) { minute >= now and @is_free(observer, name, minute) }
+  }
+
+  claim every span in result.spans {
+    every other: Trip {
+      if @has_trip(other) {
+        Trip { square: at, observer, span }.leaves_time_for(other, travel)
+      }
+    }
+  }
+
   rows = @free.get(observer) else return Times.of([])
   offered = rows.filter_map(row => if row.is_for(name) { row.span } else { none })
   free = Times.of(offered).intersection(Times.between(now, last_minute))
   if free.is_empty() { return free }
   trips = @busy.get(observer) else return free
-  free.without(Times.of(trips.map(trip => trip.blocked(at, travel))))
+  taken = Times.of(trips.map(trip => trip.blocked(at, travel)))
+  left = free.without(taken)
+
+  // Two spans that overlap share the minute at which the second begins.
+  prove every span in left.spans {
+    every other in trips {
+      Trip { square: at, observer, span }.leaves_time_for(other, travel)
+    }
+  } by {
+    spec blocked = other.blocked(at, travel)
+    spec first = max(span.start, blocked.start)
+    prove if first < span.end { left.has(first) }
+    prove if first < blocked.end { taken.has(first) }
+  }
+
+  left
 }
 
 fn FreeHours.is_for(self, name: Str) -> Bool { @square is none or @square == name }
