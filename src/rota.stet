@@ -2,9 +2,9 @@
 
 import ./offers { choose_trips }
 import ./outlook { Outlook }
-import ./shorten { shortened }
+import ./shorten { are_just_enough, is_needed, needs_both_ends, shortened }
 import ./survey { Outing, Square }
-import ./times { Minute }
+import ./times { Minute, Times }
 import ./volunteers { Diaries, FreeHours, Travel, Trip }
 
 part proofs/rota
@@ -59,13 +59,122 @@ pub fn Rota.of(
     }
   }
 
+  claim any planned: [List<Outing>] { result.is_drawn_from(planned, squares) }
+
   by_square = serve_in_turn(squares, free, now, travel)
   var standings = List<Standing>()
   for at, square in squares {
+    invariant every done in standings { done.is_true_of(by_square, squares) }
+
     if standing_of(square, at, by_square[at], now) is some(standing) { standings.push(standing) }
   }
 
-  Rota { trips: in_order(by_square), standings }
+  plan = Rota { trips: in_order(by_square), standings }
+  prove plan.is_drawn_from(by_square, squares)
+  plan
+}
+
+// Says that one of the trips is in the square at this position, at that minute.
+pub spec fn is_on_a_trip(trips: [Trip], at: Size, minute: Int) -> Bool {
+  any trip in trips {
+    trip.square == at and trip.span.start <= minute < trip.span.end
+  }
+}
+
+// Says that `later` is the square at `at`, once all of its outings and its share of the trips are
+// over, with no other watching. The trips leave out the `missed` minute, if there is one.
+pub spec fn were_kept(
+  trips: [Trip],
+  missed: Int?,
+  squares: [Square],
+  at: Size,
+  later: Square,
+  then: Minute,
+) -> Bool {
+  square = squares.get(at) else return false
+  identical(later.survey, square.survey)
+    and later.bad_weather == square.bad_weather
+    and every minute: Int {
+      later.was_watched(minute)
+          == (square.was_watched(minute) or (is_on_a_trip(trips, at, minute) and missed != minute))
+        and (minute < then or not later.was_watched(minute))
+    }
+}
+
+pub proof fn the_rota_keeps_its_promise(
+  squares: [Square],
+  free: [FreeHours],
+  now: Minute,
+  travel: Travel,
+  later: Square,
+  then: Minute,
+) {
+  claim if Rota.of(squares, free, now, travel) returns plan
+      and later.progress(then) returns progress {
+    plan.foretells(progress.met, squares, later, then)
+  } by {
+    survey.progress_is_the_most(later, then, later.progress(then))
+    standings_come_true(
+      Rota.of(squares, free, now, travel),
+      squares,
+      later,
+      then,
+      later.progress(then).met,
+    )
+  }
+}
+
+// Says that `met` is the number shown for the square, if just its bookings were kept or its trips
+// too.
+pub spec fn Rota.foretells(self, met: Int, squares: [Square], later: Square, then: Minute) -> Bool {
+  every one in @standings {
+    (if were_kept([], none, squares, one.square, later, then) { met == one.booked })
+      and if were_kept(@trips, none, squares, one.square, later, then) { met == one.with_trips }
+  }
+}
+
+pub proof fn no_trip_has_a_minute_to_spare(
+  squares: [Square],
+  free: [FreeHours],
+  now: Minute,
+  travel: Travel,
+  kept: Square,
+  cut: Square,
+  then: Minute,
+) {
+  claim if Rota.of(squares, free, now, travel) returns plan
+      and kept.progress(then) returns full
+      and cut.progress(then) returns less {
+    if plan.loses_an_end(squares, kept, cut, then) { less.met < full.met }
+  } by {
+    survey.progress_is_the_most(kept, then, kept.progress(then))
+    survey.progress_is_the_most(cut, then, cut.progress(then))
+    every_end_is_needed(
+      Rota.of(squares, free, now, travel),
+      squares,
+      kept,
+      cut,
+      then,
+      kept.progress(then).met,
+      cut.progress(then).met,
+    )
+  }
+}
+
+// Says that the rota was kept in both versions of a square, but for the first or last minute of one
+// trip in `cut`.
+pub spec fn Rota.loses_an_end(
+  self,
+  squares: [Square],
+  kept: Square,
+  cut: Square,
+  then: Minute,
+) -> Bool {
+  any trip in @trips {
+    were_kept(@trips, none, squares, trip.square, kept, then)
+      and (were_kept(@trips, trip.span.start, squares, trip.square, cut, then)
+        or were_kept(@trips, trip.span.end - 1, squares, trip.square, cut, then))
+  }
 }
 
 // Returns each square's trips.
@@ -76,10 +185,15 @@ fn serve_in_turn(
   travel: Travel,
 ) -> List<List<Outing>> {
   claim is_workable(result, squares, free, now, travel)
+  claim every at, own in result { own.is_empty() or are_just_enough(own, squares[at]) }
 
   var diaries = Diaries(squares, free), by_square = List.filled(squares.size, List<Outing>())
   for at in turns(squares) {
     invariant is_workable(by_square, squares, free, now, travel)
+    invariant every other, own in by_square {
+      own.is_empty() or are_just_enough(own, squares[other])
+    }
+
     invariant every other, own in by_square {
       every trip in own { diaries.has_trip(Trip.of(other, trip)) }
     }
@@ -138,6 +252,8 @@ fn in_order(by_square: [List<Outing>]) -> List<Trip> {
 }
 
 fn standing_of(square: Square, at: Size, trips: [Outing], now: Minute) -> Standing? {
+  claim if result is some(standing) { standing.square == at and standing.counts(square, trips) }
+
   progress = square.progress(now)
   if progress.is_finished() { return none }
   Standing {

@@ -1,7 +1,33 @@
 // Cuts a square's trips down to the minutes that it needs.
 
 import ./survey { Outing, Square }
-import ./times { Minute, Span }
+import ./times { Minute, Span, Times }
+
+// Says that the square meets fewer than this many targets if no trip has the `missed` minute.
+pub spec fn is_needed(missed: Int, square: Square, trips: [Outing], targets: Int) -> Bool {
+  every watched: Times {
+    if every minute: Int {
+      if watched.has(minute) {
+        square.would_watch(trips, minute) and (minute != missed or square.was_watched(minute))
+      }
+    } {
+      not square.survey.can_meet(watched, targets)
+    }
+  }
+}
+
+pub spec fn needs_both_ends(trip: Outing, square: Square, trips: [Outing], targets: Int) -> Bool {
+  is_needed(trip.span.start, square, trips, targets)
+    and is_needed(trip.span.end - 1, square, trips, targets)
+}
+
+pub spec fn are_just_enough(trips: [Outing], square: Square) -> Bool {
+  opaque
+  any targets: Int {
+    square.reaches(trips, targets)
+      and every trip in trips { needs_both_ends(trip, square, trips, targets) }
+  }
+}
 
 // Shortens the trips, last first, as far as keeps the targets that they meet. One that isn't needed
 // at all is left out.
@@ -11,6 +37,7 @@ pub fn shortened(square: Square, trips: [Outing]) -> List<Outing> {
   }
 
   claim if square.survey.has_a_visit_each(trips) { square.survey.has_a_visit_each(result) }
+  claim are_just_enough(result, square)
 
   targets = square.met_with(trips)
   var done = List<Outing>()
@@ -20,34 +47,65 @@ pub fn shortened(square: Square, trips: [Outing]) -> List<Outing> {
     }
 
     invariant if square.survey.has_a_visit_each(trips) { square.survey.has_a_visit_each(done) }
+    invariant square.reaches(trips[..at] + done, targets)
+
+    // Shortening an earlier trip can't make a later one's minutes spare.
+    invariant every cut in done { needs_both_ends(cut, square, trips[..at] + done, targets) }
 
     if shortest(square, trips[..at] + copy done, trip, targets) is some(cut) { done.insert(0, cut) }
   }
 
+  prove trips[..0] + done == done
+  prove square.reaches(done, targets)
   done
 }
 
 // Shortens one trip from its end, and then from its start. More watching never hurts, so a binary
 // search finds each length.
 fn shortest(square: Square, others: [Outing], trip: Outing, targets: Size) -> Outing? {
-  claim if result is some(cut) { cut.is_part_of(trip) }
+  proved require square.reaches(others + [trip], targets)
+  claim square.reaches(beside(others, result), targets)
+  claim if result is some(cut) {
+    cut.is_part_of(trip) and needs_both_ends(cut, square, others + [cut], targets)
+  }
 
   first = trip.span.start
   end = first + (trip.span.end - first).partition_point(length => {
-    met_beside(square, others, part_of(trip, first, first + length)) < targets
+    is_too_short(part_of(trip, first, first + length), square, others, targets)
   })
 
-  start = end - (end - first).partition_point(length => {
-    met_beside(square, others, part_of(trip, end - length, end)) < targets
+  spare = (end - first).partition_point(skipped => {
+    not is_too_short(part_of(trip, first + skipped + 1, end), square, others, targets)
   })
 
-  part_of(trip, start, end)
+  prove square.reaches(beside(others, part_of(trip, first, end)), targets)
+  prove if first < end {
+    square.falls_short(beside(others, part_of(trip, first, end - 1)), targets)
+  }
+
+  prove square.reaches(beside(others, part_of(trip, first + spare, end)), targets)
+  prove if first + spare < end {
+    square.falls_short(beside(others, part_of(trip, first + spare + 1, end)), targets)
+  }
+
+  part_of(trip, first + spare, end)
 }
 
 fn part_of(trip: Outing, start: Minute, end: Minute) -> Outing? {
   if start < end { Outing { ..trip, span: Span { start, end } } } else { none }
 }
 
-fn met_beside(square: Square, others: [Outing], part: Outing?) -> Size {
-  if part is some(trip) { square.met_with(others + [trip]) } else { square.met_with(others) }
+spec fn beside(others: [Outing], part: Outing?) -> [Outing] {
+  if part is some(trip) { others + [trip] } else { others }
+}
+
+fn is_too_short(part: Outing?, square: Square, others: [Outing], targets: Size) -> Bool {
+  claim if result {
+    square.falls_short(beside(others, part), targets)
+  } else {
+    square.reaches(beside(others, part), targets)
+  }
+
+  met = if part is some(trip) { square.met_with(others + [trip]) } else { square.met_with(others) }
+  met < targets
 }

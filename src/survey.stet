@@ -375,15 +375,53 @@ internal fn Square.watched_before(self, now: Minute) -> Times {
     .intersection(Times.between(first_minute, now))
 }
 
+internal spec fn Square.would_watch(self, more: [Outing], minute: Int) -> Bool {
+  (@was_watched(minute) or any outing in more { outing.has(minute) })
+    and not @bad_weather.has(minute)
+}
+
+internal spec fn Survey.can_meet(self, watched: Times, targets: Int) -> Bool {
+  opaque
+  any picks: [Size] { @allows(picks) and @met_by(picks, watched) >= targets }
+}
+
+// Says that keeping all of the square's outings and these meets at least this many targets.
+internal spec fn Square.reaches(self, more: [Outing], targets: Int) -> Bool {
+  every watched: Times {
+    if every minute: Int { watched.has(minute) or not @would_watch(more, minute) } {
+      @survey.can_meet(watched, targets)
+    }
+  }
+}
+
+// Says that they meet fewer than this many, and so does any part of them.
+internal spec fn Square.falls_short(self, more: [Outing], targets: Int) -> Bool {
+  every watched: Times {
+    if every minute: Int { @would_watch(more, minute) or not watched.has(minute) } {
+      not @survey.can_meet(watched, targets)
+    }
+  }
+}
+
 // Returns the fair watching that the square ends up with, if all its outings and these are kept.
 internal fn Square.watched_with(self, more: [Outing]) -> Times {
+  claim every minute: Int { result.has(minute) == @would_watch(more, minute) }
+
   fair_watching(@outings.map(outing => outing.span) + more.map(outing => outing.span), @bad_weather)
 }
 
 // Counts the targets that it then meets.
 internal fn Square.met_with(self, more: [Outing]) -> Size {
-  problem = @survey.problem(@watched_with(more))
-  problem.score(problem.best().tally).met
+  claim every targets: Int {
+    if targets <= result { @reaches(more, targets) } else { @falls_short(more, targets) }
+  }
+
+  watched = @watched_with(more)
+  problem = @survey.problem(watched)
+  best = problem.best()
+  proof best_is_the_most(@survey, problem, watched, best.picks)
+  proof watching_decides(self, more, watched)
+  problem.score(best.tally).met
 }
 
 internal fn Survey.visit(self, order: Int, watched: Times) -> Visit {

@@ -47,3 +47,148 @@ spec fn lists(trips: [Trip], by_square: [List<Outing>]) -> Bool {
         and own.has(Outing { observer: trip.observer, span: trip.span })
     }
 }
+
+spec fn meets_just(square: Square, trips: [Outing], targets: Int) -> Bool {
+  square.reaches(trips, targets) and square.falls_short(trips, targets + 1)
+}
+
+spec fn Standing.counts(self, square: Square, trips: [Outing]) -> Bool {
+  opaque
+  meets_just(square, [], @booked) and meets_just(square, trips, @with_trips)
+}
+
+spec fn Standing.is_true_of(self, by_square: [List<Outing>], squares: [Square]) -> Bool {
+  @square < by_square.size == squares.size and @counts(squares[@square], by_square[@square])
+}
+
+pub spec fn Rota.is_drawn_from(self, by_square: [List<Outing>], squares: [Square]) -> Bool {
+  by_square.size == squares.size
+    and lists(@trips, by_square)
+    and (every at, own in by_square { own.size == 0 or are_just_enough(own, squares[at]) })
+    and every standing in @standings { standing.is_true_of(by_square, squares) }
+}
+
+proof fn trips_have_the_same_minutes(trips: [Trip], by_square: [List<Outing>], at: Size) {
+  require lists(trips, by_square), at < by_square.size
+  claim every minute: Int {
+    is_on_a_trip(trips, at, minute) == any trip in by_square[at] { trip.has(minute) }
+  }
+}
+
+// The same as `were_kept`, for one square and its own trips.
+spec fn follows(
+  later: Square,
+  then: Minute,
+  square: Square,
+  trips: [Outing],
+  missed: Int?,
+) -> Bool {
+  identical(later.survey, square.survey) and every minute: Int {
+    (later.was_watched(minute) and not later.bad_weather.has(minute) and minute < then)
+      == (square.would_watch(trips, minute) and (missed != minute or square.was_watched(minute)))
+  }
+}
+
+proof fn count_comes_true(
+  square: Square,
+  trips: [Outing],
+  targets: Int,
+  later: Square,
+  then: Minute,
+  met: Int,
+) {
+  require meets_just(square, trips, targets), later.has_met(met, then)
+  claim if follows(later, then, square, trips, none) { met == targets }
+}
+
+proof fn standings_come_true(plan: Rota, squares: [Square], later: Square, then: Minute, met: Int) {
+  require any by_square: [List<Outing>] { plan.is_drawn_from(by_square, squares) }
+  require later.has_met(met, then)
+  claim plan.foretells(met, squares, later, then)
+
+  prove every by_square: [List<Outing>] {
+    every one in plan.standings {
+      if plan.is_drawn_from(by_square, squares)
+          and were_kept([], none, squares, one.square, later, then) {
+        met == one.booked
+      }
+    }
+  } by {
+    count_comes_true(squares[one.square], [], one.booked, later, then, met)
+  }
+
+  prove every by_square: [List<Outing>] {
+    every one in plan.standings {
+      if plan.is_drawn_from(by_square, squares)
+          and were_kept(plan.trips, none, squares, one.square, later, then) {
+        met == one.with_trips
+      }
+    }
+  } by {
+    trips_have_the_same_minutes(plan.trips, by_square, one.square)
+    count_comes_true(squares[one.square], by_square[one.square], one.with_trips, later, then, met)
+  }
+}
+
+proof fn an_end_is_needed(
+  square: Square,
+  trips: [Outing],
+  trip: Outing,
+  kept: Square,
+  cut: Square,
+  then: Minute,
+  full: Int,
+  less: Int,
+) {
+  require are_just_enough(trips, square), trips.has(trip)
+  require kept.has_met(full, then), cut.has_met(less, then)
+  require follows(kept, then, square, trips, none)
+  require follows(cut, then, square, trips, trip.span.start)
+    or follows(cut, then, square, trips, trip.span.end - 1)
+  claim less < full
+
+  prove every targets: Int {
+    if square.reaches(trips, targets) { targets <= full }
+  }
+
+  prove every targets: Int {
+    if needs_both_ends(trip, square, trips, targets) { less < targets }
+  }
+}
+
+proof fn every_end_is_needed(
+  plan: Rota,
+  squares: [Square],
+  kept: Square,
+  cut: Square,
+  then: Minute,
+  full: Int,
+  less: Int,
+) {
+  require any by_square: [List<Outing>] { plan.is_drawn_from(by_square, squares) }
+  require kept.has_met(full, then), cut.has_met(less, then)
+  claim if plan.loses_an_end(squares, kept, cut, then) { less < full }
+
+  prove every by_square: [List<Outing>] {
+    every trip in plan.trips {
+      if plan.is_drawn_from(by_square, squares)
+          and were_kept(plan.trips, none, squares, trip.square, kept, then)
+          and (were_kept(plan.trips, trip.span.start, squares, trip.square, cut, then)
+            or were_kept(plan.trips, trip.span.end - 1, squares, trip.square, cut, then)) {
+        less < full
+      }
+    }
+  } by {
+    trips_have_the_same_minutes(plan.trips, by_square, trip.square)
+    an_end_is_needed(
+      squares[trip.square],
+      by_square[trip.square],
+      Outing { observer: trip.observer, span: trip.span },
+      kept,
+      cut,
+      then,
+      full,
+      less,
+    )
+  }
+}
