@@ -126,7 +126,6 @@ proof fn standings_come_true(plan: Rota, squares: [Square], later: Square, then:
     }
   } by {
     trips_have_the_same_minutes(plan.trips, by_square, one.square)
-    count_comes_true(squares[one.square], by_square[one.square], one.with_trips, later, then, met)
   }
 }
 
@@ -146,14 +145,6 @@ proof fn an_end_is_needed(
   require follows(cut, then, square, trips, trip.span.start)
     or follows(cut, then, square, trips, trip.span.end - 1)
   claim less < full
-
-  prove every targets: Int {
-    if square.reaches(trips, targets) { targets <= full }
-  }
-
-  prove every targets: Int {
-    if needs_both_ends(trip, square, trips, targets) { less < targets }
-  }
 }
 
 proof fn every_end_is_needed(

@@ -164,19 +164,11 @@ proof fn more_watching_meets_as_many(survey: Survey, fewer: Times, more: Times, 
 
   claim if survey.can_meet(fewer, targets) { survey.can_meet(more, targets) }
 
-  prove every order: Int {
-    every target: Int {
-      survey.earns(fewer, order, target) <= survey.earns(more, order, target)
-    }
-  }
-
   prove every picks: [Size] {
     every target: Int {
       survey.total(picks, fewer, target) <= survey.total(picks, more, target)
     }
   }
-
-  prove every picks: [Size] { survey.met_by(picks, fewer) <= survey.met_by(picks, more) }
 }
 
 proof fn watching_decides(square: Square, more: [Outing], watched: Times) {
