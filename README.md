@@ -2,7 +2,8 @@
 
 A library for a bird atlas, with a small command. It trims outings to the parts that are valid,
 chooses the visits that meet the most of each map square's targets, and lists the dates and hours on
-which a volunteer could complete each unfinished square.
+which a volunteer could complete each unfinished square. Given volunteers' free hours, it draws up a
+rota.
 
     stet build src/birdsurvey/main.stet -o tmp/birdsurvey
     tmp/birdsurvey outings example --now "2027-05-22 12:00"    # the parts of each outing that count
@@ -24,13 +25,57 @@ The last one prints:
 SK13 had 75 of its 120 minutes on 21 May. A visit within a week of that has to replace it, and a
 later one only has to top it up.
 
-`--now` is the present unless you give it, and nothing after it counts. `--square SK13` reports on
-one square. The exit code is 1 for a mistake in a file, 2 for a wrong option or a file that can't be
-read, and 3 if output was lost.
+`--now` is the present unless you give it, and nothing after it counts in those three reports.
+`--square SK13` reports on one square. The exit code is 1 for a mistake in a file, 2 for a wrong
+option or a file that can't be read, and 3 if output was lost.
+
+## The rota
+
+`tmp/birdsurvey rota example --now "2027-05-22 12:00"` says who goes where:
+
+    date            hours        square  observer
+    Sat 2027-05-22  20:06-20:51  SK22    Eli
+    Fri 2027-05-28  06:00-06:45  SK13    Dee
+    Sat 2027-05-29  04:22-06:22  SK22    Gus
+
+    square  now  booked  rota  possible
+    SK13    2    2       3     3
+    SK22    1    1       3     3
+    SK23    2    2       2     2
+
+An outing's minutes from now on are a booking, and the rota takes it that every booking will be kept.
+The second table has each square that's unfinished now, with the targets that it meets now, with
+bookings, with bookings and trips, and at most. Recruit where `rota` is less than `possible`.
+`--square` shows one square's lines of the whole atlas's rota.
+
+A trip is one volunteer in one square for an unbroken time, within their free hours and one visit's
+windows. It may wait out bad weather, and may top up minutes that are watched or booked. A visit gets
+one trip at most. A trip never overlaps its volunteer's other trips or outings, and is at least
+`--travel MINUTES` from those in other squares, past ones included. That's 0 to 1440, and 30 unless
+you give it after `rota`.
+
+Squares are served one at a time. Those with the most targets met, counting bookings, go first, and
+ties are in the protocol's order. For each square, the rota:
+
+1. Reaches the most targets that the hours left allow, in the fewest trips. It may give up a visit
+   that's made or booked.
+2. Prefers, among equal ways, the one whose first trip starts earliest at its longest, and then whose
+   volunteer's name sorts first by character code, and likewise for each later trip.
+3. Shortens the trips, last first, each from its end and then from its start, as far as keeps that
+   many targets.
+
+It has two limits:
+
+- Serving squares in turn may not give the best rota for the whole atlas. An earlier square's trips
+  stand, even if they take the only hours that would have finished a later one.
+- Where two dates' windows overlap, as when a night runs into the next dawn, the choice may not be
+  the best. A trip that reaches into both at its longest is the only one for either visit, so a
+  square may miss a target that two shorter trips would meet. The rules for a trip still hold.
 
 ## The organizer's files
 
-The folder holds four files, as example/ does. Times are local, in whole minutes.
+The folder holds these files, as example/ does. Only `rota` needs or reads free.csv. Times are local,
+in whole minutes.
 
 | File | What it has |
 |-|-|
@@ -38,6 +83,7 @@ The folder holds four files, as example/ does. Times are local, in whole minutes
 | sun.csv | `square,date,sunrise,sunset` for every date of the seasons. Rows with no square are the table for every square that has none of its own. |
 | weather.csv | `square,start,end` for bad weather, past or forecast. A row with no square is for them all. |
 | outings.csv | `square,observer,start,end`. An outing that lasts more than 24 hours, by elapsed time, is refused. Enter a longer watch as several rows, which earn the same. Bad weather may be any length. |
+| free.csv | `square,observer,start,end` for the hours when a volunteer could go to a square. A row with no square is for any. Rows may be any length, and one person's rows for a square join where they touch or overlap. A name can't be empty, and must be written just as in outings.csv. |
 
 A row of sun.csv goes by daylight: it has the sunrise before its date's noon, and the sunset after
 it. If your almanac goes by the calendar, move each sunset after midnight up to the row of the date
@@ -61,7 +107,7 @@ Add it to a Stet program with `stet add DIR local/birdsurvey`, where DIR is this
 birdsurvey.stet lists its types. A `Minute` counts minutes since 1970 began in UTC.
 
 ```stet
-import local/birdsurvey { Atlas, Files, Minute, Outlook }
+import local/birdsurvey { Atlas, Files, Minute, Outlook, Rota }
 
 pub fn print_next_dates(files: Files, now: Minute) {
   for square in Atlas.parse(files).squares {
@@ -69,11 +115,18 @@ pub fn print_next_dates(files: Files, now: Minute) {
     for opening in Outlook.of(square, now).plan { Console.print("{square.name} {opening.date}") }
   }
 }
+
+pub fn print_trips(atlas: Atlas, free_csv: Str, now: Minute) {
+  for trip in Rota.of(atlas.squares, atlas.parse_free_hours(free_csv), now, travel: 45).trips {
+    Console.print("{trip.observer} goes to {atlas.squares[trip.square].name}")
+  }
+}
 ```
 
 It reads no files and no clock. To do without the file formats, build a `Square` (src/survey.stet)
 from a `Protocol` and a `SunTable` (src/protocol.stet). `Survey(rules, sun_table)` fails with
 `MissingSun` if the table lacks a date, or `SharedMinute` if a minute could count in two visits.
+`parse_free_hours` fails with `BadFreeHours`, and a program may build its own `FreeHours` instead.
 
 The search is exact, and has no time limit. With six targets in one year, 1,000 squares and 20,000
 outings take about a second. Finding the remaining dates slows sharply when several targets each need
@@ -86,6 +139,9 @@ and a late season, each spread over four years, one unfinished square takes abou
 | 5 hours | 0.1 s |
 | 10 hours | 4 s, and 400 MB |
 | 20 hours | more than 3 minutes |
+
+A rota uses the same search, and slows in the same cases. With the example's protocol, 800 squares,
+200 volunteers and 5,000 rows of free hours, it takes 1 to 4 seconds.
 
 ## What's proved
 
@@ -141,9 +197,23 @@ they were given
 - Each listed visit is part of such a way: its minutes are enough if the way's other visits are
   watched in full. If one visit is enough, any listed one will do.
 
+**The rota** (`Rota.of`), whether or not two dates' windows overlap
+
+- Every minute of a trip is from now on, and in its volunteer's free hours for that square.
+- A trip overlaps none of its volunteer's other trips or outings, and leaves the time to travel to
+  and from those in other squares.
+- A trip is within one visit's windows, and no visit has minutes of two trips.
+- If a square's bookings are kept, in the weather given and with no other watching, it meets just the
+  number of targets shown as `booked`. If its trips are kept too, it meets just the number shown as
+  `rota`.
+- It would meet fewer without the first or the last minute of any one trip, and so without the trip.
+
 ## What's only tested
 
 - That volunteers aren't asked for more minutes than are needed, in the plan or on a listed date.
+- That the rota reaches the most targets in the fewest trips, or finds any trips at all.
+- The order in which it serves squares, how it breaks ties, and which minutes shortening keeps.
+- Which squares are in the rota's second table, its `now` and `possible`, and the order of its lines.
 - That outings and dates are listed in order, and no visit is listed twice.
 - Reading the files, which date a sun time falls on, time zones, the command's options, and the
   text of reports and refusals, including which square is named. So a report could misprint an
@@ -153,5 +223,6 @@ The calendar, its refusals, trimming, progress and the outlook are also compared
 that goes minute by minute and tries every combination (src/model.tests). Its generated squares have
 six days, up to four targets, and nights, storms and dates with no sunrise or sunset. The squares
 that are accepted are written out as files and read back, across both of London's clock changes.
+The rota has a model too (src/rota_model.tests), for up to three such squares and three volunteers.
 
 Indexes, sums and the order of the search's input are checked at run time.

@@ -1,6 +1,7 @@
 #!/bin/sh
 # Adds the library to a new program, as a user would, and runs README.md's example there.
-# That program also has to tell the two ways in which a survey is refused apart.
+# That program also has to tell the two ways in which a survey is refused apart, and it relies on
+# a Source being one of just four files.
 set -e
 
 project=$(cd "$(dirname "$0")/.." && pwd)
@@ -14,15 +15,23 @@ sed -n '/^```stet$/,/^```$/p' "$project/README.md" | grep -v '^```' > src/next_d
 cp "$project"/example/* src/
 cat > src/main.stet <<'END'
 import local/birdsurvey {
-  Atlas, Edge, Files, MissingSun, Protocol, SharedMinute, SunTable, Survey, Window,
+  Atlas, Edge, Files, MissingSun, Protocol, SharedMinute, Source, SunTable, Survey, Window,
 }
 import time { Date }
-import ./next_dates { print_next_dates }
+import ./next_dates { print_next_dates, print_trips }
 
 const protocol: Str = embed "protocol.json"
 const sun: Str = embed "sun.csv"
 const weather: Str = embed "weather.csv"
 const outings: Str = embed "outings.csv"
+const free: Str = embed "free.csv"
+
+table text_of(source: Source) -> Str {
+  :protocol => protocol
+  :sun      => sun
+  :weather  => weather
+  :outings  => outings
+}
 
 fn verdict(rules: Protocol, sun_table: SunTable) -> Text {
   _ = Survey(rules, sun_table) catch e {
@@ -36,9 +45,10 @@ fn verdict(rules: Protocol, sun_table: SunTable) -> Text {
 }
 
 fn main() {
-  files = Files { protocol, sun, weather, outings }
+  files = Files { protocol: text_of(:protocol), sun, weather, outings }
   now = Date { year: 2027, month: 5, day: 29 }.start_of_day().seconds() / 60
   print_next_dates(files, now)
+  print_trips(Atlas.parse(files), free, now)
 
   // The dusk becomes a night that runs into the next dawn.
   survey = Atlas.parse(files).squares[0].survey
@@ -54,6 +64,8 @@ stet run > out
 diff - out <<'END'
 SK13 2027-05-29
 SK22 2027-05-29
+Gus goes to SK13
+Gus goes to SK22
 shared by 2027-04-01 and 2027-04-02
 no sun on 2027-04-01
 END
