@@ -2,9 +2,9 @@
 
 import ./offers { choose_trips }
 import ./outlook { Outlook }
-import ./shorten { are_just_enough, is_needed, needs_both_ends, shortened }
+import ./shorten { are_just_enough, shortened }
 import ./survey { Outing, Square }
-import ./times { Minute, Times }
+import ./times { Minute }
 import ./volunteers { Diaries, FreeHours, Travel, Trip }
 
 part proofs/rota

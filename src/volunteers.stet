@@ -19,6 +19,11 @@ pub type Travel = Int where 0 <= it <= 1440
 pub data Trip { square: Size, observer: Text, span: Span }
 
 internal fn Trip.of(square: Size, outing: Outing) -> Trip {
+  // The code and its claims both call this, so they'd agree on a slip in it.
+  claim result.square == square
+    and result.observer == outing.observer
+    and result.span == outing.span
+
   Trip { square, observer: outing.observer, span: outing.span }
 }
 
