@@ -70,6 +70,7 @@ pub fn Rota.of(
   }
 
   plan = Rota { trips: in_order(by_square), standings }
+  proof listed_trips_fit_together(plan.trips, by_square, squares, travel)
   prove plan.is_drawn_from(by_square, squares)
   plan
 }
@@ -218,10 +219,8 @@ fn serve_in_turn(
     }
 
     prove every trip in trips {
-      every minute: Int {
-        if trip.has(minute) {
-          minute >= now and diaries.is_free(trip.observer, square.name, minute)
-        }
+      every minute in trip.span.start..trip.span.end {
+        minute >= now and diaries.is_free(trip.observer, square.name, minute)
       }
     }
 

@@ -48,6 +48,37 @@ spec fn lists(trips: [Trip], by_square: [List<Outing>]) -> Bool {
     }
 }
 
+// Two trips in one square can't overlap, since a visit would have a minute of both.
+proof fn own_trips_are_apart(square: Square, trips: [Outing]) {
+  require square.survey.has_a_visit_each(trips)
+  claim every one in trips {
+    every other in trips {
+      one == other
+        or (square.survey.keeps_apart(one.span, other.span)
+          and (one.span.end <= other.span.start or other.span.end <= one.span.start))
+    }
+  }
+}
+
+proof fn listed_trips_fit_together(
+  trips: [Trip],
+  by_square: [List<Outing>],
+  squares: [Square],
+  travel: Travel,
+) {
+  require by_square.size == squares.size,
+    lists(trips, by_square),
+    leave_time_to_travel(by_square, travel)
+  require every at, own in by_square { squares[at].survey.has_a_visit_each(own) }
+  claim every one in trips {
+    every other in trips {
+      one == other or can_both_be_made(one, other, squares, travel)
+    }
+  } by {
+    own_trips_are_apart(squares[one.square], by_square[one.square])
+  }
+}
+
 spec fn meets_just(square: Square, trips: [Outing], targets: Int) -> Bool {
   square.reaches(trips, targets) and square.falls_short(trips, targets + 1)
 }
