@@ -1,7 +1,11 @@
 # Notes
 
 ## Open questions
-None.
+- **Should `--without` keep a trip that's no use until a stand-in is found?** Say that Gus has 90
+  minutes of a 120-minute target, and Eli the other 30. The ticket takes off only Eli's trip, but Gus
+  would then go for nothing, against rules 6 and 12. Here those rules win, so Gus's trip goes too,
+  although it has been sent out, and the report doesn't mark the change. Keeping such trips would
+  need an exception to both rules.
 
 ## Rules that must always hold
 1. Only minutes that someone watched, in a target's season and window and in good weather, count.
@@ -18,6 +22,9 @@ None.
 11. If every booking and trip is kept, in the weather given, each square meets just the number of
     targets that the rota shows.
 12. Without any one trip, or its first or last minute, its square would meet fewer targets.
+13. A volunteer who has been taken off the rota has no trip.
+14. With volunteers taken off, nobody is asked for a minute in a square that the full rota didn't ask
+    of them.
 
 ## Other rules
 - Minutes add up over visits. A target that has to be done in one visit sets its `shortest_visit` to
@@ -59,4 +66,8 @@ None.
 - Spaces around a name are dropped, in free.csv as in outings.csv. Capitals matter.
 - Bookings are taken as given, even if they overlap, leave no time to travel or are outside free hours.
 - A square that bookings will finish is still in the rota's second table, until it's finished.
-- Only `rota` takes `--travel`.
+- Only `rota` takes `--travel` and `--without`.
+- Everyone named by `--without` is taken off at once. Each square that lost a trip then has its other
+  trips shortened again, in the usual order, and loses any that it no longer needs.
+- Spaces around a name given to `--without` aren't dropped. If several names aren't in free.csv, the
+  message gives the first.
