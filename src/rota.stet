@@ -62,14 +62,7 @@ pub fn Rota.of(
   claim any planned: [List<Outing>] { result.is_drawn_from(planned, squares) }
 
   by_square = serve_in_turn(squares, free, now, travel)
-  var standings = List<Standing>()
-  for at, square in squares {
-    invariant every done in standings { done.is_true_of(by_square, squares) }
-
-    if standing_of(square, at, by_square[at], now) is some(standing) { standings.push(standing) }
-  }
-
-  plan = Rota { trips: in_order(by_square), standings }
+  plan = rota_from(by_square, squares, now)
   proof listed_trips_fit_together(plan.trips, by_square, squares, travel)
   prove plan.is_drawn_from(by_square, squares)
   plan
@@ -237,6 +230,19 @@ fn serve_in_turn(
 fn turns(squares: [Square]) -> List<Size> {
   booked = squares.map(square => square.met_with([]))
   List.filled_by(squares.size, at => Size(at)).sorted_by(at => -booked[at])
+}
+
+fn rota_from(by_square: [List<Outing>], squares: [Square], now: Minute) -> Rota {
+  require by_square.size == squares.size
+
+  var standings = List<Standing>()
+  for at, square in squares {
+    invariant every done in standings { done.is_true_of(by_square, squares) }
+
+    if standing_of(square, at, by_square[at], now) is some(standing) { standings.push(standing) }
+  }
+
+  Rota { trips: in_order(by_square), standings }
 }
 
 fn in_order(by_square: [List<Outing>]) -> List<Trip> {
