@@ -57,6 +57,7 @@ pub type Rota = rota.Rota
 pub type Standing = rota.Standing
 pub type Travel = volunteers.Travel
 pub type Trip = volunteers.Trip
+pub type UnknownVolunteer = rota.UnknownVolunteer
 
 // Sets of minutes.
 pub type Minute = times.Minute

@@ -19,6 +19,9 @@ pub data Standing { square: Size, now: Size, booked: Size, with_trips: Size, pos
 // now has a standing, in order.
 pub data Rota { trips: List<Trip>, standings: List<Standing> }
 
+// No row of the free hours has this name.
+pub data UnknownVolunteer { name: Text }
+
 // Says that the trip is from now on, in one visit's windows and in its volunteer's free hours for
 // its square, and leaves time for all of their outings.
 pub spec fn can_be_made(
@@ -66,6 +69,23 @@ pub fn Rota.of(
   proof listed_trips_fit_together(plan.trips, by_square, squares, travel)
   prove plan.is_drawn_from(by_square, squares)
   plan
+}
+
+// Draws up the same rota as `Rota.of`, and then takes these volunteers off it.
+pub fn Rota.without(
+  names: [Text],
+  squares: [Square],
+  free: [FreeHours],
+  now: Minute,
+  travel: Travel = usual_travel,
+) -> Rota fails UnknownVolunteer {
+  for name in names {
+    if not free.any(row => row.observer == name) { fail UnknownVolunteer { name } }
+  }
+
+  sent = serve_in_turn(squares, free, now, travel)
+  left = List.filled_by(squares.size, at => trips_without(names, squares[at], sent[at]))
+  rota_from(left, squares, now)
 }
 
 // Says that one of the trips is in the square at this position, at that minute.
@@ -230,6 +250,13 @@ fn serve_in_turn(
 fn turns(squares: [Square]) -> List<Size> {
   booked = squares.map(square => square.met_with([]))
   List.filled_by(squares.size, at => Size(at)).sorted_by(at => -booked[at])
+}
+
+// A trip that shared a target with one that's taken off may now have minutes to spare, so the rest
+// are shortened again. Everyone is taken off first, or the order of the names could matter.
+fn trips_without(names: [Text], square: Square, trips: [Outing]) -> List<Outing> {
+  others = trips.filter(trip => not names.has(trip.observer))
+  if others.size == trips.size { others } else { shortened(square, others) }
 }
 
 fn rota_from(by_square: [List<Outing>], squares: [Square], now: Minute) -> Rota {

@@ -33,6 +33,55 @@ test "the square that's nearest to finished is served first, and the rest get wh
 
 expect Rota.of([], [], 0) == Rota { trips: [], standings: [] }
 
+fn free_on(observer: Str, day: Int, from: Int, to: Int) -> FreeHours {
+  FreeHours { square: none, observer, span: hours_of(day, from, to) }
+}
+
+fn trip_on(observer: Str, day: Int, from: Int, to: Int) -> Trip {
+  Trip { square: 0, observer, span: hours_of(day, from, to) }
+}
+
+test "a trip that's taken off isn't handed to someone else who's free" {
+  squares = [square_of([target_of(dawn, 0, 5), target_of(dusk, 0, 5)], 1)]
+  free = [free_on("Ann", 1, 5, 8), free_on("Bo", 1, 5, 8), free_on("Bo", 3, 17, 19)]
+  expect Rota.without(["Ann"], squares, free, 0) == Rota {
+    trips: [trip_on("Bo", 3, 17, 18)],
+    standings: [Standing { square: 0, now: 0, booked: 0, with_trips: 1, possible: 2 }],
+  }
+}
+
+test "a trip that's no use without the one that's taken off goes too" {
+  squares = [square_of([target_of(dawn, 0, 5, 180)], 1)]
+  free = [free_on("Ann", 1, 5, 7), free_on("Bo", 3, 5, 7)]
+  expect Rota.of(squares, free, 0).trips == [trip_on("Ann", 1, 5, 7), trip_on("Bo", 3, 5, 6)]
+  expect Rota.without([each("Ann", "Bo")], squares, free, 0).trips == []
+}
+
+test "a trip that served two targets keeps just the minutes for the one that's still met" {
+  squares = [square_of([target_of(dawn, 0, 5, 180), target_of(dawn, 0, 5, 60)], 1)]
+  free = [free_on("Ann", 1, 5, 7), free_on("Bo", 3, 5, 7)]
+  expect Rota.of(squares, free, 0).trips == [trip_on("Ann", 1, 5, 7), trip_on("Bo", 3, 5, 6)]
+  expect Rota.without(["Bo"], squares, free, 0).trips == [trip_on("Ann", 1, 5, 6)]
+}
+
+test "a trip that's spare with one volunteer off may be needed with two" {
+  squares = [square_of([target_of(dawn, 0, 5, 180), target_of(dawn, 0, 5, 60)], 1)]
+  free = [free_on("Ann", 1, 5, 6), free_on("Bo", 2, 5, 6), free_on("Cai", 3, 5, 6)]
+  expect Rota.without(["Ann"], squares, free, 0).trips == [trip_on("Bo", 2, 5, 6)]
+  expect Rota.without(["Ann", "Bo"], squares, free, 0).trips == [trip_on("Cai", 3, 5, 6)]
+  expect Rota.without(["Bo", "Ann"], squares, free, 0).trips == [trip_on("Cai", 3, 5, 6)]
+}
+
+test "the first name that has no free hours is refused" {
+  unknown: Text = each("ann", " Ann", "An", "")
+  expect Rota.without(
+    ["Ann", unknown, "Bo"],
+    [],
+    [free_on("Ann", 1, 5, 8)],
+    0,
+  ) fails UnknownVolunteer { name } and name == unknown
+}
+
 fn rota_for(county: County) -> Rota {
   Rota.of(county.squares([]), county.free, county.world.now, county.travel)
 }
