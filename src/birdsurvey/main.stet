@@ -6,7 +6,7 @@ import system
 import ../atlas { Atlas, BadFreeHours, BadInput, Files, Source }
 import ../local_time
 import ../report
-import ../rota { Rota, usual_travel }
+import ../rota { Rota, UnknownVolunteer, usual_travel }
 import ../times { Minute }
 import ../volunteers { Travel }
 
@@ -26,13 +26,14 @@ type Command =
 
 data RotaOptions {
   travel: Travel = usual_travel,  // the time that a volunteer needs between two squares
+  without: List<Text>,            // take this volunteer off the rota, once it's drawn up
 }
 
 Options is cli.Cli {
   command as "COMMAND", now as "--now TIME", square as "--square NAME"
 }
 
-RotaOptions is cli.Cli { travel as "--travel MINUTES" }
+RotaOptions is cli.Cli { travel as "--travel MINUTES", without as "--without NAME" }
 
 type BadOption { message: Text }
 
@@ -66,7 +67,7 @@ fn run(options: Options) -> Text {
     :outings(folder) => run_report(options, folder.path(), report.outings)
     :visits(folder) => run_report(options, folder.path(), report.visits)
     :remaining(folder) => run_report(options, folder.path(), report.remaining)
-    :rota(folder, more) => run_rota(options, folder.path(), more.travel)
+    :rota(folder, more) => run_rota(options, folder.path(), more)
   }
 }
 
@@ -86,14 +87,15 @@ fn run_report(options: Options, folder: Path, write: fn(Atlas, Minute) -> Text) 
   write(atlas, now)
 }
 
-fn run_rota(options: Options, folder: Path, travel: Travel) -> Text {
+fn run_rota(options: Options, folder: Path, more: RotaOptions) -> Text {
   (files, free_text) = (read_files(folder), io.read_text("{folder}/{free_file}"))
   atlas = Atlas.parse(files)
   free = atlas.parse_free_hours(free_text)
   shown = options.chosen_square(atlas)
 
   // Every square competes for the volunteers, whichever is shown.
-  var plan = Rota.of(atlas.squares, free, options.chosen_time(atlas), travel)
+  var plan =
+    Rota.without(more.without, atlas.squares, free, options.chosen_time(atlas), more.travel)
   if shown is some(at) {
     plan.trips.retain(trip => trip.square == at)
     plan.standings.retain(standing => standing.square == at)
@@ -109,6 +111,7 @@ fn main() -> u8 {
       BadInput(bad) => report_error(1, "{bad.source.file_name}: {bad.message}")
       BadFreeHours(bad) => report_error(1, "{free_file}: {bad.message}")
       BadOption(bad) => report_error(2, bad.message)
+      UnknownVolunteer(who) => report_error(2, "{free_file} has no volunteer \"{who.name}\"")
       io.Error(problem) => report_error(2, "{problem}")
     }
   }

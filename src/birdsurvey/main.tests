@@ -534,3 +534,100 @@ test "travel is from 0 to 1440 minutes, and only for a rota" with scenarios {
     }
   })
 }
+
+test "a volunteer is taken off the rota, and nobody stands in" with scenarios {
+  with_tool(() => {
+    write_file("example/free.csv", free_csv)
+    expect run_command("rota example --now 2027-05-22T12:00 --without Dee") == CommandResult {
+      stdout: """
+        date            hours        square  observer
+        Sat 2027-05-22  20:06-20:51  SK22    Eli
+        Sat 2027-05-29  04:22-06:22  SK22    Gus
+
+        square  now  booked  rota  possible
+        SK13    2    2       2     3
+        SK22    1    1       3     3
+        SK23    2    2       2     2
+
+        """,
+    }
+  })
+}
+
+test "several volunteers may be taken off, in any order, and one may be named twice"
+    with scenarios {
+  with_tool(() => {
+    write_file("example/free.csv", free_csv)
+    for options in ["--without Gus", "--without Gus --without Gus"] {
+      expect_rota(
+        ["Sat 2027-05-22 20:06-20:51 SK22 Eli", "Fri 2027-05-28 06:00-06:45 SK13 Dee"],
+        ["SK13 2 2 3 3", "SK22 1 1 2 3"],
+        options,
+      )
+    }
+
+    for options in ["--without Dee --without Eli", "--without Eli --without Dee"] {
+      expect_rota(
+        ["Sat 2027-05-29 04:22-06:22 SK22 Gus"],
+        ["SK13 2 2 2 3", "SK22 1 1 2 3"],
+        options,
+      )
+      expect_rota([], ["SK13 2 2 2 3", "SK22 1 1 1 3"], "{options} --without Gus")
+    }
+  })
+}
+
+test "a volunteer is taken off the whole atlas's rota, with its time to travel" with scenarios {
+  with_tool(() => {
+    set_free([in_may("SK22", "Eli", 22, "19:00", "23:00"), in_may("", "Gus", 29, "04:00", "09:00")])
+    first: Str = "Sat 2027-05-29 04:22-05:07 SK13 Gus"
+    second: Str = "Sat 2027-05-29 05:52-07:52 SK22 Gus"
+    expect_rota([first, second], ["SK13 2 2 3 3", "SK22 1 1 2 3"], "--travel 45 --without Eli")
+    expect_rota([first], ["SK13 2 2 3 3"], "--travel 45 --without Eli --square SK13")
+  })
+}
+
+test "taking off someone who has a booking and no trip changes nothing" with scenarios {
+  with_tool(() => {
+    write_file("example/free.csv", free_csv)
+    set_booking(in_may("SK13", "Dee", 28, "05:00", "05:45"))
+    full = run_command("rota example --now 2027-05-22T12:00")
+    expect full.stdout.contains("SK13    2    3       3     3\n")
+    expect run_command("rota example --now 2027-05-22T12:00 --without Dee") == full
+  })
+}
+
+test "nobody is left to go for part of a target that won't be met" with scenarios {
+  with_tool(() => {
+    set_free([
+      in_may("SK22", "Gus", 23, "05:00", "06:30"),
+      in_may("SK22", "Eli", 31, "05:00", "06:00"),
+    ])
+    expect_rota([], ["SK22 1 1 1 3"], "--without Eli")
+  })
+}
+
+test "a name to take off may have a comma and a space" with scenarios {
+  with_tool(() => {
+    set_free([in_may("SK13", `"Lee, Zoë"`, 28, "06:00", "07:00")])
+    expect_rota([], ["SK13 2 2 2 3"], "--without 'Lee, Zoë'")
+  })
+}
+
+test "a name to take off has to be in free.csv, and is only for a rota" with scenarios {
+  with_tool(() => {
+    write_file("example/free.csv", free_csv)
+    for name in ["dee", "Fay", "Dee "] {
+      expect run_command("rota example --now 2027-05-22T12:00 --without '{name}'")
+        == CommandResult {
+          exit_code: 2,
+          stderr: "birdsurvey: free.csv has no volunteer \"{name}\"\n",
+        }
+    }
+
+    for command in every_report {
+      result = run_command("{command} example --now 2027-05-22T12:00 --without Dee")
+      expect result.exit_code == 2 and result.stdout == ""
+    }
+  })
+}
