@@ -122,9 +122,7 @@ test "keeping the rota meets just the targets that it shows" (seed: u32) {
   }
 }
 
-test "no trip can spare its first minute or its last" (seed: u32) {
-  county = County.from_seed(seed)
-  trips = rota_for(county).trips
+fn expect_no_minute_to_spare(county: County, trips: [Trip]) {
   for at, trip in trips {
     Span { start: first, end: last } = trip.span
     for (start, end) in [(first + 1, last), (first, last - 1), (first, first)] {
@@ -133,6 +131,43 @@ test "no trip can spare its first minute or its last" (seed: u32) {
       expect county.met(trip.square, fewer) < county.met(trip.square, trips)
     }
   }
+}
+
+test "no trip can spare its first minute or its last" (seed: u32) {
+  county = County.from_seed(seed)
+  expect_no_minute_to_spare(county, rota_for(county).trips)
+}
+
+fn rota_without(names: [Text], county: County) -> Rota {
+  Rota.without(names, county.squares([]), county.free, county.world.now, county.travel)
+}
+
+test "whoever is taken off, the rota is the model's, with no minute to spare" (seed: u32) {
+  county = County.from_seed(seed)
+  full = rota_for(county)
+  expect rota_without([], county) == full
+  for names in county.groups() {
+    plan = rota_without(names, county)
+    others = full.trips.filter(trip => not names.has(trip.observer))
+    expect plan.trips == county.trips_without(names, full.trips)
+    expect plan.standings
+      == full.standings.map(one => Standing { ..one, with_trips: county.met(one.square, others) })
+    expect rota_without(names.reversed() + names, county) == plan
+    expect_no_minute_to_spare(county, plan.trips)
+  }
+}
+
+test "in the generated counties, taking one volunteer off keeps cutting another's trips" {
+  var cuts = 0
+  for seed in 0..400 {
+    county = County.drawn(u64(seed))
+    sent = rota_for(county).trips
+    gone = sent.last() else continue
+    others = sent.filter(trip => trip.observer != gone.observer)
+    if rota_without([gone.observer], county).trips != others { cuts += 1 }
+  }
+
+  expect cuts >= 16
 }
 
 type Hard = several_trips | held_up_by_travel | waits_out_a_storm | begins_now | in_two_dates

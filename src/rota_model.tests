@@ -157,6 +157,11 @@ fn County.best_way(self, square: Size, others: [Trip]) -> List<Trip> {
 fn County.shorten(self, square: Size, edit way: List<Trip>) {
   targets = @met(square, way)
   for at in reverse 0..way.size {
+    if @met(square, way[..at] + way[at + 1..]) == targets {
+      _ = way.remove(at)
+      continue
+    }
+
     for (later, sooner) in [(0, 1), (1, 0)] {
       while way[at].span.end - way[at].span.start > 1 {
         span = way[at].span
@@ -183,4 +188,26 @@ pub fn County.trips(self) -> List<Trip> {
   }
 
   trips.sorted_by(trip => (trip.span.start, trip.square))
+}
+
+// Takes these volunteers off a rota that has been sent out.
+pub fn County.trips_without(self, gone: [Text], sent: [Trip]) -> List<Trip> {
+  var trips = List<Trip>()
+  for square in 0..@storms.size {
+    var way = sent.filter(trip => trip.square == square and not gone.has(trip.observer))
+    @shorten(square, edit way)
+    trips.append(way)
+  }
+
+  trips.sorted_by(trip => (trip.span.start, trip.square))
+}
+
+// Lists every set of the volunteers who have free hours, starting with the empty one.
+pub fn County.groups(self) -> List<List<Text>> {
+  var groups: List<List<Text>> = [[]]
+  for name in Set.of(@free.map(row => copy row.observer)) {
+    groups.append(groups.map(group => group + [name]))
+  }
+
+  groups
 }
