@@ -63,12 +63,34 @@ pub fn Rota.of(
   }
 
   claim any planned: [List<Outing>] { result.is_drawn_from(planned, squares) }
+  claim if serve_in_turn(squares, free, now, travel) returns sent { lists(result.trips, sent) }
 
   by_square = serve_in_turn(squares, free, now, travel)
   plan = rota_from(by_square, squares, now)
   proof listed_trips_fit_together(plan.trips, by_square, squares, travel)
   prove plan.is_drawn_from(by_square, squares)
   plan
+}
+
+// Says that each trip is within one that the other rota gives the same volunteer in the same
+// square.
+pub spec fn Rota.asks_no_more_than(self, full: Rota) -> Bool {
+  every trip in @trips {
+    any whole in full.trips {
+      whole.observer == trip.observer
+        and whole.square == trip.square
+        and whole.span.start <= trip.span.start
+        and trip.span.end <= whole.span.end
+    }
+  }
+}
+
+// Says that it has all of the other rota's trips, in each square where these volunteers had none.
+pub spec fn Rota.leaves_other_squares_alone(self, full: Rota, names: [Text]) -> Bool {
+  every trip in full.trips {
+    @trips.has(trip)
+      or any gone in full.trips { gone.square == trip.square and names.has(gone.observer) }
+  }
 }
 
 // Draws up the same rota as `Rota.of`, and then takes these volunteers off it.
@@ -79,13 +101,56 @@ pub fn Rota.without(
   now: Minute,
   travel: Travel = usual_travel,
 ) -> Rota fails UnknownVolunteer {
+  claim succeeds == every name in names {
+    any row in free { row.observer == name }
+  }
+
+  claim if fails UnknownVolunteer(who) {
+    names.has(who.name) and every row in free { row.observer != who.name }
+  }
+
+  claim if succeeds {
+    every trip in result.trips { not names.has(trip.observer) }
+  }
+
+  claim if succeeds and Rota.of(squares, free, now, travel) returns full {
+    result.asks_no_more_than(full) and result.leaves_other_squares_alone(full, names)
+  }
+
+  // It keeps every rule that the full rota does.
+  claim if succeeds {
+    every trip in result.trips { can_be_made(trip, squares, free, now, travel) }
+  }
+
+  claim if succeeds {
+    every at, trip in result.trips {
+      every earlier in 0..at {
+        can_both_be_made(result.trips[earlier], trip, squares, travel)
+      }
+    }
+  }
+
+  claim if succeeds {
+    any planned: [List<Outing>] { result.is_drawn_from(planned, squares) }
+  }
+
   for name in names {
     if not free.any(row => row.observer == name) { fail UnknownVolunteer { name } }
   }
 
   sent = serve_in_turn(squares, free, now, travel)
   left = List.filled_by(squares.size, at => trips_without(names, squares[at], sent[at]))
-  rota_from(left, squares, now)
+  plan = rota_from(left, squares, now)
+  proof parts_are_workable(left, sent, squares, free, now, travel)
+  proof listed_trips_fit_together(plan.trips, left, squares, travel)
+  proof parts_ask_no_more(plan, left, sent)
+  proof other_squares_are_kept(plan, left, sent, names)
+  prove every at, own in left { own.all_distinct(trip => trip) } by {
+    own_trips_are_distinct(squares[at], own)
+  }
+
+  prove plan.is_drawn_from(left, squares)
+  plan
 }
 
 // Says that one of the trips is in the square at this position, at that minute.
@@ -191,6 +256,60 @@ pub spec fn Rota.loses_an_end(
   }
 }
 
+// Both of those hold with volunteers taken off too.
+pub proof fn what_is_left_keeps_its_promise(
+  names: [Text],
+  squares: [Square],
+  free: [FreeHours],
+  now: Minute,
+  travel: Travel,
+  later: Square,
+  then: Minute,
+) {
+  claim if Rota.without(names, squares, free, now, travel) returns plan
+      and later.progress(then) returns progress {
+    plan.foretells(progress.met, squares, later, then)
+  } by {
+    survey.progress_is_the_most(later, then, later.progress(then))
+    standings_come_true(
+      Rota.without(names, squares, free, now, travel),
+      squares,
+      later,
+      then,
+      later.progress(then).met,
+    )
+  }
+}
+
+pub proof fn what_is_left_has_no_minute_to_spare(
+  names: [Text],
+  squares: [Square],
+  free: [FreeHours],
+  now: Minute,
+  travel: Travel,
+  kept: Square,
+  cut: Square,
+  then: Minute,
+) {
+  claim if Rota.without(names, squares, free, now, travel) returns plan
+      and kept.progress(then) returns full
+      and cut.progress(then) returns less {
+    if plan.loses_an_end(squares, kept, cut, then) { less.met < full.met }
+  } by {
+    survey.progress_is_the_most(kept, then, kept.progress(then))
+    survey.progress_is_the_most(cut, then, cut.progress(then))
+    every_end_is_needed(
+      Rota.without(names, squares, free, now, travel),
+      squares,
+      kept,
+      cut,
+      then,
+      kept.progress(then).met,
+      cut.progress(then).met,
+    )
+  }
+}
+
 // Returns each square's trips.
 fn serve_in_turn(
   squares: [Square],
@@ -255,8 +374,16 @@ fn turns(squares: [Square]) -> List<Size> {
 // A trip that shared a target with one that's taken off may now have minutes to spare, so the rest
 // are shortened again. Everyone is taken off first, or the order of the names could matter.
 fn trips_without(names: [Text], square: Square, trips: [Outing]) -> List<Outing> {
+  claim every cut in result {
+    not names.has(cut.observer) and any trip in trips { cut.is_part_of(trip) }
+  }
+
+  claim if square.survey.has_a_visit_each(trips) { square.survey.has_a_visit_each(result) }
+  claim if are_just_enough(trips, square) { are_just_enough(result, square) }
+  claim result == trips or any trip in trips { names.has(trip.observer) }
+
   others = trips.filter(trip => not names.has(trip.observer))
-  if others.size == trips.size { others } else { shortened(square, others) }
+  if others.size == trips.size { trips } else { shortened(square, others) }
 }
 
 fn rota_from(by_square: [List<Outing>], squares: [Square], now: Minute) -> Rota {

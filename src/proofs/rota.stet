@@ -38,6 +38,27 @@ proof fn one_more_square(by_square: [List<Outing>], at: Size, trips: List<Outing
   claim leave_time_to_travel(by_square.with_item_at(at, trips), travel)
 }
 
+spec fn are_parts_of(left: [List<Outing>], sent: [List<Outing>]) -> Bool {
+  left.size == sent.size and every at, own in left {
+    every cut in own {
+      any trip in sent[at] { cut.is_part_of(trip) }
+    }
+  }
+}
+
+proof fn parts_are_workable(
+  left: [List<Outing>],
+  sent: [List<Outing>],
+  squares: [Square],
+  free: [FreeHours],
+  now: Minute,
+  travel: Travel,
+) {
+  require is_workable(sent, squares, free, now, travel), are_parts_of(left, sent)
+  require every at, own in left { squares[at].survey.has_a_visit_each(own) }
+  claim is_workable(left, squares, free, now, travel)
+}
+
 spec fn lists(trips: [Trip], by_square: [List<Outing>]) -> Bool {
   (every at, own in by_square {
     every trip in own { trips.has(Trip.of(at, trip)) }
@@ -46,6 +67,34 @@ spec fn lists(trips: [Trip], by_square: [List<Outing>]) -> Bool {
       by_square.get(trip.square) is some(own)
         and own.has(Outing { observer: trip.observer, span: trip.span })
     }
+}
+
+proof fn parts_ask_no_more(plan: Rota, left: [List<Outing>], sent: [List<Outing>]) {
+  require lists(plan.trips, left), are_parts_of(left, sent)
+  claim every full: Rota {
+    if lists(full.trips, sent) { plan.asks_no_more_than(full) }
+  }
+}
+
+proof fn other_squares_are_kept(
+  plan: Rota,
+  left: [List<Outing>],
+  sent: [List<Outing>],
+  names: [Text],
+) {
+  require lists(plan.trips, left), left.size == sent.size
+  require every at, own in sent {
+    left[at] == own or any trip in own { names.has(trip.observer) }
+  }
+
+  claim every full: Rota {
+    if lists(full.trips, sent) { plan.leaves_other_squares_alone(full, names) }
+  }
+}
+
+proof fn own_trips_are_distinct(square: Square, trips: [Outing]) {
+  require square.survey.has_a_visit_each(trips)
+  claim trips.all_distinct(trip => trip)
 }
 
 // Two trips in one square can't overlap, since a visit would have a minute of both.
