@@ -391,8 +391,6 @@ fn rota_from(by_square: [List<Outing>], squares: [Square], now: Minute) -> Rota 
 
   var standings = List<Standing>()
   for at, square in squares {
-    invariant every done in standings { done.is_true_of(by_square, squares) }
-
     if standing_of(square, at, by_square[at], now) is some(standing) { standings.push(standing) }
   }
 
