@@ -72,6 +72,24 @@ It has two limits:
   the best. A trip that reaches into both at its longest is the only one for either visit, so a
   square may miss a target that two shorter trips would meet. The rules for a trip still hold.
 
+### When a volunteer drops out
+
+Leave their rows in free.csv, and add `--without NAME` to the command that gave the rota you sent
+out. Keep the same files, `--travel` and `--now`. If you didn't give `--now` then, give the time at
+which you ran it. Repeat the option for several volunteers. A name that isn't in free.csv, exactly as
+given, is refused with exit code 2.
+
+    tmp/birdsurvey rota example --now "2027-05-22 12:00" --without Dee
+
+The rota is drawn up as ever, and then their trips are taken off. No trip is added, lengthened or
+handed to someone else. `rota` becomes the targets met with bookings and everyone else's trips. The
+volunteer's own outings and bookings still count.
+
+**Check the other trips in each square that they had a trip in.** Nobody is sent out for nothing, so
+those are shortened again, as in step 3, and one that's no longer any use is left out. If Gus had 90
+minutes of a 120-minute target and Eli the other 30, `--without Eli` drops Gus's trip too. If you find
+a stand-in for Eli's trip, Gus is still needed as in the full rota.
+
 ## The organizer's files
 
 The folder holds these files, as example/ does. Only `rota` needs or reads free.csv. Times are local,
@@ -121,12 +139,18 @@ pub fn print_trips(atlas: Atlas, free_csv: Str, now: Minute) {
     Console.print("{trip.observer} goes to {atlas.squares[trip.square].name}")
   }
 }
+
+pub fn print_trips_left(atlas: Atlas, free_csv: Str, now: Minute, gone: [Text]) {
+  plan = Rota.without(gone, atlas.squares, atlas.parse_free_hours(free_csv), now, travel: 45)
+  Console.print("{plan.trips.size} trips are left")
+}
 ```
 
 It reads no files and no clock. To do without the file formats, build a `Square` (src/survey.stet)
 from a `Protocol` and a `SunTable` (src/protocol.stet). `Survey(rules, sun_table)` fails with
 `MissingSun` if the table lacks a date, or `SharedMinute` if a minute could count in two visits.
 `parse_free_hours` fails with `BadFreeHours`, and a program may build its own `FreeHours` instead.
+`Rota.without` fails with `UnknownVolunteer` if a name isn't in the free hours.
 
 The search is exact, and has no time limit. With six targets in one year, 1,000 squares and 20,000
 outings take about a second. Finding the remaining dates slows sharply when several targets each need
@@ -197,7 +221,7 @@ they were given
 - Each listed visit is part of such a way: its minutes are enough if the way's other visits are
   watched in full. If one visit is enough, any listed one will do.
 
-**The rota** (`Rota.of`), whether or not two dates' windows overlap
+**The rota** (`Rota.of` and `Rota.without`), whether or not two dates' windows overlap
 
 - Every minute of a trip is from now on, and in its volunteer's free hours for that square.
 - A trip overlaps none of its volunteer's other trips or outings, and leaves the time to travel to
@@ -208,12 +232,21 @@ they were given
   `rota`.
 - It would meet fewer without the first or the last minute of any one trip, and so without the trip.
 
+**Taking volunteers off** (`Rota.without`)
+
+- A volunteer who has been taken off has no trip.
+- Each trip is all or part of one that the full rota gave the same volunteer in the same square.
+- A square in which none of them had a trip keeps all of its trips.
+- It fails just if some name isn't in the free hours, and `UnknownVolunteer` has such a name.
+
 ## What's only tested
 
 - That volunteers aren't asked for more minutes than are needed, in the plan or on a listed date.
 - That the rota reaches the most targets in the fewest trips, or finds any trips at all.
 - The order in which it serves squares, how it breaks ties, and which minutes shortening keeps.
 - Which squares are in the rota's second table, its `now` and `possible`, and the order of its lines.
+- That with volunteers taken off, shortening the others' trips again costs no target, and that the
+  order of the names, or repeating one, makes no difference.
 - That outings and dates are listed in order, and no visit is listed twice.
 - Reading the files, which date a sun time falls on, time zones, the command's options, and the
   text of reports and refusals, including which square is named. So a report could misprint an
@@ -223,6 +256,7 @@ The calendar, its refusals, trimming, progress and the outlook are also compared
 that goes minute by minute and tries every combination (src/model.tests). Its generated squares have
 six days, up to four targets, and nights, storms and dates with no sunrise or sunset. The squares
 that are accepted are written out as files and read back, across both of London's clock changes.
-The rota has a model too (src/rota_model.tests), for up to three such squares and three volunteers.
+The rota has a model too (src/rota_model.tests), for up to three such squares and three volunteers,
+with every set of them taken off.
 
 Indexes, sums and the order of the search's input are checked at run time.

@@ -15,10 +15,11 @@ sed -n '/^```stet$/,/^```$/p' "$project/README.md" | grep -v '^```' > src/next_d
 cp "$project"/example/* src/
 cat > src/main.stet <<'END'
 import local/birdsurvey {
-  Atlas, Edge, Files, MissingSun, Protocol, SharedMinute, Source, SunTable, Survey, Window,
+  Atlas, Edge, Files, MissingSun, Protocol, SharedMinute, Source, SunTable, Survey,
+  UnknownVolunteer, Window,
 }
 import time { Date }
-import ./next_dates { print_next_dates, print_trips }
+import ./next_dates { print_next_dates, print_trips, print_trips_left }
 
 const protocol: Str = embed "protocol.json"
 const sun: Str = embed "sun.csv"
@@ -49,6 +50,11 @@ fn main() {
   now = Date { year: 2027, month: 5, day: 29 }.start_of_day().seconds() / 60
   print_next_dates(files, now)
   print_trips(Atlas.parse(files), free, now)
+  for name in ["Dee", "Gus", "Fay"] {
+    print_trips_left(Atlas.parse(files), free, now, [name]) catch UnknownVolunteer(who) {
+      Console.print("{who.name} is unknown")
+    }
+  }
 
   // The dusk becomes a night that runs into the next dawn.
   survey = Atlas.parse(files).squares[0].survey
@@ -66,6 +72,9 @@ SK13 2027-05-29
 SK22 2027-05-29
 Gus goes to SK13
 Gus goes to SK22
+2 trips are left
+0 trips are left
+Fay is unknown
 shared by 2027-04-01 and 2027-04-02
 no sun on 2027-04-01
 END
