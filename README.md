@@ -169,8 +169,9 @@ A rota uses the same search, and slows in the same cases. With the example's pro
 
 ## What's proved
 
-The first proof is about the files. The rest go from a `Protocol`, a `SunTable` and a `Square` to the
-library's answers. They cover every call that returns, and don't say how long it takes.
+Apart from the first, these rules are about the library's answers, given a protocol, sun times,
+weather, outings and free hours. Reading those from the files, and printing the answers, is only
+tested. The proofs cover every call that returns, and don't say how long it takes.
 
 **The files** (`Atlas.parse`)
 
@@ -179,14 +180,14 @@ library's answers. They cover every call that returns, and don't say how long it
 
 **The calendar** (`Survey`)
 
-- Every minute in a target's season and window is valid for that target on the window's date, and no
-  other minute is. The exception is a minute that the target already has on a date that's early
-  enough to be chosen as well, so no target can earn a minute twice.
-- Two of a date's minutes are in the same visit just if its windows don't shut between them.
-- It fails with `MissingSun` just if the sun table lacks a date of some season.
-- Otherwise it fails just if days are required between visits, and some minute is valid on two dates
-  that are at least that far apart. The `SharedMinute` has the earliest such minute, with two such
-  dates and a target that it's valid for on each.
+- Every minute in a target's season and window is valid for that target, and no other minute is.
+- A minute is valid on its window's date. If a target's windows have it on two dates that could both
+  be chosen, only the earlier date gets it.
+- Two of a date's minutes are in the same visit exactly when its windows don't shut between them.
+- Building a `Survey` fails with `MissingSun` exactly when the sun table lacks a date of some season.
+- Otherwise it fails exactly when days are required between visits, and some minute is valid on two
+  dates that are at least that far apart. The `SharedMinute` gives the earliest such minute, the two
+  dates, and a target for each.
 
 **Trimming** (`Square.trimmed_outings`)
 
@@ -197,47 +198,50 @@ library's answers. They cover every call that returns, and don't say how long it
 **Progress** (`Square.progress`)
 
 - A chosen visit has only minutes that someone watched, before now, outside bad weather, and in a
-  target's season and window. For each target it earns all such minutes of its session, or none if
-  they're fewer than `shortest_visit`.
+  target's season and window. Each target gets all of the visit's minutes that are valid for it, or
+  none if they're fewer than its `shortest_visit`.
 - Each minute earns once toward a target, however many people watched it.
 - The chosen visits are at least the required days apart, going by the dates of their windows.
 - If any days are required between visits, no minute is in two chosen visits, for any targets.
 - Each target's minutes are what the listed visits earn for it, up to its length. A square is
-  finished just if those visits meet every target.
+  finished exactly when those visits meet every target.
 - No other combination of visits meets more targets, or as many with more minutes.
 - Adding outings never lowers the number of targets met. If that stays the same, the total of
   minutes toward them doesn't fall.
 
 **What remains** (`Outlook.of`), provided that the bad weather and the watching before now stay as
-they were given
+they were given. A square's outlook gives the most targets that it can still reach, a plan of further
+visits that reaches them, and a list of the visits that could be in such a plan.
 
 - No further outings can bring a square to more targets than its outlook says, or to as many in
   fewer visits than its plan has.
 - If volunteers watch for the minutes that the plan asks, anywhere in the hours given, the square
-  meets that many targets. There's a plan just if that's more than it has met already.
-- The hours given are just those left for that target and session outside bad weather, and there
-  are enough of them for the minutes asked.
-- Every visit of every way to do as well as the plan is listed.
+  meets that many targets. There's a plan exactly when that's more than it has met already.
+- The hours given for a target are all of that visit's valid minutes from now on, outside bad
+  weather, and no others. There are enough of them for the minutes asked.
+- If another way meets as many targets in as few visits as the plan, all of its visits are listed.
 - Each listed visit is part of such a way: its minutes are enough if the way's other visits are
   watched in full. If one visit is enough, any listed one will do.
 
-**The rota** (`Rota.of` and `Rota.without`), whether or not two dates' windows overlap
+**The rota** (`Rota.of` and `Rota.without`), whether or not two dates' windows overlap. These rules
+say that its trips can be made and aren't wasted. They don't say that it finds the trips that it could.
 
 - Every minute of a trip is from now on, and in its volunteer's free hours for that square.
 - A trip overlaps none of its volunteer's other trips or outings, and leaves the time to travel to
-  and from those in other squares.
+  and from those in other squares. Two spellings of a name count as two people.
 - A trip is within one visit's windows, and no visit has minutes of two trips.
-- If a square's bookings are kept, in the weather given and with no other watching, it meets just the
-  number of targets shown as `booked`. If its trips are kept too, it meets just the number shown as
-  `rota`.
-- It would meet fewer without the first or the last minute of any one trip, and so without the trip.
+- If a square's bookings are kept, in the weather given and with no other watching, it meets exactly
+  the number of targets shown as `booked`. If its trips are kept too, it meets exactly the number shown
+  as `rota`.
+- A square would meet fewer targets without any one of its trips, or that trip's first or last minute.
 
 **Taking volunteers off** (`Rota.without`)
 
 - A volunteer who has been taken off has no trip.
 - Each trip is all or part of one that the full rota gave the same volunteer in the same square.
-- A square in which none of them had a trip keeps all of its trips.
-- It fails just if some name isn't in the free hours, and `UnknownVolunteer` has such a name.
+- A square in which none of them had a trip keeps all of its trips. In the other squares, anyone's
+  trip may be shortened or dropped.
+- It fails exactly when some name isn't in the free hours, and `UnknownVolunteer` has such a name.
 
 ## What's only tested
 
