@@ -1,11 +1,7 @@
 # Notes
 
 ## Open questions
-- **Should `--without` keep a trip that's no use until a stand-in is found?** Say that Gus has 90
-  minutes of a 120-minute target, and Eli the other 30. The ticket takes off only Eli's trip, but Gus
-  would then go for nothing, against rules 6 and 12. Here those rules win, so Gus's trip goes too,
-  although it has been sent out, and the report doesn't mark the change. Keeping such trips would
-  need an exception to both rules.
+There are none.
 
 ## Rules that must always hold
 1. Only minutes that someone watched, in a target's season and window and in good weather, count.
