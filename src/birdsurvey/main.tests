@@ -631,3 +631,50 @@ test "a name to take off has to be in free.csv, and is only for a rota" with sce
     }
   })
 }
+
+const every_command: List<Text> = ["outings", "visits", "remaining", "rota"]
+
+fn at_noon(arguments: Str) -> CommandResult { run_command("{arguments} --now 2027-05-22T12:00") }
+
+fn expect_refusal(commands: [Text], message: Str) {
+  for command in commands {
+    expect at_noon("{command} example")
+      == CommandResult { exit_code: 1, stderr: "birdsurvey: {message}\n" }
+  }
+}
+
+// Replaces a line of the example's sun.csv, or adds one as line 63.
+fn set_sun_row(line: Int, row: Str) {
+  var lines = sun_csv.utf8_lossy().lines().map(one => copy one)
+  lines.grow_to(line, "")
+  lines[line - 1] = row
+  write_file("example/sun.csv", lines.join("\n"))
+}
+
+test "a sun row whose daylight isn't centred from 10:00 to 16:00 is refused" with scenarios {
+  with_tool(() => {
+    write_file("example/free.csv", free_csv)
+    for (line, row) in [
+      (49, ",2027-05-18,05:06,09:00"),
+      (49, ",2027-05-18,05:06,14:53"),
+      (49, ",2027-05-18,10:00,22:01"),
+      (11, ",2027-04-10,19:55,06:22"),
+      (63, ",2027-12-01,08:00,04:00"),
+    ] {
+      set_sun_row(line, row)
+      expect_refusal(
+        every_command,
+        "sun.csv: line {line}: halfway from sunrise to sunset must be from 10:00 to 16:00: check that they're on a 24-hour clock, and not swapped",
+      )
+    }
+  })
+}
+
+test "daylight may be centred on either limit, run past midnight or lack an end" with scenarios {
+  with_tool(() => {
+    for times in ["05:06,14:54", "10:00,22:00", "02:55,00:03", "23:50,23:10", "05:06,"] {
+      set_sun_row(49, ",2027-05-18,{times}")
+      expect at_noon("visits example").stdout.starts_with("SK12: 2 of 3 targets met\n")
+    }
+  })
+}
