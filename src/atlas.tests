@@ -106,6 +106,53 @@ test "a row gives the sunrise before its date's noon, and the sunset after it" (
   expect only_sun(files) == sun
 }
 
+type ClockTime = Int where 0 <= it < 24 * 60
+
+test "any two times are accepted just if their daylight is centred from 10:00 to 16:00" (
+  sunrise: ClockTime,
+  any_sunset: ClockTime,
+  place: Place,
+  is_in_utc: Bool,
+) {
+  // All but the first put the middle at a limit or half a minute beyond, or else 12 hours from
+  // that.
+  sunset = each(Int(any_sunset), 1199 - sunrise, 1200 - sunrise, 1920 - sunrise, 1921 - sunrise)
+  cells = [Int(sunrise), sunset].map(minute => {
+    if is_in_utc { "{clock_text(minute - 60 * place.ahead)}Z" } else { clock_text(minute) }
+  })
+
+  verdict = refusal(Files {
+    ..files_with(sun: ",{each("1969-12-01", "1970-01-02")},{cells.join(",")}"),
+    protocol: protocol_text.replace("UTC", place.time_zone),
+  })
+
+  daylight = (sunset - sunrise).floor_mod(24 * 60)
+  middle = TimeOfDay.from_ms_since_midnight(0).plus(1m * sunrise + 30s * daylight)
+  if TimeOfDay.of(10, 0, 0) is some(earliest) and earliest <= middle <= earliest.plus(6h) {
+    expect verdict == "accepted"
+  } else {
+    expect verdict.starts_with("sun.csv: line 3: halfway from sunrise to sunset")
+  }
+}
+
+test "the middle of a day on which the clocks change goes by the clock" {
+  (row, is_accepted) = each(
+    ("2027-03-28,00:30,19:30", true),
+    ("2027-03-28,00:30,19:29", false),
+    ("2027-10-31,00:30,19:30", true),
+    ("2027-10-31,00:30,19:29", false),
+    ("2027-03-27,05:00,03:00", true),
+    ("2027-03-27,05:00,03:01", false),
+  )
+
+  files = Files {
+    ..files_with(sun: ",{row}"),
+    protocol: protocol_text.replace("UTC", "Europe/London"),
+  }
+
+  expect (refusal(files) == "accepted") == is_accepted
+}
+
 fn moved(times: Times, minutes: Int) -> Times {
   Times.of(times.spans.map(span => Span { start: span.start + minutes, end: span.end + minutes }))
 }
