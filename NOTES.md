@@ -21,6 +21,7 @@ There are none.
 13. A volunteer who has been taken off the rota has no trip.
 14. With volunteers taken off, nobody is asked for a minute in a square that the full rota didn't ask
     of them.
+15. No report is made from a row of sun.csv whose daylight is centred before 10:00 or after 16:00.
 
 ## Other rules
 - Minutes add up over visits. A target that has to be done in one visit sets its `shortest_visit` to
@@ -44,6 +45,8 @@ There are none.
 - Each end of a window is at most 1,440 minutes from its sunrise or sunset.
 - A row of sun.csv is for the daylight around its date's noon. A sunrise from 18:00 on is on the
   evening before. A sunset is the first after its sunrise, or after 06:00 if there's none.
+- A sun time that's written with an offset is put on the atlas's clock before the middle of its
+  daylight is found.
 - An empty sunrise or sunset means that there is none, and the windows that need it stay shut on
   that date.
 - A square that can't be finished still gets dates for the most targets that it can meet.

@@ -107,6 +107,11 @@ A row of sun.csv goes by daylight: it has the sunrise before its date's noon, an
 it. If your almanac goes by the calendar, move each sunset after midnight up to the row of the date
 before, and each sunrise before midnight down to the row of the date after.
 
+A row that has both times is refused unless the point halfway between them, by the clock, is from
+10:00 to 16:00 on its date, both included. That goes for rows outside the seasons too. It catches a
+sunset on a 12-hour clock, and swapped columns, but not a smaller slip or one in a row with an empty
+time. A sun table that a program builds itself has no such limit.
+
 A visit has its window's date, even after midnight, and days apart are counted between those dates.
 So 02:00 on 2 June, in the night of 1 June, is 7 days from the dawn of 8 June.
 

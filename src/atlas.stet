@@ -42,6 +42,10 @@ const everywhere: Str = ""
 // A longer outing probably has a mistyped date, and could finish a square that nobody watched.
 const longest_outing_hours = 24
 
+// The hours of the clock between which a date's daylight has to be centred.
+const earliest_midday = 10
+const latest_midday = 16
+
 data BadRow { message: Text }
 
 spec fn last_a_day_at_most(outings: [Outing]) -> Bool {
@@ -207,7 +211,21 @@ fn Reader.sun(self, row: SunRow) -> Sun {
   evening_before = morning.plus(-12h) else fail out_of_range()
   sunrise = @sun_time(row.date, row.sunrise, evening_before)
   risen = sunrise.map(minute => local_time.shown_at(minute, @clocks)) else morning
-  Sun { sunrise, sunset: @sun_time(row.date, row.sunset, risen) }
+  sunset = @sun_time(row.date, row.sunset, risen)
+  if sunrise is some(first) and sunset is some(last) { @check_midday(row.date, first, last) }
+  Sun { sunrise, sunset }
+}
+
+// Any two times make some day, so a slip shows only in where its middle falls.
+fn Reader.check_midday(self, date: Date, sunrise: Minute, sunset: Minute) {
+  // This is left doubled, since the middle may be on a half minute.
+  twice =
+    local_time.minutes_into(date, sunrise, @clocks) + local_time.minutes_into(date, sunset, @clocks)
+  if not (2 * 60 * earliest_midday <= twice <= 2 * 60 * latest_midday) {
+    fail BadRow {
+      message: "halfway from sunrise to sunset must be from {earliest_midday}:00 to {latest_midday}:00: check that they're on a 24-hour clock, and not swapped",
+    }
+  }
 }
 
 // Returns the first time from `from` on that the cell could mean. Its date is settled before it's

@@ -71,7 +71,8 @@ table Place | time_zone: Str     | ahead: Int {
   tokyo     | "Asia/Tokyo"       | 9
 }
 
-// The sun is highest between these times on the clock, even at the edge of a wide time zone.
+// The sun is highest between these times on the clock, even at the edge of a wide time zone. A row
+// that has both times is refused for the first hour of them.
 type Noon = Int where 9 * 60 <= it <= 16 * 60
 type HalfDay = Int where 0 < it < 12 * 60
 
@@ -103,7 +104,11 @@ test "a row gives the sunrise before its date's noon, and the sunset after it" (
     protocol: protocol_text.replace("UTC", place.time_zone),
   }
 
-  expect only_sun(files) == sun
+  if noon < 10 * 60 and not cells.has("") {
+    expect refusal(files).starts_with("sun.csv: line 3: halfway from sunrise to sunset")
+  } else {
+    expect only_sun(files) == sun
+  }
 }
 
 type ClockTime = Int where 0 <= it < 24 * 60

@@ -47,6 +47,12 @@ pub fn shown_at(minute: Minute, clocks: Zone) -> LocalTime {
 
 pub fn date_of(minute: Minute, clocks: Zone) -> Date { shown_at(minute, clocks).date }
 
+// Counts from the start of `date` to the time that the clocks show, as if they never changed.
+pub fn minutes_into(date: Date, minute: Minute, clocks: Zone) -> Int {
+  shown = shown_at(minute, clocks)
+  (time.days_between(date, shown.date) * 24 + shown.time.hour) * 60 + shown.time.minute
+}
+
 // Writes hours that belong to `date`, as in "05:10-06:00, 23:30-00:15(+1d)".
 pub fn format_hours(hours: Times, date: Date, clocks: Zone) -> Text {
   hours.spans
