@@ -678,3 +678,46 @@ test "daylight may be centred on either limit, run past midnight or lack an end"
     }
   })
 }
+
+fn two_rows_by(name: Str) -> Text {
+  in_may("SK22", name, 10, "05:30", "07:30") + in_may("SK22", name, 18, "20:10", "21:10")
+}
+
+const line_break: Str =
+  "a cell has a line break: look for a ditto mark, or a quote that's left open"
+
+test "ditto marks for a name are refused, and a quoted name isn't" with scenarios {
+  with_tool(() => {
+    write_file("example/free.csv", free_csv)
+    usual = other_reports()
+    write_file("example/free.csv", concat([free_csv, two_rows_by(`"`)]))
+    expect_refusal(["rota"], "free.csv: line 5: {line_break}")
+    expect other_reports() == usual
+
+    set_booking(two_rows_by(`"`))
+    expect_refusal(every_command, "outings.csv: line 16: {line_break}")
+    set_booking(two_rows_by(`"Eli, ""Bo"""`))
+    expect at_noon("visits example").stdout.contains("SK22: 3 of 3 targets met\n")
+  })
+}
+
+fn set_wet_mornings(note: Str) {
+  write_file(
+    "example/weather.csv",
+    """
+      square,start,end,notes
+      ,2027-04-16 05:00,2027-04-16 09:00,{note}
+      ,2027-04-17 05:00,2027-04-17 09:00,{note}
+      """,
+  )
+}
+
+test "ditto marks in an extra column are refused, and words there aren't" with scenarios {
+  with_tool(() => {
+    write_file("example/free.csv", free_csv)
+    set_wet_mornings(`"`)
+    expect_refusal(every_command, "weather.csv: line 2: {line_break}")
+    set_wet_mornings("rain")
+    expect at_noon("visits example").stdout.contains("SK22: 0 of 3 targets met\n")
+  })
+}
