@@ -22,6 +22,7 @@ There are none.
 14. With volunteers taken off, nobody is asked for a minute in a square that the full rota didn't ask
     of them.
 15. No report is made from a row of sun.csv whose daylight is centred before 10:00 or after 16:00.
+16. No row of the organizer's files is lost inside another.
 
 ## Other rules
 - Minutes add up over visits. A target that has to be done in one visit sets its `shortest_visit` to
@@ -59,6 +60,7 @@ There are none.
 - A local time that the clocks skip is refused, and one that they repeat needs an offset, as in
   `2027-10-31 01:30+01:00`.
 - One bad row, an unknown square or a missing date in a sun table refuses the whole run.
+- A line break in a cell is an LF or a CR. It's refused even in a row that's otherwise blank.
 - The 24-hour limit is on rows of outings.csv. A program that builds its own `Square` has none.
 - Outings that end in the future get a warning on standard error, except from `rota`.
 - Where two dates' windows overlap, a trip with a minute in both is the one trip of both visits.

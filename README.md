@@ -103,6 +103,10 @@ in whole minutes.
 | outings.csv | `square,observer,start,end`. An outing that lasts more than 24 hours, by elapsed time, is refused. Enter a longer watch as several rows, which earn the same. Bad weather may be any length. |
 | free.csv | `square,observer,start,end` for the hours when a volunteer could go to a square. A row with no square is for any. Rows may be any length, and one person's rows for a square join where they touch or overlap. A name can't be empty, and must be written just as in outings.csv. |
 
+The four CSV files may have extra columns and quoted cells, but no cell may have a line break, even
+in an extra column or the header. So don't use `"` as a ditto mark, which CSV reads as the start of a
+cell that runs on to the next `"`. Such a row is refused, by the line on which it begins.
+
 A row of sun.csv goes by daylight: it has the sunrise before its date's noon, and the sunset after
 it. If your almanac goes by the calendar, move each sunset after midnight up to the row of the date
 before, and each sunrise before midnight down to the row of the date after.

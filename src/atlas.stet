@@ -119,6 +119,7 @@ fn read_rows<Row: csv.Csv + Owned>(text: Str, add: fn(Row) fails BadRow) {
   var line = 1
   {
     var rows = csv.named_reader(text, ',')
+    if has_line_break(rows.names) { fail BrokenRow { line: rows.line } }
 
     // Otherwise the only row of a file with no header would be lost.
     for column in csv.column_names<Row>() {
@@ -129,18 +130,36 @@ fn read_rows<Row: csv.Csv + Owned>(text: Str, add: fn(Row) fails BadRow) {
 
     while rows.next() {
       line = rows.line
+      if has_line_break(rows.row) { fail BrokenRow { line } }
       if rows.row.all(cell => cell.is_blank()) { continue }
       add(rows.decode<Row>(csv.RecordOptions { trim_cells: true }))
     }
   } catch e {
     message = match e {
       BadRow(row) => "line {line}: {row.message}"
-      csv.ParseError(problem) => "{problem}"
+      BrokenRow(row) => row.message()
+      csv.ParseError(problem) => broken_row_before(problem.line, text)?.message() else "{problem}"
       csv.RecordError(problem) => "{problem}"
     }
 
     fail BadRow { message }
   }
+}
+
+// A row with a line break in a cell. CSV allows that, but a ditto mark opens a quoted cell, which
+// would swallow every row up to the next one.
+data BrokenRow { line: Int }
+
+fn BrokenRow.message(self) -> Text {
+  "line {@line}: a cell has a line break: look for a ditto mark, or a quote that's left open"
+}
+
+fn has_line_break(cells: [Text]) -> Bool { cells.any(cell => cell.has('\n') or cell.has('\r')) }
+
+// If a quote is left open, the parser may not object until it comes to a good one further down.
+fn broken_row_before(line: Int, text: Str) -> BrokenRow? {
+  at = try text.lines().first_items(line - 1).find_where(one => one.count("\"") % 2 == 1)
+  BrokenRow { line: at + 1 }
 }
 
 type Reader { clocks: Zone, squares: Set<Text> }

@@ -355,7 +355,11 @@ test "every row is read, unless the file is refused at the first that has a line
   for day, line in lines {
     written.push(match line {
       :filled(note) => ("{sheet.cells.replace("D", "{date_of(day)}")},{note.cell}", note)
-      :empty_cells(note) => ("{",".repeat(sheet.header.count(",") + 1)}{note.cell}", note)
+      :empty_cells(drawn) => {
+        // A row with words and no times is refused for the times.
+        note = if drawn.has_line_break { drawn } else { Note.empty }
+        ("{",".repeat(sheet.header.count(",") + 1)}{note.cell}", note)
+      }
       :blank => ("", Note.empty)
     })
   }
