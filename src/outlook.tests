@@ -68,6 +68,25 @@ test "the plan doesn't ask again for what a later date's visit has already earne
   expect summary(Outlook.of(square, clock(0, 12)).plan) == [(0, 0, 60), (1, 1, 60)]
 }
 
+test "the minutes of a dawn and a dusk in one visit both count toward the whole day" {
+  all_day = Window { from: dawn.from, to: dusk.to }
+  targets: List<Target> = [
+    target_of(dawn, 1, 1, 120),
+    target_of(dusk, 1, 1, 45),
+    target_of(all_day, 0, 1, 1000),
+  ]
+  expect summary(Outlook.of(square_of(targets, 1, []), 0).plan)
+    == [(0, 2, 835), (1, 0, 120), (1, 1, 45), (1, 2, 160)]
+}
+
+test "the plan builds on the past visit that saves it minutes" {
+  // The dusk is the longer of the two, but its target can't be met.
+  targets: List<Target> = [target_of(dusk, 0, 0, 90), target_of(dawn, 0, 1, 120)]
+  square =
+    square_of(targets, 1, [Span { start: clock(0, 6), end: clock(0, 6, 30) }, hours_of(0, 17, 18)])
+  expect summary(Outlook.of(square, clock(1, 0)).plan) == [(1, 1, 90)]
+}
+
 test "a dawn that's watched in full counts in full, though the night before runs into it" {
   targets: List<Target> = [target_of(dawn, 0, 9, 180), target_of(night, 0, 9, 600)]
   square = square_of(targets, each(0, 2, 7), [hours_of(1, 5, 8)])

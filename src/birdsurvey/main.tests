@@ -721,3 +721,37 @@ test "ditto marks in an extra column are refused, and words there aren't" with s
     expect at_noon("visits example").stdout.contains("SK22: 0 of 3 targets met\n")
   })
 }
+
+// Returns SK22's suggested way, once the example has a target over all dawns and dusks.
+fn way_with_total(minutes: Int) -> Text {
+  total =
+    `{"name": "total", "seasons": ["early", "late"], "windows": ["dawn", "dusk"], "minutes": N}`
+  write_file(
+    "example/protocol.json",
+    protocol_json.replace("}\n  ]", "}, {total.replace("N", "{minutes}")}]"),
+  )
+  lines = at_noon("remaining example --square SK22").stdout.lines()
+  end = lines.find_where(line => line.contains("Each of these")) else panic("there's no way")
+  lines[3..end].map(line => line.strip_prefix("  ") else line).join("\n")
+}
+
+test "the suggested way counts one target's minutes toward a total that has their hours"
+    with scenarios {
+  with_tool(() => {
+    expect way_with_total(360) == """
+      One way:
+        Sat 2027-05-22  dusk        45 min  within 20:06-22:06
+          and           total       75 min  within 20:06-22:06
+        Sat 2027-05-29  late dawn  120 min  within 04:22-07:52
+          and           total       75 min  within 04:22-07:52
+      """
+
+    expect way_with_total(300) == """
+      One way:
+        Sat 2027-05-22  dusk        45 min  within 20:06-22:06
+          and           total       15 min  within 20:06-22:06
+        Sat 2027-05-29  late dawn  120 min  within 04:22-07:52
+          and           total       15 min  within 04:22-07:52
+      """
+  })
+}
