@@ -186,6 +186,24 @@ pub fn Model.least_minutes(self, chance: Chance, way: [Stop]) -> List<Int> {
   })
 }
 
+// Counts how many of these minutes are sure to be watched, if each target gets what's `asked` for it.
+// It tries every set of targets whose hours are among them, and have no minute in common.
+pub fn Chance.sure_of(self, minutes: [Int], asked: [Int]) -> Int {
+  var groups: List<(Set<Int>, Int)> = [(Set.of(minutes), 0)]
+  for at, left in @left {
+    hours = Set.of(left)
+    fits = groups.filter(((unused, _)) => asked[at] > 0 and unused.has_all(hours))
+    groups.append(fits.map(((unused, sure)) => (unused.difference(hours), sure + asked[at])))
+  }
+
+  groups.map(group => group.1).max() else panic("no targets are a set")
+}
+
+// Returns how long a visit takes that does what's asked for each target.
+pub fn Chance.length(self, asked: [Int]) -> Int {
+  @sure_of(@left.flat_map(minutes => minutes), asked)
+}
+
 pub fn Model.chance_at(self, date: Date, hours: Times) -> Chance {
   found =
     @slots.find_where(slot => date_of(slot.day) == date and slot.minutes.has(hours.spans[0].start))

@@ -178,6 +178,31 @@ test "the plan is a shortest way, from which no minute can be spared" (seed: u32
   })
 }
 
+test "no visit of the plan could be shorter, whichever past visits it builds on" (seed: u32) {
+  world = World.from_seed(seed)
+  model = Model(world, world.now)
+  outlook = Outlook.of(world.square(), world.now)
+  chances = outlook.plan.map(opening => chance_for(model, opening))
+  lines = outlook.plan.map(opening => asked(model, opening))
+  further = List.filled_by(chances.size, at => {
+    model.stop_after(
+      chances[at],
+      chances[at].left.map(left => chances[at].sure_of(left, lines[at])),
+    )
+  })
+
+  ways = model.shortest_ways()
+    .filter(way => way.filter(stop => stop.is_further) == chances.map(one => model.stop(one, true)))
+    .map(way => way.filter(stop => not stop.is_further) + further)
+    .filter(way => model.score(way).0 == outlook.reachable)
+  expect not ways.is_empty()
+  for way in ways {
+    for at, chance in chances {
+      expect chance.length(lines[at]) == chance.length(model.least_minutes(chance, way))
+    }
+  }
+}
+
 // Sends a volunteer out for just the minutes that each opening asks for.
 fn after_making(take square: Square, openings: [Opening], now: Minute) -> Square {
   for need in openings.flat_map(opening => opening.needs) {
