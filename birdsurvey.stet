@@ -3,6 +3,7 @@
 pub module
 
 import ./src/atlas
+import ./src/needs
 import ./src/outlook
 import ./src/overlaps
 import ./src/protocol
@@ -46,7 +47,7 @@ pub type Square = survey.Square
 pub type TrimmedOuting = survey.TrimmedOuting
 
 // What remains.
-pub type Need = outlook.Need
+pub type Need = needs.Need
 pub type Opening = outlook.Opening
 pub type Outlook = outlook.Outlook
 

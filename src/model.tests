@@ -186,8 +186,8 @@ pub fn Model.least_minutes(self, chance: Chance, way: [Stop]) -> List<Int> {
   })
 }
 
-// Counts how many of these minutes are sure to be watched, if each target gets what's `asked` for it.
-// It tries every set of targets whose hours are among them, and have no minute in common.
+// Counts how many of these minutes are sure to be watched, if each target gets what's `asked` for
+// it. It tries every set of targets whose hours are among them, and have no minute in common.
 pub fn Chance.sure_of(self, minutes: [Int], asked: [Int]) -> Int {
   var groups: List<(Set<Int>, Int)> = [(Set.of(minutes), 0)]
   for at, left in @left {

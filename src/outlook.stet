@@ -5,13 +5,11 @@
 
 import time { Date }
 import ./choice { Candidate, Neighbors, Problem, Score, Tally }
+import ./needs { Need, are_met }
 import ./survey { Derivation, Progress, Square, Survey }
 import ./times { Minute, Times, covered_before, last_minute, shared_before }
 
 part proofs/outlook, proofs/openings
-
-// Watch for `minutes` within `hours`, for the target at this position in the protocol.
-pub data Need { target: Size, minutes: Size, hours: Times }
 
 // One visit that a volunteer could make.
 pub data Opening { date: Date, needs: List<Need> }
@@ -75,12 +73,7 @@ pub spec fn Opening.can_be_done(self, square: Square, now: Minute) -> Bool {
   any order in 0..square.survey.sessions.size { @is_for(order, square, now) }
 }
 
-// Says that these times have the minutes that are asked for, wherever in the hours they fall.
-pub spec fn Opening.is_done(self, later: Times) -> Bool {
-  every need in @needs {
-    shared_before(later, need.hours, last_minute) >= need.minutes
-  }
-}
+pub spec fn Opening.is_done(self, later: Times) -> Bool { are_met(@needs, later) }
 
 // Says that if all that's asked is done, some choice of sessions meets this many targets.
 pub spec fn is_enough(plan: [Opening], targets: Int, square: Square, now: Minute) -> Bool {

@@ -56,3 +56,14 @@ pub proof fn shares_split(all: Times, past: Times, left: Times, hours: Times, en
     == shared_before(past, hours, end) + shared_before(all, left, end)
   claim shared_before(all, left, end) <= covered_before(left.spans, end)
 }
+
+// What's shared with some hours is what's shared with each of their two parts.
+pub proof fn parts_share_it_all(all: Times, hours: Times, one: Times, other: Times, end: Int) {
+  require every minute: Int {
+    hours.has(minute) == (one.has(minute) or other.has(minute))
+      and not (one.has(minute) and other.has(minute))
+  }
+
+  claim shared_before(all, hours, end)
+    == shared_before(all, one, end) + shared_before(all, other, end)
+}
