@@ -23,6 +23,8 @@ There are none.
     of them.
 15. No report is made from a row of sun.csv whose daylight is centred before 10:00 or after 16:00.
 16. No row of the organizer's files is lost inside another.
+17. The suggested way meets as many targets as it says. None of its visits could be a minute shorter,
+    counting each line toward every target whose hours on that visit include all of the line's.
 
 ## Other rules
 - Minutes add up over visits. A target that has to be done in one visit sets its `shortest_visit` to
@@ -53,7 +55,9 @@ There are none.
 - A square that can't be finished still gets dates for the most targets that it can meet.
 - Only dates on a way with the fewest further visits are listed.
 - The suggested way to finish has the fewest visits, but not always the fewest minutes. It may give
-  up a visit that's chosen today.
+  up a visit that's chosen today. A minute is spare if any choice of past visits would do without it.
+- The way's visits are shortened last first. One that has no minute to spare keeps a line that its
+  other lines already cover, so a target's own lines may add up to less than it lacks.
 - A listed date asks for the least that any way with the fewest visits needs of it. If it serves
   several targets, that's the least in total, so another way may need less for one of them.
 - Remaining dates take the weather file as it stands, and treat every other hour as fair.

@@ -25,6 +25,13 @@ The last one prints:
 SK13 had 75 of its 120 minutes on 21 May. A visit within a week of that has to replace it, and a
 later one only has to top it up.
 
+A square that needs several visits also gets one suggested way. A visit has a line for each target
+that it's asked to serve, and a line's minutes count toward every target whose hours on that visit
+include all of the line's hours. So 120 minutes of dawn also give 120 to a total over all dawns and
+dusks, even if that visit's line for the total says 75. Lines whose hours have no minute in common add
+up. Counting so, no visit of the way asks for a minute that could be dropped with nothing else
+changed. Where two targets' hours only partly overlap, it may ask for more.
+
 `--now` is the present unless you give it, and nothing after it counts in those three reports.
 `--square SK13` reports on one square. The exit code is 1 for a mistake in a file, 2 for a wrong
 option or a file that can't be read, and 3 if output was lost.

@@ -22,6 +22,11 @@ pub data Problem { candidates: List<Candidate>, goals: List<Length>, days_apart:
 // `earned` has the minutes for each target, which stop at its goal. `planned` counts visits.
 pub data Tally { earned: List<Size>, planned: Size }
 
+// Adds up what the two earn for each target.
+pub fn Tally.beside(self, other: Tally) -> List<Int> {
+  List.filled_by(@earned.size, target => @earned[target] + other.earned[target])
+}
+
 // `picks` has positions among the candidates.
 pub data Combination { picks: List<Size>, tally: Tally }
 

@@ -5,11 +5,11 @@
 
 import time { Date }
 import ./choice { Candidate, Neighbors, Problem, Score, Tally }
-import ./needs { Need, are_met }
+import ./needs { Need, are_met, sure_minutes }
 import ./survey { Derivation, Progress, Square, Survey }
 import ./times { Minute, Times, covered_before, last_minute, shared_before }
 
-part proofs/outlook, proofs/openings
+part spare_minutes, proofs/outlook, proofs/openings
 
 // One visit that a volunteer could make.
 pub data Opening { date: Date, needs: List<Need> }
@@ -163,7 +163,7 @@ pub fn Outlook.of(square: Square, now: Minute) -> Outlook {
   score = forecast.problem.score(best.tally)
   outlook = Outlook {
     reachable: score.met,
-    plan: forecast.plan(best.picks),
+    plan: forecast.without_spare_minutes(forecast.plan(best.picks), best.picks, score.met),
     openings: forecast.openings(score),
   }
 
@@ -365,9 +365,7 @@ fn Forecast.opening_between(self, at: Size, before: Tally, after: Tally, best: S
   if before.planned + 1 + after.planned != best.planned { return none }
   if @problem.met_around(at, before, after) < best.met { return none }
   visit = @problem.candidates[at]
-  others =
-    List.filled_by(visit.minutes.size, target => before.earned[target] + after.earned[target])
-  shares = @shares(visit, others)
+  shares = @shares(visit, before.beside(after))
   opening = @opening(visit, shares)
   prove every picks: [Size] {
     if @problem.surrounds(picks, at, before, after) {
@@ -380,8 +378,8 @@ fn Forecast.opening_between(self, at: Size, before: Tally, after: Tally, best: S
   opening
 }
 
-// Cuts each planned visit down to what the rest leave for it. The last is cut first, so that the
-// work is done early and there's time to make up for a washout.
+// Cuts each planned visit down to what the rest leave for it, target by target. The last is cut
+// first, so that the work is done early and there's time to make up for a washout.
 fn Forecast.plan(self, picks: [Size]) -> List<Opening> {
   proved require @is_faithful(), @problem.allows(picks)
   claim result.size == @problem.planned_in(picks)
@@ -434,7 +432,7 @@ fn Forecast.plan(self, picks: [Size]) -> List<Opening> {
 // Returns what the visit has to earn for each target, given what the other visits earn. That's 0
 // if they meet the target without it, or can't even with it.
 fn Forecast.shares(self, visit: Candidate, others: [Int]) -> List<Size> {
-  proved require @is_faithful(), @describes(visit), others.size == visit.minutes.size
+  proved require @is_faithful(), @can_earn(visit, visit.minutes), others.size == visit.minutes.size
   claim @can_earn(visit, result)
   claim every target, goal in @problem.goals {
     if others[target] + visit.minutes[target] >= goal { others[target] + result[target] >= goal }

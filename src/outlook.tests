@@ -154,10 +154,14 @@ test "each listed date asks for minutes that some shortest way needs, and no way
   }
 }
 
-test "the plan is a shortest way, from which no minute can be spared" (seed: u32) {
+test "the plan is first cut to a shortest way, with no minute to spare for any one target" (
+  seed: u32,
+) {
   world = World.from_seed(seed)
   model = Model(world, world.now)
-  plan = Outlook.of(world.square(), world.now).plan
+  square = world.square()
+  forecast = Forecast(square, world.now)
+  plan = forecast.plan(forecast.problem.best().picks)
   chances = plan.map(opening => chance_for(model, opening))
   expect model.shortest_ways().any(way => {
     if way.filter(stop => stop.is_further) != chances.map(chance => model.stop(chance, true)) {
