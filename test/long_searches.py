@@ -100,3 +100,14 @@ assert digest(report("rota", "2027-08-01")) == "6d377d7889651c29"
 
 short_free_times()
 assert digest(report("rota", "2027-03-31")) == "076f4a52c134ae4f"
+
+# The same holds for other outings and free times, and at any point in the atlas: before it begins,
+# between seasons, and when it's too late for some targets.
+for seed, date in enumerate(["2027-03-01", "2027-06-10", "2029-01-01", "2030-05-10"], start=2):
+    four_years(random.Random(seed).randint(120, 210), seed, squares=25)
+    assert report("remaining", date).count(" of 8 targets met") == 25
+    assert report("rota", date).count("\nSK") == 25
+
+for seed, days_apart in enumerate([1, 3, 7], start=2):
+    short_free_times(seed, squares=30, days_apart=days_apart)
+    assert report("rota", "2027-03-31").count("\nSK") == 30
