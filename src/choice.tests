@@ -1,3 +1,5 @@
+import random
+
 fn problem_of(goals: List<Length>, days_apart: Size, visits: [(Int, List<Size>)]) -> Problem {
   candidates = List.filled_by(visits.size, order => Candidate {
     order,
@@ -86,4 +88,60 @@ test "the search agrees with trying every subset" (draws: Draws, goals: [Few; 3]
   problem = problem_of(goals.map(goal => Length(2 * goal + 1)), days_apart, visits)
   expect plain_score(problem, problem.best().picks)
     == subsets.filter_map(subset => plain_score(problem, subset)).max()
+}
+
+// A busy problem, in which the same few visits keep coming round, so that many combinations tie.
+// Goals of up to 12 units are sometimes long enough for a minute's difference to be a small one.
+fn drawn_problem(seed: u32) -> Problem {
+  var rng = random.new(u64(seed)), candidates = List<Candidate>(), day = 0
+  (unit, target_count) = ([1, 50][rng.below(2)], [1, 2, 3, 4, 5, 70][rng.below(6)])
+  kinds = List.filled_by(1 + rng.below(6), _ => {
+    List.filled_by(target_count, _ => {
+      Size(if rng.below(2) == 0 { 0 } else { unit * rng.below(6) + rng.below(2) })
+    })
+  })
+
+  (count, now) = (rng.below(16), rng.below(8))
+  for order in 0..count {
+    day += rng.below(3)
+    for is_planned in [false, true] {
+      if (is_planned == (order >= now)) == (rng.below(8) == 0) { continue }
+      candidates.push(Candidate { order, day, minutes: kinds[rng.below(kinds.size)], is_planned })
+    }
+  }
+
+  goals = List.filled_by(target_count, _ => Length(unit * (1 + rng.below(12))))
+  Problem { candidates, goals, days_apart: rng.below(4) }
+}
+
+// The search with no short cuts. Which of several equal ways it keeps decides what's reported.
+fn Problem.plain_frontiers(self) -> List<List<Combination>> {
+  nothing = Tally { earned: List.filled(@goals.size, 0), planned: 0 }
+  var frontiers: List<List<Combination>> = [[Combination { picks: [], tally: nothing }]]
+  for at in 0..@candidates.size {
+    is_settled = @settled_after().map(last => last <= at)
+    var frontier = frontiers[at]
+    for base in frontiers[@predecessors(at)] {
+      newcomer = @extended(base, at)
+      if frontier.any(kept => @outdoes(kept.tally, newcomer.tally, is_settled)) { continue }
+      frontier.retain(kept => not @outdoes(newcomer.tally, kept.tally, is_settled))
+      frontier.push(newcomer)
+    }
+
+    frontiers.push(frontier)
+  }
+
+  frontiers
+}
+
+fn Problem.plain_best(self) -> Combination {
+  @plain_frontiers()[@candidates.size].min_by(finalist => {
+    score = @score(finalist.tally)
+    (-score.met, score.planned, -score.minutes)
+  }) else panic("a frontier is never empty")
+}
+
+test "of several best combinations, the search gives the one that a plain search does" (seed: u32) {
+  problem = drawn_problem(seed)
+  expect problem.best() == problem.plain_best()
 }
