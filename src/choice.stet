@@ -4,6 +4,7 @@
 // goes through the visits in order, and keeps only the combinations that no other one outdoes.
 
 import ./protocol { Length }
+import ./sketch { Sketch }
 
 part frontiers, proofs/choice, proofs/neighbors
 
@@ -113,7 +114,7 @@ pub fn Problem.best(self) -> Combination {
   claim @is_best(result.picks) and @adds_up(result.picks, result.tally)
 
   frontiers = @frontiers()
-  finalists = frontiers[@candidates.size]
+  finalists = frontiers[@candidates.size].value.map(kept => copy kept.combination.value)
   var winner = 0
   for at, finalist in finalists {
     invariant every done in 0..at { @is_as_good(finalists[winner].picks, finalists[done].picks) }
@@ -181,16 +182,16 @@ pub fn Problem.neighbors(self) -> List<Neighbors> {
     ready = @predecessors(at)
     ready_after = mirror.predecessors(@candidates.size - 1 - at)
     neighbors = Neighbors {
-      before: forward[ready].map(combination => combination.tally),
-      after: backward[ready_after].map(combination => combination.tally),
+      before: forward[ready].value.map(kept => kept.combination.tally),
+      after: backward[ready_after].value.map(kept => kept.combination.tally),
     }
 
     proof frontiers_are_neighbors(
       self,
       mirror,
       at,
-      Side { count: ready, frontier: forward[ready] },
-      Side { count: ready_after, frontier: backward[ready_after] },
+      Side { count: ready, frontier: forward[ready].value },
+      Side { count: ready_after, frontier: backward[ready_after].value },
       neighbors,
     )
     neighbors

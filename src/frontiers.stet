@@ -3,13 +3,17 @@
 
 part of choice
 
+// The sketch is for the targets that are settled at its frontier.
+pub data Kept { combination: Frozen<Combination>, sketch: Sketch }
+
+// A frontier shares most of its combinations with the one before, and is often the same one.
+pub type Frontier = Frozen<List<Kept>>
+
 // Item n of the result has the combinations of the first n candidates that are worth building on.
-fn Problem.frontiers(self) -> List<List<Combination>> {
+fn Problem.frontiers(self) -> List<Frontier> {
   claim result.size == @candidates.size + 1
   claim @loses_nothing(result)
-  claim every count, frontier in result {
-    every kept in frontier { @is_sound(kept, count) }
-  }
+  claim every count, frontier in result { @are_sound(frontier.value, count) }
 
   settled_after = @settled_after()
   nothing = Combination {
@@ -17,47 +21,31 @@ fn Problem.frontiers(self) -> List<List<Combination>> {
     tally: Tally { earned: List.filled(@goals.size, 0), planned: 0 },
   }
 
-  var frontiers: List<List<Combination>> = [[nothing]]
+  var is_settled = settled_after.map(last => last < 0)
+  var frontiers: List<Frontier> = [Frozen.of([@kept(Frozen.of(nothing), is_settled)])]
   for at in 0..@candidates.size {
-    // Each frontier so far has a match for every combination that was left out of it.
-    invariant @loses_nothing(frontiers)
-    invariant every count, done in frontiers {
-      every kept in done { @is_sound(kept, count) }
-    }
-
-    is_settled = settled_after.map(last => last <= at)
-    prove @are_settled(is_settled, at + 1)
-    ready = @predecessors(at)
     var frontier = frontiers[at]
-    for done, base in frontiers[ready] {
-      // The new frontier has a match for each way without this candidate, and each way with it.
-      invariant every kept in frontiers[at] { @has_match(frontier, kept.picks, at + 1) }
-      invariant every earlier in 0..done {
-        @has_match(frontier, frontiers[ready][earlier].picks + [at], at + 1)
-      }
-
-      invariant every kept in frontier { @is_sound(kept, at + 1) }
-
-      newcomer = @extended(base, at)
-      spec entrants = frontier + [newcomer]
-      prove every entrant in entrants { @is_sound(entrant, at + 1) }
-      @admit(edit frontier, newcomer, is_settled)
-      proof pruning_keeps_matches(self, entrants, frontier, is_settled, at + 1)
-      proof frontier_matches_itself(self, entrants, at + 1)
-
-      prove @has_match(entrants, entrants[entrants.size - 1].picks, at + 1)
+    if settled_after.has(at) {
+      is_settled = settled_after.map(last => last <= at)
+      frontier = Frozen.of(frontier.value.map(old_one => @kept(old_one.combination, is_settled)))
     }
 
-    prove every rival: [Size] {
-      if @is_among_first(rival, at + 1) { @has_match(frontier, rival, at + 1) }
-    } by {
-      next_frontier_loses_nothing(self, frontiers, frontier, at, ready, rival)
+    var next = copy frontier.value
+    for base in frontiers[@predecessors(at)].value {
+      newcomer = @kept(Frozen.of(@extended(base.combination.value, at)), is_settled)
+      @admit(edit next, newcomer, is_settled)
     }
 
-    frontiers.push(frontier)
+    frontiers.push(Frozen.of(next))
   }
 
   frontiers
+}
+
+fn Problem.kept(self, take combination: Frozen<Combination>, is_settled: [Bool]) -> Kept {
+  score = @settled_score(combination.tally, is_settled)
+  rank = score.met * (@candidates.size + 1) - score.planned
+  Kept { sketch: Sketch(combination.tally.earned, @goals, is_settled, rank), combination }
 }
 
 // Returns the position of the last candidate that earns for each target, or -1 if none does.
@@ -98,23 +86,15 @@ fn Problem.extended(self, base: Combination, at: Size) -> Combination {
 }
 
 // A tie keeps the combination that's already there, whose last visit is the earlier one.
-fn Problem.admit(
-  self,
-  edit frontier: List<Combination>,
-  take newcomer: Combination,
-  is_settled: [Bool],
-) {
-  spec entrants = old frontier + [old newcomer]
-  claim every kept in frontier { entrants.has(kept) }
-  claim every entrant in entrants {
-    any kept in frontier {
-      kept == entrant or @dominates(kept.tally, entrant.tally, is_settled)
-    }
-  }
-
-  if frontier.any(kept => @outdoes(kept.tally, newcomer.tally, is_settled)) { return }
-  frontier.retain(kept => not @outdoes(newcomer.tally, kept.tally, is_settled))
+fn Problem.admit(self, edit frontier: List<Kept>, take newcomer: Kept, is_settled: [Bool]) {
+  // The latest are the likeliest to outdo it.
+  if frontier.last_where(kept => @displaces(kept, newcomer, is_settled)) is not none { return }
+  frontier.retain(kept => not @displaces(newcomer, kept, is_settled))
   frontier.push(newcomer)
+}
+
+fn Problem.displaces(self, a: Kept, b: Kept, is_settled: [Bool]) -> Bool {
+  a.sketch.may_outdo(b.sketch) and @outdoes(a.combination.tally, b.combination.tally, is_settled)
 }
 
 // Says that `a` will score at least as well as `b`, whichever later visits are added to both.

@@ -11,6 +11,10 @@ spec fn Problem.is_sound(self, combination: Combination, count: Int) -> Bool {
   @is_among_first(combination.picks, count) and @adds_up(combination.picks, combination.tally)
 }
 
+spec fn Problem.are_sound(self, frontier: [Kept], count: Int) -> Bool {
+  every kept in frontier { @is_sound(kept.combination.value, count) }
+}
+
 spec fn Problem.could_come_after(self, picks: [Size], count: Int) -> Bool {
   count + picks.size <= @candidates.size and every pick in picks { pick >= count }
 }
@@ -22,19 +26,19 @@ spec fn Problem.stays_ahead(self, a: [Size], b: [Size], count: Int) -> Bool {
   }
 }
 
-spec fn Problem.has_match(self, frontier: [Combination], picks: [Size], count: Int) -> Bool {
-  any kept in frontier { @stays_ahead(kept.picks, picks, count) }
+spec fn Problem.has_match(self, frontier: [Kept], picks: [Size], count: Int) -> Bool {
+  any kept in frontier { @stays_ahead(kept.combination.picks, picks, count) }
 }
 
-spec fn Problem.matches_all(self, frontier: [Combination], count: Int) -> Bool {
+spec fn Problem.matches_all(self, frontier: [Kept], count: Int) -> Bool {
   opaque
   every rival: [Size] {
     if @is_among_first(rival, count) { @has_match(frontier, rival, count) }
   }
 }
 
-spec fn Problem.loses_nothing(self, frontiers: [List<Combination>]) -> Bool {
-  every count, frontier in frontiers { @matches_all(frontier, count) }
+spec fn Problem.loses_nothing(self, frontiers: [Frontier]) -> Bool {
+  every count, frontier in frontiers { @matches_all(frontier.value, count) }
 }
 
 spec fn Problem.are_settled(self, is_settled: [Bool], count: Int) -> Bool {
@@ -160,34 +164,53 @@ proof fn dominant_stays_ahead(
   }
 }
 
-proof fn frontier_matches_itself(problem: Problem, frontier: [Combination], count: Int) {
-  claim every kept in frontier { problem.has_match(frontier, kept.picks, count) }
+proof fn frontier_matches_itself(problem: Problem, frontier: [Kept], count: Int) {
+  claim every kept in frontier { problem.has_match(frontier, kept.combination.picks, count) }
 }
 
 proof fn pruning_keeps_matches(
   problem: Problem,
-  entrants: [Combination],
-  frontier: [Combination],
+  entrants: [Kept],
+  frontier: [Kept],
   is_settled: [Bool],
   count: Int,
 ) {
   require problem.are_settled(is_settled, count)
-  require every entrant in entrants { problem.adds_up(entrant.picks, entrant.tally) }
-  require every kept in frontier { problem.adds_up(kept.picks, kept.tally) }
+  require every entrant in entrants {
+    problem.adds_up(entrant.combination.picks, entrant.combination.tally)
+  }
+
+  require every kept in frontier {
+    problem.adds_up(kept.combination.picks, kept.combination.tally)
+  }
+
   require every entrant in entrants {
     any kept in frontier {
-      kept == entrant or problem.dominates(kept.tally, entrant.tally, is_settled)
+      kept == entrant
+        or problem.dominates(kept.combination.tally, entrant.combination.tally, is_settled)
     }
   }
 
   claim every picks: [Size] {
     if problem.has_match(entrants, picks, count) { problem.has_match(frontier, picks, count) }
   } by {
-    if entrants.find_where(one => problem.stays_ahead(one.picks, picks, count)) is some(lost)
+    if entrants.find_where(one => problem.stays_ahead(one.combination.picks, picks, count))
+          is some(lost)
         and frontier.find_where(
-          one => problem.dominates(one.tally, entrants[lost].tally, is_settled)
+          one => problem.dominates(
+            one.combination.tally,
+            entrants[lost].combination.tally,
+            is_settled,
+          )
         ) is some(won) {
-      dominant_stays_ahead(problem, frontier[won], entrants[lost], is_settled, count, picks)
+      dominant_stays_ahead(
+        problem,
+        frontier[won].combination.value,
+        entrants[lost].combination.value,
+        is_settled,
+        count,
+        picks,
+      )
     }
   }
 }
@@ -209,8 +232,8 @@ proof fn extension_stays_ahead(problem: Problem, a: [Size], b: [Size], ready: Si
 // A rival either leaves candidate `at` out, or adds it to picks from among its predecessors.
 proof fn next_frontier_loses_nothing(
   problem: Problem,
-  frontiers: [List<Combination>],
-  next: [Combination],
+  frontiers: [Frontier],
+  next: [Kept],
   at: Size,
   ready: Size,
   rival: [Size],
@@ -222,45 +245,49 @@ proof fn next_frontier_loses_nothing(
     if problem.are_apart(candidate, problem.candidates[at]) { other < ready }
   }
 
-  require every kept in frontiers[at] { problem.has_match(next, kept.picks, at + 1) }
-  require every base in frontiers[ready] { problem.has_match(next, base.picks + [at], at + 1) }
+  require every kept in frontiers[at].value {
+    problem.has_match(next, kept.combination.picks, at + 1)
+  }
+
+  require every base in frontiers[ready].value {
+    problem.has_match(next, base.combination.picks + [at], at + 1)
+  }
+
   require problem.is_among_first(rival, at + 1)
   claim problem.has_match(next, rival, at + 1)
 
   if rival.find(at) is some(position) {
     spec start = rival[..rival.size - 1]
     prove position == rival.size - 1
-    if frontiers[ready].first_where(one => problem.stays_ahead(one.picks, start, ready))
-        is some(base) {
-      extension_stays_ahead(problem, base.picks, start, ready, at)
-      match_passes_on(problem, next, base.picks + [at], rival, at + 1)
+    if frontiers[ready].value.first_where(
+      one => problem.stays_ahead(one.combination.picks, start, ready)
+    ) is some(base) {
+      extension_stays_ahead(problem, base.combination.picks, start, ready, at)
+      match_passes_on(problem, next, base.combination.picks + [at], rival, at + 1)
     }
   } else {
-    if frontiers[at].first_where(one => problem.stays_ahead(one.picks, rival, at)) is some(kept) {
-      extension_stays_ahead(problem, kept.picks, rival, at, at)
+    if frontiers[at].value.first_where(one => problem.stays_ahead(one.combination.picks, rival, at))
+        is some(kept) {
+      extension_stays_ahead(problem, kept.combination.picks, rival, at, at)
     }
   }
 }
 
-proof fn match_passes_on(
-  problem: Problem,
-  frontier: [Combination],
-  a: [Size],
-  b: [Size],
-  count: Int,
-) {
+proof fn match_passes_on(problem: Problem, frontier: [Kept], a: [Size], b: [Size], count: Int) {
   require problem.has_match(frontier, a, count), problem.stays_ahead(a, b, count)
   claim problem.has_match(frontier, b, count)
 }
 
-proof fn some_finalist_is_as_good(problem: Problem, frontiers: [List<Combination>], rival: [Size]) {
+proof fn some_finalist_is_as_good(problem: Problem, frontiers: [Frontier], rival: [Size]) {
   spec all = problem.candidates.size
 
   require frontiers.size == all + 1, problem.loses_nothing(frontiers), problem.allows(rival)
 
-  claim any finalist in frontiers[all] { problem.is_as_good(finalist.picks, rival) }
+  claim any finalist in frontiers[all].value {
+    problem.is_as_good(finalist.combination.picks, rival)
+  }
 
-  if frontiers[all].first_where(one => problem.stays_ahead(one.picks, rival, all))
+  if frontiers[all].value.first_where(one => problem.stays_ahead(one.combination.picks, rival, all))
       is some(finalist) {
     prove problem.could_come_after([], all)
   }

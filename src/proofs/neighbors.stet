@@ -62,7 +62,7 @@ proof fn rising_picks_fit(problem: Problem, picks: [Size], count: Size) {
 
 // The candidates that may come before some candidate are the first `count`, which have this
 // frontier.
-spec data Side { count: Size, frontier: List<Combination> }
+spec data Side { count: Size, frontier: List<Kept> }
 
 spec fn Problem.leads_to(self, at: Int, side: Side) -> Bool {
   0 <= side.count <= at < @candidates.size
@@ -70,7 +70,7 @@ spec fn Problem.leads_to(self, at: Int, side: Side) -> Bool {
       @are_apart(candidate, @candidates[at]) == (other < side.count)
     })
     and @matches_all(side.frontier, side.count)
-    and every kept in side.frontier { @is_sound(kept, side.count) }
+    and @are_sound(side.frontier, side.count)
 }
 
 spec fn Problem.has_sides(self, mirror: Problem, at: Int, before: Side, after: Side) -> Bool {
@@ -213,8 +213,8 @@ proof fn rival_splits(
 }
 
 spec fn Neighbors.are_from(self, earlier: Side, later: Side) -> Bool {
-  @before == earlier.frontier.map(kept => kept.tally)
-    and @after == later.frontier.map(kept => kept.tally)
+  @before == earlier.frontier.map(kept => kept.combination.tally)
+    and @after == later.frontier.map(kept => kept.combination.tally)
 }
 
 proof fn rival_has_pair(
@@ -234,13 +234,14 @@ proof fn rival_has_pair(
     spec head = rival[..position]
     spec tail = rival[position + 1..]
     rival_splits(problem, mirror, before, after, rival, position)
-    if before.frontier.find_where(one => problem.stays_ahead(one.picks, head, before.count))
-          is some(first)
+    if before.frontier.find_where(
+      one => problem.stays_ahead(one.combination.picks, head, before.count)
+    ) is some(first)
         and after.frontier.find_where(
-          one => mirror.stays_ahead(one.picks, problem.flipped(tail), after.count)
+          one => mirror.stays_ahead(one.combination.picks, problem.flipped(tail), after.count)
         ) is some(second) {
-      spec start = before.frontier[first]
-      spec end = after.frontier[second]
+      spec start = before.frontier[first].combination.value
+      spec end = after.frontier[second].combination.value
       spec picks = start.picks + [at] + mirror.flipped(end.picks)
       match_replaces_head(problem, at, before, start.picks, head, tail)
       match_replaces_tail(problem, mirror, at, after, end.picks, start.picks, tail)
@@ -263,9 +264,13 @@ proof fn frontiers_are_neighbors(
   claim problem.are_neighbors(at, neighbors)
 
   prove every head in before.frontier {
-    every tail in after.frontier { problem.can_surround(at, head.tally, tail.tally) }
+    every tail in after.frontier {
+      problem.can_surround(at, head.combination.tally, tail.combination.tally)
+    }
   } by {
-    pair_surrounds(problem, mirror, at, before, after, head, tail)
+    pair_surrounds(
+      problem, mirror, at, before, after, head.combination.value, tail.combination.value,
+    )
   }
 
   prove every rival: [Size] {
