@@ -30,16 +30,55 @@ fn Problem.frontiers(self) -> List<Frontier> {
       frontier = Frozen.of(frontier.value.map(old_one => @kept(old_one.combination, is_settled)))
     }
 
-    var next = copy frontier.value
-    for base in frontiers[@predecessors(at)].value {
-      newcomer = @kept(Frozen.of(@extended(base.combination.value, at)), is_settled)
-      @admit(edit next, newcomer, is_settled)
+    bases = @untried_bases(frontiers[@predecessors(at)].value, at)
+    if not bases.is_empty() {
+      var next = copy frontier.value
+      for base in bases {
+        newcomer = @kept(Frozen.of(@extended(base.combination.value, at)), is_settled)
+        @admit(edit next, newcomer, is_settled)
+      }
+
+      frontier = Frozen.of(next)
     }
 
-    frontiers.push(Frozen.of(next))
+    frontiers.push(frontier)
   }
 
   frontiers
+}
+
+// Leaves out each base that the candidate adds nothing to, or that an earlier candidate which earns
+// as much has been added to. A season's dawns are mostly alike, so few are left after its first
+// weeks.
+fn Problem.untried_bases(self, bases: [Kept], at: Size) -> List<Kept> {
+  candidate = @candidates[at]
+  twin = @candidates[..at].find_last_where(earlier => @can_stand_in(earlier, candidate))
+  tried = twin.map(position => @predecessors(position))
+  bases.filter(base => {
+    if tried is some(count) and base.combination.value.ends_before(count) { return false }
+    @adds_to(candidate, base.combination.tally)
+  })
+}
+
+fn Combination.ends_before(self, count: Size) -> Bool {
+  last = @picks.last() else return true
+  last < count
+}
+
+fn Problem.can_stand_in(self, one: Candidate, other: Candidate) -> Bool {
+  for target, goal in @goals {
+    if one.minutes[target] < min(other.minutes[target], goal) { return false }
+  }
+
+  other.is_planned or not one.is_planned
+}
+
+fn Problem.adds_to(self, candidate: Candidate, tally: Tally) -> Bool {
+  for target, goal in @goals {
+    if candidate.minutes[target] > 0 and tally.earned[target] < goal { return true }
+  }
+
+  false
 }
 
 fn Problem.kept(self, take combination: Frozen<Combination>, is_settled: [Bool]) -> Kept {
