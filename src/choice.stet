@@ -32,7 +32,14 @@ pub fn Tally.beside(self, other: Tally) -> List<Int> {
 pub data Combination { picks: List<Size>, tally: Tally }
 
 // What can be earned by visits that are far enough before a candidate, and far enough after it.
-pub data Neighbors { before: List<Tally>, after: List<Tally> }
+pub data Neighbors { before: Frontier, after: Frontier }
+
+// The best score, and for each candidate, what can be earned by visits that are far enough after
+// it.
+pub data Prospects { best: Score, after: List<Frontier> }
+
+// A best combination, and the neighbors that each candidate has in any that does as well.
+pub data Ways { best: Combination, neighbors: List<Neighbors> }
 
 // More targets met is better, then fewer planned visits, and then more minutes.
 pub data Score { met: Size, planned: Size, minutes: Size }
@@ -113,24 +120,19 @@ pub spec fn Problem.is_best(self, picks: [Size]) -> Bool {
 pub fn Problem.best(self) -> Combination {
   claim @is_best(result.picks) and @adds_up(result.picks, result.tally)
 
-  frontiers = @frontiers()
-  finalists = frontiers[@candidates.size].value.map(kept => copy kept.combination.value)
-  var winner = 0
-  for at, finalist in finalists {
-    invariant every done in 0..at { @is_as_good(finalists[winner].picks, finalists[done].picks) }
+  @winner(@frontiers(:all)[@candidates.size].value)
+}
 
-    if not @score(finalists[winner].tally).is_at_least(@score(finalist.tally)) { winner = at }
-  }
-
-  prove every rival: [Size] {
-    if @allows(rival) {
-      any finalist in finalists { @is_as_good(finalist.picks, rival) }
+// Returns the first that no other does better than.
+fn Problem.winner(self, finalists: [Kept]) -> Combination {
+  var winner = finalists[0].combination
+  for finalist in finalists {
+    if not @score(winner.tally).is_at_least(@score(finalist.combination.tally)) {
+      winner = finalist.combination
     }
-  } by {
-    some_finalist_is_as_good(self, frontiers, rival)
   }
 
-  finalists[winner]
+  winner.value
 }
 
 // Says that the picks hold the candidate `at`, and that the rest of them earn these two tallies.
@@ -150,10 +152,11 @@ pub spec fn Problem.can_surround(self, at: Size, before: Tally, after: Tally) ->
 }
 
 pub spec fn Problem.has_pair_for(self, rival: [Size], at: Size, neighbors: Neighbors) -> Bool {
-  any before in neighbors.before {
-    any after in neighbors.after {
+  any before in neighbors.before.value {
+    any after in neighbors.after.value {
       any picks: [Size] {
-        @surrounds(picks, at, before, after) and @is_as_good(picks, rival)
+        @surrounds(picks, at, before.combination.tally, after.combination.tally)
+          and @is_as_good(picks, rival)
       }
     }
   }
@@ -163,58 +166,56 @@ pub spec fn Problem.has_pair_for(self, rival: [Size], at: Size, neighbors: Neigh
 // for any combination that holds it, some pair does as well.
 pub spec fn Problem.are_neighbors(self, at: Size, neighbors: Neighbors) -> Bool {
   opaque
-  (every before in neighbors.before {
-    every after in neighbors.after { @can_surround(at, before, after) }
+  (every before in neighbors.before.value {
+    every after in neighbors.after.value {
+      @can_surround(at, before.combination.tally, after.combination.tally)
+    }
   })
     and every rival: [Size] {
       if @allows(rival) and rival.has(at) { @has_pair_for(rival, at, neighbors) }
     }
 }
 
-// Returns each candidate's neighbors.
-pub fn Problem.neighbors(self) -> List<Neighbors> {
-  claim result.size == @candidates.size
-  claim every at, neighbors in result { @are_neighbors(at, neighbors) }
-
+// Searches from the last candidate back to the first. With time to come, that keeps far fewer
+// combinations than the other way, which has each choice of past visits with each of planned ones.
+pub fn Problem.prospects(self) -> Prospects {
   mirror = @mirrored()
-  (forward, backward) = (@frontiers(), mirror.frontiers())
-  List.filled_by(@candidates.size, at => {
-    ready = @predecessors(at)
-    ready_after = mirror.predecessors(@candidates.size - 1 - at)
-    neighbors = Neighbors {
-      before: forward[ready].value.map(kept => kept.combination.tally),
-      after: backward[ready_after].value.map(kept => kept.combination.tally),
-    }
-
-    proof frontiers_are_neighbors(
-      self,
-      mirror,
-      at,
-      Side { count: ready, frontier: forward[ready].value },
-      Side { count: ready_after, frontier: backward[ready_after].value },
-      neighbors,
-    )
-    neighbors
-  })
+  count = @candidates.size
+  backward = mirror.frontiers(:all)
+  Prospects {
+    best: mirror.score(mirror.winner(backward[count].value).tally),
+    after: List.filled_by(count, at => backward[mirror.predecessors(count - 1 - at)]),
+  }
 }
 
-// Counts the targets that a candidate meets along with a pair of its neighbors.
-pub fn Problem.met_around(self, at: Size, before: Tally, after: Tally) -> Size {
-  claim every picks: [Size] {
-    if @surrounds(picks, at, before, after) { result == @met_by(picks) }
-  }
+// Its best combination is the one that `best` gives.
+pub fn Problem.ways(self) -> Ways {
+  claim @is_best(result.best.picks) and @adds_up(result.best.picks, result.best.tally)
+  claim result.neighbors.size == @candidates.size
+  claim every at, neighbors in result.neighbors { @are_neighbors(at, neighbors) }
 
-  minutes = @candidates[at].minutes
-  var met = 0
+  prospects = @prospects()
+  forward = @frontiers(:on_a_best_way(prospects))
+  Ways {
+    best: @winner(forward[@candidates.size].value),
+    neighbors: List.filled_by(@candidates.size, at => {
+      Neighbors { before: forward[@predecessors(at)], after: prospects.after[at] }
+    }),
+  }
+}
+
+// Says that a visit, with a pair of its neighbors, meets as many targets as the best combination
+// does, in as many planned visits.
+pub fn Problem.ties(self, before: Tally, visit: Candidate, after: Tally, best: Score) -> Bool {
+  if before.planned + Int(visit.is_planned) + after.planned != best.planned { return false }
+  var may_miss = @goals.size - best.met
   for target, goal in @goals {
-    invariant every picks: [Size] {
-      if @surrounds(picks, at, before, after) { met == @met_among(picks, target) }
-    }
-
-    if before.earned[target] + minutes[target] + after.earned[target] >= goal { met += 1 }
+    if before.earned[target] + visit.minutes[target] + after.earned[target] >= goal { continue }
+    if may_miss == 0 { return false }
+    may_miss -= 1
   }
 
-  met
+  true
 }
 
 // Returns the same problem with time running backward.

@@ -48,12 +48,13 @@ test "two versions of one visit don't add up" {
   expect Problem { candidates: [so_far, whole], goals: [60], days_apart: 0 }.best().picks == [0]
 }
 
+fn tallies(frontier: Frontier) -> List<Tally> { frontier.value.map(kept => kept.combination.tally) }
+
 test "a candidate's neighbors leave out the visits that are too close to it" {
   problem = problem_of([99], 5, [(0, [1]), (4, [2]), (5, [4]), (9, [32]), (10, [16])])
-  expect problem.neighbors()[2] == Neighbors {
-    before: [Tally { earned: [1], planned: 0 }],
-    after: [Tally { earned: [16], planned: 0 }],
-  }
+  neighbors = problem.ways().neighbors[2]
+  expect tallies(neighbors.before) == [Tally { earned: [1], planned: 0 }]
+  expect tallies(neighbors.after) == [Tally { earned: [16], planned: 0 }]
 }
 
 type Few = Int where 0 <= it <= 4
@@ -143,5 +144,38 @@ fn Problem.plain_best(self) -> Combination {
 
 test "of several best combinations, the search gives the one that a plain search does" (seed: u32) {
   problem = drawn_problem(seed)
-  expect problem.best() == problem.plain_best()
+  expect problem.best() == problem.plain_best() == problem.ways().best
+}
+
+// Lists the pairs with which the candidate meets as many targets as `best`, in as many visits.
+fn Problem.tying(
+  self,
+  at: Size,
+  before: [Tally],
+  after: [Tally],
+  best: Score,
+) -> List<(Tally, Tally)> {
+  visit = @candidates[at]
+  before.flat_map(one => after.map(other => (copy one, copy other))).filter(((one, other)) => {
+    are_met = List.filled_by(@goals.size, target => {
+      one.earned[target] + visit.minutes[target] + other.earned[target] >= @goals[target]
+    })
+
+    are_met.count(is_met => is_met) == best.met
+      and one.planned + Int(visit.is_planned) + other.planned == best.planned
+  })
+}
+
+test "each candidate is on the ways that a plain search finds, in the same order" (seed: u32) {
+  problem = drawn_problem(seed)
+  mirror = problem.mirrored()
+  (forward, backward) = (problem.plain_frontiers(), mirror.plain_frontiers())
+  best = problem.score(problem.plain_best().tally)
+  expect problem.prospects().best == best
+  for at, neighbors in problem.ways().neighbors {
+    before = forward[problem.predecessors(at)].map(one => one.tally)
+    after = backward[mirror.predecessors(problem.candidates.size - 1 - at)].map(one => one.tally)
+    expect problem.tying(at, tallies(neighbors.before), tallies(neighbors.after), best)
+      == problem.tying(at, before, after, best)
+  }
 }

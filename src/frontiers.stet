@@ -9,8 +9,13 @@ pub data Kept { combination: Frozen<Combination>, sketch: Sketch }
 // A frontier shares most of its combinations with the one before, and is often the same one.
 pub type Frontier = Frozen<List<Kept>>
 
+// Which combinations a search builds on. With `:on_a_best_way`, it's those that some later visits
+// would bring up to the best score. One that can't be never outdoes one that can, so the same ones
+// of those are kept as with `:all`, in the same order.
+type Wanted = all | on_a_best_way(Prospects)
+
 // Item n of the result has the combinations of the first n candidates that are worth building on.
-fn Problem.frontiers(self) -> List<Frontier> {
+fn Problem.frontiers(self, wanted: Wanted) -> List<Frontier> {
   claim result.size == @candidates.size + 1
   claim @loses_nothing(result)
   claim every count, frontier in result { @are_sound(frontier.value, count) }
@@ -35,7 +40,13 @@ fn Problem.frontiers(self) -> List<Frontier> {
       var next = copy frontier.value
       for base in bases {
         newcomer = @kept(Frozen.of(@extended(base.combination.value, at)), is_settled)
-        @admit(edit next, newcomer, is_settled)
+
+        // The latest are the likeliest to outdo it. A tie keeps the one that's already there, whose
+        // last visit is the earlier one.
+        if next.last_where(kept => @displaces(kept, newcomer, is_settled)) is not none { continue }
+        if not @is_wanted(wanted, base.combination.tally, at) { continue }
+        next.retain(kept => not @displaces(newcomer, kept, is_settled))
+        next.push(newcomer)
       }
 
       frontier = Frozen.of(next)
@@ -124,12 +135,13 @@ fn Problem.extended(self, base: Combination, at: Size) -> Combination {
   Combination { picks: base.picks + [at], tally: Tally { earned, planned } }
 }
 
-// A tie keeps the combination that's already there, whose last visit is the earlier one.
-fn Problem.admit(self, edit frontier: List<Kept>, take newcomer: Kept, is_settled: [Bool]) {
-  // The latest are the likeliest to outdo it.
-  if frontier.last_where(kept => @displaces(kept, newcomer, is_settled)) is not none { return }
-  frontier.retain(kept => not @displaces(newcomer, kept, is_settled))
-  frontier.push(newcomer)
+fn Problem.is_wanted(self, wanted: Wanted, base: Tally, at: Size) -> Bool {
+  match wanted {
+    :all => true
+    :on_a_best_way(prospects) => prospects.after[at].value.any(after => {
+      @ties(base, @candidates[at], after.combination.tally, prospects.best)
+    })
+  }
 }
 
 fn Problem.displaces(self, a: Kept, b: Kept, is_settled: [Bool]) -> Bool {

@@ -128,14 +128,14 @@ fn first_on_a_best_way(take so_far: Problem, offers: [Offer]) -> Size? {
   made = so_far.candidates.filter(visit => visit.minutes.any(earned => earned > 0))
   candidates = (made + strongest(offers)).sorted_by(visit => visit.order)
   problem = Problem { ..so_far, candidates }
-  best = problem.score(problem.best().tally)
+  ways = problem.ways()
+  best = problem.score(ways.best.tally)
   if best.planned == 0 { return none }
 
   // Every version of a visit has the same neighbors.
-  neighbors = problem.neighbors()
   offers.find_where(offer => {
     version = problem.candidates.partition_point(visit => visit.order < offer.visit.order)
-    does_as_well(problem, offer.visit, neighbors[version], best)
+    does_as_well(problem, offer.visit, ways.neighbors[version], best)
   })
 }
 
@@ -148,17 +148,9 @@ fn strongest(offers: [Offer]) -> List<Candidate> {
 }
 
 fn does_as_well(problem: Problem, visit: Candidate, neighbors: Neighbors, best: Score) -> Bool {
-  for before in neighbors.before {
-    for after in neighbors.after {
-      if before.planned + 1 + after.planned != best.planned { continue }
-      var met = 0
-      for target, goal in problem.goals {
-        if before.earned[target] + visit.minutes[target] + after.earned[target] >= goal { met += 1 }
-      }
-
-      if met == best.met { return true }
-    }
-  }
-
-  false
+  neighbors.before.value.any(before => {
+    neighbors.after.value.any(after => {
+      problem.ties(before.combination.tally, visit, after.combination.tally, best)
+    })
+  })
 }

@@ -159,17 +159,23 @@ pub fn Outlook.of(square: Square, now: Minute) -> Outlook {
   claim result.lists_every_way(square, now)
 
   forecast = Forecast(square, now)
-  best = forecast.problem.best()
+  ways = forecast.problem.ways()
+  best = ways.best
   score = forecast.problem.score(best.tally)
   outlook = Outlook {
     reachable: score.met,
     plan: forecast.without_spare_minutes(forecast.plan(best.picks), best.picks, score.met),
-    openings: forecast.openings(score),
+    openings: forecast.openings(ways.neighbors, score),
   }
 
   proof best_cannot_be_beaten(forecast, best.picks)
   proof every_way_is_listed(forecast, score, outlook)
   outlook
+}
+
+// Returns the outlook's `reachable`, without finding any dates.
+internal fn most_reachable(square: Square, now: Minute) -> Size {
+  Forecast(square, now).problem.prospects().best.met
 }
 
 // Says that `later` is the same square, after any outings from now on.
@@ -309,7 +315,7 @@ fn worth_weighing(take candidates: List<Candidate>) -> List<Candidate> {
 }
 
 // Lists the planned visits that are in some combination which does as well as the best.
-fn Forecast.openings(self, best: Score) -> List<Opening> {
+fn Forecast.openings(self, all_neighbors: [Neighbors], best: Score) -> List<Opening> {
   proved require @is_faithful(), @is_top(best)
   claim every opening in result {
     opening.can_be_done(@square, @now)
@@ -320,7 +326,7 @@ fn Forecast.openings(self, best: Score) -> List<Opening> {
 
   var openings = List<Opening>()
   if best.planned == 0 { return openings }
-  for at, neighbors in @problem.neighbors() {
+  for at, neighbors in all_neighbors {
     if not @problem.candidates[at].is_planned { continue }
     if @lightest_opening(at, neighbors, best) is some(opening) { openings.push(opening) }
   }
@@ -336,20 +342,12 @@ fn Forecast.lightest_opening(self, at: Size, neighbors: Neighbors, best: Score) 
   claim if @is_needed(at, best) { result is not none }
 
   var ways = List<Opening>()
-  for row, before in neighbors.before {
-    invariant every way in ways { @is_opening_for(at, way, best) }
-    invariant every done in neighbors.before[..row] {
-      every after in neighbors.after {
-        if @ties(at, done, after, best) { ways.size > 0 }
+  for before in neighbors.before.value {
+    for after in neighbors.after.value {
+      if @opening_between(at, before.combination.tally, after.combination.tally, best)
+          is some(opening) {
+        ways.push(opening)
       }
-    }
-
-    for column, after in neighbors.after {
-      invariant every done in neighbors.after[..column] {
-        if @ties(at, before, done, best) { ways.size > 0 }
-      }
-
-      if @opening_between(at, before, after, best) is some(opening) { ways.push(opening) }
     }
   }
 
@@ -362,9 +360,8 @@ fn Forecast.opening_between(self, at: Size, before: Tally, after: Tally, best: S
   claim if result is some(opening) { @is_opening_for(at, opening, best) }
   claim if @ties(at, before, after, best) { result is not none }
 
-  if before.planned + 1 + after.planned != best.planned { return none }
-  if @problem.met_around(at, before, after) < best.met { return none }
   visit = @problem.candidates[at]
+  if not @problem.ties(before, visit, after, best) { return none }
   shares = @shares(visit, before.beside(after))
   opening = @opening(visit, shares)
   prove every picks: [Size] {

@@ -1,7 +1,7 @@
 // Who goes where. The squares are served one at a time, from the hours that earlier ones leave.
 
 import ./offers { choose_trips }
-import ./outlook { Outlook }
+import ./outlook { most_reachable }
 import ./shorten { are_just_enough, shortened }
 import ./survey { Outing, Square }
 import ./times { Minute }
@@ -418,6 +418,6 @@ fn standing_of(square: Square, at: Size, trips: [Outing], now: Minute) -> Standi
     now: progress.met,
     booked: square.met_with([]),
     with_trips: square.met_with(trips),
-    possible: Outlook.of(square, now).reachable,
+    possible: most_reachable(square, now),
   }
 }

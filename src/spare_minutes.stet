@@ -45,12 +45,14 @@ fn Forecast.enough_shares(self, asked: [Candidate], at: Size, targets: Size) -> 
   made = @problem.candidates.filter(candidate => not candidate.is_planned)
   problem = Problem { ..@problem, candidates: worth_weighing(made + asked) }
   position = problem.candidates.find(asked[at]) else panic("each visit of a plan earns something")
-  neighbors = problem.neighbors()[position]
+  neighbors = problem.ways().neighbors[position]
+  goal = Score { met: targets, planned: 0, minutes: 0 }
   var found = List<List<Size>>()
-  for before in neighbors.before {
-    for after in neighbors.after {
-      if problem.met_around(position, before, after) < targets { continue }
-      found.push(@shares(asked[at], before.beside(after)))
+  for before in neighbors.before.value {
+    for after in neighbors.after.value {
+      if problem.ties(before.combination.tally, asked[at], after.combination.tally, goal) {
+        found.push(@shares(asked[at], before.combination.tally.beside(after.combination.tally)))
+      }
     }
   }
 

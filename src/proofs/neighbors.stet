@@ -213,8 +213,7 @@ proof fn rival_splits(
 }
 
 spec fn Neighbors.are_from(self, earlier: Side, later: Side) -> Bool {
-  @before == earlier.frontier.map(kept => kept.combination.tally)
-    and @after == later.frontier.map(kept => kept.combination.tally)
+  @before.value == earlier.frontier and @after.value == later.frontier
 }
 
 proof fn rival_has_pair(
@@ -246,7 +245,7 @@ proof fn rival_has_pair(
       match_replaces_head(problem, at, before, start.picks, head, tail)
       match_replaces_tail(problem, mirror, at, after, end.picks, start.picks, tail)
       pair_surrounds(problem, mirror, at, before, after, start, end)
-      prove problem.surrounds(picks, at, neighbors.before[first], neighbors.after[second])
+      prove problem.surrounds(picks, at, start.tally, end.tally)
         and problem.is_as_good(picks, rival)
     }
   }
