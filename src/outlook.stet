@@ -4,7 +4,7 @@
 // give up a visit that's chosen today, if that one blocks the only dates left for another target.
 
 import time { Date }
-import ./choice { Candidate, Neighbors, Problem, Score, Tally }
+import ./choice { Candidate, Kept, Neighbors, Problem, Score, Tally }
 import ./needs { Need, are_met, sure_minutes }
 import ./survey { Derivation, Progress, Square, Survey }
 import ./times { Minute, Times, covered_before, last_minute, shared_before }
@@ -341,17 +341,56 @@ fn Forecast.lightest_opening(self, at: Size, neighbors: Neighbors, best: Score) 
   claim if result is some(opening) { @is_opening_for(at, opening, best) }
   claim if @is_needed(at, best) { result is not none }
 
-  var ways = List<Opening>()
+  visit = @problem.candidates[at]
+  sequels = @sequels(visit, neighbors.after.value)
+  var lightest: Opening? = none
   for before in neighbors.before.value {
+    // Trying every pair would take most of the time, and few could be lighter than the first.
+    floor = @least_need(visit, before.combination.tally, sequels) else continue
+    if lightest is some(found) and found.minutes() <= floor { continue }
     for after in neighbors.after.value {
-      if @opening_between(at, before.combination.tally, after.combination.tally, best)
-          is some(opening) {
-        ways.push(opening)
-      }
+      opening =
+        @opening_between(at, before.combination.tally, after.combination.tally, best) else continue
+      if lightest is some(found) and found.minutes() <= opening.minutes() { continue }
+      lightest = opening
     }
   }
 
-  ways.min_by(way => way.needs.sum(need => need.minutes))
+  lightest
+}
+
+fn Opening.minutes(self) -> Int { @needs.sum(need => need.minutes) }
+
+// For one of a visit's targets, `watched` is what the visit has had so far, and `later` has each
+// different amount that the visits after it could earn.
+data Sequel { target: Size, watched: Size, later: List<Size> }
+
+fn Forecast.sequels(self, visit: Candidate, after: [Kept]) -> List<Sequel> {
+  var sequels = List<Sequel>()
+  for target, hours in @square.survey.sessions[visit.order].target_hours {
+    if visit.minutes[target] == 0 { continue }
+    var later = List<Size>()
+    for kept in after { later.push_unique(kept.combination.tally.earned[target]) }
+    sequels.push(Sequel { target, watched: @watched.intersection(hours).minutes(), later })
+  }
+
+  sequels
+}
+
+// Returns the least that the visit could be asked for a target that needs it, whatever follows.
+// That's none if no target could need it.
+fn Forecast.least_need(self, visit: Candidate, before: Tally, sequels: [Sequel]) -> Int? {
+  var least: Int? = none
+  for sequel in sequels {
+    for later in sequel.later {
+      share = @share(visit, sequel.target, before.earned[sequel.target] + later)
+      if share == 0 { continue }
+      need = share - sequel.watched
+      least = min(need, least else need)
+    }
+  }
+
+  least
 }
 
 // The same, for one pair of neighbors.
@@ -435,11 +474,13 @@ fn Forecast.shares(self, visit: Candidate, others: [Int]) -> List<Size> {
     if others[target] + visit.minutes[target] >= goal { others[target] + result[target] >= goal }
   }
 
-  List.filled_by(others.size, at => {
-    target = @square.survey.rules.targets[at]
-    missing = target.minutes - others[at]
-    if 0 < missing <= visit.minutes[at] { max(missing, target.shortest_visit) } else { 0 }
-  })
+  List.filled_by(others.size, at => @share(visit, at, others[at]))
+}
+
+fn Forecast.share(self, visit: Candidate, at: Size, others: Int) -> Size {
+  target = @square.survey.rules.targets[at]
+  missing = target.minutes - others
+  if 0 < missing <= visit.minutes[at] { max(missing, target.shortest_visit) } else { 0 }
 }
 
 fn Forecast.opening(self, visit: Candidate, shares: [Size]) -> Opening {
