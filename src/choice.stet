@@ -204,6 +204,12 @@ pub fn Problem.ways(self) -> Ways {
   }
 }
 
+// Returns what can be earned before each candidate, with no planned visit.
+pub fn Problem.made_before(self) -> List<Frontier> {
+  forward = @frontiers(:made)
+  List.filled_by(@candidates.size, at => forward[@predecessors(at)])
+}
+
 // Says that a visit, with a pair of its neighbors, meets as many targets as the best combination
 // does, in as many planned visits.
 pub fn Problem.ties(self, before: Tally, visit: Candidate, after: Tally, best: Score) -> Bool {

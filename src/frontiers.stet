@@ -9,10 +9,10 @@ pub data Kept { combination: Frozen<Combination>, sketch: Sketch }
 // A frontier shares most of its combinations with the one before, and is often the same one.
 pub type Frontier = Frozen<List<Kept>>
 
-// Which combinations a search builds on. With `:on_a_best_way`, it's those that some later visits
-// would bring up to the best score. One that can't be never outdoes one that can, so the same ones
-// of those are kept as with `:all`, in the same order.
-type Wanted = all | on_a_best_way(Prospects)
+// Which combinations a search builds on. With `:made`, it's those that have no planned visit. With
+// `:on_a_best_way`, it's those that some later visits would bring up to the best score. No other
+// outdoes one of those, so the same ones of them are kept as with `:all`, in the same order.
+type Wanted = all | made | on_a_best_way(Prospects)
 
 // Item n of the result has the combinations of the first n candidates that are worth building on.
 fn Problem.frontiers(self, wanted: Wanted) -> List<Frontier> {
@@ -138,6 +138,7 @@ fn Problem.extended(self, base: Combination, at: Size) -> Combination {
 fn Problem.is_wanted(self, wanted: Wanted, base: Tally, at: Size) -> Bool {
   match wanted {
     :all => true
+    :made => not @candidates[at].is_planned
     :on_a_best_way(prospects) => prospects.after[at].value.any(after => {
       @ties(base, @candidates[at], after.combination.tally, prospects.best)
     })

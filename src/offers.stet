@@ -1,9 +1,10 @@
 // Chooses one square's trips, each at its longest.
 //
 // The search for the best visits also says which trips are part of some best way. The first of
-// those is taken and counted as watched, and the search is run again for the next.
+// those is taken and counted as watched, and the question is asked again for the next. Unless two
+// visits' windows overlap or are out of order, the first search answers it every time.
 
-import ./choice { Candidate, Neighbors, Problem, Score }
+import ./choice { Candidate, Frontier, Problem, Prospects, Score }
 import ./survey { Outing, Square, Survey }
 import ./times { Span, Times, covers }
 
@@ -24,13 +25,20 @@ pub fn choose_trips(square: Square, available: [Outing]) -> List<Outing> {
   claim square.survey.has_a_visit_each(result)
 
   var offers = offers_for(square, available), trips = List<Outing>()
+  lookahead = Lookahead.of(square, offers)
   while not offers.is_empty() {
     invariant every offer in offers { offer.is_from(available, square.survey) }
     invariant every offer in offers {
       every done in trips { square.survey.keeps_apart(done.span, offer.trip.span) }
     }
 
-    at = first_on_a_best_way(square.survey.problem(square.watched_with(trips)), offers) else break
+    problem = problem_with(square, trips, offers)
+    found = match lookahead {
+      some(known) => known.first_on_a_best_way(problem, offers, trips.size)
+      none => first_on_a_best_way(problem, offers)
+    }
+
+    at = found else break
     trip = offers[at].trip
     closed = visits_touched(square.survey, trip.span)
     offers = offers[at + 1..].filter(offer => not closed.touches(offer.trip.span))
@@ -123,20 +131,56 @@ fn exceeds(minutes: [Size], others: [Size]) -> Bool {
   false
 }
 
-// Returns none if no trips would meet more targets than the visits so far.
-fn first_on_a_best_way(take so_far: Problem, offers: [Offer]) -> Size? {
+// Poses the choice among the visits that are made, booked or among these trips, and the offers.
+fn problem_with(square: Square, trips: [Outing], offers: [Offer]) -> Problem {
+  so_far = square.survey.problem(square.watched_with(trips))
   made = so_far.candidates.filter(visit => visit.minutes.any(earned => earned > 0))
-  candidates = (made + strongest(offers)).sorted_by(visit => visit.order)
-  problem = Problem { ..so_far, candidates }
+  Problem { ..so_far, candidates: (made + strongest(offers)).sorted_by(visit => visit.order) }
+}
+
+// Returns none if no trips would meet more targets than the visits so far.
+fn first_on_a_best_way(problem: Problem, offers: [Offer]) -> Size? {
   ways = problem.ways()
   best = problem.score(ways.best.tally)
   if best.planned == 0 { return none }
-
-  // Every version of a visit has the same neighbors.
   offers.find_where(offer => {
-    version = problem.candidates.partition_point(visit => visit.order < offer.visit.order)
-    does_as_well(problem, offer.visit, ways.neighbors[version], best)
+    neighbors = ways.neighbors[offer.version_in(problem)]
+    offer.does_as_well(problem, neighbors.before, neighbors.after, best)
   })
+}
+
+// The search with no trips taken yet.
+type Lookahead { problem: Problem, prospects: Prospects }
+
+// Returns none unless each visit's windows shut before the next one's open. Taking a trip then
+// changes nothing that comes after it, and leaves no offer before it.
+fn Lookahead.of(square: Square, offers: [Offer]) -> Lookahead? {
+  if offers.is_empty() { return none }
+  windows = square.survey.sessions.flat_map(session => session.hours.spans)
+  for at in 1..windows.size {
+    if windows[at].start < windows[at - 1].end { return none }
+  }
+
+  problem = problem_with(square, [], offers)
+  Lookahead { prospects: problem.prospects(), problem }
+}
+
+// Gives the same answer as a new search would, once this many trips have been taken.
+fn Lookahead.first_on_a_best_way(self, problem: Problem, offers: [Offer], taken: Size) -> Size? {
+  best = Score { ..@prospects.best, planned: @prospects.best.planned - taken }
+  if best.planned == 0 { return none }
+
+  // The first offer that's on a best way has no other before it.
+  before = problem.made_before()
+  offers.find_where(offer => {
+    after = @prospects.after[offer.version_in(@problem)]
+    offer.does_as_well(problem, before[offer.version_in(problem)], after, best)
+  })
+}
+
+// Finds a candidate for the same visit. Every version of a visit has the same neighbors.
+fn Offer.version_in(self, problem: Problem) -> Size {
+  problem.candidates.partition_point(visit => visit.order < @visit.order)
 }
 
 // Lists the offered visits that no other for the same session outdoes. The search needs only these.
@@ -147,10 +191,16 @@ fn strongest(offers: [Offer]) -> List<Candidate> {
   })
 }
 
-fn does_as_well(problem: Problem, visit: Candidate, neighbors: Neighbors, best: Score) -> Bool {
-  neighbors.before.value.any(before => {
-    neighbors.after.value.any(after => {
-      problem.ties(before.combination.tally, visit, after.combination.tally, best)
-    })
+fn Offer.does_as_well(
+  self,
+  problem: Problem,
+  before: Frontier,
+  after: Frontier,
+  best: Score,
+) -> Bool {
+  before.value.any(head => {
+    after.value.any(
+      tail => problem.ties(head.combination.tally, @visit, tail.combination.tally, best)
+    )
   })
 }

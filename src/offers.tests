@@ -1,4 +1,5 @@
 import ./protocol { Edge, Protocol, Target, Window }
+import ./rota_model { County }
 import ./samples { dawn, dusk, hours_of, night, out, square_of, target_of }
 
 test "one long trip is preferred to two earlier ones, and is cut to its window" {
@@ -45,4 +46,22 @@ test "a trip in both a night and the next dawn is the only one for either" {
   square = square_of([target_of(night, 0, 0), target_of(dawn, 1, 2, 180)], 0)
   expect choose_trips(square, [out("Ann", 0, 0, 72)])
     == [out("Ann", 0, 19, 31), out("Ann", 2, 5, 8)]
+}
+
+test "the first search gives each trip that a new search would" (seed: u32) {
+  county = County.from_seed(seed)
+  square = county.squares([])[0]
+  var offers =
+    offers_for(square, county.free.map(row => Outing { observer: row.observer, span: row.span }))
+  lookahead = Lookahead.of(square, offers) else return
+  var trips = List<Outing>()
+  while not offers.is_empty() {
+    problem = problem_with(square, trips, offers)
+    found = first_on_a_best_way(problem, offers)
+    expect lookahead.first_on_a_best_way(problem, offers, trips.size) == found
+    at = found else break
+    taken = offers[at]
+    trips.push(taken.trip)
+    offers = offers[at + 1..].filter(offer => offer.visit.order != taken.visit.order)
+  }
 }
