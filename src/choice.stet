@@ -120,19 +120,47 @@ pub spec fn Problem.is_best(self, picks: [Size]) -> Bool {
 pub fn Problem.best(self) -> Combination {
   claim @is_best(result.picks) and @adds_up(result.picks, result.tally)
 
-  @winner(@frontiers(:all)[@candidates.size].value)
+  frontiers = @frontiers(:all)
+  finalists = frontiers[@candidates.size].value
+  prove every rival: [Size] {
+    if @allows(rival) { @has_one_as_good(finalists, rival) }
+  } by {
+    some_finalist_is_as_good(self, finalists, :all, rival)
+  }
+
+  @winner(finalists)
 }
 
 // Returns the first that no other does better than.
 fn Problem.winner(self, finalists: [Kept]) -> Combination {
-  var winner = finalists[0].combination
-  for finalist in finalists {
-    if not @score(winner.tally).is_at_least(@score(finalist.combination.tally)) {
-      winner = finalist.combination
-    }
+  proved require @are_sound(finalists, @candidates.size)
+  claim @is_sound(result, @candidates.size)
+  claim every rival: [Size] {
+    if @has_one_as_good(finalists, rival) { @is_as_good(result.picks, rival) }
   }
 
-  winner.value
+  var winner = 0
+  for at, finalist in finalists {
+    invariant every done in 0..at {
+      @is_as_good(finalists[winner].combination.picks, finalists[done].combination.picks)
+    }
+
+    leader = @score(finalists[winner].combination.tally)
+    if not leader.is_at_least(@score(finalist.combination.tally)) { winner = at }
+  }
+
+  finalists[winner].combination.value
+}
+
+// Says that no combination meets more targets, or as many with fewer planned visits.
+pub spec fn Problem.is_a_best_way(self, picks: [Size]) -> Bool {
+  opaque
+  @allows(picks) and every rival: [Size] {
+    if @allows(rival) {
+      @met_by(rival) < @met_by(picks)
+        or (@met_by(rival) == @met_by(picks) and @planned_in(rival) >= @planned_in(picks))
+    }
+  }
 }
 
 // Says that the picks hold the candidate `at`, and that the rest of them earn these two tallies.
@@ -163,7 +191,7 @@ pub spec fn Problem.has_pair_for(self, rival: [Size], at: Size, neighbors: Neigh
 }
 
 // Says that each pair of a `before` and an `after` can be earned along with the candidate, and that
-// for any combination that holds it, some pair does as well.
+// for any best way that holds it, some pair does as well.
 pub spec fn Problem.are_neighbors(self, at: Size, neighbors: Neighbors) -> Bool {
   opaque
   (every before in neighbors.before.value {
@@ -172,20 +200,39 @@ pub spec fn Problem.are_neighbors(self, at: Size, neighbors: Neighbors) -> Bool 
     }
   })
     and every rival: [Size] {
-      if @allows(rival) and rival.has(at) { @has_pair_for(rival, at, neighbors) }
+      if @is_a_best_way(rival) and rival.has(at) { @has_pair_for(rival, at, neighbors) }
     }
 }
 
 // Searches from the last candidate back to the first. With time to come, that keeps far fewer
 // combinations than the other way, which has each choice of past visits with each of planned ones.
 pub fn Problem.prospects(self) -> Prospects {
+  claim @are_prospects(result)
+
   mirror = @mirrored()
   count = @candidates.size
   backward = mirror.frontiers(:all)
-  Prospects {
-    best: mirror.score(mirror.winner(backward[count].value).tally),
-    after: List.filled_by(count, at => backward[mirror.predecessors(count - 1 - at)]),
+  finalists = backward[count].value
+  best = mirror.winner(finalists)
+  prove every rival: [Size] {
+    if mirror.allows(rival) { mirror.has_one_as_good(finalists, rival) }
+  } by {
+    some_finalist_is_as_good(mirror, finalists, :all, rival)
   }
+
+  score = mirror.score(best.tally)
+  proof mirror_has_the_same_best(self, mirror, best.picks, score)
+  after = List.filled_by(count, at => {
+    ready = mirror.predecessors(count - 1 - at)
+    proof mirror_has_the_tails(self, mirror, at, Side {
+      count: ready,
+      frontier: backward[ready].value,
+    })
+
+    backward[ready]
+  })
+
+  Prospects { best: score, after }
 }
 
 // Its best combination is the one that `best` gives.
@@ -195,13 +242,23 @@ pub fn Problem.ways(self) -> Ways {
   claim every at, neighbors in result.neighbors { @are_neighbors(at, neighbors) }
 
   prospects = @prospects()
-  forward = @frontiers(:on_a_best_way(prospects))
-  Ways {
-    best: @winner(forward[@candidates.size].value),
-    neighbors: List.filled_by(@candidates.size, at => {
-      Neighbors { before: forward[@predecessors(at)], after: prospects.after[at] }
-    }),
+  wanted = Wanted.on_a_best_way(prospects)
+  forward = @frontiers(wanted)
+  finalists = forward[@candidates.size].value
+  prove every rival: [Size] {
+    if @allows(rival) { @has_one_as_good(finalists, rival) }
+  } by {
+    best_ways_are_enough(self, finalists, prospects, rival)
   }
+
+  neighbors = List.filled_by(@candidates.size, at => {
+    ready = @predecessors(at)
+    pair = Neighbors { before: forward[ready], after: prospects.after[at] }
+    proof frontiers_are_neighbors(self, prospects, at, ready, pair)
+    pair
+  })
+
+  Ways { best: @winner(finalists), neighbors }
 }
 
 // Returns what can be earned before each candidate, with no planned visit.
@@ -213,15 +270,18 @@ pub fn Problem.made_before(self) -> List<Frontier> {
 // Says that a visit, with a pair of its neighbors, meets as many targets as the best combination
 // does, in as many planned visits.
 pub fn Problem.ties(self, before: Tally, visit: Candidate, after: Tally, best: Score) -> Bool {
+  claim result == @is_tie(before, visit, after, best)
+
   if before.planned + Int(visit.is_planned) + after.planned != best.planned { return false }
-  var may_miss = @goals.size - best.met
+  var most = @goals.size
   for target, goal in @goals {
-    if before.earned[target] + visit.minutes[target] + after.earned[target] >= goal { continue }
-    if may_miss == 0 { return false }
-    may_miss -= 1
+    invariant most == @goals.size - @missed(before, visit, after, target)
+
+    if before.earned[target] + visit.minutes[target] + after.earned[target] < goal { most -= 1 }
+    if most < best.met { return false }
   }
 
-  true
+  most >= best.met
 }
 
 // Returns the same problem with time running backward.

@@ -16,8 +16,9 @@ type Wanted = all | made | on_a_best_way(Prospects)
 
 // Item n of the result has the combinations of the first n candidates that are worth building on.
 fn Problem.frontiers(self, wanted: Wanted) -> List<Frontier> {
+  proved require @can_tell(wanted)
   claim result.size == @candidates.size + 1
-  claim @loses_nothing(result)
+  claim @loses_nothing(result, wanted)
   claim every count, frontier in result { @are_sound(frontier.value, count) }
 
   settled_after = @settled_after()
@@ -29,42 +30,134 @@ fn Problem.frontiers(self, wanted: Wanted) -> List<Frontier> {
   var is_settled = settled_after.map(last => last < 0)
   var frontiers: List<Frontier> = [Frozen.of([@kept(Frozen.of(nothing), is_settled)])]
   for at in 0..@candidates.size {
+    // Each frontier so far has a match for every wanted combination that was left out of it.
+    invariant frontiers.size == at + 1 and @loses_nothing(frontiers, wanted)
+    invariant every count, done in frontiers { @are_sound(done.value, count) }
+    invariant @are_settled(is_settled, at)
+
     var frontier = frontiers[at]
     if settled_after.has(at) {
       is_settled = settled_after.map(last => last <= at)
-      frontier = Frozen.of(frontier.value.map(old_one => @kept(old_one.combination, is_settled)))
+      frontier = Frozen.of(@sketched_again(frontier.value, is_settled))
     }
 
-    bases = @untried_bases(frontiers[@predecessors(at)].value, at)
+    prove @are_settled(is_settled, at + 1) and @are_sound(frontier.value, at + 1)
+    prove @has_all_matches_of(frontier.value, frontiers[at].value, at + 1)
+    ready = @predecessors(at)
+    bases = @untried_bases(frontiers[ready].value, at)
     if not bases.is_empty() {
-      var next = copy frontier.value
-      for base in bases {
-        newcomer = @kept(Frozen.of(@extended(base.combination.value, at)), is_settled)
-
-        // The latest are the likeliest to outdo it. A tie keeps the one that's already there, whose
-        // last visit is the earlier one.
-        if next.last_where(kept => @displaces(kept, newcomer, is_settled)) is not none { continue }
-        if not @is_wanted(wanted, base.combination.tally, at) { continue }
-        next.retain(kept => not @displaces(newcomer, kept, is_settled))
-        next.push(newcomer)
-      }
-
-      frontier = Frozen.of(next)
+      frontier = Frozen.of(@grown(frontier.value, bases, at, is_settled, wanted))
     }
 
+    proof next_frontier_loses_nothing(self, frontiers, frontier.value, at, ready, wanted)
     frontiers.push(frontier)
   }
 
   frontiers
 }
 
+fn Problem.sketched_again(self, frontier: [Kept], is_settled: [Bool]) -> List<Kept> {
+  claim result.size == frontier.size
+  claim every at, kept in result { kept.combination.value == frontier[at].combination.value }
+
+  frontier.map(kept => @kept(kept.combination, is_settled))
+}
+
+// Returns the frontier after each base has been tried with the candidate.
+fn Problem.grown(
+  self,
+  frontier: [Kept],
+  bases: [Kept],
+  at: Size,
+  is_settled: [Bool],
+  wanted: Wanted,
+) -> List<Kept> {
+  proved require @can_tell(wanted), @are_settled(is_settled, at + 1), @are_sound(frontier, at + 1)
+  proved require every base in bases { @can_lead(base.combination.value, at) }
+  claim @are_sound(result, at + 1) and @has_all_matches_of(result, frontier, at + 1)
+  claim every base in bases {
+    @covers(result, base.combination.picks + [at], at + 1, wanted)
+  }
+
+  var next = copy frontier
+  for done, base in bases {
+    invariant @are_sound(next, at + 1) and @has_all_matches_of(next, frontier, at + 1)
+    invariant every earlier in 0..done {
+      @covers(next, bases[earlier].combination.picks + [at], at + 1, wanted)
+    }
+
+    spec former = next
+    @admit(edit next, base.combination.value, at, is_settled, wanted)
+    prove every earlier in 0..done {
+      @covers(next, bases[earlier].combination.picks + [at], at + 1, wanted)
+    } by {
+      cover_is_kept(self, former, next, bases[earlier].combination.value, at, wanted)
+    }
+  }
+
+  next
+}
+
+// A tie keeps the combination that's already there, whose last visit is the earlier one.
+fn Problem.admit(
+  self,
+  edit frontier: List<Kept>,
+  base: Combination,
+  at: Size,
+  is_settled: [Bool],
+  wanted: Wanted,
+) {
+  proved require @can_tell(wanted), @are_settled(is_settled, at + 1), @are_sound(frontier, at + 1)
+  proved require @can_lead(base, at)
+  claim @are_sound(frontier, at + 1) and @has_all_matches_of(frontier, old frontier, at + 1)
+  claim @covers(frontier, base.picks + [at], at + 1, wanted)
+
+  newcomer = @kept(Frozen.of(@extended(base, at)), is_settled)
+  spec entrants = frontier + [newcomer]
+  prove @are_sound(entrants, at + 1)
+  proof frontier_matches_itself(self, entrants, at + 1)
+  prove @has_match(entrants, entrants[entrants.size - 1].combination.picks, at + 1)
+
+  // The latest are the likeliest to outdo it.
+  if frontier.last_where(kept => @displaces(kept, newcomer, is_settled)) is none {
+    if not @is_wanted(wanted, base, at) { return }
+    frontier.retain(kept => not @displaces(newcomer, kept, is_settled))
+    frontier.push(newcomer)
+  }
+
+  prove every kept in frontier { entrants.has(kept) }
+  proof pruning_keeps_matches(self, entrants, frontier, is_settled, at + 1)
+}
+
 // Leaves out each base that the candidate adds nothing to, or that an earlier candidate which earns
 // as much has been added to. A season's dawns are mostly alike, so few are left after its first
 // weeks.
 fn Problem.untried_bases(self, bases: [Kept], at: Size) -> List<Kept> {
+  proved require every base in bases { @can_lead(base.combination.value, at) }
+  claim every base in result { bases.has(base) }
+  claim every base in bases {
+    result.has(base) or @has_substitute(base.combination.picks, at)
+  }
+
   candidate = @candidates[at]
   twin = @candidates[..at].find_last_where(earlier => @can_stand_in(earlier, candidate))
   tried = twin.map(position => @predecessors(position))
+  prove every base in bases {
+    if tried is some(count) and base.combination.value.ends_before(count) {
+      @has_substitute(base.combination.picks, at)
+    }
+  } by {
+    twin_substitutes(self, base.combination.value, at, twin else 0, tried else 0)
+  }
+
+  prove every base in bases {
+    if @adds_nothing(candidate, base.combination.tally) {
+      @has_substitute(base.combination.picks, at)
+    }
+  } by {
+    base_substitutes(self, base.combination.value, at)
+  }
+
   bases.filter(base => {
     if tried is some(count) and base.combination.value.ends_before(count) { return false }
     @adds_to(candidate, base.combination.tally)
@@ -77,6 +170,8 @@ fn Combination.ends_before(self, count: Size) -> Bool {
 }
 
 fn Problem.can_stand_in(self, one: Candidate, other: Candidate) -> Bool {
+  claim if result { @earns_as_much(one, other) }
+
   for target, goal in @goals {
     if one.minutes[target] < min(other.minutes[target], goal) { return false }
   }
@@ -85,6 +180,8 @@ fn Problem.can_stand_in(self, one: Candidate, other: Candidate) -> Bool {
 }
 
 fn Problem.adds_to(self, candidate: Candidate, tally: Tally) -> Bool {
+  claim result or @adds_nothing(candidate, tally)
+
   for target, goal in @goals {
     if candidate.minutes[target] > 0 and tally.earned[target] < goal { return true }
   }
@@ -93,6 +190,8 @@ fn Problem.adds_to(self, candidate: Candidate, tally: Tally) -> Bool {
 }
 
 fn Problem.kept(self, take combination: Frozen<Combination>, is_settled: [Bool]) -> Kept {
+  claim result.combination.value == (old combination).value
+
   score = @settled_score(combination.tally, is_settled)
   rank = score.met * (@candidates.size + 1) - score.planned
   Kept { sketch: Sketch(combination.tally.earned, @goals, is_settled, rank), combination }
@@ -135,17 +234,26 @@ fn Problem.extended(self, base: Combination, at: Size) -> Combination {
   Combination { picks: base.picks + [at], tally: Tally { earned, planned } }
 }
 
-fn Problem.is_wanted(self, wanted: Wanted, base: Tally, at: Size) -> Bool {
+fn Problem.is_wanted(self, wanted: Wanted, base: Combination, at: Size) -> Bool {
+  proved require @can_tell(wanted), @can_lead(base, at)
+  claim result or not @wants(wanted, base.picks + [at]) by {
+    if wanted is :on_a_best_way(prospects) { best_way_has_a_tie(self, prospects, base, at) }
+  }
+
   match wanted {
     :all => true
     :made => not @candidates[at].is_planned
     :on_a_best_way(prospects) => prospects.after[at].value.any(after => {
-      @ties(base, @candidates[at], after.combination.tally, prospects.best)
+      @ties(base.tally, @candidates[at], after.combination.tally, prospects.best)
     })
   }
 }
 
 fn Problem.displaces(self, a: Kept, b: Kept, is_settled: [Bool]) -> Bool {
+  claim if result {
+    @dominates(a.combination.tally, b.combination.tally, is_settled)
+  }
+
   a.sketch.may_outdo(b.sketch) and @outdoes(a.combination.tally, b.combination.tally, is_settled)
 }
 

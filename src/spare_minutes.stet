@@ -11,12 +11,28 @@ fn Forecast.without_spare_minutes(
   picks: [Size],
   targets: Size,
 ) -> List<Opening> {
+  proved require @is_faithful(), @problem.allows(picks), @is_workable(plan, targets)
+  claim result.size == (old plan).size and @is_workable(result, targets)
+
   visits = picks.map(pick => copy @problem.candidates[pick]).filter(visit => visit.is_planned)
   for at in reverse 0..plan.size {
+    invariant plan.size == (old plan).size and @is_workable(plan, targets)
+
+    spec former = plan
     asked = List.filled_by(plan.size, other => @as_asked(visits[other], plan[other]))
     hours = @square.survey.sessions[visits[at].order].hours
     for shares in @enough_shares(asked, at, targets) {
+      invariant plan == former.with_item_at(at, plan[at]) and @is_workable(plan, targets)
+
       opening = @opening(visits[at], shares)
+      proof shortened_plan_is_enough(
+        self,
+        plan.with_item_at(at, opening),
+        asked,
+        at,
+        shares,
+        targets,
+      )
       if sure_minutes(opening.needs, hours) < sure_minutes(plan[at].needs, hours) {
         plan[at] = opening
       }
@@ -28,31 +44,81 @@ fn Forecast.without_spare_minutes(
 
 // Returns the visit as it will have been made, if the opening's needs are met and no more.
 fn Forecast.as_asked(self, visit: Candidate, opening: Opening) -> Candidate {
-  session = @square.survey.sessions[visit.order]
-  minutes: List<Size> = List.filled_by(session.target_hours.size, target => {
-    hours = session.target_hours[target]
-    sure = @watched.intersection(hours).minutes()
-      + sure_minutes(opening.needs, hours.intersection(@remaining))
-    if sure >= @square.survey.rules.targets[target].shortest_visit { sure } else { 0 }
-  })
+  proved require @is_faithful(), @describes(visit), visit.is_planned
+  proved require opening.can_be_done(@square, @now)
+  claim result.order == visit.order and result.day == visit.day and not result.is_planned
+  claim @can_earn(visit, result.minutes) and @secures(opening, visit.order, result.minutes)
 
+  minutes: List<Size> =
+    List.filled_by(visit.minutes.size, target => { @sure_earnings(opening, visit.order, target) })
+
+  proof opening_is_done_in_full(self, opening)
   Candidate { ..visit, minutes, is_planned: false }
+}
+
+fn Forecast.sure_earnings(self, opening: Opening, order: Int, target: Size) -> Size {
+  proved require @has_its_times()
+  claim result == 0 or result >= @square.survey.rules.targets[target].shortest_visit
+  claim every later: Times {
+    if is_possible(later, @square, @now) and opening.is_done(later) {
+      result <= @square.survey.earns(later, order, target)
+    }
+  }
+
+  hours = @square.survey.sessions[order].target_hours[target]
+  left = hours.intersection(@remaining)
+  prove every later: Times {
+    if is_possible(later, @square, @now) {
+      shared_before(later, hours, last_minute)
+        == shared_before(@watched, hours, last_minute) + shared_before(later, left, last_minute)
+    }
+  } by {
+    times.shares_split(later, @watched, left, hours, last_minute)
+  }
+
+  sure = @watched.intersection(hours).minutes() + sure_minutes(opening.needs, left)
+  if sure >= @square.survey.rules.targets[target].shortest_visit { sure } else { 0 }
 }
 
 // Lists the shares of one visit that meet this many targets, beside the rest of `asked` and any
 // choice of past visits.
 fn Forecast.enough_shares(self, asked: [Candidate], at: Size, targets: Size) -> List<List<Size>> {
+  proved require @is_faithful(), at < asked.size
+  proved require every visit in asked { @has_its_date(visit) and @can_earn(visit, visit.minutes) }
+  claim every shares in result {
+    @can_earn(asked[at], shares) and @are_enough(shares, asked, at, targets)
+  }
+
   made = @problem.candidates.filter(candidate => not candidate.is_planned)
   problem = Problem { ..@problem, candidates: worth_weighing(made + asked) }
   position = problem.candidates.find(asked[at]) else panic("each visit of a plan earns something")
   neighbors = problem.ways().neighbors[position]
-  goal = Score { met: targets, planned: 0, minutes: 0 }
+  enough = Score { met: targets, planned: 0, minutes: 0 }
   var found = List<List<Size>>()
-  for before in neighbors.before.value {
-    for after in neighbors.after.value {
-      if problem.ties(before.combination.tally, asked[at], after.combination.tally, goal) {
-        found.push(@shares(asked[at], before.combination.tally.beside(after.combination.tally)))
+  for head in neighbors.before.value {
+    invariant every shares in found {
+      @can_earn(asked[at], shares) and @are_enough(shares, asked, at, targets)
+    }
+
+    for tail in neighbors.after.value {
+      invariant every shares in found {
+        @can_earn(asked[at], shares) and @are_enough(shares, asked, at, targets)
       }
+
+      (before, after) = (head.combination.tally, tail.combination.tally)
+      if not problem.ties(before, asked[at], after, enough) { continue }
+      shares = @shares(asked[at], before.beside(after))
+      prove problem.can_surround(position, before, after)
+      prove every picks: [Size] {
+        if problem.surrounds(picks, position, before, after) {
+          @are_enough(shares, asked, at, targets)
+        }
+      } by {
+        choice.tie_is_as_good(problem, picks, position, before, after, enough)
+        shares_are_enough(self, problem, picks, position, shares, asked, at, targets)
+      }
+
+      found.push(shares)
     }
   }
 

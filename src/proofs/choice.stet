@@ -1,5 +1,6 @@
-// Why the search finds a best combination: whatever could be picked from the first n candidates,
-// frontier n has a match for it, which stays ahead whichever later candidates are added to both.
+// Why the search finds a best combination: whatever's wanted that could be picked from the first n
+// candidates, frontier n has a match for it, which stays ahead whichever later ones are added to
+// both.
 
 part of choice
 
@@ -30,15 +31,58 @@ spec fn Problem.has_match(self, frontier: [Kept], picks: [Size], count: Int) -> 
   any kept in frontier { @stays_ahead(kept.combination.picks, picks, count) }
 }
 
-spec fn Problem.matches_all(self, frontier: [Kept], count: Int) -> Bool {
-  opaque
-  every rival: [Size] {
-    if @is_among_first(rival, count) { @has_match(frontier, rival, count) }
+spec fn Problem.has_all_matches_of(self, frontier: [Kept], other: [Kept], count: Int) -> Bool {
+  every picks: [Size] {
+    if @has_match(other, picks, count) { @has_match(frontier, picks, count) }
   }
 }
 
-spec fn Problem.loses_nothing(self, frontiers: [Frontier]) -> Bool {
-  every count, frontier in frontiers { @matches_all(frontier.value, count) }
+spec fn Problem.begins_a_best_way(self, picks: [Size]) -> Bool {
+  opaque
+  any tail: [Size] { @is_a_best_way(picks + tail) }
+}
+
+// Nothing is claimed of a search for what's made.
+spec fn Problem.wants(self, wanted: Wanted, picks: [Size]) -> Bool {
+  match wanted {
+    :all => true
+    :made => false
+    :on_a_best_way(_) => @begins_a_best_way(picks)
+  }
+}
+
+spec fn Problem.can_tell(self, wanted: Wanted) -> Bool {
+  if wanted is :on_a_best_way(prospects) { @are_prospects(prospects) } else { true }
+}
+
+spec fn Problem.covers(self, frontier: [Kept], picks: [Size], count: Int, wanted: Wanted) -> Bool {
+  not @wants(wanted, picks) or @has_match(frontier, picks, count)
+}
+
+spec fn Problem.covers_all(self, frontier: [Kept], count: Int, wanted: Wanted) -> Bool {
+  opaque
+  every rival: [Size] {
+    if @is_among_first(rival, count) { @covers(frontier, rival, count, wanted) }
+  }
+}
+
+spec fn Problem.loses_nothing(self, frontiers: [Frontier], wanted: Wanted) -> Bool {
+  every count, frontier in frontiers { @covers_all(frontier.value, count, wanted) }
+}
+
+// Says that the candidate at this position may follow the combination.
+spec fn Problem.can_lead(self, base: Combination, at: Size) -> Bool {
+  at < @candidates.size
+    and @is_sound(base, at)
+    and every pick in base.picks { @are_apart(@candidates[pick], @candidates[at]) }
+}
+
+// Says that some picks from before `at` stay ahead of these with that candidate.
+spec fn Problem.has_substitute(self, picks: [Size], at: Size) -> Bool {
+  opaque
+  any other: [Size] {
+    @is_among_first(other, at) and @stays_ahead(other, picks + [at], at + 1)
+  }
 }
 
 spec fn Problem.are_settled(self, is_settled: [Bool], count: Int) -> Bool {
@@ -229,48 +273,138 @@ proof fn extension_stays_ahead(problem: Problem, a: [Size], b: [Size], ready: Si
   }
 }
 
-// A rival either leaves candidate `at` out, or adds it to picks from among its predecessors.
-proof fn next_frontier_loses_nothing(
-  problem: Problem,
-  frontiers: [Frontier],
-  next: [Kept],
-  at: Size,
-  ready: Size,
-  rival: [Size],
-) {
-  require ready <= at < frontiers.size,
-    at < problem.candidates.size,
-    problem.loses_nothing(frontiers)
+// Picks that are at least as far in every target, with no more planned visits, stay ahead.
+proof fn further_stays_ahead(problem: Problem, a: [Size], b: [Size], count: Int) {
+  require problem.planned_in(a) <= problem.planned_in(b)
+  require every target, goal in problem.goals {
+    problem.total(a, target) >= min(problem.total(b, target), goal)
+  }
+
+  claim problem.stays_ahead(a, b, count)
+
+  prove every rest: [Size] { problem.is_as_good(a + rest, b + rest) } by {
+    further_is_as_good(problem, a, b, rest)
+  }
+}
+
+proof fn further_is_as_good(problem: Problem, a: [Size], b: [Size], rest: [Size]) {
+  require problem.planned_in(a) <= problem.planned_in(b)
+  require every target, goal in problem.goals {
+    problem.total(a, target) >= min(problem.total(b, target), goal)
+  }
+
+  claim problem.is_as_good(a + rest, b + rest)
+
+  prove every target, goal in problem.goals {
+    problem.total(a + rest, target) >= min(problem.total(b + rest, target), goal)
+  } by {
+    totals_add(problem, a, rest, target)
+    totals_add(problem, b, rest, target)
+  }
+
+  prove problem.met_by(a + rest) >= problem.met_by(b + rest)
+  prove problem.minutes_by(a + rest) >= problem.minutes_by(b + rest)
+}
+
+spec fn Problem.earns_as_much(self, one: Candidate, other: Candidate) -> Bool {
+  (other.is_planned or not one.is_planned) and every target, goal in @goals {
+    (one.minutes.get(target) else 0) >= min(other.minutes.get(target) else 0, goal)
+  }
+}
+
+spec fn Problem.adds_nothing(self, candidate: Candidate, tally: Tally) -> Bool {
+  every target, goal in @goals {
+    (candidate.minutes.get(target) else 0) == 0 or (tally.earned.get(target) else 0) >= goal
+  }
+}
+
+proof fn twin_substitutes(problem: Problem, base: Combination, at: Size, twin: Size, count: Size) {
+  require problem.can_lead(base, at),
+    twin < at,
+    base.picks.size == 0 or base.picks[base.picks.size - 1] < count
+  require problem.earns_as_much(problem.candidates[twin], problem.candidates[at])
   require every other, candidate in problem.candidates {
-    if problem.are_apart(candidate, problem.candidates[at]) { other < ready }
+    problem.are_apart(candidate, problem.candidates[twin]) == (other < count)
   }
 
-  require every kept in frontiers[at].value {
-    problem.has_match(next, kept.combination.picks, at + 1)
-  }
+  claim problem.has_substitute(base.picks, at)
 
-  require every base in frontiers[ready].value {
-    problem.has_match(next, base.combination.picks + [at], at + 1)
-  }
+  further_stays_ahead(problem, base.picks + [twin], base.picks + [at], at + 1)
+  prove every pick in base.picks { pick < count }
+  prove problem.is_among_first(base.picks + [twin], at)
+  rising_picks_fit(problem, base.picks + [twin], 0)
+}
 
-  require problem.is_among_first(rival, at + 1)
-  claim problem.has_match(next, rival, at + 1)
+proof fn base_substitutes(problem: Problem, base: Combination, at: Size) {
+  require problem.can_lead(base, at), problem.adds_nothing(problem.candidates[at], base.tally)
+  claim problem.has_substitute(base.picks, at)
 
-  if rival.find(at) is some(position) {
-    spec start = rival[..rival.size - 1]
-    prove position == rival.size - 1
-    if frontiers[ready].value.first_where(
-      one => problem.stays_ahead(one.combination.picks, start, ready)
-    ) is some(base) {
-      extension_stays_ahead(problem, base.combination.picks, start, ready, at)
-      match_passes_on(problem, next, base.combination.picks + [at], rival, at + 1)
+  further_stays_ahead(problem, base.picks, base.picks + [at], at + 1)
+}
+
+proof fn candidates_are_in_order(problem: Problem, earlier: Size, later: Size) {
+  require earlier <= later < problem.candidates.size
+  claim problem.candidates[earlier].order <= problem.candidates[later].order
+  claim problem.candidates[earlier].day <= problem.candidates[later].day
+}
+
+// Whatever may follow the candidate may follow picks that end no later.
+proof fn best_way_passes_on(problem: Problem, a: [Size], head: [Size], at: Size, tail: [Size]) {
+  require problem.is_among_first(a, at + 1), problem.stays_ahead(a, head + [at], at + 1)
+  require problem.is_a_best_way(head + [at] + tail)
+  claim problem.begins_a_best_way(a)
+
+  parts_of_allowed(problem, head, at, tail)
+  rising_picks_fit(problem, tail, at + 1)
+  prove problem.is_as_good(a + tail, head + [at] + tail)
+  prove every pick in a {
+    every next in tail {
+      problem.are_apart(problem.candidates[pick], problem.candidates[next])
     }
-  } else {
-    if frontiers[at].value.first_where(one => problem.stays_ahead(one.combination.picks, rival, at))
-        is some(kept) {
-      extension_stays_ahead(problem, kept.combination.picks, rival, at, at)
-    }
+  } by {
+    candidates_are_in_order(problem, pick, at)
   }
+
+  prove problem.allows(a + tail)
+  prove problem.is_a_best_way(a + tail)
+}
+
+proof fn cover_passes_on(
+  problem: Problem,
+  frontier: [Kept],
+  a: [Size],
+  head: [Size],
+  at: Size,
+  wanted: Wanted,
+) {
+  require problem.is_among_first(a, at + 1), problem.stays_ahead(a, head + [at], at + 1)
+  require problem.covers(frontier, a, at + 1, wanted)
+  claim problem.covers(frontier, head + [at], at + 1, wanted)
+
+  prove every tail: [Size] {
+    if problem.is_a_best_way(head + [at] + tail) { problem.begins_a_best_way(a) }
+  } by {
+    best_way_passes_on(problem, a, head, at, tail)
+  }
+
+  if problem.has_match(frontier, a, at + 1) {
+    match_passes_on(problem, frontier, a, head + [at], at + 1)
+  }
+}
+
+proof fn cover_is_kept(
+  problem: Problem,
+  former: [Kept],
+  next: [Kept],
+  base: Combination,
+  at: Size,
+  wanted: Wanted,
+) {
+  require problem.can_lead(base, at), problem.has_all_matches_of(next, former, at + 1)
+  require problem.covers(former, base.picks + [at], at + 1, wanted)
+  claim problem.covers(next, base.picks + [at], at + 1, wanted)
+
+  rising_picks_fit(problem, base.picks + [at], 0)
 }
 
 proof fn match_passes_on(problem: Problem, frontier: [Kept], a: [Size], b: [Size], count: Int) {
@@ -278,18 +412,176 @@ proof fn match_passes_on(problem: Problem, frontier: [Kept], a: [Size], b: [Size
   claim problem.has_match(frontier, b, count)
 }
 
-proof fn some_finalist_is_as_good(problem: Problem, frontiers: [Frontier], rival: [Size]) {
-  spec all = problem.candidates.size
+proof fn head_is_wanted(problem: Problem, head: [Size], at: Size, wanted: Wanted) {
+  require problem.wants(wanted, head + [at])
+  claim problem.wants(wanted, head)
 
-  require frontiers.size == all + 1, problem.loses_nothing(frontiers), problem.allows(rival)
+  prove every tail: [Size] {
+    if problem.is_a_best_way(head + [at] + tail) { problem.begins_a_best_way(head) }
+  } by {
+    parts_of_allowed(problem, head, at, tail)
+    prove problem.is_a_best_way(head + ([at] + tail))
+  }
+}
 
-  claim any finalist in frontiers[all].value {
-    problem.is_as_good(finalist.combination.picks, rival)
+proof fn earlier_rival_is_covered(
+  problem: Problem,
+  last: [Kept],
+  next: [Kept],
+  at: Size,
+  wanted: Wanted,
+  rival: [Size],
+) {
+  require problem.covers_all(last, at, wanted), problem.has_all_matches_of(next, last, at + 1)
+  require problem.is_among_first(rival, at)
+  claim problem.covers(next, rival, at + 1, wanted)
+
+  if last.first_where(one => problem.stays_ahead(one.combination.picks, rival, at)) is some(kept) {
+    extension_stays_ahead(problem, kept.combination.picks, rival, at, at)
+    prove problem.has_match(last, rival, at + 1)
+  }
+}
+
+// Says that `next` covers each way without the candidate `at`, and each base with it.
+spec fn Problem.is_next(self, next: [Kept], bases: [Kept], at: Size, wanted: Wanted) -> Bool {
+  (every rival: [Size] {
+    if @is_among_first(rival, at) { @covers(next, rival, at + 1, wanted) }
+  })
+    and every base in bases {
+      @can_lead(base.combination.value, at)
+        and (@has_substitute(base.combination.picks, at)
+          or @covers(next, base.combination.picks + [at], at + 1, wanted))
+    }
+}
+
+proof fn later_rival_is_covered(
+  problem: Problem,
+  bases: [Kept],
+  next: [Kept],
+  at: Size,
+  ready: Size,
+  wanted: Wanted,
+  head: [Size],
+) {
+  require ready <= at, problem.covers_all(bases, ready, wanted), problem.is_among_first(head, ready)
+  require problem.is_next(next, bases, at, wanted), problem.wants(wanted, head + [at])
+  claim problem.covers(next, head + [at], at + 1, wanted)
+
+  head_is_wanted(problem, head, at, wanted)
+  if bases.first_where(one => problem.stays_ahead(one.combination.picks, head, ready))
+      is some(base) {
+    spec picks = base.combination.picks
+    prove every other: [Size] {
+      if problem.is_among_first(other, at) and problem.stays_ahead(other, picks + [at], at + 1) {
+        problem.covers(next, picks + [at], at + 1, wanted)
+      }
+    } by {
+      cover_passes_on(problem, next, other, picks, at, wanted)
+    }
+
+    extension_stays_ahead(problem, picks, head, ready, at)
+    cover_passes_on(problem, next, picks + [at], head, at, wanted)
+  }
+}
+
+// A rival either leaves candidate `at` out, or adds it to picks from among its predecessors.
+proof fn next_frontier_loses_nothing(
+  problem: Problem,
+  frontiers: [Frontier],
+  next: [Kept],
+  at: Size,
+  ready: Size,
+  wanted: Wanted,
+) {
+  require ready <= at < frontiers.size, at < problem.candidates.size
+  require problem.loses_nothing(frontiers, wanted)
+  require every other, candidate in problem.candidates {
+    if problem.are_apart(candidate, problem.candidates[at]) { other < ready }
   }
 
-  if frontiers[all].value.first_where(one => problem.stays_ahead(one.combination.picks, rival, all))
+  require problem.has_all_matches_of(next, frontiers[at].value, at + 1)
+  require every base in frontiers[ready].value {
+    problem.can_lead(base.combination.value, at)
+      and (problem.has_substitute(base.combination.picks, at)
+        or problem.covers(next, base.combination.picks + [at], at + 1, wanted))
+  }
+
+  claim problem.covers_all(next, at + 1, wanted)
+
+  prove every rival: [Size] {
+    if problem.is_among_first(rival, at) { problem.covers(next, rival, at + 1, wanted) }
+  } by {
+    earlier_rival_is_covered(problem, frontiers[at].value, next, at, wanted, rival)
+  }
+
+  prove every rival: [Size] {
+    if problem.is_among_first(rival, at + 1) { problem.covers(next, rival, at + 1, wanted) }
+  } by {
+    if rival.find(at) is some(position) and problem.wants(wanted, rival) {
+      prove position == rival.size - 1
+      prove rival == rival[..position] + [at]
+      later_rival_is_covered(
+        problem,
+        frontiers[ready].value,
+        next,
+        at,
+        ready,
+        wanted,
+        rival[..position],
+      )
+    }
+  }
+}
+
+spec fn Problem.has_one_as_good(self, finalists: [Kept], rival: [Size]) -> Bool {
+  any finalist in finalists { @is_as_good(finalist.combination.picks, rival) }
+}
+
+proof fn some_finalist_is_as_good(
+  problem: Problem,
+  finalists: [Kept],
+  wanted: Wanted,
+  rival: [Size],
+) {
+  spec all = problem.candidates.size
+
+  require problem.covers_all(finalists, all, wanted),
+    problem.allows(rival),
+    problem.wants(wanted, rival)
+
+  claim problem.has_one_as_good(finalists, rival)
+
+  if finalists.first_where(one => problem.stays_ahead(one.combination.picks, rival, all))
       is some(finalist) {
     prove problem.could_come_after([], all)
+  }
+}
+
+// A rival that isn't a best way does worse than any that is.
+proof fn best_ways_are_enough(
+  problem: Problem,
+  finalists: [Kept],
+  prospects: Prospects,
+  rival: [Size],
+) {
+  spec wanted = Wanted.on_a_best_way(prospects)
+
+  require problem.are_prospects(prospects), problem.allows(rival)
+  require problem.covers_all(finalists, problem.candidates.size, wanted)
+
+  claim problem.has_one_as_good(finalists, rival)
+
+  prove every way: [Size] {
+    if problem.is_a_best_way(way) { problem.has_one_as_good(finalists, way) }
+  } by {
+    prove problem.is_a_best_way(way + [])
+    some_finalist_is_as_good(problem, finalists, wanted, way)
+  }
+
+  prove every way: [Size] {
+    if problem.is_a_best_way(way) {
+      problem.is_a_best_way(rival) or problem.is_as_good(way, rival)
+    }
   }
 }
 

@@ -1,5 +1,5 @@
 // Why a candidate's neighbors lose nothing: the forward search has a match for whatever comes
-// before it, and the search of the mirrored problem has one for whatever comes after.
+// before it on a best way, and the search of the mirrored problem has one for whatever comes after.
 
 part of choice
 
@@ -64,19 +64,107 @@ proof fn rising_picks_fit(problem: Problem, picks: [Size], count: Size) {
 // frontier.
 spec data Side { count: Size, frontier: List<Kept> }
 
-spec fn Problem.leads_to(self, at: Int, side: Side) -> Bool {
+spec fn Problem.leads_to(self, at: Int, side: Side, wanted: Wanted) -> Bool {
   0 <= side.count <= at < @candidates.size
     and (every other, candidate in @candidates {
       @are_apart(candidate, @candidates[at]) == (other < side.count)
     })
-    and @matches_all(side.frontier, side.count)
+    and @covers_all(side.frontier, side.count, wanted)
     and @are_sound(side.frontier, side.count)
 }
 
-spec fn Problem.has_sides(self, mirror: Problem, at: Int, before: Side, after: Side) -> Bool {
-  mirror.mirrors(self)
-    and @leads_to(at, before)
-    and mirror.leads_to(@candidates.size - 1 - at, after)
+spec fn Problem.is_tail(self, at: Size, tail: [Size], tally: Tally) -> Bool {
+  @allows([at] + tail) and @adds_up(tail, tally)
+}
+
+spec fn Problem.can_follow(self, at: Size, tally: Tally) -> Bool {
+  any tail: [Size] { @is_tail(at, tail, tally) }
+}
+
+spec fn Problem.has_tail_for(self, head: [Size], at: Size, tail: [Size], after: [Kept]) -> Bool {
+  any kept in after {
+    any other: [Size] {
+      @is_tail(at, other, kept.combination.tally)
+        and @is_as_good(head + [at] + other, head + [at] + tail)
+    }
+  }
+}
+
+// Says that each tally can be earned after the candidate, and one does as well as anything that
+// can.
+spec fn Problem.are_tails(self, at: Size, after: [Kept]) -> Bool {
+  opaque
+  (every kept in after { @can_follow(at, kept.combination.tally) }) and every head: [Size] {
+    every tail: [Size] {
+      if @allows(head + [at]) and @allows([at] + tail) { @has_tail_for(head, at, tail, after) }
+    }
+  }
+}
+
+spec fn Problem.is_best_score(self, best: Score) -> Bool {
+  any picks: [Size] { @is_a_best_way(picks) and @scores(picks, best) }
+}
+
+spec fn Problem.are_prospects(self, prospects: Prospects) -> Bool {
+  opaque
+  @is_best_score(prospects.best)
+    and prospects.after.size == @candidates.size
+    and every at, after in prospects.after { @are_tails(at, after.value) }
+}
+
+// Counts the targets among the first `count` that the three don't meet together.
+spec fn Problem.missed(self, before: Tally, visit: Candidate, after: Tally, count: Int) -> Int {
+  claim every fewer in 0..count { @missed(before, visit, after, fewer) <= result }
+
+  if count <= 0 { return 0 }
+  last = count - 1
+  earned = (before.earned.get(last) else 0)
+    + (visit.minutes.get(last) else 0)
+    + (after.earned.get(last) else 0)
+  @missed(before, visit, after, last) + if earned < (@goals.get(last) else 0) { 1 } else { 0 }
+}
+
+pub spec fn Problem.is_tie(
+  self,
+  before: Tally,
+  visit: Candidate,
+  after: Tally,
+  best: Score,
+) -> Bool {
+  before.planned + Int(visit.is_planned) + after.planned == best.planned
+    and @goals.size - @missed(before, visit, after, @goals.size) >= best.met
+}
+
+proof fn the_rest_are_met(
+  problem: Problem,
+  picks: [Size],
+  at: Size,
+  before: Tally,
+  after: Tally,
+  count: Size,
+) {
+  require problem.surrounds(picks, at, before, after), count <= problem.goals.size
+  claim problem.met_among(picks, count)
+    == count - problem.missed(before, problem.candidates[at], after, count)
+
+  if count > 0 {
+    the_rest_are_met(problem, picks, at, before, after, count - 1)
+  }
+}
+
+pub proof fn tie_is_as_good(
+  problem: Problem,
+  picks: [Size],
+  at: Size,
+  before: Tally,
+  after: Tally,
+  best: Score,
+) {
+  require problem.surrounds(picks, at, before, after)
+  claim problem.is_tie(before, problem.candidates[at], after, best)
+    == (problem.planned_in(picks) == best.planned and problem.met_by(picks) >= best.met)
+
+  the_rest_are_met(problem, picks, at, before, after, problem.goals.size)
 }
 
 proof fn parts_add_up(problem: Problem, head: [Size], at: Size, tail: [Size]) {
@@ -101,44 +189,53 @@ proof fn parts_are_allowed(problem: Problem, head: [Size], at: Size, tail: [Size
   claim problem.allows(head + [at] + tail)
 }
 
-proof fn pair_surrounds(
-  problem: Problem,
-  mirror: Problem,
-  at: Size,
-  before: Side,
-  after: Side,
-  head: Combination,
-  tail: Combination,
-) {
-  spec picks = head.picks + [at] + mirror.flipped(tail.picks)
+proof fn parts_of_allowed(problem: Problem, head: [Size], at: Size, tail: [Size]) {
+  spec picks = head + [at] + tail
 
-  require problem.has_sides(mirror, at, before, after)
-  require problem.is_sound(head, before.count), mirror.is_sound(tail, after.count)
+  require problem.allows(picks)
 
-  claim problem.surrounds(picks, at, head.tally, tail.tally)
-  claim picks.size <= problem.candidates.size
+  claim problem.allows(head) and problem.allows(head + [at])
+  claim problem.allows(tail) and problem.allows([at] + tail)
+  claim at < problem.candidates.size and picks.size <= problem.candidates.size
+  claim every pick in head {
+    problem.are_apart(problem.candidates[pick], problem.candidates[at])
+  }
 
-  flipping_keeps_distance(mirror, problem, tail.picks)
-  flipping_keeps_earnings(mirror, problem, tail.picks)
-  parts_are_allowed(problem, head.picks, at, mirror.flipped(tail.picks))
-  parts_add_up(problem, head.picks, at, mirror.flipped(tail.picks))
+  claim every pick in tail {
+    at < pick and problem.are_apart(problem.candidates[at], problem.candidates[pick])
+  }
+
   rising_picks_fit(problem, picks, 0)
+  prove picks[head.size] == at
+  prove every position, pick in head { picks[position] == pick }
+  prove every position, pick in tail { picks[head.size + 1 + position] == pick }
+}
+
+proof fn pair_surrounds(problem: Problem, head: Combination, at: Size, tail: [Size], after: Tally) {
+  require problem.can_lead(head, at), problem.is_tail(at, tail, after)
+  claim problem.surrounds(head.picks + [at] + tail, at, head.tally, after)
+  claim (head.picks + [at] + tail).size <= problem.candidates.size
+
+  parts_of_allowed(problem, [], at, tail)
+  parts_are_allowed(problem, head.picks, at, tail)
+  parts_add_up(problem, head.picks, at, tail)
+  rising_picks_fit(problem, head.picks + [at] + tail, 0)
 }
 
 // Swapping the picks before a candidate for their match does no harm.
 proof fn match_replaces_head(
   problem: Problem,
   at: Size,
-  side: Side,
+  count: Size,
   kept: [Size],
   head: [Size],
   tail: [Size],
 ) {
-  require problem.leads_to(at, side), problem.stays_ahead(kept, head, side.count)
-  require problem.allows([at] + tail)
+  require count <= at, problem.stays_ahead(kept, head, count), problem.allows([at] + tail)
   claim problem.is_as_good(kept + [at] + tail, head + [at] + tail)
 
-  rising_picks_fit(problem, [at] + tail, side.count)
+  parts_of_allowed(problem, [], at, tail)
+  rising_picks_fit(problem, [at] + tail, count)
 }
 
 proof fn mirror_scores_alike(
@@ -176,7 +273,7 @@ proof fn match_replaces_tail(
 ) {
   spec twin = problem.candidates.size - 1 - at
 
-  require mirror.mirrors(problem), mirror.leads_to(twin, side)
+  require mirror.mirrors(problem), mirror.leads_to(twin, side, :all)
   require mirror.stays_ahead(kept, problem.flipped(tail), side.count)
   require problem.allows(head + [at]), problem.allows(tail), mirror.allows(kept)
 
@@ -184,97 +281,289 @@ proof fn match_replaces_tail(
 
   spec rest = problem.flipped(head)
   flipping_keeps_distance(problem, mirror, head + [at])
-  match_replaces_head(mirror, twin, side, kept, problem.flipped(tail), rest)
+  match_replaces_head(mirror, twin, side.count, kept, problem.flipped(tail), rest)
   flipping_keeps_earnings(mirror, problem, kept)
   mirror_scores_alike(problem, mirror, at, head, tail, problem.flipped(tail), rest)
   mirror_scores_alike(problem, mirror, at, head, mirror.flipped(kept), kept, rest)
 }
 
-proof fn rival_splits(
+proof fn flipped_match_is_a_tail(
   problem: Problem,
   mirror: Problem,
-  before: Side,
-  after: Side,
-  rival: [Size],
-  position: Size,
+  at: Size,
+  side: Side,
+  kept: Combination,
 ) {
-  spec tail = rival[position + 1..]
+  require mirror.mirrors(problem), mirror.leads_to(problem.candidates.size - 1 - at, side, :all)
+  require mirror.is_sound(kept, side.count)
+  claim problem.is_tail(at, mirror.flipped(kept.picks), kept.tally)
 
-  require position < rival.size, problem.allows(rival)
-  require problem.has_sides(mirror, rival[position], before, after)
-
-  claim problem.has_match(before.frontier, rival[..position], before.count)
-  claim mirror.has_match(after.frontier, problem.flipped(tail), after.count)
-  claim problem.allows(tail) and problem.allows([rival[position]] + tail)
-
-  prove problem.is_among_first(rival[..position], before.count)
-  flipping_keeps_distance(problem, mirror, tail)
-  prove mirror.is_among_first(problem.flipped(tail), after.count)
+  flipping_keeps_distance(mirror, problem, kept.picks)
+  flipping_keeps_earnings(mirror, problem, kept.picks)
+  parts_are_allowed(problem, [], at, mirror.flipped(kept.picks))
 }
 
-spec fn Neighbors.are_from(self, earlier: Side, later: Side) -> Bool {
-  @before.value == earlier.frontier and @after.value == later.frontier
+proof fn tail_has_a_match(
+  problem: Problem,
+  mirror: Problem,
+  at: Size,
+  side: Side,
+  head: [Size],
+  tail: [Size],
+) {
+  require mirror.mirrors(problem), mirror.leads_to(problem.candidates.size - 1 - at, side, :all)
+  require problem.allows(head + [at]), problem.allows([at] + tail)
+  claim problem.has_tail_for(head, at, tail, side.frontier)
+
+  parts_of_allowed(problem, [], at, tail)
+  flipping_keeps_distance(problem, mirror, tail)
+  prove mirror.is_among_first(problem.flipped(tail), side.count)
+  if side.frontier.first_where(
+    one => mirror.stays_ahead(one.combination.picks, problem.flipped(tail), side.count)
+  ) is some(kept) {
+    match_replaces_tail(problem, mirror, at, side, kept.combination.picks, head, tail)
+    flipped_match_is_a_tail(problem, mirror, at, side, kept.combination.value)
+  }
+}
+
+proof fn mirror_has_the_tails(problem: Problem, mirror: Problem, at: Size, side: Side) {
+  require mirror.mirrors(problem), mirror.leads_to(problem.candidates.size - 1 - at, side, :all)
+  claim problem.are_tails(at, side.frontier)
+
+  prove every kept in side.frontier { problem.can_follow(at, kept.combination.tally) } by {
+    flipped_match_is_a_tail(problem, mirror, at, side, kept.combination.value)
+  }
+
+  prove every head: [Size] {
+    every tail: [Size] {
+      if problem.allows(head + [at]) and problem.allows([at] + tail) {
+        problem.has_tail_for(head, at, tail, side.frontier)
+      }
+    }
+  } by {
+    tail_has_a_match(problem, mirror, at, side, head, tail)
+  }
+}
+
+proof fn flipping_keeps_the_score(problem: Problem, mirror: Problem, picks: [Size]) {
+  spec flipped = problem.flipped(picks)
+
+  require mirror.mirrors(problem), problem.allows(picks)
+
+  claim mirror.allows(flipped) and mirror.met_by(flipped) == problem.met_by(picks)
+  claim mirror.planned_in(flipped) == problem.planned_in(picks)
+  claim mirror.minutes_by(flipped) == problem.minutes_by(picks)
+
+  flipping_keeps_distance(problem, mirror, picks)
+  flipping_keeps_earnings(problem, mirror, picks)
+  alike_picks_score_alike(problem, picks, mirror, flipped)
+}
+
+proof fn mirror_has_the_same_best(problem: Problem, mirror: Problem, picks: [Size], best: Score) {
+  require mirror.mirrors(problem), mirror.is_best(picks), mirror.scores(picks, best)
+  claim problem.is_best_score(best)
+
+  flipping_keeps_the_score(mirror, problem, picks)
+  prove every rival: [Size] {
+    if problem.allows(rival) { problem.is_as_good(mirror.flipped(picks), rival) }
+  } by {
+    flipping_keeps_the_score(problem, mirror, rival)
+  }
+
+  prove problem.is_a_best_way(mirror.flipped(picks))
+}
+
+spec fn Problem.has_tie(self, before: Tally, at: Size, after: [Kept], best: Score) -> Bool {
+  @candidates.get(at) is some(visit)
+    and any kept in after { @is_tie(before, visit, kept.combination.tally, best) }
+}
+
+proof fn best_ways_score_alike(problem: Problem, picks: [Size], best: Score) {
+  require problem.is_best_score(best), problem.is_a_best_way(picks)
+  claim problem.met_by(picks) == best.met and problem.planned_in(picks) == best.planned
+
+  rising_picks_fit(problem, picks, 0)
+}
+
+proof fn tail_makes_a_tie(
+  problem: Problem,
+  best: Score,
+  base: Combination,
+  at: Size,
+  tail: [Size],
+  after: [Kept],
+) {
+  require problem.is_best_score(best), problem.are_tails(at, after), problem.can_lead(base, at)
+  require problem.is_a_best_way(base.picks + [at] + tail)
+  claim problem.has_tie(base.tally, at, after, best)
+
+  parts_of_allowed(problem, base.picks, at, tail)
+  prove problem.has_tail_for(base.picks, at, tail, after)
+  prove every kept in after {
+    every other: [Size] {
+      if problem.is_tail(at, other, kept.combination.tally)
+          and problem.is_as_good(base.picks + [at] + other, base.picks + [at] + tail) {
+        problem.is_tie(base.tally, problem.candidates[at], kept.combination.tally, best)
+      }
+    }
+  } by {
+    pair_surrounds(problem, base, at, other, kept.combination.tally)
+    spec picks = base.picks + [at] + other
+    prove problem.is_a_best_way(picks)
+    best_ways_score_alike(problem, picks, best)
+    tie_is_as_good(problem, base.picks + [at] + other, at, base.tally, kept.combination.tally, best)
+  }
+}
+
+// This is why the forward search can drop a combination that ties with nothing after it.
+proof fn best_way_has_a_tie(problem: Problem, prospects: Prospects, base: Combination, at: Size) {
+  require problem.are_prospects(prospects), problem.can_lead(base, at)
+  claim at < prospects.after.size
+  claim if problem.begins_a_best_way(base.picks + [at]) {
+    problem.has_tie(base.tally, at, prospects.after[at].value, prospects.best)
+  }
+
+  prove every tail: [Size] {
+    if problem.is_a_best_way(base.picks + [at] + tail) {
+      problem.has_tie(base.tally, at, prospects.after[at].value, prospects.best)
+    }
+  } by {
+    tail_makes_a_tie(problem, prospects.best, base, at, tail, prospects.after[at].value)
+  }
+}
+
+proof fn head_has_pair(
+  problem: Problem,
+  neighbors: Neighbors,
+  kept: Kept,
+  head: [Size],
+  at: Size,
+  tail: [Size],
+) {
+  spec start = kept.combination.value
+
+  require neighbors.before.value.has(kept), problem.can_lead(start, at)
+  require problem.are_tails(at, neighbors.after.value), problem.allows([at] + tail)
+  require problem.is_as_good(start.picks + [at] + tail, head + [at] + tail)
+
+  claim problem.has_pair_for(head + [at] + tail, at, neighbors)
+
+  parts_of_allowed(problem, [], at, tail)
+  prove problem.allows(start.picks + [at])
+  prove problem.has_tail_for(start.picks, at, tail, neighbors.after.value)
+  prove every end in neighbors.after.value {
+    every other: [Size] {
+      if problem.is_tail(at, other, end.combination.tally)
+          and problem.is_as_good(start.picks + [at] + other, start.picks + [at] + tail) {
+        problem.has_pair_for(head + [at] + tail, at, neighbors)
+      }
+    }
+  } by {
+    pair_surrounds(problem, start, at, other, end.combination.tally)
+    prove problem.is_as_good(start.picks + [at] + other, head + [at] + tail)
+  }
 }
 
 proof fn rival_has_pair(
   problem: Problem,
-  mirror: Problem,
+  prospects: Prospects,
   at: Size,
-  before: Side,
-  after: Side,
+  count: Size,
   neighbors: Neighbors,
   rival: [Size],
 ) {
-  require problem.has_sides(mirror, at, before, after), neighbors.are_from(before, after)
-  require problem.allows(rival), rival.has(at)
+  spec before = neighbors.before.value
+
+  require problem.leads_to(at, Side { count, frontier: before }, :on_a_best_way(prospects))
+  require problem.are_tails(at, neighbors.after.value), problem.is_a_best_way(rival), rival.has(at)
+
   claim problem.has_pair_for(rival, at, neighbors)
 
   if rival.find(at) is some(position) {
     spec head = rival[..position]
     spec tail = rival[position + 1..]
-    rival_splits(problem, mirror, before, after, rival, position)
-    if before.frontier.find_where(
-      one => problem.stays_ahead(one.combination.picks, head, before.count)
-    ) is some(first)
-        and after.frontier.find_where(
-          one => mirror.stays_ahead(one.combination.picks, problem.flipped(tail), after.count)
-        ) is some(second) {
-      spec start = before.frontier[first].combination.value
-      spec end = after.frontier[second].combination.value
-      spec picks = start.picks + [at] + mirror.flipped(end.picks)
-      match_replaces_head(problem, at, before, start.picks, head, tail)
-      match_replaces_tail(problem, mirror, at, after, end.picks, start.picks, tail)
-      pair_surrounds(problem, mirror, at, before, after, start, end)
-      prove problem.surrounds(picks, at, start.tally, end.tally)
-        and problem.is_as_good(picks, rival)
+    prove rival == head + [at] + tail and rival == head + ([at] + tail)
+    parts_of_allowed(problem, head, at, tail)
+    prove problem.begins_a_best_way(head) and problem.is_among_first(head, count)
+    prove problem.has_match(before, head, count)
+    if before.first_where(one => problem.stays_ahead(one.combination.picks, head, count))
+        is some(kept) {
+      match_replaces_head(problem, at, count, kept.combination.picks, head, tail)
+      head_has_pair(problem, neighbors, kept, head, at, tail)
     }
   }
 }
 
 proof fn frontiers_are_neighbors(
   problem: Problem,
-  mirror: Problem,
+  prospects: Prospects,
   at: Size,
-  before: Side,
-  after: Side,
+  count: Size,
   neighbors: Neighbors,
 ) {
-  require problem.has_sides(mirror, at, before, after), neighbors.are_from(before, after)
+  spec before = neighbors.before.value
+
+  require problem.leads_to(at, Side { count, frontier: before }, :on_a_best_way(prospects))
+  require problem.are_tails(at, neighbors.after.value)
+
   claim problem.are_neighbors(at, neighbors)
 
-  prove every head in before.frontier {
-    every tail in after.frontier {
-      problem.can_surround(at, head.combination.tally, tail.combination.tally)
+  prove every head in before {
+    every end in neighbors.after.value {
+      problem.can_surround(at, head.combination.tally, end.combination.tally)
     }
   } by {
-    pair_surrounds(
-      problem, mirror, at, before, after, head.combination.value, tail.combination.value,
-    )
+    prove every tail: [Size] {
+      if problem.is_tail(at, tail, end.combination.tally) {
+        problem.can_surround(at, head.combination.tally, end.combination.tally)
+      }
+    } by {
+      pair_surrounds(problem, head.combination.value, at, tail, end.combination.tally)
+    }
   }
 
   prove every rival: [Size] {
-    if problem.allows(rival) and rival.has(at) { problem.has_pair_for(rival, at, neighbors) }
+    if problem.is_a_best_way(rival) and rival.has(at) { problem.has_pair_for(rival, at, neighbors) }
   } by {
-    rival_has_pair(problem, mirror, at, before, after, neighbors, rival)
+    rival_has_pair(problem, prospects, at, count, neighbors, rival)
+  }
+}
+
+// Says that the visit is what brings the target up to its goal.
+pub spec fn Problem.is_needed_for(self, target: Int, at: Int, before: Tally, after: Tally) -> Bool {
+  others = (before.earned.get(target) else 0) + (after.earned.get(target) else 0)
+  @goals.get(target) is some(goal) and others < goal <= others + @minutes_of(at, target)
+}
+
+// Otherwise the way would do as well without it.
+pub proof fn planned_visit_is_needed(
+  problem: Problem,
+  picks: [Size],
+  at: Size,
+  before: Tally,
+  after: Tally,
+) {
+  require problem.is_a_best_way(picks), problem.surrounds(picks, at, before, after)
+  require problem.candidates[at].is_planned
+  claim any target in 0..problem.goals.size { problem.is_needed_for(target, at, before, after) }
+
+  if picks.find(at) is some(position) {
+    spec head = picks[..position]
+    spec tail = picks[position + 1..]
+    prove picks == head + [at] + tail
+    parts_add_up(problem, head, at, tail)
+    prove problem.allows(head + tail)
+    prove problem.planned_in(head + tail) < problem.planned_in(picks)
+    prove problem.met_by(head + tail) < problem.met_by(picks)
+    prove any target in 0..problem.goals.size {
+      problem.meets(picks, target) and not problem.meets(head + tail, target)
+    }
+
+    prove every target in 0..problem.goals.size {
+      problem.total(head + tail, target)
+        == problem.total(picks, target) - problem.minutes_of(at, target)
+    } by {
+      totals_add(problem, head, tail, target)
+    }
   }
 }

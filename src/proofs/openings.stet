@@ -33,6 +33,51 @@ spec fn Forecast.ties(self, at: Size, before: Tally, after: Tally, best: Score) 
   }
 }
 
+spec fn has_sequel(sequels: [Sequel], target: Int, after: Tally) -> Bool {
+  any sequel in sequels {
+    sequel.target == target and any later in sequel.later { after.earned.get(target) == later }
+  }
+}
+
+// Says that the visit is what would bring the target up to its length, between these others.
+spec fn Forecast.falls_to(self, visit: Candidate, target: Int, before: Tally, later: Int) -> Bool {
+  others = (before.earned.get(target) else 0) + later
+  @square.survey.rules.targets.get(target) is some(goal)
+    and others < goal.minutes <= others + (visit.minutes.get(target) else 0)
+}
+
+spec fn Forecast.has_a_need(self, at: Size, before: Tally, after: Tally) -> Bool {
+  any target in 0..@problem.goals.size { @problem.is_needed_for(target, at, before, after) }
+}
+
+proof fn tie_has_a_need(forecast: Forecast, at: Size, before: Tally, after: Tally, best: Score) {
+  require forecast.is_top(best), forecast.is_planned(at), forecast.ties(at, before, after, best)
+  claim forecast.has_a_need(at, before, after)
+
+  prove every picks: [Size] {
+    if forecast.problem.surrounds(picks, at, before, after) and forecast.is_shortest(picks, best) {
+      forecast.has_a_need(at, before, after)
+    }
+  } by {
+    choice.planned_visit_is_needed(forecast.problem, picks, at, before, after)
+  }
+}
+
+proof fn needed_visit_has_a_tie(forecast: Forecast, at: Size, neighbors: Neighbors, best: Score) {
+  require forecast.is_top(best), forecast.problem.are_neighbors(at, neighbors)
+  claim if forecast.is_needed(at, best) {
+    any before in neighbors.before.value {
+      any after in neighbors.after.value {
+        forecast.ties(at, before.combination.tally, after.combination.tally, best)
+      }
+    }
+  }
+
+  prove every picks: [Size] {
+    if forecast.is_shortest(picks, best) { forecast.problem.is_a_best_way(picks) }
+  }
+}
+
 spec fn Forecast.is_opening_for(self, at: Int, opening: Opening, best: Score) -> Bool {
   @problem.candidates.get(at) is some(visit)
     and opening.is_for(visit.order, @square, @now)
@@ -62,7 +107,7 @@ proof fn shares_meet_the_targets(
   spec problem = forecast.problem
   spec orders = forecast.orders_of(picks)
 
-  require forecast.is_faithful(), problem.allows(picks), position < picks.size
+  require forecast.follows_the_survey(), problem.allows(picks), position < picks.size
   require forecast.fill_in(picks, picks[position], shares)
   require forecast.earns_at_least(later, problem.candidates[picks[position]].order, shares)
   require every at, pick in picks {

@@ -14,11 +14,15 @@ spec fn Forecast.has_its_times(self) -> Bool {
     }
 }
 
+spec fn Forecast.has_its_date(self, candidate: Candidate) -> Bool {
+  0 <= candidate.order < @square.survey.sessions.size
+    and candidate.day == @square.survey.sessions[candidate.order].date.day_number()
+}
+
 // Says that the candidate is a session as it stands, or if it's planned, watched to its end.
 spec fn Forecast.describes(self, candidate: Candidate) -> Bool {
   survey = @square.survey
-  0 <= candidate.order < survey.sessions.size
-    and candidate.day == survey.sessions[candidate.order].date.day_number()
+  @has_its_date(candidate)
     and candidate.minutes.size == survey.rules.targets.size
     and every target, minutes in candidate.minutes {
       minutes
@@ -52,10 +56,15 @@ spec fn Forecast.has_every_visit(self) -> Bool {
   }
 }
 
+spec fn Forecast.follows_the_survey(self) -> Bool {
+  @problem.goals == @square.survey.rules.targets.map(target => target.minutes)
+    and @problem.days_apart == @square.survey.rules.days_apart
+    and every candidate in @problem.candidates { @has_its_date(candidate) }
+}
+
 spec fn Forecast.is_faithful(self) -> Bool {
   @has_its_times()
-    and @problem.goals == @square.survey.rules.targets.map(target => target.minutes)
-    and @problem.days_apart == @square.survey.rules.days_apart
+    and @follows_the_survey()
     and (every candidate in @problem.candidates { @describes(candidate) })
     and @has_every_visit()
 }
@@ -260,7 +269,7 @@ spec fn Forecast.orders_of(self, picks: [Size]) -> [Size] {
 proof fn orders_are_allowed(forecast: Forecast, picks: [Size]) {
   spec orders = forecast.orders_of(picks)
 
-  require forecast.is_faithful(), forecast.problem.allows(picks)
+  require forecast.follows_the_survey(), forecast.problem.allows(picks)
 
   claim orders.size == picks.size and forecast.square.survey.allows(orders)
   claim every at, pick in picks { orders[at] == forecast.problem.candidates[pick].order }
