@@ -141,10 +141,6 @@ fn Problem.winner(self, finalists: [Kept]) -> Combination {
 
   var winner = 0
   for at, finalist in finalists {
-    invariant every done in 0..at {
-      @is_as_good(finalists[winner].combination.picks, finalists[done].combination.picks)
-    }
-
     leader = @score(finalists[winner].combination.tally)
     if not leader.is_at_least(@score(finalist.combination.tally)) { winner = at }
   }
@@ -275,6 +271,7 @@ pub fn Problem.ties(self, before: Tally, visit: Candidate, after: Tally, best: S
   if before.planned + Int(visit.is_planned) + after.planned != best.planned { return false }
   var most = @goals.size
   for target, goal in @goals {
+    // It's the most targets that could still turn out to be met.
     invariant most == @goals.size - @missed(before, visit, after, target)
 
     if before.earned[target] + visit.minutes[target] + after.earned[target] < goal { most -= 1 }

@@ -81,6 +81,7 @@ fn Problem.grown(
 
   var next = copy frontier
   for done, base in bases {
+    // The new frontier has a match for each way without this candidate, and each one tried with it.
     invariant @are_sound(next, at + 1) and @has_all_matches_of(next, frontier, at + 1)
     invariant every earlier in 0..done {
       @covers(next, bases[earlier].combination.picks + [at], at + 1, wanted)
@@ -114,9 +115,7 @@ fn Problem.admit(
 
   newcomer = @kept(Frozen.of(@extended(base, at)), is_settled)
   spec entrants = frontier + [newcomer]
-  prove @are_sound(entrants, at + 1)
   proof frontier_matches_itself(self, entrants, at + 1)
-  prove @has_match(entrants, entrants[entrants.size - 1].combination.picks, at + 1)
 
   // The latest are the likeliest to outdo it.
   if frontier.last_where(kept => @displaces(kept, newcomer, is_settled)) is none {
@@ -125,7 +124,6 @@ fn Problem.admit(
     frontier.push(newcomer)
   }
 
-  prove every kept in frontier { entrants.has(kept) }
   proof pruning_keeps_matches(self, entrants, frontier, is_settled, at + 1)
 }
 

@@ -346,7 +346,6 @@ fn Forecast.lightest_opening(self, at: Size, neighbors: Neighbors, best: Score) 
   sequels = @sequels(visit, neighbors.after.value)
   var lightest: Opening? = none
   for row, head in neighbors.before.value {
-    invariant if lightest is some(found) { @is_opening_for(at, found, best) }
     invariant every done in neighbors.before.value[..row] {
       every tail in neighbors.after.value {
         if @ties(at, done.combination.tally, tail.combination.tally, best) { lightest is not none }
@@ -398,12 +397,6 @@ fn Forecast.sequels(self, visit: Candidate, after: [Kept]) -> List<Sequel> {
 
   var sequels = List<Sequel>()
   for target, hours in @square.survey.sessions[visit.order].target_hours {
-    invariant every done in 0..target {
-      every kept in after {
-        visit.minutes[done] == 0 or has_sequel(sequels, done, kept.combination.tally)
-      }
-    }
-
     if visit.minutes[target] == 0 { continue }
     var later = List<Size>()
     for at, kept in after {
@@ -428,11 +421,7 @@ fn Forecast.least_need(self, visit: Candidate, before: Tally, sequels: [Sequel])
   }
 
   var least: Int? = none
-  for row, sequel in sequels {
-    invariant least is not none or every done in sequels[..row] {
-      every later in done.later { not @falls_to(visit, done.target, before, later) }
-    }
-
+  for sequel in sequels {
     spec had_one = least is not none
     for column, later in sequel.later {
       invariant least is not none

@@ -96,15 +96,7 @@ fn Forecast.enough_shares(self, asked: [Candidate], at: Size, targets: Size) -> 
   enough = Score { met: targets, planned: 0, minutes: 0 }
   var found = List<List<Size>>()
   for head in neighbors.before.value {
-    invariant every shares in found {
-      @can_earn(asked[at], shares) and @are_enough(shares, asked, at, targets)
-    }
-
     for tail in neighbors.after.value {
-      invariant every shares in found {
-        @can_earn(asked[at], shares) and @are_enough(shares, asked, at, targets)
-      }
-
       (before, after) = (head.combination.tally, tail.combination.tally)
       if not problem.ties(before, asked[at], after, enough) { continue }
       shares = @shares(asked[at], before.beside(after))

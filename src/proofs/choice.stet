@@ -297,13 +297,9 @@ proof fn further_is_as_good(problem: Problem, a: [Size], b: [Size], rest: [Size]
 
   prove every target, goal in problem.goals {
     problem.total(a + rest, target) >= min(problem.total(b + rest, target), goal)
-  } by {
-    totals_add(problem, a, rest, target)
-    totals_add(problem, b, rest, target)
   }
 
   prove problem.met_by(a + rest) >= problem.met_by(b + rest)
-  prove problem.minutes_by(a + rest) >= problem.minutes_by(b + rest)
 }
 
 spec fn Problem.earns_as_much(self, one: Candidate, other: Candidate) -> Bool {
@@ -331,7 +327,6 @@ proof fn twin_substitutes(problem: Problem, base: Combination, at: Size, twin: S
 
   further_stays_ahead(problem, base.picks + [twin], base.picks + [at], at + 1)
   prove every pick in base.picks { pick < count }
-  prove problem.is_among_first(base.picks + [twin], at)
   rising_picks_fit(problem, base.picks + [twin], 0)
 }
 
@@ -340,12 +335,6 @@ proof fn base_substitutes(problem: Problem, base: Combination, at: Size) {
   claim problem.has_substitute(base.picks, at)
 
   further_stays_ahead(problem, base.picks, base.picks + [at], at + 1)
-}
-
-proof fn candidates_are_in_order(problem: Problem, earlier: Size, later: Size) {
-  require earlier <= later < problem.candidates.size
-  claim problem.candidates[earlier].order <= problem.candidates[later].order
-  claim problem.candidates[earlier].day <= problem.candidates[later].day
 }
 
 // Whatever may follow the candidate may follow picks that end no later.
@@ -357,15 +346,7 @@ proof fn best_way_passes_on(problem: Problem, a: [Size], head: [Size], at: Size,
   parts_of_allowed(problem, head, at, tail)
   rising_picks_fit(problem, tail, at + 1)
   prove problem.is_as_good(a + tail, head + [at] + tail)
-  prove every pick in a {
-    every next in tail {
-      problem.are_apart(problem.candidates[pick], problem.candidates[next])
-    }
-  } by {
-    candidates_are_in_order(problem, pick, at)
-  }
 
-  prove problem.allows(a + tail)
   prove problem.is_a_best_way(a + tail)
 }
 
@@ -386,10 +367,6 @@ proof fn cover_passes_on(
   } by {
     best_way_passes_on(problem, a, head, at, tail)
   }
-
-  if problem.has_match(frontier, a, at + 1) {
-    match_passes_on(problem, frontier, a, head + [at], at + 1)
-  }
 }
 
 proof fn cover_is_kept(
@@ -407,11 +384,6 @@ proof fn cover_is_kept(
   rising_picks_fit(problem, base.picks + [at], 0)
 }
 
-proof fn match_passes_on(problem: Problem, frontier: [Kept], a: [Size], b: [Size], count: Int) {
-  require problem.has_match(frontier, a, count), problem.stays_ahead(a, b, count)
-  claim problem.has_match(frontier, b, count)
-}
-
 proof fn head_is_wanted(problem: Problem, head: [Size], at: Size, wanted: Wanted) {
   require problem.wants(wanted, head + [at])
   claim problem.wants(wanted, head)
@@ -420,7 +392,6 @@ proof fn head_is_wanted(problem: Problem, head: [Size], at: Size, wanted: Wanted
     if problem.is_a_best_way(head + [at] + tail) { problem.begins_a_best_way(head) }
   } by {
     parts_of_allowed(problem, head, at, tail)
-    prove problem.is_a_best_way(head + ([at] + tail))
   }
 }
 
@@ -438,7 +409,6 @@ proof fn earlier_rival_is_covered(
 
   if last.first_where(one => problem.stays_ahead(one.combination.picks, rival, at)) is some(kept) {
     extension_stays_ahead(problem, kept.combination.picks, rival, at, at)
-    prove problem.has_match(last, rival, at + 1)
   }
 }
 
@@ -519,7 +489,6 @@ proof fn next_frontier_loses_nothing(
   } by {
     if rival.find(at) is some(position) and problem.wants(wanted, rival) {
       prove position == rival.size - 1
-      prove rival == rival[..position] + [at]
       later_rival_is_covered(
         problem,
         frontiers[ready].value,
@@ -574,14 +543,7 @@ proof fn best_ways_are_enough(
   prove every way: [Size] {
     if problem.is_a_best_way(way) { problem.has_one_as_good(finalists, way) }
   } by {
-    prove problem.is_a_best_way(way + [])
     some_finalist_is_as_good(problem, finalists, wanted, way)
-  }
-
-  prove every way: [Size] {
-    if problem.is_a_best_way(way) {
-      problem.is_a_best_way(rival) or problem.is_as_good(way, rival)
-    }
   }
 }
 

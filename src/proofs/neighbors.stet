@@ -206,9 +206,6 @@ proof fn parts_of_allowed(problem: Problem, head: [Size], at: Size, tail: [Size]
   }
 
   rising_picks_fit(problem, picks, 0)
-  prove picks[head.size] == at
-  prove every position, pick in head { picks[position] == pick }
-  prove every position, pick in tail { picks[head.size + 1 + position] == pick }
 }
 
 proof fn pair_surrounds(problem: Problem, head: Combination, at: Size, tail: [Size], after: Tally) {
@@ -216,9 +213,6 @@ proof fn pair_surrounds(problem: Problem, head: Combination, at: Size, tail: [Si
   claim problem.surrounds(head.picks + [at] + tail, at, head.tally, after)
   claim (head.picks + [at] + tail).size <= problem.candidates.size
 
-  parts_of_allowed(problem, [], at, tail)
-  parts_are_allowed(problem, head.picks, at, tail)
-  parts_add_up(problem, head.picks, at, tail)
   rising_picks_fit(problem, head.picks + [at] + tail, 0)
 }
 
@@ -234,7 +228,6 @@ proof fn match_replaces_head(
   require count <= at, problem.stays_ahead(kept, head, count), problem.allows([at] + tail)
   claim problem.is_as_good(kept + [at] + tail, head + [at] + tail)
 
-  parts_of_allowed(problem, [], at, tail)
   rising_picks_fit(problem, [at] + tail, count)
 }
 
@@ -378,13 +371,6 @@ spec fn Problem.has_tie(self, before: Tally, at: Size, after: [Kept], best: Scor
     and any kept in after { @is_tie(before, visit, kept.combination.tally, best) }
 }
 
-proof fn best_ways_score_alike(problem: Problem, picks: [Size], best: Score) {
-  require problem.is_best_score(best), problem.is_a_best_way(picks)
-  claim problem.met_by(picks) == best.met and problem.planned_in(picks) == best.planned
-
-  rising_picks_fit(problem, picks, 0)
-}
-
 proof fn tail_makes_a_tie(
   problem: Problem,
   best: Score,
@@ -408,9 +394,6 @@ proof fn tail_makes_a_tie(
     }
   } by {
     pair_surrounds(problem, base, at, other, kept.combination.tally)
-    spec picks = base.picks + [at] + other
-    prove problem.is_a_best_way(picks)
-    best_ways_score_alike(problem, picks, best)
     tie_is_as_good(problem, base.picks + [at] + other, at, base.tally, kept.combination.tally, best)
   }
 }
@@ -449,7 +432,6 @@ proof fn head_has_pair(
   claim problem.has_pair_for(head + [at] + tail, at, neighbors)
 
   parts_of_allowed(problem, [], at, tail)
-  prove problem.allows(start.picks + [at])
   prove problem.has_tail_for(start.picks, at, tail, neighbors.after.value)
   prove every end in neighbors.after.value {
     every other: [Size] {
@@ -482,7 +464,6 @@ proof fn rival_has_pair(
   if rival.find(at) is some(position) {
     spec head = rival[..position]
     spec tail = rival[position + 1..]
-    prove rival == head + [at] + tail and rival == head + ([at] + tail)
     parts_of_allowed(problem, head, at, tail)
     prove problem.begins_a_best_way(head) and problem.is_among_first(head, count)
     prove problem.has_match(before, head, count)

@@ -72,10 +72,6 @@ proof fn needed_visit_has_a_tie(forecast: Forecast, at: Size, neighbors: Neighbo
       }
     }
   }
-
-  prove every picks: [Size] {
-    if forecast.is_shortest(picks, best) { forecast.problem.is_a_best_way(picks) }
-  }
 }
 
 spec fn Forecast.is_opening_for(self, at: Int, opening: Opening, best: Score) -> Bool {
@@ -121,7 +117,6 @@ proof fn shares_meet_the_targets(
 
   claim forecast.square.survey.met_by(orders, later) >= problem.met_by(picks)
 
-  orders_are_allowed(forecast, picks)
   spec whole = picks.map(pick => problem.candidates[pick])
   spec visits = whole.with_item_at(position, Candidate { ..whole[position], minutes: shares })
   prove every target in 0..problem.goals.size {

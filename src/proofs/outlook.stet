@@ -275,17 +275,6 @@ proof fn orders_are_allowed(forecast: Forecast, picks: [Size]) {
   claim every at, pick in picks { orders[at] == forecast.problem.candidates[pick].order }
 }
 
-proof fn secured_visit_is_earned(
-  forecast: Forecast,
-  visit: Candidate,
-  plan: [Opening],
-  later: Times,
-) {
-  require forecast.has_its_times(), is_possible(later, forecast.square, forecast.now)
-  require forecast.is_secured(visit, plan), every opening in plan { opening.is_done(later) }
-  claim forecast.earns_at_least(later, visit.order, visit.minutes)
-}
-
 proof fn earned_visits_add_up(
   forecast: Forecast,
   orders: [Size],
@@ -331,14 +320,10 @@ proof fn secured_visits_are_enough(
       square.survey.met_by(orders, later) >= problem.met_by(picks)
     }
   } by {
-    prove every visit in visits { forecast.earns_at_least(later, visit.order, visit.minutes) } by {
-      secured_visit_is_earned(forecast, visit, plan, later)
-    }
+    prove every visit in visits { forecast.earns_at_least(later, visit.order, visit.minutes) }
 
     prove every target in 0..problem.goals.size {
       total_of(visits, target) <= square.survey.total(orders, later, target)
-    } by {
-      earned_visits_add_up(forecast, orders, visits, later, target)
     }
   }
 }

@@ -44,12 +44,6 @@ proof fn opening_is_done_in_full(forecast: Forecast, opening: Opening) {
   require forecast.has_its_times(), opening.can_be_done(forecast.square, forecast.now)
   claim is_possible(forecast.hoped, forecast.square, forecast.now)
   claim opening.is_done(forecast.hoped)
-
-  prove every need in opening.needs {
-    every minute: Int {
-      if need.hours.has(minute) { forecast.hoped.has(minute) }
-    }
-  }
 }
 
 proof fn shares_are_enough(
@@ -83,21 +77,6 @@ proof fn shares_are_enough(
         forecast.square.survey.met_by(orders, later) >= targets
       }
     } by {
-      prove every other, one in picks {
-        if other != position {
-          forecast.earns_at_least(
-            later,
-            problem.candidates[one].order,
-            problem.candidates[one].minutes,
-          )
-        }
-      } by {
-        prove problem.candidates[one].order != asked[at].order
-        if not asked.has(problem.candidates[one]) {
-          watching_out_earns_all(forecast, problem.candidates[one], later)
-        }
-      }
-
       shares_meet_the_targets(narrowed, picks, position, shares, later)
     }
   }
@@ -118,11 +97,4 @@ proof fn shortened_plan_is_enough(
   }
 
   claim is_enough(plan, targets, forecast.square, forecast.now)
-
-  prove every later: Times {
-    if is_possible(later, forecast.square, forecast.now)
-        and every opening in plan { opening.is_done(later) } {
-      forecast.earn_it_all(later, shares, asked, at)
-    }
-  }
 }
