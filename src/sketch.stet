@@ -22,6 +22,5 @@ pub fn Sketch.new(earned: [Size], goals: [Length], is_settled: [Bool], rank: Int
 
 // This is false only if the other is ahead in an open target, or in rank.
 pub fn Sketch.may_outdo(self, other: Sketch) -> Bool {
-  // With `&`, there's one branch to take, and it's nearly always the same way.
-  ((other.gauges & ~@gauges) == 0) & (@rank >= other.rank)
+  (other.gauges & ~@gauges) == 0 and @rank >= other.rank
 }

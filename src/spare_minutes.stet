@@ -50,12 +50,13 @@ fn Forecast.as_asked(self, visit: Candidate, opening: Opening) -> Candidate {
   claim @can_earn(visit, result.minutes) and @secures(opening, visit.order, result.minutes)
 
   minutes: List<Size> =
-    List.filled_by(visit.minutes.size, target => { @sure_earnings(opening, visit.order, target) })
+    List.filled_by(visit.minutes.size, target => @sure_earnings(opening, visit.order, target))
 
   proof opening_is_done_in_full(self, opening)
   Candidate { ..visit, minutes, is_planned: false }
 }
 
+// Returns the least that the session at `order` earns for a target, if the opening's needs are met.
 fn Forecast.sure_earnings(self, opening: Opening, order: Int, target: Size) -> Size {
   proved require @has_its_times()
   claim result == 0 or result >= @square.survey.rules.targets[target].shortest_visit
@@ -93,6 +94,8 @@ fn Forecast.enough_shares(self, asked: [Candidate], at: Size, targets: Size) -> 
   problem = Problem { ..@problem, candidates: worth_weighing(made + asked) }
   position = problem.candidates.find(asked[at]) else panic("each visit of a plan earns something")
   neighbors = problem.ways().neighbors[position]
+
+  // The visits of `asked` count as made, so a way has no planned ones.
   enough = Score { met: targets, planned: 0, minutes: 0 }
   var found = List<List<Size>>()
   for head in neighbors.before.value {
