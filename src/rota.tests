@@ -1,3 +1,4 @@
+import ./outlook { Outlook }
 import ./rota_model { County, holds }
 import ./samples { dawn, dusk, hours_of, out, square_of, target_of }
 import ./times { Span }
@@ -119,6 +120,7 @@ test "keeping the rota meets just the targets that it shows" (seed: u32) {
     expect standing.booked == booked[at].progress(the_end).met == county.met(at, [])
     expect standing.with_trips == kept[at].progress(the_end).met == county.met(at, plan.trips)
     expect standing.now <= standing.booked <= standing.with_trips <= standing.possible
+    expect standing.possible == Outlook.of(booked[at], county.world.now).reachable
   }
 }
 
