@@ -168,20 +168,33 @@ from a `Protocol` and a `SunTable` (src/protocol.stet). `Survey(rules, sun_table
 `parse_free_hours` fails with `BadFreeHours`, and a program may build its own `FreeHours` instead.
 `Rota.without` fails with `UnknownVolunteer` if a name isn't in the free hours.
 
-The search is exact, and has no time limit. With six targets in one year, 1,000 squares and 20,000
-outings take about a second. Finding the remaining dates slows sharply when several targets each need
-many visits, and their seasons overlap or come round again. With dawn and dusk targets for an early
-and a late season, each spread over four years, one unfinished square takes about:
+## How long it takes
 
-| Each target's length | Time |
+The search is exact, and has no time limit. These took the times shown, on one core:
+
+| Atlas | Time |
 |-|-|
-| 1 or 2 hours | 4 ms |
-| 5 hours | 0.1 s |
-| 10 hours | 4 s, and 400 MB |
-| 20 hours | more than 3 minutes |
+| One year, six targets, 1,000 squares and 20,000 outings | about a second for each report |
+| The example's protocol, 800 squares, 200 volunteers and 5,000 free times | 1 to 4 s for `rota` |
+| Four years, eight 2-hour targets, 100 squares with 20 outings each | under a second for `remaining` or `rota` |
+| The same with 3-hour targets | 3 to 6 s for `remaining` |
+| One year, six 5-hour targets, 100 squares, 1,500 free times of up to 2 hours | 3 to 7 s for `rota` |
 
-A rota uses the same search, and slows in the same cases. With the example's protocol, 800 squares,
-200 volunteers and 5,000 rows of free hours, it takes 1 to 4 seconds.
+It's still slow when a square has very many ways to be part of the way there. Each target whose
+seasons overlap another's, or come round again, multiplies those by about the number of visits that it
+needs. So do past visits that clash, and free times of many lengths. Starting from the atlases above:
+
+| Change | Time |
+|-|-|
+| Four years: the eight targets are 4, 5 or 7 hours long | 0.2 s, 3 s or 12 s **for each square** |
+| Four years: a ninth target is a total over all the windows, so each visit serves two | 1 s for each square |
+| Four years: a square has 60 or 200 short outings, and years still to come | 1 s or 30 s for that square |
+| One year's rota: the six targets are 10 hours long | 2 minutes in all |
+| One year's rota: a night runs into the next dawn, so each trip needs its own search | 30 s in all |
+
+`rota` also searches the remaining dates of each unfinished square, for `possible`, so it slows on
+long targets over several years too. `remaining --square` searches just one square, but
+`rota --square` still serves them all.
 
 ## What's proved
 
@@ -261,13 +274,16 @@ say that its trips can be made and aren't wasted. They don't say that it finds t
 
 ## What's only tested
 
-- That volunteers aren't asked for more minutes than are needed, in the plan or on a listed date.
+- That no visit of the plan has a minute to spare, and that a listed date asks for no more minutes
+  than are needed.
+- Which of several equally good ways the plan is.
 - That the rota reaches the most targets in the fewest trips, or finds any trips at all.
 - The order in which it serves squares, how it breaks ties, and which minutes shortening keeps.
 - Which squares are in the rota's second table, its `now` and `possible`, and the order of its lines.
 - That with volunteers taken off, shortening the others' trips again costs no target, and that the
   order of the names, or repeating one, makes no difference.
 - That outings and dates are listed in order, and no visit is listed twice.
+- That sun times which are centred outside 10:00 to 16:00, and cells with line breaks, are refused.
 - Reading the files, which date a sun time falls on, time zones, the command's options, and the
   text of reports and refusals, including which square is named. So a report could misprint an
   answer that's proved.
@@ -277,6 +293,7 @@ that goes minute by minute and tries every combination (src/model.tests). Its ge
 six days, up to four targets, and nights, storms and dates with no sunrise or sunset. The squares
 that are accepted are written out as files and read back, across both of London's clock changes.
 The rota has a model too (src/rota_model.tests), for up to three such squares and three volunteers,
-with every set of them taken off.
+with every set of them taken off. The search is compared with one that takes no short cuts
+(src/choice.tests), and test/long_searches.py times it on large atlases.
 
 Indexes, sums and the order of the search's input are checked at run time.

@@ -439,7 +439,7 @@ fn Forecast.least_need(self, visit: Candidate, before: Tally, sequels: [Sequel])
   least
 }
 
-// The same, for one pair of neighbors.
+// Returns none unless the visit, with this pair of its neighbors, does as well as the best.
 fn Forecast.opening_between(self, at: Size, before: Tally, after: Tally, best: Score) -> Opening? {
   proved require @is_faithful(), @is_planned(at), @problem.can_surround(at, before, after)
   claim if result is some(opening) { @is_opening_for(at, opening, best) }
