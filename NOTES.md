@@ -25,6 +25,7 @@ There are none.
 16. No row of the organizer's files is lost inside another.
 17. The suggested way meets as many targets as it says. None of its visits could be a minute shorter,
     counting each line toward every target whose hours on that visit include all of the line's.
+    Only where two targets' hours partly overlap may it ask for more.
 
 ## Other rules
 - Minutes add up over visits. A target that has to be done in one visit sets its `shortest_visit` to
