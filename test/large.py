@@ -1,38 +1,24 @@
 #!/usr/bin/env python3
 """Runs each report on a county's atlas: 1,000 squares and 20,000 outings, in mid-season."""
-import json
-import os
 import random
-import subprocess
-import tempfile
-from datetime import datetime, timedelta
 
-folder = tempfile.TemporaryDirectory()
-os.chdir(folder.name)
+from atlases import Atlas, days_from_april, draw_span
 
 random.seed(1)
+atlas = Atlas()
 squares = [f"S{number}" for number in range(1000)]
-days = [datetime(2027, 4, 1) + timedelta(day) for day in range(122)]
+days = days_from_april(122)
 
 
 def past_span():
-    minute = random.choice([300, 1150]) + random.randrange(150)
-    start = random.choice(days[:50]) + timedelta(minutes=minute)
-    end = start + timedelta(minutes=random.randrange(10, 150))
-    return f"{start:%Y-%m-%d %H:%M},{end:%Y-%m-%d %H:%M}"
-
-
-def write(name, lines):
-    with open(name, "w") as file:
-        file.write("\n".join(lines) + "\n")
+    return draw_span(days[:50], [300, 1150], 150, range(10, 150))
 
 
 def report(command):
-    arguments = [os.environ["PROGRAM"], command, ".", "--now", "2027-05-21 12:00"]
-    return subprocess.check_output(arguments, text=True, timeout=60)
+    return atlas.report(command, "2027-05-21", seconds=60)
 
 
-write("protocol.json", [json.dumps({
+atlas.write_protocol({
     "time_zone": "Europe/London",
     "squares": squares,
     "days_apart": 7,
@@ -50,11 +36,12 @@ write("protocol.json", [json.dumps({
         for season in ["early", "late"]
         for windows, minutes in [(["dawn"], 120), (["dusk"], 60), (["dawn", "dusk"], 300)]
     ],
-})])
-write("sun.csv", ["square,date,sunrise,sunset"] + [f",{day.date()},05:30,20:30" for day in days])
-write("weather.csv", ["square,start,end"] + [f",{past_span()}" for _ in range(30)])
-write("outings.csv", ["square,observer,start,end"]
-      + [f"{square},Ann,{past_span()}" for square in squares for _ in range(20)])
+})
+atlas.write_steady_sun(days)
+atlas.write_rows("weather.csv", [f",{past_span()}" for _ in range(30)])
+atlas.write_rows("outings.csv", [
+    f"{square},Ann,{past_span()}" for square in squares for _ in range(20)
+])
 
 assert report("outings").count("\n") == 1 + 20_000
 assert report("visits").count(" of 6 targets met") == 1000
