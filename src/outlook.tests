@@ -1,18 +1,9 @@
 import ./model { Chance, Model, minutes_in }
-import ./protocol { Edge, Protocol, Target, Window }
-import ./samples { clock, date_of, dawn, dusk, hours_of, night, steady_sun, target_of }
+import ./protocol { Edge, Target, Window }
+import ./samples { clock, date_of, dawn, dusk, hours_of, night, out, square_of, target_of }
 import ./survey { Outing }
 import ./times { Span }
 import ./worlds { World }
-
-fn square_of(take targets: List<Target>, days_apart: Size, outings: [Span]) -> Square {
-  Square {
-    name: "A1",
-    survey: Frozen.of(Survey(Protocol { targets, days_apart }, steady_sun(20))),
-    outings: outings.map(span => Outing { observer: "Ann", span }),
-    bad_weather: Times.of([]),
-  }
-}
 
 // Lists the day, the target and the minutes of each need.
 fn summary(openings: [Opening]) -> List<(Int, Int, Int)> {
@@ -24,7 +15,7 @@ fn summary(openings: [Opening]) -> List<(Int, Int, Int)> {
 }
 
 test "a date too close to a short visit needs the whole length, and a later one only the rest" {
-  square = square_of([target_of(dawn, 0, 4, 90)], 3, [hours_of(0, 6, 7)])
+  square = square_of([target_of(dawn, 0, 4, 90)], 3, [out("Ann", 0, 6, 7)])
   expect summary(Outlook.of(square, clock(2, 0)).openings) == [(2, 0, 90), (3, 0, 30), (4, 0, 30)]
 }
 
@@ -34,18 +25,19 @@ test "a date that would leave no room for another target isn't offered" {
 }
 
 test "a target is done again if its visit blocks the last date for another" {
-  square = square_of([target_of(dawn, 0, 9), target_of(dusk, 2, 2)], 7, [hours_of(0, 6, 7)])
+  square = square_of([target_of(dawn, 0, 9), target_of(dusk, 2, 2)], 7, [out("Ann", 0, 6, 7)])
   expect summary(Outlook.of(square, clock(1, 0)).plan) == [(2, 1, 60), (9, 0, 60)]
 }
 
 test "a volunteer is never asked for less than the shortest visit that counts" {
-  square = square_of([target_of(dawn, 0, 1, 70, 45)], 1, [hours_of(0, 6, 7)])
+  square = square_of([target_of(dawn, 0, 1, 70, 45)], 1, [out("Ann", 0, 6, 7)])
   expect summary(Outlook.of(square, clock(1, 0)).openings) == [(1, 0, 45)]
 }
 
 test "where past visits clash, each opening builds on its own, and the plan on just one" {
   targets: List<Target> = [target_of(dawn, 0, 1, 90), target_of(dusk, 0, 2, 90)]
-  outlook = Outlook.of(square_of(targets, 1, [hours_of(0, 6, 7), hours_of(0, 17, 18)]), clock(1, 0))
+  outlook =
+    Outlook.of(square_of(targets, 1, [out("Ann", 0, 6, 7), out("Ann", 0, 17, 18)]), clock(1, 0))
   expect summary(outlook.openings) == [(1, 0, 30), (2, 1, 30)]
 
   // Keeping the dawn and keeping the dusk are equally good.
@@ -53,7 +45,7 @@ test "where past visits clash, each opening builds on its own, and the plan on j
 }
 
 test "a visit that's under way can be topped up" {
-  square = square_of([target_of(dawn, 0, 0, 90, 90)], 0, [hours_of(0, 5, 6)])
+  square = square_of([target_of(dawn, 0, 0, 90, 90)], 0, [out("Ann", 0, 5, 6)])
   expect Outlook.of(square, clock(0, 7)).plan[0].needs
     == [Need { target: 0, minutes: 30, hours: Times.of([hours_of(0, 7, 8)]) }]
   expect Outlook.of(square, clock(0, 7, 31)) == Outlook { reachable: 0, plan: [], openings: [] }
@@ -64,7 +56,7 @@ test "the plan doesn't ask again for what a later date's visit has already earne
   vigil = Window { from: Edge { event: :sunrise, offset: -1380 }, to: Edge { event: :sunrise } }
   either = Target { ..target_of(dusk, 0, 1), windows: [dusk, vigil] }
   square =
-    square_of([target_of(dusk, 0, 0), target_of(dawn, 1, 1), either], 1, [hours_of(0, 10, 11)])
+    square_of([target_of(dusk, 0, 0), target_of(dawn, 1, 1), either], 1, [out("Ann", 0, 10, 11)])
   expect summary(Outlook.of(square, clock(0, 12)).plan) == [(0, 0, 60), (1, 1, 60)]
 }
 
@@ -82,20 +74,20 @@ test "the minutes of a dawn and a dusk in one visit both count toward the whole 
 test "the plan builds on the past visit that saves it minutes" {
   // The dusk is the longer of the two, but its target can't be met.
   targets: List<Target> = [target_of(dusk, 0, 0, 90), target_of(dawn, 0, 1, 120)]
-  square =
-    square_of(targets, 1, [Span { start: clock(0, 6), end: clock(0, 6, 30) }, hours_of(0, 17, 18)])
+  half_hour = Outing { observer: "Ann", span: Span { start: clock(0, 6), end: clock(0, 6, 30) } }
+  square = square_of(targets, 1, [half_hour, out("Ann", 0, 17, 18)])
   expect summary(Outlook.of(square, clock(1, 0)).plan) == [(1, 1, 90)]
 }
 
 test "a dawn that's watched in full counts in full, though the night before runs into it" {
   targets: List<Target> = [target_of(dawn, 0, 9, 180), target_of(night, 0, 9, 600)]
-  square = square_of(targets, each(0, 2, 7), [hours_of(1, 5, 8)])
+  square = square_of(targets, each(0, 2, 7), [out("Ann", 1, 5, 8)])
   expect square.progress(clock(2, 0)).earned[0] == 180
 }
 
 test "a target with both of two windows that overlap earns each minute, and only once" {
   either = Target { ..target_of(dawn, 0, 9, 600), windows: [dawn, night] }
-  square = square_of([either], each(0, 1, 2, 7), [hours_of(1, 5, 8)])
+  square = square_of([either], each(0, 1, 2, 7), [out("Ann", 1, 5, 8)])
   expect square.progress(clock(2, 0)).earned == [180]
 }
 

@@ -57,8 +57,8 @@ pub fn out(observer: Str, day: Int, from: Int, to: Int) -> Outing {
   Outing { observer, span: hours_of(day, from, to) }
 }
 
-// The square has six days of fair weather.
+// The weather is always fair.
 pub fn square_of(targets: [Target], days_apart: Size, outings: [Outing] = []) -> Square {
-  survey = Survey(Protocol { targets, days_apart }, steady_sun(6))
+  survey = Survey(Protocol { targets, days_apart }, steady_sun(20))
   Square { name: "A", survey: Frozen.of(survey), outings, bad_weather: Times.of([]) }
 }
