@@ -28,3 +28,11 @@ B: 0 of 1 target met; 1 more visit can finish it
   Any one of these:
     Thu 2020-04-02  dawn  60 min  within 07:00-08:39
 END
+
+# A report that can't be written is never taken for a success. Not every system has a full device.
+if [ -c /dev/full ]; then
+  code=0
+  "$PROGRAM" visits . > /dev/full 2> errors || code=$?
+  test "$code" = 3
+  head -n 1 errors | grep -q '^birdsurvey: output was lost: '
+fi

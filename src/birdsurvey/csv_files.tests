@@ -6,6 +6,16 @@ import ./main {
   run_dated, set_extra_outings, set_free, sun_csv, usual_now, weather_csv, with_example,
 }
 
+test "a byte order mark, CRLF and the order of the columns make no difference" with scenarios {
+  with_example(() => {
+    usual = every_command.map(command => run_dated("{command} example"))
+    rows = outings_csv.utf8_lossy().lines().map(row => row.split(',').list().reversed().join(","))
+    write_file("example/outings.csv", "\u{feff}{rows.join("\r\n")}\r\n")
+    expect rows[0] == "end,start,observer,square"
+    expect every_command.map(command => run_dated("{command} example")) == usual
+  })
+}
+
 const too_long = CommandResult {
   exit_code: 1,
   stderr: "birdsurvey: outings.csv: line 16: an outing can't last more than 24 hours: check its dates, or enter a longer watch as several rows\n",

@@ -24,6 +24,13 @@ pub fn with_example(scene: fn()) {
   )
 }
 
+// Gives the example's protocol one more target, which may use a night that runs past midnight.
+pub fn set_extra_target(target: Str) {
+  night = `"night": {"from": "sunset+120", "to": "sunset+300"}`
+  with_night = protocol_json.replace(`"windows": {`, "\"windows\": \{{night},")
+  write_file("example/protocol.json", with_night.replace("}\n  ]", "}, {target}]"))
+}
+
 // Writes a row of free.csv or outings.csv.
 pub fn in_may(square: Str, observer: Str, day: Int, from: Str, to: Str) -> Text {
   "{square},{observer},2027-05-{day} {from},2027-05-{day} {to}\n"
@@ -73,6 +80,8 @@ test "each kind of mistake has its exit code" with scenarios {
   with_example(() => {
     expect run_command("visits example --square X")
       == CommandResult { exit_code: 2, stderr: "birdsurvey: there's no square \"X\"\n" }
+    expect run_dated("rota example --square SK99")
+      == CommandResult { exit_code: 2, stderr: "birdsurvey: there's no square \"SK99\"\n" }
     expect run_command("visits example --now soon") == CommandResult {
       exit_code: 2,
       stderr: "birdsurvey: --now isn't a time such as 2027-04-03 06:15\n",

@@ -1,7 +1,10 @@
 // Windows that run past midnight, or into the next dawn.
 
 import server/scenarios { write_file }
-import ./main { every_report, expect_refusal, expect_report, with_example }
+import ./main {
+  every_report, expect_refusal, expect_report, expect_rota, set_extra_target, set_free,
+  with_example,
+}
 
 // In the June atlas, the night is from 22:30 to 05:30, and the dawn from 04:10 to 07:40.
 const night_and_dawn = """
@@ -137,5 +140,26 @@ test "a visit after midnight has the date of its night" with scenarios {
         """,
       after_the_season,
     )
+  })
+}
+
+const owls: Str = `{"name": "owls", "seasons": ["late"], "windows": ["night"], "minutes": 60}`
+
+test "a trip is shown on the date when it starts, whichever night it's for" with scenarios {
+  with_example(() => {
+    set_extra_target(owls)
+    set_free(["SK12,Hal,2027-05-25 23:30,2027-05-26 03:00\n"])
+    expect_rota(["Tue 2027-05-25 23:30-00:30(+1d) SK12 Hal"], ["SK12 3 3 4 4"], "--square SK12")
+    set_free(["SK12,Hal,2027-05-26 00:15,2027-05-26 03:00\n"])
+    expect_rota(["Wed 2027-05-26 00:15-01:15 SK12 Hal"], ["SK12 3 3 4 4"], "--square SK12")
+  })
+}
+
+test "nobody is sent after midnight if that night is too soon after another visit" with scenarios {
+  with_example(() => {
+    // This is the night of 24 May, six days after SK12's dusk.
+    set_extra_target(owls)
+    set_free(["SK12,Hal,2027-05-25 00:15,2027-05-25 03:00\n"])
+    expect_rota([], ["SK12 3 3 3 4"], "--square SK12")
   })
 }

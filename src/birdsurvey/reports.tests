@@ -1,7 +1,7 @@
 // What `outings`, `visits` and `remaining` print.
 
-import server/scenarios { write_file }
-import ./main { expect_report, protocol_json, run_dated, with_example }
+import server/scenarios { CommandResult, write_file }
+import ./main { expect_report, outings_csv, run_dated, set_extra_target, with_example }
 
 test "outings are trimmed to their valid parts" with scenarios {
   with_example(() => {
@@ -17,6 +17,28 @@ test "outings are trimmed to their valid parts" with scenarios {
         SK12    Cai       2027-05-18  19:00-21:15  20:00-21:15               20:00-21:15
         """,
     )
+  })
+}
+
+test "an outing that's under way is valid up to now, and a later one isn't at all" with scenarios {
+  with_example(() => {
+    now: Str = "2027-05-10T06:00"
+    expect run_dated("outings example --square SK12", now) == CommandResult {
+      stdout: """
+        square  observer  date        out          valid                     counted
+        SK12    Ann       2027-04-03  05:30-08:15  06:08-07:30, 08:00-08:15  06:08-07:30, 08:00-08:15
+        SK12    Bo        2027-04-03  07:00-09:00  07:00-07:30, 08:00-09:00  07:00-07:30, 08:00-09:00
+        SK12    Ann       2027-05-02  05:30-06:30  05:30-06:30               -
+        SK12    Cai       2027-05-06  05:30-07:10  05:30-07:10               05:30-07:10
+        SK12    Bo        2027-05-10  05:30-06:40  05:30-06:00               -
+        SK12    Cai       2027-05-18  19:00-21:15  -                         -
+
+        """,
+      stderr: "birdsurvey: 2 outings end in the future, and only past minutes count\n",
+    }
+
+    expect run_dated("outings example", now).stderr
+      == "birdsurvey: 4 outings end in the future, and only past minutes count\n"
   })
 }
 
@@ -82,6 +104,40 @@ test "a square that can't be finished is still offered for the targets that it c
   })
 }
 
+test "an outing that has just ended gets no warning, and its visit can be topped up"
+    with scenarios {
+  with_example(() => {
+    result = run_dated("remaining example --square SK13", "2027-05-21T06:15")
+    expect result.exit_code == 0 and result.stderr == ""
+    expect result.stdout.starts_with("""
+      Finished: none
+
+      SK13: 2 of 3 targets met; 1 more visit can finish it
+        Any one of these:
+          Fri 2027-05-21  late dawn   45 min  within 06:15-08:01
+          Sat 2027-05-22  late dawn  120 min  within 04:30-08:00
+
+      """)
+  })
+}
+
+test "a square with no outings has none to list, and still gets a way" with scenarios {
+  with_example(() => {
+    others = outings_csv.utf8_lossy().lines().filter(row => not row.starts_with("SK22"))
+    write_file("example/outings.csv", others.join("\n"))
+    expect_report("outings example --square SK22", "square  observer  date  out  valid  counted")
+    expect run_dated("remaining example --square SK22").stdout.starts_with("""
+      Finished: none
+
+      SK22: 0 of 3 targets met; it can't be finished, but 2 more visits can bring it to 2
+        One way:
+          Sat 2027-05-22  dusk        45 min  within 20:06-22:06
+          Sat 2027-05-29  late dawn  120 min  within 04:22-07:52
+        Each of these
+      """)
+  })
+}
+
 test "a visit that serves two targets is one opening, with a line for each" with scenarios {
   with_example(() => {
     write_file(
@@ -115,10 +171,7 @@ test "a visit that serves two targets is one opening, with a line for each" with
 fn way_with_total(minutes: Int) -> Text {
   total =
     `{"name": "total", "seasons": ["early", "late"], "windows": ["dawn", "dusk"], "minutes": N}`
-  write_file(
-    "example/protocol.json",
-    protocol_json.replace("}\n  ]", "}, {total.replace("N", "{minutes}")}]"),
-  )
+  set_extra_target(total.replace("N", "{minutes}"))
   lines = run_dated("remaining example --square SK22").stdout.lines()
   end = lines.find_where(line => line.contains("Each of these")) else panic("there's no way")
   lines[3..end].map(line => line.strip_prefix("  ") else line).join("\n")
