@@ -92,51 +92,6 @@ proof fn watching_out_earns_all(forecast: Forecast, visit: Candidate, later: Tim
   claim forecast.earns_at_least(later, visit.order, visit.minutes)
 }
 
-// The other visits earn all that they offer, and the one at `position` earns its shares.
-proof fn shares_meet_the_targets(
-  forecast: Forecast,
-  picks: [Size],
-  position: Size,
-  shares: List<Size>,
-  later: Times,
-) {
-  spec problem = forecast.problem
-  spec orders = forecast.orders_of(picks)
-
-  require forecast.follows_the_survey(), problem.allows(picks), position < picks.size
-  require forecast.fill_in(picks, picks[position], shares)
-  require forecast.earns_at_least(later, problem.candidates[picks[position]].order, shares)
-  require every at, pick in picks {
-    at == position
-      or forecast.earns_at_least(
-        later,
-        problem.candidates[pick].order,
-        problem.candidates[pick].minutes,
-      )
-  }
-
-  claim forecast.square.survey.met_by(orders, later) >= problem.met_by(picks)
-
-  spec whole = picks.map(pick => problem.candidates[pick])
-  spec visits = whole.with_item_at(position, Candidate { ..whole[position], minutes: shares })
-  prove every target in 0..problem.goals.size {
-    problem.total(picks, target) - problem.minutes_of(picks[position], target) + shares[target]
-      <= forecast.square.survey.total(orders, later, target)
-  } by {
-    prove total_of(whole, target) == problem.total(picks, target)
-    earned_visits_add_up(forecast, orders, visits, later, target)
-  }
-}
-
-// Says that the picks meet the same targets if the one at `at` earns only these shares.
-spec fn Forecast.fill_in(self, picks: [Size], at: Int, shares: [Size]) -> Bool {
-  shares.size == @problem.goals.size and every target, goal in @problem.goals {
-    if @problem.meets(picks, target) {
-      @problem.total(picks, target) - @problem.minutes_of(at, target) + shares[target] >= goal
-    }
-  }
-}
-
 proof fn shares_make_a_way(
   forecast: Forecast,
   picks: [Size],

@@ -183,151 +183,6 @@ proof fn best_cannot_be_beaten(forecast: Forecast, best: [Size]) {
   }
 }
 
-// Why the plan delivers: each visit that it cuts down still earns its share if the volunteer does
-// what's asked, and the shares still add up to each target that was met.
-
-spec fn total_of(visits: [Candidate], target: Int) -> Int {
-  visits.sum(visit => visit.minutes.get(target) else 0)
-}
-
-// Says that each share is nothing, or long enough to count and within what the visit offers.
-spec fn Forecast.can_earn(self, visit: Candidate, shares: [Size]) -> Bool {
-  targets = @square.survey.rules.targets
-  shares.size == visit.minutes.size == targets.size and every at, share in shares {
-    share == 0 or targets[at].shortest_visit <= share <= visit.minutes[at]
-  }
-}
-
-spec fn Forecast.watched_for(self, order: Int, target: Int) -> Int {
-  session = @square.survey.sessions.get(order) else return 0
-  hours = session.target_hours.get(target) else return 0
-  shared_before(@watched, hours, last_minute)
-}
-
-spec fn Forecast.asks_enough(self, opening: Opening, order: Int, target: Int, share: Int) -> Bool {
-  share <= @watched_for(order, target) or any need in opening.needs {
-    need.target == target and share <= @watched_for(order, target) + need.minutes
-  }
-}
-
-spec fn Forecast.earns_at_least(self, later: Times, order: Int, shares: [Size]) -> Bool {
-  every target, share in shares { share <= @square.survey.earns(later, order, target) }
-}
-
-// Says that doing what the opening asks earns these shares in the session at `order`.
-spec fn Forecast.secures(self, opening: Opening, order: Int, shares: [Size]) -> Bool {
-  opaque
-  every later: Times {
-    if is_possible(later, @square, @now) and opening.is_done(later) {
-      @earns_at_least(later, order, shares)
-    }
-  }
-}
-
-spec fn Forecast.is_secured(self, visit: Candidate, plan: [Opening]) -> Bool {
-  (@describes(visit) and not visit.is_planned)
-    or any opening in plan { @secures(opening, visit.order, visit.minutes) }
-}
-
-proof fn asking_enough_secures(
-  forecast: Forecast,
-  opening: Opening,
-  visit: Candidate,
-  shares: [Size],
-) {
-  require forecast.has_its_times(), forecast.can_earn(visit, shares)
-  require opening.is_for(visit.order, forecast.square, forecast.now)
-  require every target, share in shares {
-    forecast.asks_enough(opening, visit.order, target, share)
-  }
-
-  claim forecast.secures(opening, visit.order, shares)
-}
-
-proof fn earnings_are_kept(
-  forecast: Forecast,
-  opening: Opening,
-  order: Int,
-  shares: [Size],
-  kept: [Size],
-) {
-  spec survey = forecast.square.survey
-
-  require forecast.has_its_times(), forecast.secures(opening, order, shares)
-  require kept.size == shares.size
-  require every target, share in shares {
-    kept[target] == max(share, survey.earns(forecast.watched, order, target))
-  }
-
-  claim forecast.secures(opening, order, kept)
-}
-
-spec fn Forecast.orders_of(self, picks: [Size]) -> [Size] {
-  picks.map(pick => Size.of(@problem.candidates.get(pick)?.order else 0) else 0)
-}
-
-proof fn orders_are_allowed(forecast: Forecast, picks: [Size]) {
-  spec orders = forecast.orders_of(picks)
-
-  require forecast.follows_the_survey(), forecast.problem.allows(picks)
-
-  claim orders.size == picks.size and forecast.square.survey.allows(orders)
-  claim every at, pick in picks { orders[at] == forecast.problem.candidates[pick].order }
-}
-
-proof fn earned_visits_add_up(
-  forecast: Forecast,
-  orders: [Size],
-  visits: [Candidate],
-  later: Times,
-  target: Int,
-) {
-  require visits.size == orders.size
-  require every at, visit in visits { forecast.earns_at_least(later, orders[at], visit.minutes) }
-  claim total_of(visits, target) <= forecast.square.survey.total(orders, later, target)
-
-  if visits.size > 0 {
-    spec last = visits.size - 1
-    earned_visits_add_up(forecast, orders[..last], visits[..last], later, target)
-  }
-}
-
-proof fn secured_visits_are_enough(
-  forecast: Forecast,
-  picks: [Size],
-  visits: [Candidate],
-  plan: [Opening],
-) {
-  spec problem = forecast.problem
-  spec square = forecast.square
-
-  require forecast.is_faithful(), problem.allows(picks), visits.size == picks.size
-  require every at, visit in visits {
-    visit.order == problem.candidates[picks[at]].order and forecast.is_secured(visit, plan)
-  }
-
-  require every target, goal in problem.goals {
-    if problem.meets(picks, target) { total_of(visits, target) >= goal }
-  }
-
-  claim is_enough(plan, problem.met_by(picks), square, forecast.now)
-
-  spec orders = forecast.orders_of(picks)
-  orders_are_allowed(forecast, picks)
-  prove every later: Times {
-    if is_possible(later, square, forecast.now)
-        and every opening in plan { opening.is_done(later) } {
-      square.survey.met_by(orders, later) >= problem.met_by(picks)
-    }
-  } by {
-    prove every visit in visits { forecast.earns_at_least(later, visit.order, visit.minutes) }
-
-    prove every target in 0..problem.goals.size {
-      total_of(visits, target) <= square.survey.total(orders, later, target)
-    }
-  }
-}
-
 // A later progress is one of the futures that the outlook weighed.
 proof fn progress_is_a_future(
   square: Square,

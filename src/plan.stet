@@ -1,8 +1,58 @@
-// Takes the last spare minutes out of a plan that was cut target by target. What's asked for one
-// target may count toward others, and a past visit that the plan gave up may save more minutes than
-// the one that it kept.
+// How the suggested way, an outlook's `plan`, is made. The search picks its visits, each watched in
+// full. Those are cut down target by target, and then the last spare minutes are taken out.
 
 part of outlook
+
+// Cuts each planned visit down to what the rest leave for it, target by target. The last is cut
+// first, so that the work is done early and there's time to make up for a washout.
+fn Forecast.plan(self, picks: [Size]) -> List<Opening> {
+  proved require @is_faithful(), @problem.allows(picks)
+  claim result.size == @problem.planned_in(picks)
+  claim is_enough(result, @problem.met_by(picks), @square, @now)
+  claim every opening in result { opening.can_be_done(@square, @now) }
+
+  var visits = picks.map(pick => copy @problem.candidates[pick]), plan = List<Opening>()
+  for at in reverse 0..visits.size {
+    invariant visits.size == picks.size and plan.size == @problem.planned_in(picks[at..])
+    invariant every ahead in 0..at { visits[ahead] == @problem.candidates[picks[ahead]] }
+    invariant every opening in plan { opening.can_be_done(@square, @now) }
+    invariant every done, cut in visits {
+      cut.order == @problem.candidates[picks[done]].order
+        and cut.minutes.size == @problem.goals.size
+    }
+
+    // The visits still meet the same targets, and the plan makes sure of those that have been cut.
+    invariant every target, goal in @problem.goals {
+      if @problem.meets(picks, target) { total_of(visits, target) >= goal }
+    }
+
+    invariant every done in at..visits.size { @is_secured(visits[done], plan) }
+
+    visit = visits[at]
+    if not visit.is_planned { continue }
+    others = List.filled_by(
+      visit.minutes.size,
+      target => visits.sum(one => one.minutes[target]) - visit.minutes[target],
+    )
+    prove every target, other in others {
+      other == total_of(visits, target) - visit.minutes[target]
+    }
+
+    shares = @shares(visit, others)
+    opening = @opening(visit, shares)
+
+    // A visit that's under way keeps what it has earned, however little more is asked of it.
+    so_far = @square.survey.visit(visit.order, @watched).minutes()
+    kept: List<Size> = List.filled_by(shares.size, target => max(shares[target], so_far[target]))
+    proof earnings_are_kept(self, opening, visit.order, shares, kept)
+    plan.push(opening)
+    visits[at].minutes = kept
+  }
+
+  in_order = plan.reversed()
+  proof secured_visits_are_enough(self, picks, visits, in_order)
+  in_order
+}
 
 // Shortening a visit never makes another's minutes spare, so one pass is enough.
 fn Forecast.without_spare_minutes(

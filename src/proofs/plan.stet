@@ -1,7 +1,66 @@
-// Why a shortened plan still delivers: the other visits earn what they're sure to, and the
-// shortened one earns its shares.
+// Why the plan delivers. After the first cut, its visits' shares still add up to each target that
+// was met. When one is shortened again, it earns its new shares and the rest what they're sure to.
 
 part of outlook
+
+spec fn Forecast.is_secured(self, visit: Candidate, plan: [Opening]) -> Bool {
+  (@describes(visit) and not visit.is_planned)
+    or any opening in plan { @secures(opening, visit.order, visit.minutes) }
+}
+
+proof fn earnings_are_kept(
+  forecast: Forecast,
+  opening: Opening,
+  order: Int,
+  shares: [Size],
+  kept: [Size],
+) {
+  spec survey = forecast.square.survey
+
+  require forecast.has_its_times(), forecast.secures(opening, order, shares)
+  require kept.size == shares.size
+  require every target, share in shares {
+    kept[target] == max(share, survey.earns(forecast.watched, order, target))
+  }
+
+  claim forecast.secures(opening, order, kept)
+}
+
+proof fn secured_visits_are_enough(
+  forecast: Forecast,
+  picks: [Size],
+  visits: [Candidate],
+  plan: [Opening],
+) {
+  spec problem = forecast.problem
+  spec square = forecast.square
+
+  require forecast.is_faithful(), problem.allows(picks), visits.size == picks.size
+  require every at, visit in visits {
+    visit.order == problem.candidates[picks[at]].order and forecast.is_secured(visit, plan)
+  }
+
+  require every target, goal in problem.goals {
+    if problem.meets(picks, target) { total_of(visits, target) >= goal }
+  }
+
+  claim is_enough(plan, problem.met_by(picks), square, forecast.now)
+
+  spec orders = forecast.orders_of(picks)
+  orders_are_allowed(forecast, picks)
+  prove every later: Times {
+    if is_possible(later, square, forecast.now)
+        and every opening in plan { opening.is_done(later) } {
+      square.survey.met_by(orders, later) >= problem.met_by(picks)
+    }
+  } by {
+    prove every visit in visits { forecast.earns_at_least(later, visit.order, visit.minutes) }
+
+    prove every target in 0..problem.goals.size {
+      total_of(visits, target) <= square.survey.total(orders, later, target)
+    }
+  }
+}
 
 spec fn Forecast.is_workable(self, plan: [Opening], targets: Int) -> Bool {
   is_enough(plan, targets, @square, @now)
