@@ -3,6 +3,7 @@
 import csv
 import time { Date, TimeOfDay }
 import zone { LocalTime, Zone }
+import ./csv_rows { BadRow, each_row, minute_in }
 import ./local_time
 import ./overlaps { Credit, SharedMinute }
 import ./protocol { Protocol, Sun, SunMinute, SunTable }
@@ -29,10 +30,12 @@ pub data BadFreeHours { message: Text }
 pub data Atlas { clocks: Zone, squares: List<Square> }
 
 data OutingRow { square: Text, observer: Text, start: Text, end: Text }
+data FreeRow { square: Text, observer: Text, start: Text, end: Text }
 data WeatherRow { square: Text, start: Text, end: Text }
 data SunRow { square: Text, date: Date, sunrise: Text, sunset: Text }
 
 OutingRow is csv.Csv
+FreeRow is csv.Csv
 WeatherRow is csv.Csv
 SunRow is csv.Csv
 
@@ -46,8 +49,6 @@ const longest_outing_hours = 24
 const earliest_midday = 10
 const latest_midday = 16
 
-data BadRow { message: Text }
-
 spec fn last_a_day_at_most(outings: [Outing]) -> Bool {
   every outing in outings { outing.span.end - outing.span.start <= 24 * 60 }
 }
@@ -58,14 +59,12 @@ pub fn Atlas.parse(files: Files) -> Atlas fails BadInput {
     every square in result.squares { last_a_day_at_most(square.outings) }
   }
 
-  setup = protocol_file.parse(files.protocol) catch e {
-    fail BadInput { source: :protocol, message: e.message }
-  }
+  setup = protocol_file.parse(files.protocol) catch e { fail bad_input(:protocol, e.message) }
 
   reader = Reader { clocks: setup.clocks, squares: Set.of(setup.squares) }
-  sun_tables = reader.sun_tables(files.sun)
-  weather = reader.weather(files.weather)
-  outings = reader.outings(files.outings)
+  sun_tables = reader.sun_tables(files.sun) catch e { fail bad_input(:sun, e.message) }
+  weather = reader.weather(files.weather) catch e { fail bad_input(:weather, e.message) }
+  outings = reader.outings(files.outings) catch e { fail bad_input(:outings, e.message) }
 
   var squares = List<Square>(), surveys = Map<Text, Frozen<Survey>>()
   for name in setup.squares {
@@ -91,75 +90,22 @@ pub fn Atlas.parse_free_hours(self, text: Str) -> List<FreeHours> fails BadFreeH
   reader.free_hours(text) catch e { fail BadFreeHours { message: e.message } }
 }
 
+fn bad_input(source: Source, message: Str) -> BadInput { BadInput { source, message } }
+
 fn survey_for(square: Str, rules: Protocol, sun_table: SunTable) -> Survey {
   Survey(rules, sun_table) catch e {
     fail match e {
-      MissingSun(missing) => BadInput {
-        source: :sun,
-        message: "the table for {square} has no row for {missing.date}",
-      }
-      SharedMinute(found) => BadInput {
-        source: :protocol,
-        message: "in square {square}, the same minute would count {describe(found.earlier, rules)} and {describe(found.later, rules)}: shorten a window or change days_apart",
-      }
+      MissingSun(missing) => bad_input(:sun, "the table for {square} has no row for {missing.date}")
+      SharedMinute(found) => bad_input(
+        :protocol,
+        "in square {square}, the same minute would count {describe(found.earlier, rules)} and {describe(found.later, rules)}: shorten a window or change days_apart",
+      )
     }
   }
 }
 
 fn describe(credit: Credit, rules: Protocol) -> Text {
   "on {credit.date} for \"{rules.targets[credit.target].name}\""
-}
-
-fn each_row<Row: csv.Csv + Owned>(source: Source, text: Str, add: fn(Row) fails BadRow) {
-  read_rows<Row>(text, add) catch e { fail BadInput { source, message: e.message } }
-}
-
-// Its failure says which line is at fault.
-fn read_rows<Row: csv.Csv + Owned>(text: Str, add: fn(Row) fails BadRow) {
-  var line = 1
-  {
-    var rows = csv.named_reader(text, ',')
-    if has_line_break(rows.names) { fail BrokenRow { line: rows.line } }
-
-    // Otherwise the only row of a file with no header would be lost.
-    for column in csv.column_names<Row>() {
-      if not rows.names.any(name => name.trim() == column) {
-        fail BadRow { message: "the header has no column \"{column}\"" }
-      }
-    }
-
-    while rows.next() {
-      line = rows.line
-      if has_line_break(rows.row) { fail BrokenRow { line } }
-      if rows.row.all(cell => cell.is_blank()) { continue }
-      add(rows.decode<Row>(csv.RecordOptions { trim_cells: true }))
-    }
-  } catch e {
-    message = match e {
-      BadRow(row) => "line {line}: {row.message}"
-      BrokenRow(row) => row.message()
-      csv.ParseError(problem) => broken_row_before(problem.line, text)?.message() else "{problem}"
-      csv.RecordError(problem) => "{problem}"
-    }
-
-    fail BadRow { message }
-  }
-}
-
-// A row with a line break in a cell. CSV allows that, but a ditto mark opens a quoted cell, which
-// would swallow every row up to the next one.
-data BrokenRow { line: Int }
-
-fn BrokenRow.message(self) -> Text {
-  "line {@line}: a cell has a line break: look for a ditto mark, or a quote that's left open"
-}
-
-fn has_line_break(cells: [Text]) -> Bool { cells.any(cell => cell.has('\n') or cell.has('\r')) }
-
-// If a quote is left open, the parser may not object until it comes to a good one further down.
-fn broken_row_before(line: Int, text: Str) -> BrokenRow? {
-  at = try text.lines().first_items(line - 1).find_where(one => one.count("\"") % 2 == 1)
-  BrokenRow { line: at + 1 }
 }
 
 type Reader { clocks: Zone, squares: Set<Text> }
@@ -170,12 +116,12 @@ fn Reader.outings(self, text: Str) -> Map<Text, List<Outing>> {
   }
 
   var outings = Map<Text, List<Outing>>()
-  each_row<OutingRow>(:outings, text, row => {
+  each_row<OutingRow>(text, row => {
     @check_square(row.square)
     span = @span(row.start, row.end)
     if span.end - span.start > longest_outing_hours * 60 {
       fail BadRow {
-        message: "an outing can't last more than {longest_outing_hours} hours: check its dates, or enter a longer watch as several rows",
+        reason: "an outing can't last more than {longest_outing_hours} hours: check its dates, or enter a longer watch as several rows",
       }
     }
 
@@ -187,9 +133,9 @@ fn Reader.outings(self, text: Str) -> Map<Text, List<Outing>> {
 
 fn Reader.free_hours(self, text: Str) -> List<FreeHours> {
   var free = List<FreeHours>()
-  read_rows<OutingRow>(text, row => {
+  each_row<FreeRow>(text, row => {
     if row.square != everywhere { @check_square(row.square) }
-    if row.observer.is_blank() { fail BadRow { message: "the observer needs a name" } }
+    if row.observer.is_blank() { fail BadRow { reason: "the observer needs a name" } }
     free.push(FreeHours {
       square: if row.square == everywhere { none } else { row.square },
       observer: row.observer,
@@ -202,7 +148,7 @@ fn Reader.free_hours(self, text: Str) -> List<FreeHours> {
 
 fn Reader.weather(self, text: Str) -> Map<Text, List<Span>> {
   var spans = Map<Text, List<Span>>()
-  each_row<WeatherRow>(:weather, text, row => {
+  each_row<WeatherRow>(text, row => {
     if row.square != everywhere { @check_square(row.square) }
     spans.get_or_insert(row.square, []).push(@span(row.start, row.end))
   })
@@ -212,10 +158,10 @@ fn Reader.weather(self, text: Str) -> Map<Text, List<Span>> {
 
 fn Reader.sun_tables(self, text: Str) -> Map<Text, SunTable> {
   var tables = Map<Text, SunTable>()
-  each_row<SunRow>(:sun, text, row => {
+  each_row<SunRow>(text, row => {
     if row.square != everywhere { @check_square(row.square) }
     edit sun_table = tables.get_or_insert(row.square, Map())
-    if sun_table.has(row.date) { fail BadRow { message: "{row.date} is listed twice" } }
+    if sun_table.has(row.date) { fail BadRow { reason: "{row.date} is listed twice" } }
     sun_table[row.date] = @sun(row)
   })
 
@@ -242,7 +188,7 @@ fn Reader.check_midday(self, date: Date, sunrise: Minute, sunset: Minute) {
     local_time.minutes_into(date, sunrise, @clocks) + local_time.minutes_into(date, sunset, @clocks)
   if not (2 * 60 * earliest_midday <= twice <= 2 * 60 * latest_midday) {
     fail BadRow {
-      message: "halfway from sunrise to sunset must be from {earliest_midday}:00 to {latest_midday}:00: check that they're on a 24-hour clock, and not swapped",
+      reason: "halfway from sunrise to sunset must be from {earliest_midday}:00 to {latest_midday}:00: check that they're on a 24-hour clock, and not swapped",
     }
   }
 }
@@ -253,25 +199,21 @@ fn Reader.sun_time(self, row_date: Date, cell: Str, from: LocalTime) -> SunMinut
   if cell.is_empty() { return none }
   days = local_time.days_to_follow("{row_date} {cell}", from, @clocks)
   date = row_date.plus_days(days) else fail out_of_range()
-  SunMinute(@minute("{date} {cell}"))
+  SunMinute(minute_in("{date} {cell}", @clocks))
 }
 
 fn out_of_range() -> BadRow {
-  BadRow { message: "its day reaches outside the years 0 to 9999" }
+  BadRow { reason: "its day reaches outside the years 0 to 9999" }
 }
 
 fn Reader.check_square(self, name: Str) {
   if not @squares.has(name) {
-    fail BadRow { message: "the protocol has no square \"{name}\"" }
+    fail BadRow { reason: "the protocol has no square \"{name}\"" }
   }
 }
 
 fn Reader.span(self, from: Str, to: Str) -> Span {
-  (start, end) = (@minute(from), @minute(to))
-  if end <= start { fail BadRow { message: "the end must be after the start" } }
+  (start, end) = (minute_in(from, @clocks), minute_in(to, @clocks))
+  if end <= start { fail BadRow { reason: "the end must be after the start" } }
   Span { start, end }
-}
-
-fn Reader.minute(self, text: Str) -> Minute {
-  local_time.parse(text, @clocks) catch e { fail BadRow { message: "\"{text}\" {e.message}" } }
 }

@@ -1,4 +1,5 @@
 import tasks
+import ./csv_rows { BadCsv }
 import ./outlook { Outlook }
 import ./samples { clock, date_of, hours_of }
 import ./world_files { Week }
@@ -371,6 +372,7 @@ test "every row is read, unless the file is refused at the first that has a line
 
   count = sheet.rows_read(text) catch e {
     message = match e {
+      BadCsv(bad) => bad.message
       BadInput(bad) => bad.message
       BadFreeHours(bad) => bad.message
     }
