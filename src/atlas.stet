@@ -1,16 +1,16 @@
 // Builds an atlas's squares from the text of the organizer's four files, and reads free.csv.
 
 import csv
-import time { Date, TimeOfDay }
-import zone { LocalTime, Zone }
+import time { Date }
+import zone { Zone }
 import ./csv_rows { BadRow, each_row, minute_in }
-import ./local_time
 import ./overlaps { Credit, SharedMinute }
-import ./protocol { Protocol, Sun, SunMinute, SunTable }
+import ./protocol { Protocol, SunTable }
 import ./protocol_file
 import ./sessions { MissingSun }
+import ./sun_times { sun_on }
 import ./survey { Outing, Square, Survey }
-import ./times { Minute, Span, Times }
+import ./times { Span, Times }
 import ./volunteers { FreeHours }
 
 pub data Files { protocol: Text, sun: Text, weather: Text, outings: Text }
@@ -44,10 +44,6 @@ const everywhere: Str = ""
 
 // A longer outing probably has a mistyped date, and could finish a square that nobody watched.
 const longest_outing_hours = 24
-
-// The hours of the clock between which a date's daylight has to be centred.
-const earliest_midday = 10
-const latest_midday = 16
 
 spec fn last_a_day_at_most(outings: [Outing]) -> Bool {
   every outing in outings { outing.span.end - outing.span.start <= 24 * 60 }
@@ -162,48 +158,10 @@ fn Reader.sun_tables(self, text: Str) -> Map<Text, SunTable> {
     if row.square != everywhere { @check_square(row.square) }
     edit sun_table = tables.get_or_insert(row.square, Map())
     if sun_table.has(row.date) { fail BadRow { reason: "{row.date} is listed twice" } }
-    sun_table[row.date] = @sun(row)
+    sun_table[row.date] = sun_on(row.date, row.sunrise, row.sunset, @clocks)
   })
 
   tables
-}
-
-// A row is for the daylight around its date's noon. Far north, that may begin the evening before,
-// or end after midnight. So a sunrise is within 12 hours of 06:00, and a sunset follows its
-// sunrise.
-fn Reader.sun(self, row: SunRow) -> Sun {
-  morning = LocalTime { date: row.date, time: TimeOfDay { hour: 6, minute: 0, second: 0, ms: 0 } }
-  evening_before = morning.plus(-12h) else fail out_of_range()
-  sunrise = @sun_time(row.date, row.sunrise, evening_before)
-  risen = sunrise.map(minute => local_time.shown_at(minute, @clocks)) else morning
-  sunset = @sun_time(row.date, row.sunset, risen)
-  if sunrise is some(first) and sunset is some(last) { @check_midday(row.date, first, last) }
-  Sun { sunrise, sunset }
-}
-
-// Any two times make some day, so a slip shows only in where its middle falls.
-fn Reader.check_midday(self, date: Date, sunrise: Minute, sunset: Minute) {
-  // This is left doubled, since the middle may be on a half minute.
-  twice =
-    local_time.minutes_into(date, sunrise, @clocks) + local_time.minutes_into(date, sunset, @clocks)
-  if not (2 * 60 * earliest_midday <= twice <= 2 * 60 * latest_midday) {
-    fail BadRow {
-      reason: "halfway from sunrise to sunset must be from {earliest_midday}:00 to {latest_midday}:00: check that they're on a 24-hour clock, and not swapped",
-    }
-  }
-}
-
-// Returns the first time from `from` on that the cell could mean. Its date is settled before it's
-// read, since the clocks may skip it on the row's date and not on the right one.
-fn Reader.sun_time(self, row_date: Date, cell: Str, from: LocalTime) -> SunMinute? {
-  if cell.is_empty() { return none }
-  days = local_time.days_to_follow("{row_date} {cell}", from, @clocks)
-  date = row_date.plus_days(days) else fail out_of_range()
-  SunMinute(minute_in("{date} {cell}", @clocks))
-}
-
-fn out_of_range() -> BadRow {
-  BadRow { reason: "its day reaches outside the years 0 to 9999" }
 }
 
 fn Reader.check_square(self, name: Str) {
