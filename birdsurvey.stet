@@ -11,6 +11,7 @@ import ./src/rota
 import ./src/sessions
 import ./src/survey
 import ./src/times
+import ./src/trips
 import ./src/volunteers
 
 // The organizer's files.
@@ -56,8 +57,8 @@ pub type BadFreeHours = atlas.BadFreeHours
 pub type FreeHours = volunteers.FreeHours
 pub type Rota = rota.Rota
 pub type Standing = rota.Standing
-pub type Travel = volunteers.Travel
-pub type Trip = volunteers.Trip
+pub type Travel = trips.Travel
+pub type Trip = trips.Trip
 pub type UnknownVolunteer = rota.UnknownVolunteer
 
 // Sets of minutes.

@@ -7,6 +7,7 @@
 import ./choice { Candidate, Frontier, Problem, Prospects, Score }
 import ./survey { Outing, Square, Survey }
 import ./times { Span, Times, covers }
+import ./trips { has_a_visit_each, watched_with }
 
 // A trip that could be made, and what its visit would then earn in all.
 data Offer { trip: Outing, visit: Candidate }
@@ -22,7 +23,7 @@ pub fn choose_trips(square: Square, available: [Outing]) -> List<Outing> {
     any one in available { trip.is_part_of(one) }
   }
 
-  claim square.survey.has_a_visit_each(result)
+  claim has_a_visit_each(square.survey, result)
 
   var offers = offers_for(square, available), trips = List<Outing>()
   lookahead = Lookahead.of(square, offers)
@@ -71,7 +72,7 @@ fn visits_touched(survey: Survey, span: Span) -> Times {
 fn offers_for(square: Square, available: [Outing]) -> List<Offer> {
   claim every offer in result { offer.is_from(available, square.survey) }
 
-  booked = square.watched_with([])
+  booked = watched_with(square, [])
   var offers = List<Offer>()
   for order in 0..square.survey.sessions.size {
     offers.append(offers_in(square, order, booked, available))
@@ -133,7 +134,7 @@ fn exceeds(minutes: [Size], others: [Size]) -> Bool {
 
 // Poses the choice among the visits that are made, booked or among these trips, and the offers.
 fn problem_with(square: Square, trips: [Outing], offers: [Offer]) -> Problem {
-  so_far = square.survey.problem(square.watched_with(trips))
+  so_far = square.survey.problem(watched_with(square, trips))
   made = so_far.candidates.filter(visit => visit.minutes.any(earned => earned > 0))
   Problem { ..so_far, candidates: (made + strongest(offers)).sorted_by(visit => visit.order) }
 }

@@ -5,7 +5,8 @@ import ./outlook { most_reachable }
 import ./shorten { are_just_enough, shortened }
 import ./survey { Outing, Square }
 import ./times { Minute }
-import ./volunteers { Diaries, FreeHours, Travel, Trip }
+import ./trips { Travel, Trip, falls_short, has_a_visit_each, met_with, reaches, would_watch }
+import ./volunteers { Diaries, FreeHours }
 
 part proofs/rota
 
@@ -367,7 +368,7 @@ fn serve_in_turn(
 
 // Lists the squares' positions, with those that meet the most targets first, counting bookings.
 fn turns(squares: [Square]) -> List<Size> {
-  booked = squares.map(square => square.met_with([]))
+  booked = squares.map(square => met_with(square, []))
   List.filled_by(squares.size, at => Size(at)).sorted_by(at => -booked[at])
 }
 
@@ -378,7 +379,7 @@ fn trips_without(names: [Text], square: Square, trips: [Outing]) -> List<Outing>
     not names.has(cut.observer) and any trip in trips { cut.is_part_of(trip) }
   }
 
-  claim if square.survey.has_a_visit_each(trips) { square.survey.has_a_visit_each(result) }
+  claim if has_a_visit_each(square.survey, trips) { has_a_visit_each(square.survey, result) }
   claim if are_just_enough(trips, square) { are_just_enough(result, square) }
   claim result == trips or any trip in trips { names.has(trip.observer) }
 
@@ -416,8 +417,8 @@ fn standing_of(square: Square, at: Size, trips: [Outing], now: Minute) -> Standi
   Standing {
     square: at,
     now: progress.met,
-    booked: square.met_with([]),
-    with_trips: square.met_with(trips),
+    booked: met_with(square, []),
+    with_trips: met_with(square, trips),
     possible: most_reachable(square, now),
   }
 }

@@ -5,7 +5,8 @@ import random
 import ./model { Model, Slot }
 import ./survey { Outing, Square }
 import ./times { Span, Times }
-import ./volunteers { FreeHours, Travel, Trip }
+import ./trips { Travel, Trip }
+import ./volunteers { FreeHours }
 import ./worlds { World, the_end }
 
 // These are in order of character code.

@@ -2,13 +2,14 @@
 
 import ./survey { Outing, Square }
 import ./times { Minute, Span, Times }
+import ./trips { falls_short, has_a_visit_each, met_with, reaches, would_watch }
 
 // Says that the square meets fewer than this many targets if no trip has the `missed` minute.
 pub spec fn is_needed(missed: Int, square: Square, trips: [Outing], targets: Int) -> Bool {
   every watched: Times {
     if every minute: Int {
       if watched.has(minute) {
-        square.would_watch(trips, minute) and (minute != missed or square.was_watched(minute))
+        would_watch(square, trips, minute) and (minute != missed or square.was_watched(minute))
       }
     } {
       not square.survey.can_meet(watched, targets)
@@ -24,7 +25,7 @@ pub spec fn needs_both_ends(trip: Outing, square: Square, trips: [Outing], targe
 pub spec fn are_just_enough(trips: [Outing], square: Square) -> Bool {
   opaque
   any targets: Int {
-    square.reaches(trips, targets)
+    reaches(square, trips, targets)
       and every trip in trips { needs_both_ends(trip, square, trips, targets) }
   }
 }
@@ -36,18 +37,18 @@ pub fn shortened(square: Square, trips: [Outing]) -> List<Outing> {
     any trip in trips { cut.is_part_of(trip) }
   }
 
-  claim if square.survey.has_a_visit_each(trips) { square.survey.has_a_visit_each(result) }
+  claim if has_a_visit_each(square.survey, trips) { has_a_visit_each(square.survey, result) }
   claim are_just_enough(result, square)
 
-  targets = square.met_with(trips)
+  targets = met_with(square, trips)
   var done = List<Outing>()
   for at, trip in reverse trips {
     invariant every cut in done {
       any later in at..trips.size { cut.is_part_of(trips[later]) }
     }
 
-    invariant if square.survey.has_a_visit_each(trips) { square.survey.has_a_visit_each(done) }
-    invariant square.reaches(trips[..at] + done, targets)
+    invariant if has_a_visit_each(square.survey, trips) { has_a_visit_each(square.survey, done) }
+    invariant reaches(square, trips[..at] + done, targets)
 
     // Shortening an earlier trip can't make a later one's minutes spare.
     invariant every cut in done { needs_both_ends(cut, square, trips[..at] + done, targets) }
@@ -56,15 +57,15 @@ pub fn shortened(square: Square, trips: [Outing]) -> List<Outing> {
   }
 
   prove trips[..0] + done == done
-  prove square.reaches(done, targets)
+  prove reaches(square, done, targets)
   done
 }
 
 // Shortens one trip from its end, and then from its start. More watching never hurts, so a binary
 // search finds each length.
 fn shortest(square: Square, others: [Outing], trip: Outing, targets: Size) -> Outing? {
-  proved require square.reaches(others + [trip], targets)
-  claim square.reaches(beside(others, result), targets)
+  proved require reaches(square, others + [trip], targets)
+  claim reaches(square, beside(others, result), targets)
   claim if result is some(cut) {
     cut.is_part_of(trip) and needs_both_ends(cut, square, others + [cut], targets)
   }
@@ -78,14 +79,14 @@ fn shortest(square: Square, others: [Outing], trip: Outing, targets: Size) -> Ou
     not is_too_short(part_of(trip, first + skipped + 1, end), square, others, targets)
   })
 
-  prove square.reaches(beside(others, part_of(trip, first, end)), targets)
+  prove reaches(square, beside(others, part_of(trip, first, end)), targets)
   prove if first < end {
-    square.falls_short(beside(others, part_of(trip, first, end - 1)), targets)
+    falls_short(square, beside(others, part_of(trip, first, end - 1)), targets)
   }
 
-  prove square.reaches(beside(others, part_of(trip, first + spare, end)), targets)
+  prove reaches(square, beside(others, part_of(trip, first + spare, end)), targets)
   prove if first + spare < end {
-    square.falls_short(beside(others, part_of(trip, first + spare + 1, end)), targets)
+    falls_short(square, beside(others, part_of(trip, first + spare + 1, end)), targets)
   }
 
   part_of(trip, first + spare, end)
@@ -101,11 +102,16 @@ spec fn beside(others: [Outing], part: Outing?) -> [Outing] {
 
 fn is_too_short(part: Outing?, square: Square, others: [Outing], targets: Size) -> Bool {
   claim if result {
-    square.falls_short(beside(others, part), targets)
+    falls_short(square, beside(others, part), targets)
   } else {
-    square.reaches(beside(others, part), targets)
+    reaches(square, beside(others, part), targets)
   }
 
-  met = if part is some(trip) { square.met_with(others + [trip]) } else { square.met_with(others) }
+  met = if part is some(trip) {
+    met_with(square, others + [trip])
+  } else {
+    met_with(square, others)
+  }
+
   met < targets
 }

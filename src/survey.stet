@@ -1,4 +1,5 @@
-// The library's entry point: describe a Square, and ask for its progress.
+// A square and its calendar, and what has counted there so far: the visits that are chosen, and
+// each outing's valid part.
 
 import time { Date }
 import ./choice { Candidate, Problem, Tally }
@@ -89,6 +90,11 @@ pub spec fn Survey.met_by(self, picks: [Size], watched: Times) -> Int {
   range_list(0, @rules.targets.size).count(target => @meets(picks, watched, target))
 }
 
+internal spec fn Survey.can_meet(self, watched: Times, targets: Int) -> Bool {
+  opaque
+  any picks: [Size] { @allows(picks) and @met_by(picks, watched) >= targets }
+}
+
 // Says that some minute from `now` on earns something in the session at `order`.
 pub spec fn Survey.earns_from(self, now: Int, watched: Times, order: Int) -> Bool {
   session = @sessions.get(order) else return false
@@ -118,14 +124,6 @@ pub spec fn Survey.is_in_one_visit(self, span: Span) -> Bool {
 pub spec fn Survey.keeps_apart(self, one: Span, other: Span) -> Bool {
   every session in @sessions {
     not (session.hours.touches(one) and session.hours.touches(other))
-  }
-}
-
-// Says that each trip is within one visit, and no visit has a minute of two.
-internal spec fn Survey.has_a_visit_each(self, trips: [Outing]) -> Bool {
-  every at, trip in trips {
-    @is_in_one_visit(trip.span)
-      and every earlier in 0..at { @keeps_apart(trips[earlier].span, trip.span) }
   }
 }
 
@@ -373,55 +371,6 @@ internal fn Square.watched_before(self, now: Minute) -> Times {
 
   fair_watching(@outings.map(outing => outing.span), @bad_weather)
     .intersection(Times.between(first_minute, now))
-}
-
-internal spec fn Square.would_watch(self, more: [Outing], minute: Int) -> Bool {
-  (@was_watched(minute) or any outing in more { outing.has(minute) })
-    and not @bad_weather.has(minute)
-}
-
-internal spec fn Survey.can_meet(self, watched: Times, targets: Int) -> Bool {
-  opaque
-  any picks: [Size] { @allows(picks) and @met_by(picks, watched) >= targets }
-}
-
-// Says that keeping all of the square's outings and these meets at least this many targets.
-internal spec fn Square.reaches(self, more: [Outing], targets: Int) -> Bool {
-  every watched: Times {
-    if every minute: Int { watched.has(minute) or not @would_watch(more, minute) } {
-      @survey.can_meet(watched, targets)
-    }
-  }
-}
-
-// Says that they meet fewer than this many, and so does any part of them.
-internal spec fn Square.falls_short(self, more: [Outing], targets: Int) -> Bool {
-  every watched: Times {
-    if every minute: Int { @would_watch(more, minute) or not watched.has(minute) } {
-      not @survey.can_meet(watched, targets)
-    }
-  }
-}
-
-// Returns the fair watching that the square ends up with, if all its outings and these are kept.
-internal fn Square.watched_with(self, more: [Outing]) -> Times {
-  claim every minute: Int { result.has(minute) == @would_watch(more, minute) }
-
-  fair_watching(@outings.map(outing => outing.span) + more.map(outing => outing.span), @bad_weather)
-}
-
-// Counts the targets that it then meets.
-internal fn Square.met_with(self, more: [Outing]) -> Size {
-  claim every targets: Int {
-    if targets <= result { @reaches(more, targets) } else { @falls_short(more, targets) }
-  }
-
-  watched = @watched_with(more)
-  problem = @survey.problem(watched)
-  best = problem.best()
-  proof best_is_the_most(@survey, problem, watched, best.picks)
-  proof watching_decides(self, more, watched)
-  problem.score(best.tally).met
 }
 
 internal fn Survey.visit(self, order: Int, watched: Times) -> Visit {

@@ -2,6 +2,7 @@
 
 import ./survey { Outing, Square }
 import ./times { Minute, Span, Times, first_minute, last_minute }
+import ./trips { Travel, Trip }
 
 // Hours when a volunteer could go to the square with this name, or to any if there's none.
 pub data FreeHours { square: Text?, observer: Text, span: Span }
@@ -12,33 +13,13 @@ pub spec fn FreeHours.allows(self, observer: Str, name: Str, minute: Int) -> Boo
     and @span.start <= minute < @span.end
 }
 
-// The minutes that a volunteer needs between two squares.
-pub type Travel = Int where 0 <= it <= 1440
-
-// An unbroken time that a volunteer spends in the square at this position in the atlas.
-pub data Trip { square: Size, observer: Text, span: Span }
-
-internal fn Trip.of(square: Size, outing: Outing) -> Trip {
-  // The code and its claims both call this, so they'd agree on a slip in it.
-  claim result.square == square
-    and result.observer == outing.observer
-    and result.span == outing.span
-
-  Trip { square, observer: outing.observer, span: outing.span }
-}
-
-// Says that whoever makes this trip could also make the other.
-pub spec fn Trip.leaves_time_for(self, other: Trip, travel: Int) -> Bool {
-  gap = if other.square == @square { 0 } else { travel }
-  @observer != other.observer
-    or @span.end + gap <= other.span.start
-    or other.span.end + gap <= @span.start
-}
-
-// Returns the time in which this trip keeps its volunteer from another in that square.
-fn Trip.blocked(self, square: Size, travel: Travel) -> Span {
-  gap = if square == @square { 0 } else { travel }
-  Span { start: max(@span.start - gap, first_minute), end: min(@span.end + gap, last_minute) }
+// Returns the time in which the trip keeps its volunteer from another in that square.
+fn blocked_by(trip: Trip, square: Size, travel: Travel) -> Span {
+  gap = if square == trip.square { 0 } else { travel }
+  Span {
+    start: max(trip.span.start - gap, first_minute),
+    end: min(trip.span.end + gap, last_minute),
+  }
 }
 
 // Each volunteer's free hours, and the outings and trips that they have already, by name.
@@ -115,7 +96,7 @@ fn Diaries.hours(self, observer: Str, at: Size, name: Str, now: Minute, travel: 
   free = Times.of(offered).intersection(Times.between(now, last_minute))
   if free.is_empty() { return free }
   trips = @busy.get(observer) else return free
-  taken = Times.of(trips.map(trip => trip.blocked(at, travel)))
+  taken = Times.of(trips.map(trip => blocked_by(trip, at, travel)))
   left = free.without(taken)
 
   // Two spans that overlap share the minute at which the second begins.
@@ -124,7 +105,7 @@ fn Diaries.hours(self, observer: Str, at: Size, name: Str, now: Minute, travel: 
       Trip { square: at, observer, span }.leaves_time_for(other, travel)
     }
   } by {
-    spec blocked = other.blocked(at, travel)
+    spec blocked = blocked_by(other, at, travel)
     spec first = max(span.start, blocked.start)
     prove if first < span.end { left.has(first) }
     prove if first < blocked.end { taken.has(first) }

@@ -8,7 +8,7 @@ import ../local_time
 import ../report
 import ../rota { Rota, UnknownVolunteer, usual_travel }
 import ../times { Minute }
-import ../volunteers { Travel }
+import ../trips { Travel }
 
 // Works out which bird survey visits count, and when each square still needs one. FOLDER holds
 // protocol.json, sun.csv, weather.csv and outings.csv, and free.csv for a rota.

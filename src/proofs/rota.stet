@@ -12,7 +12,7 @@ spec fn is_workable(
   by_square.size == squares.size
     and leave_time_to_travel(by_square, travel)
     and every at, own in by_square {
-      squares[at].survey.has_a_visit_each(own)
+      has_a_visit_each(squares[at].survey, own)
         and every trip in own { can_be_made(Trip.of(at, trip), squares, free, now, travel) }
     }
 }
@@ -55,7 +55,7 @@ proof fn parts_are_workable(
   travel: Travel,
 ) {
   require is_workable(sent, squares, free, now, travel), are_parts_of(left, sent)
-  require every at, own in left { squares[at].survey.has_a_visit_each(own) }
+  require every at, own in left { has_a_visit_each(squares[at].survey, own) }
   claim is_workable(left, squares, free, now, travel)
 }
 
@@ -93,13 +93,13 @@ proof fn other_squares_are_kept(
 }
 
 proof fn own_trips_are_distinct(square: Square, trips: [Outing]) {
-  require square.survey.has_a_visit_each(trips)
+  require has_a_visit_each(square.survey, trips)
   claim trips.all_distinct(trip => trip)
 }
 
 // Two trips in one square can't overlap, since a visit would have a minute of both.
 proof fn own_trips_are_apart(square: Square, trips: [Outing]) {
-  require square.survey.has_a_visit_each(trips)
+  require has_a_visit_each(square.survey, trips)
   claim every one in trips {
     every other in trips {
       one == other
@@ -118,7 +118,7 @@ proof fn listed_trips_fit_together(
   require by_square.size == squares.size,
     lists(trips, by_square),
     leave_time_to_travel(by_square, travel)
-  require every at, own in by_square { squares[at].survey.has_a_visit_each(own) }
+  require every at, own in by_square { has_a_visit_each(squares[at].survey, own) }
   claim every one in trips {
     every other in trips {
       one == other or can_both_be_made(one, other, squares, travel)
@@ -129,7 +129,7 @@ proof fn listed_trips_fit_together(
 }
 
 spec fn meets_just(square: Square, trips: [Outing], targets: Int) -> Bool {
-  square.reaches(trips, targets) and square.falls_short(trips, targets + 1)
+  reaches(square, trips, targets) and falls_short(square, trips, targets + 1)
 }
 
 spec fn Standing.counts(self, square: Square, trips: [Outing]) -> Bool {
@@ -165,7 +165,7 @@ spec fn follows(
 ) -> Bool {
   identical(later.survey, square.survey) and every minute: Int {
     (later.was_watched(minute) and not later.bad_weather.has(minute) and minute < then)
-      == (square.would_watch(trips, minute) and (missed != minute or square.was_watched(minute)))
+      == (would_watch(square, trips, minute) and (missed != minute or square.was_watched(minute)))
   }
 }
 

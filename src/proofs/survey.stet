@@ -143,7 +143,7 @@ pub proof fn problem_agrees(survey: Survey, problem: Problem, watched: Times, pi
   }
 }
 
-proof fn best_is_the_most(survey: Survey, problem: Problem, watched: Times, best: [Size]) {
+pub proof fn best_is_the_most(survey: Survey, problem: Problem, watched: Times, best: [Size]) {
   require survey.poses(problem, watched), problem.is_best(best)
   claim every targets: Int {
     survey.can_meet(watched, targets) == (targets <= problem.met_by(best))
@@ -154,44 +154,6 @@ proof fn best_is_the_most(survey: Survey, problem: Problem, watched: Times, best
     if survey.allows(picks) { survey.met_by(picks, watched) <= problem.met_by(best) }
   } by {
     problem_agrees(survey, problem, watched, picks)
-  }
-}
-
-proof fn more_watching_meets_as_many(survey: Survey, fewer: Times, more: Times, targets: Int) {
-  require every minute: Int {
-    if fewer.has(minute) { more.has(minute) }
-  }
-
-  claim if survey.can_meet(fewer, targets) { survey.can_meet(more, targets) }
-
-  prove every picks: [Size] {
-    every target: Int {
-      survey.total(picks, fewer, target) <= survey.total(picks, more, target)
-    }
-  }
-}
-
-proof fn watching_decides(square: Square, more: [Outing], watched: Times) {
-  require every minute: Int { watched.has(minute) == square.would_watch(more, minute) }
-  claim every targets: Int {
-    if square.survey.can_meet(watched, targets) {
-      square.reaches(more, targets)
-    } else {
-      square.falls_short(more, targets)
-    }
-  }
-
-  prove every some_minutes: Times {
-    every all_minutes: Times {
-      every targets: Int {
-        if (every minute: Int { all_minutes.has(minute) or not some_minutes.has(minute) })
-            and square.survey.can_meet(some_minutes, targets) {
-          square.survey.can_meet(all_minutes, targets)
-        }
-      }
-    }
-  } by {
-    more_watching_meets_as_many(square.survey, some_minutes, all_minutes, targets)
   }
 }
 
