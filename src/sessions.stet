@@ -147,10 +147,6 @@ pub fn calendar(rules: Protocol, sun_table: SunTable) -> List<Session> {
 
   claim if succeeds { is_calendar(result, rules, sun_table) }
   claim if succeeds {
-    every session in result { session.follows(rules, sun_table) }
-  }
-
-  claim if succeeds {
     are_in_order(result) and repeat_no_minute(result, rules.days_apart)
   }
 

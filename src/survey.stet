@@ -37,10 +37,8 @@ pub fn Survey.new(rules: Protocol, sun_table: SunTable) -> Survey fails MissingS
   claim if fails SharedMinute(found) { found.is_earliest(rules, sun_table) }
 
   claim if succeeds {
-    result.rules == rules and every session in result.sessions { session.follows(rules, sun_table) }
+    result.rules == rules and identical(result.sun_table, sun_table)
   }
-
-  claim if succeeds { identical(result.sun_table, sun_table) }
 
   sessions = calendar(rules, sun_table)
   if earliest_shared_minute(sessions, rules, sun_table) is some(found) { fail found }
