@@ -5,27 +5,25 @@
 // visits' windows overlap or are out of order, the first search answers it every time.
 
 import ./choice { Candidate, Frontier, Problem, Prospects, Score }
-import ./survey { Outing, Square, Survey }
+import ./survey { Square, Survey }
 import ./times { Span, Times, covers }
-import ./trips { has_a_visit_each, watched_with }
+import ./trips { Trip, has_a_visit_each, watched_with }
+import ./volunteers { Availability, is_available }
 
 // A trip that could be made, and what its visit would then earn in all.
-data Offer { trip: Outing, visit: Candidate }
+data Offer { trip: Trip, visit: Candidate }
 
-spec fn Offer.is_from(self, available: [Outing], survey: Survey) -> Bool {
-  survey.is_in_one_visit(@trip.span) and any one in available { @trip.is_part_of(one) }
+spec fn Offer.is_from(self, available: [Availability], survey: Survey) -> Bool {
+  survey.is_in_one_visit(@trip.span) and is_available(@trip, available)
 }
 
 // Returns the fewest trips that meet the most targets, in order. Among equal ways, each starts as
 // early as it can, and then comes from as early in `available` as it can.
-pub fn choose_trips(square: Square, available: [Outing]) -> List<Outing> {
-  claim every trip in result {
-    any one in available { trip.is_part_of(one) }
-  }
-
+pub fn choose_trips(square: Square, available: [Availability]) -> List<Trip> {
+  claim every trip in result { is_available(trip, available) }
   claim has_a_visit_each(square.survey, result)
 
-  var offers = offers_for(square, available), trips = List<Outing>()
+  var offers = offers_for(square, available), trips = List<Trip>()
   lookahead = Lookahead.of(square, offers)
   while not offers.is_empty() {
     invariant every offer in offers { offer.is_from(available, square.survey) }
@@ -69,7 +67,7 @@ fn visits_touched(survey: Survey, span: Span) -> Times {
 }
 
 // Lists the offers in order of preference.
-fn offers_for(square: Square, available: [Outing]) -> List<Offer> {
+fn offers_for(square: Square, available: [Availability]) -> List<Offer> {
   claim every offer in result { offer.is_from(available, square.survey) }
 
   booked = watched_with(square, [])
@@ -82,7 +80,7 @@ fn offers_for(square: Square, available: [Outing]) -> List<Offer> {
 }
 
 // Leaves out a trip that earns no more than the visit has already, or than one that's preferred.
-fn offers_in(square: Square, order: Size, booked: Times, available: [Outing]) -> List<Offer> {
+fn offers_in(square: Square, order: Size, booked: Times, available: [Availability]) -> List<Offer> {
   claim every offer in result { offer.is_from(available, square.survey) }
 
   survey = square.survey
@@ -103,21 +101,21 @@ fn offers_in(square: Square, order: Size, booked: Times, available: [Outing]) ->
 }
 
 // Returns the part of each available time that's in the window, in order of preference.
-fn trips_within(window: Span, available: [Outing]) -> List<Outing> {
+fn trips_within(window: Span, available: [Availability]) -> List<Trip> {
   claim every trip in result {
     window.start <= trip.span.start
       and trip.span.end <= window.end
-      and any one in available { trip.is_part_of(one) }
+      and is_available(trip, available)
   }
 
-  var trips = List<Outing>()
+  var trips = List<Trip>()
   for one in available {
     (start, end) = (max(one.span.start, window.start), min(one.span.end, window.end))
     if start >= end { continue }
 
     // A trip that holds this one is preferred to it, and earns as much.
     if trips.any(trip => trip.span.start <= start and end <= trip.span.end) { continue }
-    trips.push(Outing { observer: one.observer, span: Span { start, end } })
+    trips.push(Trip { square: one.square, observer: one.observer, span: Span { start, end } })
   }
 
   trips.sorted_by(trip => trip.span.start)
@@ -133,7 +131,7 @@ fn exceeds(minutes: [Size], others: [Size]) -> Bool {
 }
 
 // Poses the choice among the visits that are made, booked or among these trips, and the offers.
-fn problem_with(square: Square, trips: [Outing], offers: [Offer]) -> Problem {
+fn problem_with(square: Square, trips: [Trip], offers: [Offer]) -> Problem {
   so_far = square.survey.problem(watched_with(square, trips))
   made = so_far.candidates.filter(visit => visit.minutes.any(earned => earned > 0))
   Problem { ..so_far, candidates: (made + strongest(offers)).sorted_by(visit => visit.order) }

@@ -3,10 +3,10 @@
 import ./offers { choose_trips }
 import ./outlook { most_reachable }
 import ./shorten { are_just_enough, shortened }
-import ./survey { Outing, Square }
+import ./survey { Square }
 import ./times { Minute }
 import ./trips { Travel, Trip, falls_short, has_a_visit_each, met_with, reaches, would_watch }
-import ./volunteers { Diaries, FreeHours }
+import ./volunteers { Diaries, FreeHours, is_available }
 
 part promises/rota, proofs/rota
 
@@ -90,19 +90,19 @@ fn serve_in_turn(
   free: [FreeHours],
   now: Minute,
   travel: Travel,
-) -> List<List<Outing>> {
+) -> List<List<Trip>> {
   claim is_workable(result, squares, free, now, travel)
   claim every at, own in result { own.is_empty() or are_just_enough(own, squares[at]) }
 
-  var diaries = Diaries(squares, free), by_square = List.filled(squares.size, List<Outing>())
+  var diaries = Diaries(squares, free), by_square = List.filled(squares.size, List<Trip>())
   for at in turns(squares) {
     invariant is_workable(by_square, squares, free, now, travel)
     invariant every other, own in by_square {
       own.is_empty() or are_just_enough(own, squares[other])
     }
 
-    invariant every other, own in by_square {
-      every trip in own { diaries.has_trip(Trip.of(other, trip)) }
+    invariant every own in by_square {
+      every trip in own { diaries.has_trip(trip) }
     }
 
     invariant every other, one in squares {
@@ -114,13 +114,11 @@ fn serve_in_turn(
     trips = shortened(square, choose_trips(square, available))
 
     // Each trip is part of a time that's available, so it fits wherever that does.
-    prove every trip in trips {
-      any whole in available { trip.is_part_of(whole) }
-    }
+    prove every trip in trips { is_available(trip, available) }
 
     prove every trip in trips {
       every other: Trip {
-        if diaries.has_trip(other) { Trip.of(at, trip).leaves_time_for(other, travel) }
+        if diaries.has_trip(other) { trip.leaves_time_for(other, travel) }
       }
     }
 
@@ -130,9 +128,9 @@ fn serve_in_turn(
       }
     }
 
-    prove every trip in trips { can_be_made(Trip.of(at, trip), squares, free, now, travel) }
+    prove every trip in trips { can_be_made(trip, squares, free, now, travel) }
     proof one_more_square(by_square, at, trips, travel)
-    diaries.add(at, trips)
+    diaries.add(trips)
     by_square[at] = trips
   }
 
@@ -147,7 +145,7 @@ fn turns(squares: [Square]) -> List<Size> {
 
 // A trip that shared a target with one that's taken off may now have minutes to spare, so the rest
 // are shortened again. Everyone is taken off first, or the order of the names could matter.
-fn trips_without(names: [Text], square: Square, trips: [Outing]) -> List<Outing> {
+fn trips_without(names: [Text], square: Square, trips: [Trip]) -> List<Trip> {
   claim every cut in result {
     not names.has(cut.observer) and any trip in trips { cut.is_part_of(trip) }
   }
@@ -160,8 +158,9 @@ fn trips_without(names: [Text], square: Square, trips: [Outing]) -> List<Outing>
   if others.size == trips.size { trips } else { shortened(square, others) }
 }
 
-fn rota_from(by_square: [List<Outing>], squares: [Square], now: Minute) -> Rota {
+fn rota_from(by_square: [List<Trip>], squares: [Square], now: Minute) -> Rota {
   require by_square.size == squares.size
+  proved require are_by_square(by_square)
 
   var standings = List<Standing>()
   for at, square in squares {
@@ -171,18 +170,19 @@ fn rota_from(by_square: [List<Outing>], squares: [Square], now: Minute) -> Rota 
   Rota { trips: in_order(by_square), standings }
 }
 
-fn in_order(by_square: [List<Outing>]) -> List<Trip> {
+fn in_order(by_square: [List<Trip>]) -> List<Trip> {
+  proved require are_by_square(by_square)
   claim lists(result, by_square)
   claim if every own in by_square { own.all_distinct(trip => trip) } {
     result.all_distinct(trip => trip)
   }
 
   var trips = List<Trip>()
-  for at, own in by_square { trips.append(own.map(outing => Trip.of(at, outing))) }
+  for own in by_square { trips.extend(own) }
   trips.sorted_by(trip => (trip.span.start, trip.square))
 }
 
-fn standing_of(square: Square, at: Size, trips: [Outing], now: Minute) -> Standing? {
+fn standing_of(square: Square, at: Size, trips: [Trip], now: Minute) -> Standing? {
   claim if result is some(standing) { standing.square == at and standing.counts(square, trips) }
 
   progress = square.progress(now)

@@ -1,6 +1,6 @@
 import ./outlook { Outlook }
 import ./rota_model { County, holds }
-import ./samples { dawn, dusk, hours_of, out, square_of, target_of }
+import ./samples { dawn, dusk, hours_of, out, square_of, target_of, trip_on }
 import ./times { Span }
 import ./worlds { the_end }
 
@@ -36,10 +36,6 @@ expect Rota.of([], [], 0) == Rota { trips: [], standings: [] }
 
 fn free_on(observer: Str, day: Int, from: Int, to: Int) -> FreeHours {
   FreeHours { square: none, observer, span: hours_of(day, from, to) }
-}
-
-fn trip_on(observer: Str, day: Int, from: Int, to: Int) -> Trip {
-  Trip { square: 0, observer, span: hours_of(day, from, to) }
 }
 
 test "a trip that's taken off isn't handed to someone else who's free" {

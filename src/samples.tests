@@ -4,6 +4,8 @@ import time { Date }
 import ./protocol { Edge, Protocol, Season, Sun, SunTable, Target, Window }
 import ./survey { Outing, Square, Survey }
 import ./times { Span, Times }
+import ./trips { Trip }
+import ./volunteers { Availability }
 
 // 05:00 to 08:00
 pub const dawn = Window {
@@ -55,6 +57,14 @@ pub fn target_of(
 
 pub fn out(observer: Str, day: Int, from: Int, to: Int) -> Outing {
   Outing { observer, span: hours_of(day, from, to) }
+}
+
+pub fn trip_on(observer: Str, day: Int, from: Int, to: Int, square: Size = 0) -> Trip {
+  Trip { square, observer, span: hours_of(day, from, to) }
+}
+
+pub fn can_go(observer: Str, day: Int, from: Int, to: Int, square: Size = 0) -> Availability {
+  Availability { square, observer, span: hours_of(day, from, to) }
 }
 
 // The weather is always fair.

@@ -1,11 +1,11 @@
 // Cuts a square's trips down to the minutes that it needs.
 
-import ./survey { Outing, Square }
+import ./survey { Square }
 import ./times { Minute, Span, Times }
-import ./trips { falls_short, has_a_visit_each, met_with, reaches, would_watch }
+import ./trips { Trip, falls_short, has_a_visit_each, met_with, reaches, would_watch }
 
 // Says that the square meets fewer than this many targets if no trip has the `missed` minute.
-pub spec fn is_needed(missed: Int, square: Square, trips: [Outing], targets: Int) -> Bool {
+pub spec fn is_needed(missed: Int, square: Square, trips: [Trip], targets: Int) -> Bool {
   every watched: Times {
     if every minute: Int {
       if watched.has(minute) {
@@ -17,12 +17,12 @@ pub spec fn is_needed(missed: Int, square: Square, trips: [Outing], targets: Int
   }
 }
 
-pub spec fn needs_both_ends(trip: Outing, square: Square, trips: [Outing], targets: Int) -> Bool {
+pub spec fn needs_both_ends(trip: Trip, square: Square, trips: [Trip], targets: Int) -> Bool {
   is_needed(trip.span.start, square, trips, targets)
     and is_needed(trip.span.end - 1, square, trips, targets)
 }
 
-pub spec fn are_just_enough(trips: [Outing], square: Square) -> Bool {
+pub spec fn are_just_enough(trips: [Trip], square: Square) -> Bool {
   opaque
   any targets: Int {
     reaches(square, trips, targets)
@@ -32,7 +32,7 @@ pub spec fn are_just_enough(trips: [Outing], square: Square) -> Bool {
 
 // Shortens the trips, last first, as far as keeps the targets that they meet. One that isn't needed
 // at all is left out.
-pub fn shortened(square: Square, trips: [Outing]) -> List<Outing> {
+pub fn shortened(square: Square, trips: [Trip]) -> List<Trip> {
   claim every cut in result {
     any trip in trips { cut.is_part_of(trip) }
   }
@@ -41,7 +41,7 @@ pub fn shortened(square: Square, trips: [Outing]) -> List<Outing> {
   claim are_just_enough(result, square)
 
   targets = met_with(square, trips)
-  var done = List<Outing>()
+  var done = List<Trip>()
   for at, trip in reverse trips {
     invariant every cut in done {
       any later in at..trips.size { cut.is_part_of(trips[later]) }
@@ -63,7 +63,7 @@ pub fn shortened(square: Square, trips: [Outing]) -> List<Outing> {
 
 // Shortens one trip from its end, and then from its start. More watching never hurts, so a binary
 // search finds each length.
-fn shortest(square: Square, others: [Outing], trip: Outing, targets: Size) -> Outing? {
+fn shortest(square: Square, others: [Trip], trip: Trip, targets: Size) -> Trip? {
   proved require reaches(square, others + [trip], targets)
   claim reaches(square, beside(others, result), targets)
   claim if result is some(cut) {
@@ -92,15 +92,15 @@ fn shortest(square: Square, others: [Outing], trip: Outing, targets: Size) -> Ou
   part_of(trip, first + spare, end)
 }
 
-fn part_of(trip: Outing, start: Minute, end: Minute) -> Outing? {
-  if start < end { Outing { ..trip, span: Span { start, end } } } else { none }
+fn part_of(trip: Trip, start: Minute, end: Minute) -> Trip? {
+  if start < end { Trip { ..trip, span: Span { start, end } } } else { none }
 }
 
-spec fn beside(others: [Outing], part: Outing?) -> [Outing] {
+spec fn beside(others: [Trip], part: Trip?) -> [Trip] {
   if part is some(trip) { others + [trip] } else { others }
 }
 
-fn is_too_short(part: Outing?, square: Square, others: [Outing], targets: Size) -> Bool {
+fn is_too_short(part: Trip?, square: Square, others: [Trip], targets: Size) -> Bool {
   claim if result {
     falls_short(square, beside(others, part), targets)
   } else {

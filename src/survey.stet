@@ -107,10 +107,6 @@ pub data Outing { observer: Text, span: Span }
 
 pub spec fn Outing.has(self, minute: Int) -> Bool { @span.start <= minute < @span.end }
 
-internal spec fn Outing.is_part_of(self, whole: Outing) -> Bool {
-  @observer == whole.observer and whole.span.start <= @span.start and @span.end <= whole.span.end
-}
-
 // Says that the span is all within one visit's windows.
 pub spec fn Survey.is_in_one_visit(self, span: Span) -> Bool {
   any session in @sessions {

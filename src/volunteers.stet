@@ -1,6 +1,6 @@
 // When each volunteer could go to a square.
 
-import ./survey { Outing, Square }
+import ./survey { Square }
 import ./times { Minute, Span, Times, first_minute, last_minute }
 import ./trips { Travel, Trip }
 
@@ -11,6 +11,18 @@ pub spec fn FreeHours.allows(self, observer: Str, name: Str, minute: Int) -> Boo
   @observer == observer
     and (@square is none or @square == name)
     and @span.start <= minute < @span.end
+}
+
+// An unbroken time that a volunteer has left for the square at this position in the atlas. Nobody
+// is asked for it until all or part of it is made a trip.
+pub data Availability { square: Size, observer: Text, span: Span }
+
+pub spec fn Availability.longest_trip(self) -> Trip {
+  Trip { square: @square, observer: @observer, span: @span }
+}
+
+pub spec fn is_available(trip: Trip, available: [Availability]) -> Bool {
+  any one in available { trip.is_part_of(one.longest_trip()) }
 }
 
 // Returns the time in which the trip keeps its volunteer from another in that square.
@@ -43,38 +55,46 @@ pub fn Diaries.new(squares: [Square], free: [FreeHours]) -> Diaries {
   }
 
   var diaries = Diaries { free: free.group_by(row => copy row.observer), busy: Map() }
-  for at, square in squares { diaries.add(at, square.outings) }
+  for at, square in squares {
+    diaries.add(square.outings.map(outing => Trip.of(at, outing)))
+  }
+
   diaries
 }
 
-pub fn Diaries.add(edit self, square: Size, outings: [Outing]) {
-  claim every outing in outings { @has_trip(Trip.of(square, outing)) }
+pub fn Diaries.add(edit self, take trips: List<Trip>) {
+  claim every trip in old trips { @has_trip(trip) }
   claim every trip: Trip {
     if (old self).has_trip(trip) { @has_trip(trip) }
   }
 
-  for outing in outings {
-    @busy.get_or_insert(outing.observer, []).push(Trip.of(square, outing))
-  }
+  for trip in take trips { @busy.get_or_insert(trip.observer, []).push(trip) }
 }
 
 // Lists each unbroken time from now on that someone could spend in the square with this position
 // and name, at its longest. They're in order of the volunteers' names.
-pub fn Diaries.available(self, at: Size, name: Str, now: Minute, travel: Travel) -> List<Outing> {
+pub fn Diaries.available(
+  self,
+  at: Size,
+  name: Str,
+  now: Minute,
+  travel: Travel,
+) -> List<Availability> {
   claim every one in result {
-    every minute: Int {
-      if one.has(minute) { minute >= now and @is_free(one.observer, name, minute) }
+    one.square == at and every minute in one.span.start..one.span.end {
+      minute >= now and @is_free(one.observer, name, minute)
     }
   }
 
   claim every one in result {
     every other: Trip {
-      if @has_trip(other) { Trip.of(at, one).leaves_time_for(other, travel) }
+      if @has_trip(other) { one.longest_trip().leaves_time_for(other, travel) }
     }
   }
 
   @free.keys().sorted().flat_map(observer => {
-    @hours(observer, at, name, now, travel).spans.map(span => Outing { observer, span })
+    @hours(observer, at, name, now, travel).spans
+      .map(span => Availability { square: at, observer, span })
   })
 }
 

@@ -16,7 +16,7 @@ pub spec fn Rota.keeps_the_rules(
     and (every at, trip in @trips {
       every earlier in 0..at { can_both_be_made(@trips[earlier], trip, squares, travel) }
     })
-    and any by_square: [List<Outing>] { @is_drawn_from(by_square, squares) }
+    and any by_square: [List<Trip>] { @is_drawn_from(by_square, squares) }
 }
 
 // Says that the trip is from now on, in one visit's windows and in its volunteer's free hours for

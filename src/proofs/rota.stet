@@ -2,43 +2,48 @@
 
 part of rota
 
+spec fn are_by_square(by_square: [List<Trip>]) -> Bool {
+  every at, own in by_square {
+    every trip in own { trip.square == at }
+  }
+}
+
 spec fn is_workable(
-  by_square: [List<Outing>],
+  by_square: [List<Trip>],
   squares: [Square],
   free: [FreeHours],
   now: Minute,
   travel: Travel,
 ) -> Bool {
   by_square.size == squares.size
+    and are_by_square(by_square)
     and leave_time_to_travel(by_square, travel)
     and every at, own in by_square {
       has_a_visit_each(squares[at].survey, own)
-        and every trip in own { can_be_made(Trip.of(at, trip), squares, free, now, travel) }
+        and every trip in own { can_be_made(trip, squares, free, now, travel) }
     }
 }
 
-spec fn leave_time_to_travel(by_square: [List<Outing>], travel: Travel) -> Bool {
+spec fn leave_time_to_travel(by_square: [List<Trip>], travel: Travel) -> Bool {
   every at, own in by_square { fit_among(by_square, at, own, travel) }
 }
 
 // Says that these trips, for the square at `at`, leave time for those of every other square.
-spec fn fit_among(by_square: [List<Outing>], at: Size, trips: [Outing], travel: Travel) -> Bool {
+spec fn fit_among(by_square: [List<Trip>], at: Size, trips: [Trip], travel: Travel) -> Bool {
   every elsewhere, others in by_square {
     every trip in trips {
-      every other in others {
-        at == elsewhere or Trip.of(at, trip).leaves_time_for(Trip.of(elsewhere, other), travel)
-      }
+      every other in others { at == elsewhere or trip.leaves_time_for(other, travel) }
     }
   }
 }
 
-proof fn one_more_square(by_square: [List<Outing>], at: Size, trips: List<Outing>, travel: Travel) {
+proof fn one_more_square(by_square: [List<Trip>], at: Size, trips: List<Trip>, travel: Travel) {
   require at < by_square.size, leave_time_to_travel(by_square, travel)
   require fit_among(by_square, at, trips, travel)
   claim leave_time_to_travel(by_square.with_item_at(at, trips), travel)
 }
 
-spec fn are_parts_of(left: [List<Outing>], sent: [List<Outing>]) -> Bool {
+spec fn are_parts_of(left: [List<Trip>], sent: [List<Trip>]) -> Bool {
   left.size == sent.size and every at, own in left {
     every cut in own {
       any trip in sent[at] { cut.is_part_of(trip) }
@@ -47,8 +52,8 @@ spec fn are_parts_of(left: [List<Outing>], sent: [List<Outing>]) -> Bool {
 }
 
 proof fn parts_are_workable(
-  left: [List<Outing>],
-  sent: [List<Outing>],
+  left: [List<Trip>],
+  sent: [List<Trip>],
   squares: [Square],
   free: [FreeHours],
   now: Minute,
@@ -59,29 +64,22 @@ proof fn parts_are_workable(
   claim is_workable(left, squares, free, now, travel)
 }
 
-spec fn lists(trips: [Trip], by_square: [List<Outing>]) -> Bool {
-  (every at, own in by_square {
-    every trip in own { trips.has(Trip.of(at, trip)) }
-  })
-    and every trip in trips {
-      by_square.get(trip.square) is some(own)
-        and own.has(Outing { observer: trip.observer, span: trip.span })
-    }
+spec fn lists(trips: [Trip], by_square: [List<Trip>]) -> Bool {
+  are_by_square(by_square)
+    and (every own in by_square {
+      every trip in own { trips.has(trip) }
+    })
+    and every trip in trips { by_square.get(trip.square) is some(own) and own.has(trip) }
 }
 
-proof fn parts_ask_no_more(plan: Rota, left: [List<Outing>], sent: [List<Outing>]) {
+proof fn parts_ask_no_more(plan: Rota, left: [List<Trip>], sent: [List<Trip>]) {
   require lists(plan.trips, left), are_parts_of(left, sent)
   claim every full: Rota {
     if lists(full.trips, sent) { plan.asks_no_more_than(full) }
   }
 }
 
-proof fn other_squares_are_kept(
-  plan: Rota,
-  left: [List<Outing>],
-  sent: [List<Outing>],
-  names: [Text],
-) {
+proof fn other_squares_are_kept(plan: Rota, left: [List<Trip>], sent: [List<Trip>], names: [Text]) {
   require lists(plan.trips, left), left.size == sent.size
   require every at, own in sent {
     left[at] == own or any trip in own { names.has(trip.observer) }
@@ -92,13 +90,13 @@ proof fn other_squares_are_kept(
   }
 }
 
-proof fn own_trips_are_distinct(square: Square, trips: [Outing]) {
+proof fn own_trips_are_distinct(square: Square, trips: [Trip]) {
   require has_a_visit_each(square.survey, trips)
   claim trips.all_distinct(trip => trip)
 }
 
 // Two trips in one square can't overlap, since a visit would have a minute of both.
-proof fn own_trips_are_apart(square: Square, trips: [Outing]) {
+proof fn own_trips_are_apart(square: Square, trips: [Trip]) {
   require has_a_visit_each(square.survey, trips)
   claim every one in trips {
     every other in trips {
@@ -111,7 +109,7 @@ proof fn own_trips_are_apart(square: Square, trips: [Outing]) {
 
 proof fn listed_trips_fit_together(
   trips: [Trip],
-  by_square: [List<Outing>],
+  by_square: [List<Trip>],
   squares: [Square],
   travel: Travel,
 ) {
@@ -128,27 +126,27 @@ proof fn listed_trips_fit_together(
   }
 }
 
-spec fn meets_just(square: Square, trips: [Outing], targets: Int) -> Bool {
+spec fn meets_just(square: Square, trips: [Trip], targets: Int) -> Bool {
   reaches(square, trips, targets) and falls_short(square, trips, targets + 1)
 }
 
-spec fn Standing.counts(self, square: Square, trips: [Outing]) -> Bool {
+spec fn Standing.counts(self, square: Square, trips: [Trip]) -> Bool {
   opaque
   meets_just(square, [], @booked) and meets_just(square, trips, @with_trips)
 }
 
-spec fn Standing.is_true_of(self, by_square: [List<Outing>], squares: [Square]) -> Bool {
+spec fn Standing.is_true_of(self, by_square: [List<Trip>], squares: [Square]) -> Bool {
   @square < by_square.size == squares.size and @counts(squares[@square], by_square[@square])
 }
 
-pub spec fn Rota.is_drawn_from(self, by_square: [List<Outing>], squares: [Square]) -> Bool {
+pub spec fn Rota.is_drawn_from(self, by_square: [List<Trip>], squares: [Square]) -> Bool {
   by_square.size == squares.size
     and lists(@trips, by_square)
     and (every at, own in by_square { own.size == 0 or are_just_enough(own, squares[at]) })
     and every standing in @standings { standing.is_true_of(by_square, squares) }
 }
 
-proof fn trips_have_the_same_minutes(trips: [Trip], by_square: [List<Outing>], at: Size) {
+proof fn trips_have_the_same_minutes(trips: [Trip], by_square: [List<Trip>], at: Size) {
   require lists(trips, by_square), at < by_square.size
   claim every minute: Int {
     is_on_a_trip(trips, at, minute) == any trip in by_square[at] { trip.has(minute) }
@@ -156,13 +154,7 @@ proof fn trips_have_the_same_minutes(trips: [Trip], by_square: [List<Outing>], a
 }
 
 // The same as `were_kept`, for one square and its own trips.
-spec fn follows(
-  later: Square,
-  then: Minute,
-  square: Square,
-  trips: [Outing],
-  missed: Int?,
-) -> Bool {
+spec fn follows(later: Square, then: Minute, square: Square, trips: [Trip], missed: Int?) -> Bool {
   identical(later.survey, square.survey) and every minute: Int {
     (later.was_watched(minute) and not later.bad_weather.has(minute) and minute < then)
       == (would_watch(square, trips, minute) and (missed != minute or square.was_watched(minute)))
@@ -171,7 +163,7 @@ spec fn follows(
 
 proof fn count_comes_true(
   square: Square,
-  trips: [Outing],
+  trips: [Trip],
   targets: Int,
   later: Square,
   then: Minute,
@@ -182,11 +174,11 @@ proof fn count_comes_true(
 }
 
 proof fn standings_come_true(plan: Rota, squares: [Square], later: Square, then: Minute, met: Int) {
-  require any by_square: [List<Outing>] { plan.is_drawn_from(by_square, squares) }
+  require any by_square: [List<Trip>] { plan.is_drawn_from(by_square, squares) }
   require later.has_met(met, then)
   claim plan.foretells(met, squares, later, then)
 
-  prove every by_square: [List<Outing>] {
+  prove every by_square: [List<Trip>] {
     every one in plan.standings {
       if plan.is_drawn_from(by_square, squares)
           and were_kept([], none, squares, one.square, later, then) {
@@ -197,7 +189,7 @@ proof fn standings_come_true(plan: Rota, squares: [Square], later: Square, then:
     count_comes_true(squares[one.square], [], one.booked, later, then, met)
   }
 
-  prove every by_square: [List<Outing>] {
+  prove every by_square: [List<Trip>] {
     every one in plan.standings {
       if plan.is_drawn_from(by_square, squares)
           and were_kept(plan.trips, none, squares, one.square, later, then) {
@@ -211,8 +203,8 @@ proof fn standings_come_true(plan: Rota, squares: [Square], later: Square, then:
 
 proof fn an_end_is_needed(
   square: Square,
-  trips: [Outing],
-  trip: Outing,
+  trips: [Trip],
+  trip: Trip,
   kept: Square,
   cut: Square,
   then: Minute,
@@ -236,11 +228,11 @@ proof fn every_end_is_needed(
   full: Int,
   less: Int,
 ) {
-  require any by_square: [List<Outing>] { plan.is_drawn_from(by_square, squares) }
+  require any by_square: [List<Trip>] { plan.is_drawn_from(by_square, squares) }
   require kept.has_met(full, then), cut.has_met(less, then)
   claim if plan.loses_an_end(squares, kept, cut, then) { less < full }
 
-  prove every by_square: [List<Outing>] {
+  prove every by_square: [List<Trip>] {
     every trip in plan.trips {
       if plan.is_drawn_from(by_square, squares)
           and were_kept(plan.trips, none, squares, trip.square, kept, then)
@@ -254,7 +246,7 @@ proof fn every_end_is_needed(
     an_end_is_needed(
       squares[trip.square],
       by_square[trip.square],
-      Outing { observer: trip.observer, span: trip.span },
+      trip,
       kept,
       cut,
       then,

@@ -16,13 +16,13 @@ proof fn more_watching_meets_as_many(survey: Survey, fewer: Times, more: Times, 
   }
 }
 
-proof fn watching_decides(square: Square, more: [Outing], watched: Times) {
-  require every minute: Int { watched.has(minute) == would_watch(square, more, minute) }
+proof fn watching_decides(square: Square, trips: [Trip], watched: Times) {
+  require every minute: Int { watched.has(minute) == would_watch(square, trips, minute) }
   claim every targets: Int {
     if square.survey.can_meet(watched, targets) {
-      reaches(square, more, targets)
+      reaches(square, trips, targets)
     } else {
-      falls_short(square, more, targets)
+      falls_short(square, trips, targets)
     }
   }
 
