@@ -121,7 +121,7 @@ pub fn Problem.best(self) -> Combination {
   claim @is_best(result.picks) and @adds_up(result.picks, result.tally)
 
   frontiers = @frontiers(:all)
-  finalists = frontiers[@candidates.size].value
+  finalists = frontiers[@candidates.size]
   prove every rival: [Size] {
     if @allows(rival) { @has_one_as_good(finalists, rival) }
   } by {
@@ -141,11 +141,11 @@ fn Problem.winner(self, finalists: [Kept]) -> Combination {
 
   var winner = 0
   for at, finalist in finalists {
-    leader = @score(finalists[winner].combination.tally)
-    if not leader.is_at_least(@score(finalist.combination.tally)) { winner = at }
+    leader = @score(finalists[winner].tally)
+    if not leader.is_at_least(@score(finalist.tally)) { winner = at }
   }
 
-  finalists[winner].combination.value
+  finalists[winner]
 }
 
 // Says that no combination meets more targets, or as many with fewer planned visits.
@@ -176,11 +176,10 @@ pub spec fn Problem.can_surround(self, at: Size, before: Tally, after: Tally) ->
 }
 
 pub spec fn Problem.has_pair_for(self, rival: [Size], at: Size, neighbors: Neighbors) -> Bool {
-  any before in neighbors.before.value {
-    any after in neighbors.after.value {
+  any before in neighbors.before {
+    any after in neighbors.after {
       any picks: [Size] {
-        @surrounds(picks, at, before.combination.tally, after.combination.tally)
-          and @is_as_good(picks, rival)
+        @surrounds(picks, at, before.tally, after.tally) and @is_as_good(picks, rival)
       }
     }
   }
@@ -190,10 +189,8 @@ pub spec fn Problem.has_pair_for(self, rival: [Size], at: Size, neighbors: Neigh
 // for any best way that holds it, some pair does as well.
 pub spec fn Problem.are_neighbors(self, at: Size, neighbors: Neighbors) -> Bool {
   opaque
-  (every before in neighbors.before.value {
-    every after in neighbors.after.value {
-      @can_surround(at, before.combination.tally, after.combination.tally)
-    }
+  (every before in neighbors.before {
+    every after in neighbors.after { @can_surround(at, before.tally, after.tally) }
   })
     and every rival: [Size] {
       if @is_a_best_way(rival) and rival.has(at) { @has_pair_for(rival, at, neighbors) }
@@ -208,7 +205,7 @@ pub fn Problem.prospects(self) -> Prospects {
   mirror = @mirrored()
   count = @candidates.size
   backward = mirror.frontiers(:all)
-  finalists = backward[count].value
+  finalists = backward[count]
   best = mirror.winner(finalists)
   prove every rival: [Size] {
     if mirror.allows(rival) { mirror.has_one_as_good(finalists, rival) }
@@ -220,10 +217,7 @@ pub fn Problem.prospects(self) -> Prospects {
   proof mirror_has_the_same_best(self, mirror, best.picks, score)
   after = List.filled_by(count, at => {
     ready = mirror.predecessors(count - 1 - at)
-    proof mirror_has_the_tails(self, mirror, at, Side {
-      count: ready,
-      frontier: backward[ready].value,
-    })
+    proof mirror_has_the_tails(self, mirror, at, Side { count: ready, frontier: backward[ready] })
 
     backward[ready]
   })
@@ -240,7 +234,7 @@ pub fn Problem.ways(self) -> Ways {
   prospects = @prospects()
   wanted = Wanted.on_a_best_way(prospects)
   forward = @frontiers(wanted)
-  finalists = forward[@candidates.size].value
+  finalists = forward[@candidates.size]
   prove every rival: [Size] {
     if @allows(rival) { @has_one_as_good(finalists, rival) }
   } by {

@@ -48,7 +48,7 @@ test "two versions of one visit don't add up" {
   expect Problem { candidates: [so_far, whole], goals: [60], days_apart: 0 }.best().picks == [0]
 }
 
-fn tallies(frontier: Frontier) -> List<Tally> { frontier.value.map(kept => kept.combination.tally) }
+fn tallies(frontier: Frontier) -> List<Tally> { frontier.map(kept => kept.tally) }
 
 test "a candidate's neighbors leave out the visits that are too close to it" {
   problem = problem_of([99], 5, [(0, [1]), (4, [2]), (5, [4]), (9, [32]), (10, [16])])

@@ -3,11 +3,13 @@
 
 part of choice
 
-// The sketch is for the targets that are settled at its frontier.
-pub data Kept { combination: Frozen<Combination>, sketch: Sketch }
-
 // A frontier shares most of its combinations with the one before, and is often the same one.
+pub type Kept = Frozen<Combination>
 pub type Frontier = Frozen<List<Kept>>
+
+// A combination of the latest frontier, which each new one is compared with. Its sketch is for the
+// targets that are settled there.
+data Contender { kept: Kept, sketch: Sketch }
 
 // Which combinations a search builds on. With `:made`, it's those that have no planned visit. With
 // `:on_a_best_way`, it's those that some later visits would bring up to the best score. No other
@@ -19,7 +21,7 @@ fn Problem.frontiers(self, wanted: Wanted) -> List<Frontier> {
   proved require @can_tell(wanted)
   claim result.size == @candidates.size + 1
   claim @loses_nothing(result, wanted)
-  claim every count, frontier in result { @are_sound(frontier.value, count) }
+  claim every count, frontier in result { @are_sound(frontier, count) }
 
   settled_after = @settled_after()
   nothing = Combination {
@@ -28,137 +30,141 @@ fn Problem.frontiers(self, wanted: Wanted) -> List<Frontier> {
   }
 
   var is_settled = settled_after.map(last => last < 0)
-  var frontiers: List<Frontier> = [Frozen.of([@kept(Frozen.of(nothing), is_settled)])]
+  var latest: List<Contender> = [@contender(Frozen.of(nothing), is_settled)]
+  var frontiers: List<Frontier> = [frontier_of(latest)]
   for at in 0..@candidates.size {
     // Each frontier so far has a match for every wanted combination that was left out of it.
     invariant frontiers.size == at + 1 and @loses_nothing(frontiers, wanted)
-    invariant every count, done in frontiers { @are_sound(done.value, count) }
-    invariant @are_settled(is_settled, at)
+    invariant every count, done in frontiers { @are_sound(done, count) }
+    invariant @are_settled(is_settled, at) and kept_in(latest) == frontiers[at].value
 
     var frontier = frontiers[at]
     if settled_after.has(at) {
       is_settled = settled_after.map(last => last <= at)
-      frontier = Frozen.of(@sketched_again(frontier.value, is_settled))
+      latest = @contenders(frontier, is_settled)
     }
 
-    prove @are_settled(is_settled, at + 1) and @are_sound(frontier.value, at + 1)
-    prove @has_all_matches_of(frontier.value, frontiers[at].value, at + 1)
+    prove @are_settled(is_settled, at + 1) and @are_sound(frontier, at + 1)
+    prove @has_all_matches_of(frontier, frontiers[at], at + 1)
     ready = @predecessors(at)
-    bases = @untried_bases(frontiers[ready].value, at)
+    bases = @untried_bases(frontiers[ready], at)
     if not bases.is_empty() {
-      frontier = Frozen.of(@grown(frontier.value, bases, at, is_settled, wanted))
+      @grow(edit latest, bases, at, is_settled, wanted)
+      frontier = frontier_of(latest)
     }
 
-    proof next_frontier_loses_nothing(self, frontiers, frontier.value, at, ready, wanted)
+    proof next_frontier_loses_nothing(self, frontiers, frontier, at, ready, wanted)
     frontiers.push(frontier)
   }
 
   frontiers
 }
 
-fn Problem.sketched_again(self, frontier: [Kept], is_settled: [Bool]) -> List<Kept> {
-  claim result.size == frontier.size
-  claim every at, kept in result { kept.combination.value == frontier[at].combination.value }
+fn frontier_of(contenders: [Contender]) -> Frontier {
+  claim result.value == kept_in(contenders)
 
-  frontier.map(kept => @kept(kept.combination, is_settled))
+  Frozen.of(contenders.map(one => one.kept))
 }
 
-// Returns the frontier after each base has been tried with the candidate.
-fn Problem.grown(
+fn Problem.contenders(self, frontier: [Kept], is_settled: [Bool]) -> List<Contender> {
+  claim kept_in(result) == frontier
+
+  frontier.map(kept => @contender(kept, is_settled))
+}
+
+fn Problem.contender(self, take kept: Kept, is_settled: [Bool]) -> Contender {
+  claim result.kept == old kept
+
+  score = @settled_score(kept.tally, is_settled)
+  rank = score.met * (@candidates.size + 1) - score.planned
+  Contender { sketch: Sketch(kept.tally.earned, @goals, is_settled, rank), kept }
+}
+
+// Tries each base with the candidate.
+fn Problem.grow(
   self,
-  frontier: [Kept],
+  edit latest: List<Contender>,
   bases: [Kept],
   at: Size,
   is_settled: [Bool],
   wanted: Wanted,
-) -> List<Kept> {
-  proved require @can_tell(wanted), @are_settled(is_settled, at + 1), @are_sound(frontier, at + 1)
-  proved require every base in bases { @can_lead(base.combination.value, at) }
-  claim @are_sound(result, at + 1) and @has_all_matches_of(result, frontier, at + 1)
-  claim every base in bases {
-    @covers(result, base.combination.picks + [at], at + 1, wanted)
-  }
+) {
+  proved require @can_tell(wanted), @are_settled(is_settled, at + 1)
+  proved require @are_sound(kept_in(latest), at + 1), every base in bases { @can_lead(base, at) }
+  claim @carries_on(kept_in(latest), kept_in(old latest), at + 1)
+  claim every base in bases { @covers(kept_in(latest), base.picks + [at], at + 1, wanted) }
 
-  var next = copy frontier
   for done, base in bases {
     // The new frontier has a match for each way without this candidate, and each one tried with it.
-    invariant @are_sound(next, at + 1) and @has_all_matches_of(next, frontier, at + 1)
+    invariant @carries_on(kept_in(latest), kept_in(old latest), at + 1)
     invariant every earlier in 0..done {
-      @covers(next, bases[earlier].combination.picks + [at], at + 1, wanted)
+      @covers(kept_in(latest), bases[earlier].picks + [at], at + 1, wanted)
     }
 
-    spec former = next
-    @admit(edit next, base.combination.value, at, is_settled, wanted)
+    spec former = kept_in(latest)
+    @admit(edit latest, base, at, is_settled, wanted)
     prove every earlier in 0..done {
-      @covers(next, bases[earlier].combination.picks + [at], at + 1, wanted)
+      @covers(kept_in(latest), bases[earlier].picks + [at], at + 1, wanted)
     } by {
-      cover_is_kept(self, former, next, bases[earlier].combination.value, at, wanted)
+      cover_is_kept(self, former, kept_in(latest), bases[earlier], at, wanted)
     }
   }
-
-  next
 }
 
 // A tie keeps the combination that's already there, whose last visit is the earlier one.
 fn Problem.admit(
   self,
-  edit frontier: List<Kept>,
+  edit latest: List<Contender>,
   base: Combination,
   at: Size,
   is_settled: [Bool],
   wanted: Wanted,
 ) {
-  proved require @can_tell(wanted), @are_settled(is_settled, at + 1), @are_sound(frontier, at + 1)
-  proved require @can_lead(base, at)
-  claim @are_sound(frontier, at + 1) and @has_all_matches_of(frontier, old frontier, at + 1)
-  claim @covers(frontier, base.picks + [at], at + 1, wanted)
+  proved require @can_tell(wanted), @are_settled(is_settled, at + 1)
+  proved require @are_sound(kept_in(latest), at + 1), @can_lead(base, at)
+  claim @carries_on(kept_in(latest), kept_in(old latest), at + 1)
+  claim @covers(kept_in(latest), base.picks + [at], at + 1, wanted)
 
-  newcomer = @kept(Frozen.of(@extended(base, at)), is_settled)
-  spec entrants = frontier + [newcomer]
+  newcomer = @contender(Frozen.of(@extended(base, at)), is_settled)
+  spec entrants = kept_in(latest) + [newcomer.kept]
   proof frontier_matches_itself(self, entrants, at + 1)
 
-  // The latest are the likeliest to outdo it.
-  if frontier.last_where(kept => @displaces(kept, newcomer, is_settled)) is none {
+  // The last to come in are the likeliest to outdo it.
+  if latest.last_where(one => @displaces(one, newcomer, is_settled)) is none {
     if not @is_wanted(wanted, base, at) { return }
-    frontier.retain(kept => not @displaces(newcomer, kept, is_settled))
-    frontier.push(newcomer)
+    latest.retain(one => not @displaces(newcomer, one, is_settled))
+    latest.push(newcomer)
   }
 
-  proof pruning_keeps_matches(self, entrants, frontier, is_settled, at + 1)
+  proof pruning_keeps_matches(self, entrants, kept_in(latest), is_settled, at + 1)
 }
 
 // Leaves out each base that the candidate adds nothing to, or that an earlier candidate which earns
 // as much has been added to. A season's dawns are mostly alike, so few are left after its first
 // weeks.
 fn Problem.untried_bases(self, bases: [Kept], at: Size) -> List<Kept> {
-  proved require every base in bases { @can_lead(base.combination.value, at) }
+  proved require every base in bases { @can_lead(base, at) }
   claim every base in result { bases.has(base) }
-  claim every base in bases {
-    result.has(base) or @has_substitute(base.combination.picks, at)
-  }
+  claim every base in bases { result.has(base) or @has_substitute(base.picks, at) }
 
   candidate = @candidates[at]
   twin = @candidates[..at].find_last_where(earlier => @can_stand_in(earlier, candidate))
   tried = twin.map(position => @predecessors(position))
   prove every base in bases {
-    if tried is some(count) and base.combination.value.ends_before(count) {
-      @has_substitute(base.combination.picks, at)
-    }
+    if tried is some(count) and base.ends_before(count) { @has_substitute(base.picks, at) }
   } by {
-    twin_substitutes(self, base.combination.value, at, twin else 0, tried else 0)
+    twin_substitutes(self, base, at, twin else 0, tried else 0)
   }
 
   prove every base in bases {
-    if @adds_nothing(candidate, base.combination.tally) {
-      @has_substitute(base.combination.picks, at)
-    }
+    if @adds_nothing(candidate, base.tally) { @has_substitute(base.picks, at) }
   } by {
-    base_substitutes(self, base.combination.value, at)
+    base_substitutes(self, base, at)
   }
 
   bases.filter(base => {
-    if tried is some(count) and base.combination.value.ends_before(count) { return false }
-    @adds_to(candidate, base.combination.tally)
+    if tried is some(count) and base.ends_before(count) { return false }
+    @adds_to(candidate, base.tally)
   })
 }
 
@@ -185,14 +191,6 @@ fn Problem.adds_to(self, candidate: Candidate, tally: Tally) -> Bool {
   }
 
   false
-}
-
-fn Problem.kept(self, take combination: Frozen<Combination>, is_settled: [Bool]) -> Kept {
-  claim result.combination.value == (old combination).value
-
-  score = @settled_score(combination.tally, is_settled)
-  rank = score.met * (@candidates.size + 1) - score.planned
-  Kept { sketch: Sketch(combination.tally.earned, @goals, is_settled, rank), combination }
 }
 
 // Returns the position of the last candidate that earns for each target, or -1 if none does.
@@ -241,18 +239,16 @@ fn Problem.is_wanted(self, wanted: Wanted, base: Combination, at: Size) -> Bool 
   match wanted {
     :all => true
     :made => not @candidates[at].is_planned
-    :on_a_best_way(prospects) => prospects.after[at].value.any(after => {
-      @ties(base.tally, @candidates[at], after.combination.tally, prospects.best)
+    :on_a_best_way(prospects) => prospects.after[at].any(after => {
+      @ties(base.tally, @candidates[at], after.tally, prospects.best)
     })
   }
 }
 
-fn Problem.displaces(self, a: Kept, b: Kept, is_settled: [Bool]) -> Bool {
-  claim if result {
-    @dominates(a.combination.tally, b.combination.tally, is_settled)
-  }
+fn Problem.displaces(self, a: Contender, b: Contender, is_settled: [Bool]) -> Bool {
+  claim if result { @dominates(a.kept.tally, b.kept.tally, is_settled) }
 
-  a.sketch.may_outdo(b.sketch) and @outdoes(a.combination.tally, b.combination.tally, is_settled)
+  a.sketch.may_outdo(b.sketch) and @outdoes(a.kept.tally, b.kept.tally, is_settled)
 }
 
 // Says that `a` will score at least as well as `b`, whichever later visits are added to both.

@@ -197,9 +197,7 @@ fn Offer.does_as_well(
   after: Frontier,
   best: Score,
 ) -> Bool {
-  before.value.any(head => {
-    after.value.any(
-      tail => problem.ties(head.combination.tally, @visit, tail.combination.tally, best)
-    )
+  before.any(head => {
+    after.any(tail => problem.ties(head.tally, @visit, tail.tally, best))
   })
 }

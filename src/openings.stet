@@ -32,35 +32,33 @@ fn Forecast.lightest_opening(self, at: Size, neighbors: Neighbors, best: Score) 
   claim if @is_needed(at, best) { result is not none }
 
   visit = @problem.candidates[at]
-  sequels = @sequels(visit, neighbors.after.value)
+  sequels = @sequels(visit, neighbors.after)
   var lightest: Opening? = none
-  for row, head in neighbors.before.value {
-    invariant every done in neighbors.before.value[..row] {
-      every tail in neighbors.after.value {
-        if @ties(at, done.combination.tally, tail.combination.tally, best) { lightest is not none }
+  for row, head in neighbors.before {
+    invariant every done in neighbors.before[..row] {
+      every tail in neighbors.after {
+        if @ties(at, done.tally, tail.tally, best) { lightest is not none }
       }
     }
 
-    before = head.combination.tally
-    prove every tail in neighbors.after.value {
-      if @ties(at, before, tail.combination.tally, best) {
-        @has_a_need(at, before, tail.combination.tally)
-      }
+    before = head.tally
+    prove every tail in neighbors.after {
+      if @ties(at, before, tail.tally, best) { @has_a_need(at, before, tail.tally) }
     } by {
-      tie_has_a_need(self, at, before, tail.combination.tally, best)
+      tie_has_a_need(self, at, before, tail.tally, best)
     }
 
     // Trying every pair would take most of the time, and few could be lighter than the first.
     floor = @least_need(visit, before, sequels) else continue
     if lightest is some(found) and found.minutes() <= floor { continue }
     spec had_one = lightest is not none
-    for column, tail in neighbors.after.value {
+    for column, tail in neighbors.after {
       invariant if lightest is some(found) { @is_opening_for(at, found, best) } else { not had_one }
-      invariant every done in neighbors.after.value[..column] {
-        if @ties(at, before, done.combination.tally, best) { lightest is not none }
+      invariant every done in neighbors.after[..column] {
+        if @ties(at, before, done.tally, best) { lightest is not none }
       }
 
-      opening = @opening_between(at, before, tail.combination.tally, best) else continue
+      opening = @opening_between(at, before, tail.tally, best) else continue
       if lightest is some(found) and found.minutes() <= opening.minutes() { continue }
       lightest = opening
     }
@@ -109,9 +107,7 @@ data Sequel { target: Size, watched: Size, later: List<Size> }
 fn Forecast.sequels(self, visit: Candidate, after: [Kept]) -> List<Sequel> {
   proved require @describes(visit)
   claim every target, minutes in visit.minutes {
-    every kept in after {
-      minutes == 0 or has_sequel(result, target, kept.combination.tally)
-    }
+    every kept in after { minutes == 0 or has_sequel(result, target, kept.tally) }
   }
 
   var sequels = List<Sequel>()
@@ -120,10 +116,10 @@ fn Forecast.sequels(self, visit: Candidate, after: [Kept]) -> List<Sequel> {
     var later = List<Size>()
     for at, kept in after {
       invariant every done in after[..at] {
-        any amount in later { done.combination.tally.earned.get(target) == amount }
+        any amount in later { done.tally.earned.get(target) == amount }
       }
 
-      later.push_unique(kept.combination.tally.earned[target])
+      later.push_unique(kept.tally.earned[target])
     }
 
     sequels.push(Sequel { target, watched: @watched.intersection(hours).minutes(), later })

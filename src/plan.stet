@@ -148,9 +148,9 @@ fn Forecast.enough_shares(self, asked: [Candidate], at: Size, targets: Size) -> 
   // The visits of `asked` count as made, so a way has no planned ones.
   enough = Score { met: targets, planned: 0, minutes: 0 }
   var found = List<List<Size>>()
-  for head in neighbors.before.value {
-    for tail in neighbors.after.value {
-      (before, after) = (head.combination.tally, tail.combination.tally)
+  for head in neighbors.before {
+    for tail in neighbors.after {
+      (before, after) = (head.tally, tail.tally)
       if not problem.ties(before, asked[at], after, enough) { continue }
       shares = @shares(asked[at], before.beside(after))
       prove problem.can_surround(position, before, after)

@@ -13,7 +13,7 @@ spec fn Problem.is_sound(self, combination: Combination, count: Int) -> Bool {
 }
 
 spec fn Problem.are_sound(self, frontier: [Kept], count: Int) -> Bool {
-  every kept in frontier { @is_sound(kept.combination.value, count) }
+  every kept in frontier { @is_sound(kept, count) }
 }
 
 spec fn Problem.could_come_after(self, picks: [Size], count: Int) -> Bool {
@@ -28,7 +28,7 @@ spec fn Problem.stays_ahead(self, a: [Size], b: [Size], count: Int) -> Bool {
 }
 
 spec fn Problem.has_match(self, frontier: [Kept], picks: [Size], count: Int) -> Bool {
-  any kept in frontier { @stays_ahead(kept.combination.picks, picks, count) }
+  any kept in frontier { @stays_ahead(kept.picks, picks, count) }
 }
 
 spec fn Problem.has_all_matches_of(self, frontier: [Kept], other: [Kept], count: Int) -> Bool {
@@ -36,6 +36,13 @@ spec fn Problem.has_all_matches_of(self, frontier: [Kept], other: [Kept], count:
     if @has_match(other, picks, count) { @has_match(frontier, picks, count) }
   }
 }
+
+// Says that the frontier is sound, and has lost none of the former one's matches.
+spec fn Problem.carries_on(self, frontier: [Kept], former: [Kept], count: Int) -> Bool {
+  @are_sound(frontier, count) and @has_all_matches_of(frontier, former, count)
+}
+
+spec fn kept_in(contenders: [Contender]) -> [Kept] { contenders.map(one => one.kept) }
 
 spec fn Problem.begins_a_best_way(self, picks: [Size]) -> Bool {
   opaque
@@ -67,7 +74,7 @@ spec fn Problem.covers_all(self, frontier: [Kept], count: Int, wanted: Wanted) -
 }
 
 spec fn Problem.loses_nothing(self, frontiers: [Frontier], wanted: Wanted) -> Bool {
-  every count, frontier in frontiers { @covers_all(frontier.value, count, wanted) }
+  every count, frontier in frontiers { @covers_all(frontier, count, wanted) }
 }
 
 // Says that the candidate at this position may follow the combination.
@@ -209,7 +216,7 @@ proof fn dominant_stays_ahead(
 }
 
 proof fn frontier_matches_itself(problem: Problem, frontier: [Kept], count: Int) {
-  claim every kept in frontier { problem.has_match(frontier, kept.combination.picks, count) }
+  claim every kept in frontier { problem.has_match(frontier, kept.picks, count) }
 }
 
 proof fn pruning_keeps_matches(
@@ -220,41 +227,24 @@ proof fn pruning_keeps_matches(
   count: Int,
 ) {
   require problem.are_settled(is_settled, count)
-  require every entrant in entrants {
-    problem.adds_up(entrant.combination.picks, entrant.combination.tally)
-  }
+  require every entrant in entrants { problem.adds_up(entrant.picks, entrant.tally) }
 
-  require every kept in frontier {
-    problem.adds_up(kept.combination.picks, kept.combination.tally)
-  }
+  require every kept in frontier { problem.adds_up(kept.picks, kept.tally) }
 
   require every entrant in entrants {
     any kept in frontier {
-      kept == entrant
-        or problem.dominates(kept.combination.tally, entrant.combination.tally, is_settled)
+      kept == entrant or problem.dominates(kept.tally, entrant.tally, is_settled)
     }
   }
 
   claim every picks: [Size] {
     if problem.has_match(entrants, picks, count) { problem.has_match(frontier, picks, count) }
   } by {
-    if entrants.find_where(one => problem.stays_ahead(one.combination.picks, picks, count))
-          is some(lost)
+    if entrants.find_where(one => problem.stays_ahead(one.picks, picks, count)) is some(lost)
         and frontier.find_where(
-          one => problem.dominates(
-            one.combination.tally,
-            entrants[lost].combination.tally,
-            is_settled,
-          )
+          one => problem.dominates(one.tally, entrants[lost].tally, is_settled)
         ) is some(won) {
-      dominant_stays_ahead(
-        problem,
-        frontier[won].combination.value,
-        entrants[lost].combination.value,
-        is_settled,
-        count,
-        picks,
-      )
+      dominant_stays_ahead(problem, frontier[won], entrants[lost], is_settled, count, picks)
     }
   }
 }
@@ -407,8 +397,8 @@ proof fn earlier_rival_is_covered(
   require problem.is_among_first(rival, at)
   claim problem.covers(next, rival, at + 1, wanted)
 
-  if last.first_where(one => problem.stays_ahead(one.combination.picks, rival, at)) is some(kept) {
-    extension_stays_ahead(problem, kept.combination.picks, rival, at, at)
+  if last.first_where(one => problem.stays_ahead(one.picks, rival, at)) is some(kept) {
+    extension_stays_ahead(problem, kept.picks, rival, at, at)
   }
 }
 
@@ -418,9 +408,8 @@ spec fn Problem.is_next(self, next: [Kept], bases: [Kept], at: Size, wanted: Wan
     if @is_among_first(rival, at) { @covers(next, rival, at + 1, wanted) }
   })
     and every base in bases {
-      @can_lead(base.combination.value, at)
-        and (@has_substitute(base.combination.picks, at)
-          or @covers(next, base.combination.picks + [at], at + 1, wanted))
+      @can_lead(base, at)
+        and (@has_substitute(base.picks, at) or @covers(next, base.picks + [at], at + 1, wanted))
     }
 }
 
@@ -438,9 +427,8 @@ proof fn later_rival_is_covered(
   claim problem.covers(next, head + [at], at + 1, wanted)
 
   head_is_wanted(problem, head, at, wanted)
-  if bases.first_where(one => problem.stays_ahead(one.combination.picks, head, ready))
-      is some(base) {
-    spec picks = base.combination.picks
+  if bases.first_where(one => problem.stays_ahead(one.picks, head, ready)) is some(base) {
+    spec picks = base.picks
     prove every other: [Size] {
       if problem.is_among_first(other, at) and problem.stays_ahead(other, picks + [at], at + 1) {
         problem.covers(next, picks + [at], at + 1, wanted)
@@ -469,11 +457,11 @@ proof fn next_frontier_loses_nothing(
     if problem.are_apart(candidate, problem.candidates[at]) { other < ready }
   }
 
-  require problem.has_all_matches_of(next, frontiers[at].value, at + 1)
-  require every base in frontiers[ready].value {
-    problem.can_lead(base.combination.value, at)
-      and (problem.has_substitute(base.combination.picks, at)
-        or problem.covers(next, base.combination.picks + [at], at + 1, wanted))
+  require problem.has_all_matches_of(next, frontiers[at], at + 1)
+  require every base in frontiers[ready] {
+    problem.can_lead(base, at)
+      and (problem.has_substitute(base.picks, at)
+        or problem.covers(next, base.picks + [at], at + 1, wanted))
   }
 
   claim problem.covers_all(next, at + 1, wanted)
@@ -481,7 +469,7 @@ proof fn next_frontier_loses_nothing(
   prove every rival: [Size] {
     if problem.is_among_first(rival, at) { problem.covers(next, rival, at + 1, wanted) }
   } by {
-    earlier_rival_is_covered(problem, frontiers[at].value, next, at, wanted, rival)
+    earlier_rival_is_covered(problem, frontiers[at], next, at, wanted, rival)
   }
 
   prove every rival: [Size] {
@@ -489,21 +477,13 @@ proof fn next_frontier_loses_nothing(
   } by {
     if rival.find(at) is some(position) and problem.wants(wanted, rival) {
       prove position == rival.size - 1
-      later_rival_is_covered(
-        problem,
-        frontiers[ready].value,
-        next,
-        at,
-        ready,
-        wanted,
-        rival[..position],
-      )
+      later_rival_is_covered(problem, frontiers[ready], next, at, ready, wanted, rival[..position])
     }
   }
 }
 
 spec fn Problem.has_one_as_good(self, finalists: [Kept], rival: [Size]) -> Bool {
-  any finalist in finalists { @is_as_good(finalist.combination.picks, rival) }
+  any finalist in finalists { @is_as_good(finalist.picks, rival) }
 }
 
 proof fn some_finalist_is_as_good(
@@ -520,8 +500,7 @@ proof fn some_finalist_is_as_good(
 
   claim problem.has_one_as_good(finalists, rival)
 
-  if finalists.first_where(one => problem.stays_ahead(one.combination.picks, rival, all))
-      is some(finalist) {
+  if finalists.first_where(one => problem.stays_ahead(one.picks, rival, all)) is some(finalist) {
     prove problem.could_come_after([], all)
   }
 }

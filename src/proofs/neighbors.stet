@@ -84,8 +84,7 @@ spec fn Problem.can_follow(self, at: Size, tally: Tally) -> Bool {
 spec fn Problem.has_tail_for(self, head: [Size], at: Size, tail: [Size], after: [Kept]) -> Bool {
   any kept in after {
     any other: [Size] {
-      @is_tail(at, other, kept.combination.tally)
-        and @is_as_good(head + [at] + other, head + [at] + tail)
+      @is_tail(at, other, kept.tally) and @is_as_good(head + [at] + other, head + [at] + tail)
     }
   }
 }
@@ -94,7 +93,7 @@ spec fn Problem.has_tail_for(self, head: [Size], at: Size, tail: [Size], after: 
 // can.
 spec fn Problem.are_tails(self, at: Size, after: [Kept]) -> Bool {
   opaque
-  (every kept in after { @can_follow(at, kept.combination.tally) }) and every head: [Size] {
+  (every kept in after { @can_follow(at, kept.tally) }) and every head: [Size] {
     every tail: [Size] {
       if @allows(head + [at]) and @allows([at] + tail) { @has_tail_for(head, at, tail, after) }
     }
@@ -109,7 +108,7 @@ spec fn Problem.are_prospects(self, prospects: Prospects) -> Bool {
   opaque
   @is_best_score(prospects.best)
     and prospects.after.size == @candidates.size
-    and every at, after in prospects.after { @are_tails(at, after.value) }
+    and every at, after in prospects.after { @are_tails(at, after) }
 }
 
 // Counts the targets among the first `count` that the three don't meet together.
@@ -312,10 +311,10 @@ proof fn tail_has_a_match(
   flipping_keeps_distance(problem, mirror, tail)
   prove mirror.is_among_first(problem.flipped(tail), side.count)
   if side.frontier.first_where(
-    one => mirror.stays_ahead(one.combination.picks, problem.flipped(tail), side.count)
+    one => mirror.stays_ahead(one.picks, problem.flipped(tail), side.count)
   ) is some(kept) {
-    match_replaces_tail(problem, mirror, at, side, kept.combination.picks, head, tail)
-    flipped_match_is_a_tail(problem, mirror, at, side, kept.combination.value)
+    match_replaces_tail(problem, mirror, at, side, kept.picks, head, tail)
+    flipped_match_is_a_tail(problem, mirror, at, side, kept)
   }
 }
 
@@ -323,8 +322,8 @@ proof fn mirror_has_the_tails(problem: Problem, mirror: Problem, at: Size, side:
   require mirror.mirrors(problem), mirror.leads_to(problem.candidates.size - 1 - at, side, :all)
   claim problem.are_tails(at, side.frontier)
 
-  prove every kept in side.frontier { problem.can_follow(at, kept.combination.tally) } by {
-    flipped_match_is_a_tail(problem, mirror, at, side, kept.combination.value)
+  prove every kept in side.frontier { problem.can_follow(at, kept.tally) } by {
+    flipped_match_is_a_tail(problem, mirror, at, side, kept)
   }
 
   prove every head: [Size] {
@@ -368,7 +367,7 @@ proof fn mirror_has_the_same_best(problem: Problem, mirror: Problem, picks: [Siz
 
 spec fn Problem.has_tie(self, before: Tally, at: Size, after: [Kept], best: Score) -> Bool {
   @candidates.get(at) is some(visit)
-    and any kept in after { @is_tie(before, visit, kept.combination.tally, best) }
+    and any kept in after { @is_tie(before, visit, kept.tally, best) }
 }
 
 proof fn tail_makes_a_tie(
@@ -387,14 +386,14 @@ proof fn tail_makes_a_tie(
   prove problem.has_tail_for(base.picks, at, tail, after)
   prove every kept in after {
     every other: [Size] {
-      if problem.is_tail(at, other, kept.combination.tally)
+      if problem.is_tail(at, other, kept.tally)
           and problem.is_as_good(base.picks + [at] + other, base.picks + [at] + tail) {
-        problem.is_tie(base.tally, problem.candidates[at], kept.combination.tally, best)
+        problem.is_tie(base.tally, problem.candidates[at], kept.tally, best)
       }
     }
   } by {
-    pair_surrounds(problem, base, at, other, kept.combination.tally)
-    tie_is_as_good(problem, base.picks + [at] + other, at, base.tally, kept.combination.tally, best)
+    pair_surrounds(problem, base, at, other, kept.tally)
+    tie_is_as_good(problem, base.picks + [at] + other, at, base.tally, kept.tally, best)
   }
 }
 
@@ -403,15 +402,15 @@ proof fn best_way_has_a_tie(problem: Problem, prospects: Prospects, base: Combin
   require problem.are_prospects(prospects), problem.can_lead(base, at)
   claim at < prospects.after.size
   claim if problem.begins_a_best_way(base.picks + [at]) {
-    problem.has_tie(base.tally, at, prospects.after[at].value, prospects.best)
+    problem.has_tie(base.tally, at, prospects.after[at], prospects.best)
   }
 
   prove every tail: [Size] {
     if problem.is_a_best_way(base.picks + [at] + tail) {
-      problem.has_tie(base.tally, at, prospects.after[at].value, prospects.best)
+      problem.has_tie(base.tally, at, prospects.after[at], prospects.best)
     }
   } by {
-    tail_makes_a_tie(problem, prospects.best, base, at, tail, prospects.after[at].value)
+    tail_makes_a_tie(problem, prospects.best, base, at, tail, prospects.after[at])
   }
 }
 
@@ -423,25 +422,25 @@ proof fn head_has_pair(
   at: Size,
   tail: [Size],
 ) {
-  spec start = kept.combination.value
+  spec start = kept
 
-  require neighbors.before.value.has(kept), problem.can_lead(start, at)
-  require problem.are_tails(at, neighbors.after.value), problem.allows([at] + tail)
+  require neighbors.before.has(kept), problem.can_lead(start, at)
+  require problem.are_tails(at, neighbors.after), problem.allows([at] + tail)
   require problem.is_as_good(start.picks + [at] + tail, head + [at] + tail)
 
   claim problem.has_pair_for(head + [at] + tail, at, neighbors)
 
   parts_of_allowed(problem, [], at, tail)
-  prove problem.has_tail_for(start.picks, at, tail, neighbors.after.value)
-  prove every end in neighbors.after.value {
+  prove problem.has_tail_for(start.picks, at, tail, neighbors.after)
+  prove every end in neighbors.after {
     every other: [Size] {
-      if problem.is_tail(at, other, end.combination.tally)
+      if problem.is_tail(at, other, end.tally)
           and problem.is_as_good(start.picks + [at] + other, start.picks + [at] + tail) {
         problem.has_pair_for(head + [at] + tail, at, neighbors)
       }
     }
   } by {
-    pair_surrounds(problem, start, at, other, end.combination.tally)
+    pair_surrounds(problem, start, at, other, end.tally)
     prove problem.is_as_good(start.picks + [at] + other, head + [at] + tail)
   }
 }
@@ -454,10 +453,10 @@ proof fn rival_has_pair(
   neighbors: Neighbors,
   rival: [Size],
 ) {
-  spec before = neighbors.before.value
+  spec before = neighbors.before
 
   require problem.leads_to(at, Side { count, frontier: before }, :on_a_best_way(prospects))
-  require problem.are_tails(at, neighbors.after.value), problem.is_a_best_way(rival), rival.has(at)
+  require problem.are_tails(at, neighbors.after), problem.is_a_best_way(rival), rival.has(at)
 
   claim problem.has_pair_for(rival, at, neighbors)
 
@@ -467,9 +466,8 @@ proof fn rival_has_pair(
     parts_of_allowed(problem, head, at, tail)
     prove problem.begins_a_best_way(head) and problem.is_among_first(head, count)
     prove problem.has_match(before, head, count)
-    if before.first_where(one => problem.stays_ahead(one.combination.picks, head, count))
-        is some(kept) {
-      match_replaces_head(problem, at, count, kept.combination.picks, head, tail)
+    if before.first_where(one => problem.stays_ahead(one.picks, head, count)) is some(kept) {
+      match_replaces_head(problem, at, count, kept.picks, head, tail)
       head_has_pair(problem, neighbors, kept, head, at, tail)
     }
   }
@@ -482,24 +480,20 @@ proof fn frontiers_are_neighbors(
   count: Size,
   neighbors: Neighbors,
 ) {
-  spec before = neighbors.before.value
+  spec before = neighbors.before
 
   require problem.leads_to(at, Side { count, frontier: before }, :on_a_best_way(prospects))
-  require problem.are_tails(at, neighbors.after.value)
+  require problem.are_tails(at, neighbors.after)
 
   claim problem.are_neighbors(at, neighbors)
 
   prove every head in before {
-    every end in neighbors.after.value {
-      problem.can_surround(at, head.combination.tally, end.combination.tally)
-    }
+    every end in neighbors.after { problem.can_surround(at, head.tally, end.tally) }
   } by {
     prove every tail: [Size] {
-      if problem.is_tail(at, tail, end.combination.tally) {
-        problem.can_surround(at, head.combination.tally, end.combination.tally)
-      }
+      if problem.is_tail(at, tail, end.tally) { problem.can_surround(at, head.tally, end.tally) }
     } by {
-      pair_surrounds(problem, head.combination.value, at, tail, end.combination.tally)
+      pair_surrounds(problem, head, at, tail, end.tally)
     }
   }
 

@@ -66,10 +66,8 @@ proof fn tie_has_a_need(forecast: Forecast, at: Size, before: Tally, after: Tall
 proof fn needed_visit_has_a_tie(forecast: Forecast, at: Size, neighbors: Neighbors, best: Score) {
   require forecast.is_top(best), forecast.problem.are_neighbors(at, neighbors)
   claim if forecast.is_needed(at, best) {
-    any before in neighbors.before.value {
-      any after in neighbors.after.value {
-        forecast.ties(at, before.combination.tally, after.combination.tally, best)
-      }
+    any before in neighbors.before {
+      any after in neighbors.after { forecast.ties(at, before.tally, after.tally, best) }
     }
   }
 }
