@@ -1,4 +1,4 @@
-// The search itself. A frontier has the combinations of the first candidates that are worth
+// One pass of the search. A frontier has the combinations of the first candidates that are worth
 // building on, in the order in which they were found.
 
 part of choice
