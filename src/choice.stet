@@ -126,6 +126,10 @@ pub spec fn Problem.is_a_best_way(self, picks: [Size]) -> Bool {
   }
 }
 
+pub spec fn Problem.is_best_score(self, best: Score) -> Bool {
+  any picks: [Size] { @is_a_best_way(picks) and @scores(picks, best) }
+}
+
 pub fn Problem.best(self) -> Combination {
   claim @is_best(result.picks) and @adds_up(result.picks, result.tally)
 

@@ -10,8 +10,8 @@ pub data Neighbors { before: Frontier, after: Frontier }
 // it.
 pub data Prospects { best: Score, after: List<Frontier> }
 
-// A best combination, and the neighbors that each candidate has in any that does as well.
-pub data Ways { best: Combination, neighbors: List<Neighbors> }
+// The best combination and its score, and the neighbors that each candidate has on the best ways.
+pub data Ways { best: Combination, score: Score, neighbors: List<Neighbors> }
 
 // Searches from the last candidate back to the first. With time to come, that keeps far fewer
 // combinations than the other way, which has each choice of past visits with each of planned ones.
@@ -53,6 +53,7 @@ fn Problem.mirrored(self) -> Problem {
 // Its best combination is the one that `best` gives.
 pub fn Problem.ways(self) -> Ways {
   claim @is_best(result.best.picks) and @adds_up(result.best.picks, result.best.tally)
+  claim @scores(result.best.picks, result.score) and @is_best_score(result.score)
   claim result.neighbors.size == @candidates.size
   claim every at, neighbors in result.neighbors { @are_neighbors(at, neighbors) }
 
@@ -73,7 +74,9 @@ pub fn Problem.ways(self) -> Ways {
     pair
   })
 
-  Ways { best: @winner(finalists), neighbors }
+  best = @winner(finalists)
+  prove @is_a_best_way(best.picks)
+  Ways { score: @score(best.tally), best, neighbors }
 }
 
 // Returns what can be earned before each candidate, with no planned visit.

@@ -140,11 +140,10 @@ fn problem_with(square: Square, trips: [Trip], offers: [Offer]) -> Problem {
 // Returns none if no trips would meet more targets than the visits so far.
 fn first_on_a_best_way(problem: Problem, offers: [Offer]) -> Size? {
   ways = problem.ways()
-  best = problem.score(ways.best.tally)
-  if best.planned == 0 { return none }
+  if ways.score.planned == 0 { return none }
   offers.find_where(offer => {
     neighbors = ways.neighbors[offer.version_in(problem)]
-    offer.does_as_well(problem, neighbors.before, neighbors.after, best)
+    offer.does_as_well(problem, neighbors.before, neighbors.after, ways.score)
   })
 }
 

@@ -5,7 +5,9 @@ part of outlook
 
 // Lists the planned visits that are in some combination which does as well as the best.
 fn Forecast.openings(self, all_neighbors: [Neighbors], best: Score) -> List<Opening> {
-  proved require @is_faithful(), @is_top(best), all_neighbors.size == @problem.candidates.size
+  proved require @is_faithful(),
+    @problem.is_best_score(best),
+    all_neighbors.size == @problem.candidates.size
   proved require every at, neighbors in all_neighbors { @problem.are_neighbors(at, neighbors) }
   claim every opening in result {
     opening.can_be_done(@square, @now)
@@ -26,10 +28,10 @@ fn Forecast.openings(self, all_neighbors: [Neighbors], best: Score) -> List<Open
 
 // Returns none unless the visit, with some of its neighbors, does as well as the best combination.
 fn Forecast.lightest_opening(self, at: Size, neighbors: Neighbors, best: Score) -> Opening? {
-  proved require @is_faithful(), @is_top(best), @is_planned(at)
+  proved require @is_faithful(), @problem.is_best_score(best), @is_planned(at)
   proved require @problem.are_neighbors(at, neighbors)
   claim if result is some(opening) { @is_opening_for(at, opening, best) }
-  claim if @is_needed(at, best) { result is not none }
+  claim if @is_needed(at) { result is not none }
 
   visit = @problem.candidates[at]
   sequels = @sequels(visit, neighbors.after)
@@ -37,15 +39,15 @@ fn Forecast.lightest_opening(self, at: Size, neighbors: Neighbors, best: Score) 
   for row, head in neighbors.before {
     invariant every done in neighbors.before[..row] {
       every tail in neighbors.after {
-        if @ties(at, done.tally, tail.tally, best) { lightest is not none }
+        if @ties(at, done.tally, tail.tally) { lightest is not none }
       }
     }
 
     before = head.tally
     prove every tail in neighbors.after {
-      if @ties(at, before, tail.tally, best) { @has_a_need(at, before, tail.tally) }
+      if @ties(at, before, tail.tally) { @has_a_need(at, before, tail.tally) }
     } by {
-      tie_has_a_need(self, at, before, tail.tally, best)
+      tie_has_a_need(self, at, before, tail.tally)
     }
 
     // Trying every pair would take most of the time, and few could be lighter than the first.
@@ -55,7 +57,7 @@ fn Forecast.lightest_opening(self, at: Size, neighbors: Neighbors, best: Score) 
     for column, tail in neighbors.after {
       invariant if lightest is some(found) { @is_opening_for(at, found, best) } else { not had_one }
       invariant every done in neighbors.after[..column] {
-        if @ties(at, before, done.tally, best) { lightest is not none }
+        if @ties(at, before, done.tally) { lightest is not none }
       }
 
       opening = @opening_between(at, before, tail.tally, best) else continue
@@ -64,7 +66,7 @@ fn Forecast.lightest_opening(self, at: Size, neighbors: Neighbors, best: Score) 
     }
   }
 
-  proof needed_visit_has_a_tie(self, at, neighbors, best)
+  proof needed_visit_has_a_tie(self, at, neighbors)
   lightest
 }
 
@@ -74,7 +76,7 @@ fn Opening.minutes(self) -> Int { @needs.sum(need => need.minutes) }
 fn Forecast.opening_between(self, at: Size, before: Tally, after: Tally, best: Score) -> Opening? {
   proved require @is_faithful(), @is_planned(at), @problem.can_surround(at, before, after)
   claim if result is some(opening) { @is_opening_for(at, opening, best) }
-  claim if @ties(at, before, after, best) { result is not none }
+  claim if @ties(at, before, after) { result is not none }
 
   visit = @problem.candidates[at]
   prove every picks: [Size] {

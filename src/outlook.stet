@@ -4,7 +4,7 @@
 // give up a visit that's chosen today, if that one blocks the only dates left for another target.
 
 import time { Date }
-import ./choice { Candidate, Kept, Neighbors, Problem, Score, Tally }
+import ./choice { Candidate, Kept, Neighbors, Problem, Score, Tally, Ways }
 import ./needs { Need, are_met, sure_minutes }
 import ./survey { Derivation, Progress, Square, Survey }
 import ./times { Minute, Times, covered_before, last_minute, shared_before }
@@ -36,13 +36,11 @@ pub fn Outlook.of(square: Square, now: Minute) -> Outlook {
   claim result.lists_every_way(square, now)
 
   forecast = Forecast(square, now)
-  ways = forecast.problem.ways()
-  best = ways.best
-  score = forecast.problem.score(best.tally)
+  Ways { best, score, neighbors } = forecast.problem.ways()
   outlook = Outlook {
     reachable: score.met,
     plan: forecast.without_spare_minutes(forecast.plan(best.picks), best.picks, score.met),
-    openings: forecast.openings(ways.neighbors, score),
+    openings: forecast.openings(neighbors, score),
   }
 
   proof best_cannot_be_beaten(forecast, best.picks)

@@ -100,10 +100,6 @@ spec fn Problem.are_tails(self, at: Size, after: [Kept]) -> Bool {
   }
 }
 
-spec fn Problem.is_best_score(self, best: Score) -> Bool {
-  any picks: [Size] { @is_a_best_way(picks) and @scores(picks, best) }
-}
-
 spec fn Problem.are_prospects(self, prospects: Prospects) -> Bool {
   opaque
   @is_best_score(prospects.best)
@@ -164,6 +160,12 @@ pub proof fn tie_is_as_good(
     == (problem.planned_in(picks) == best.planned and problem.met_by(picks) >= best.met)
 
   the_rest_are_met(problem, picks, at, before, after, problem.goals.size)
+}
+
+pub proof fn best_ways_score_alike(problem: Problem, best: Score, picks: [Size]) {
+  require problem.is_best_score(best), problem.allows(picks)
+  claim problem.is_a_best_way(picks)
+    == (problem.planned_in(picks) == best.planned and problem.met_by(picks) >= best.met)
 }
 
 proof fn parts_add_up(problem: Problem, head: [Size], at: Size, tail: [Size]) {

@@ -3,33 +3,17 @@
 
 part of outlook
 
-// Says that no combination meets more targets, or as many with fewer planned visits.
-spec fn Forecast.is_top(self, best: Score) -> Bool {
-  every rival: [Size] {
-    if @problem.allows(rival) {
-      @problem.met_by(rival) < best.met
-        or (@problem.met_by(rival) == best.met and @problem.planned_in(rival) >= best.planned)
-    }
-  }
-}
-
-spec fn Forecast.is_shortest(self, picks: [Size], best: Score) -> Bool {
-  @problem.allows(picks)
-    and @problem.met_by(picks) == best.met
-    and @problem.planned_in(picks) == best.planned
-}
-
 spec fn Forecast.is_planned(self, at: Int) -> Bool {
   @problem.candidates.get(at) is some(candidate) and candidate.is_planned
 }
 
-spec fn Forecast.is_needed(self, at: Int, best: Score) -> Bool {
-  @is_planned(at) and any picks: [Size] { @is_shortest(picks, best) and picks.has(at) }
+spec fn Forecast.is_needed(self, at: Int) -> Bool {
+  @is_planned(at) and any picks: [Size] { @problem.is_a_best_way(picks) and picks.has(at) }
 }
 
-spec fn Forecast.ties(self, at: Size, before: Tally, after: Tally, best: Score) -> Bool {
+spec fn Forecast.ties(self, at: Size, before: Tally, after: Tally) -> Bool {
   any picks: [Size] {
-    @problem.surrounds(picks, at, before, after) and @is_shortest(picks, best)
+    @problem.surrounds(picks, at, before, after) and @problem.is_a_best_way(picks)
   }
 }
 
@@ -50,12 +34,13 @@ spec fn Forecast.has_a_need(self, at: Size, before: Tally, after: Tally) -> Bool
   any target in 0..@problem.goals.size { @problem.is_needed_for(target, at, before, after) }
 }
 
-proof fn tie_has_a_need(forecast: Forecast, at: Size, before: Tally, after: Tally, best: Score) {
-  require forecast.is_top(best), forecast.is_planned(at), forecast.ties(at, before, after, best)
+proof fn tie_has_a_need(forecast: Forecast, at: Size, before: Tally, after: Tally) {
+  require forecast.is_planned(at), forecast.ties(at, before, after)
   claim forecast.has_a_need(at, before, after)
 
   prove every picks: [Size] {
-    if forecast.problem.surrounds(picks, at, before, after) and forecast.is_shortest(picks, best) {
+    if forecast.problem.surrounds(picks, at, before, after)
+        and forecast.problem.is_a_best_way(picks) {
       forecast.has_a_need(at, before, after)
     }
   } by {
@@ -63,11 +48,11 @@ proof fn tie_has_a_need(forecast: Forecast, at: Size, before: Tally, after: Tall
   }
 }
 
-proof fn needed_visit_has_a_tie(forecast: Forecast, at: Size, neighbors: Neighbors, best: Score) {
-  require forecast.is_top(best), forecast.problem.are_neighbors(at, neighbors)
-  claim if forecast.is_needed(at, best) {
+proof fn needed_visit_has_a_tie(forecast: Forecast, at: Size, neighbors: Neighbors) {
+  require forecast.problem.are_neighbors(at, neighbors)
+  claim if forecast.is_needed(at) {
     any before in neighbors.before {
-      any after in neighbors.after { forecast.ties(at, before.tally, after.tally, best) }
+      any after in neighbors.after { forecast.ties(at, before.tally, after.tally) }
     }
   }
 }
@@ -79,7 +64,7 @@ spec fn Forecast.is_opening_for(self, at: Int, opening: Opening, best: Score) ->
 }
 
 spec fn Forecast.is_listed(self, at: Int, openings: [Opening], best: Score) -> Bool {
-  not @is_needed(at, best) or any opening in openings { @is_opening_for(at, opening, best) }
+  not @is_needed(at) or any opening in openings { @is_opening_for(at, opening, best) }
 }
 
 proof fn watching_out_earns_all(forecast: Forecast, visit: Candidate, later: Times) {
@@ -162,7 +147,7 @@ proof fn further_visit_is_listed(
 ) {
   spec square = forecast.square
 
-  require forecast.is_faithful(), forecast.is_top(best)
+  require forecast.is_faithful(), forecast.problem.is_best_score(best)
   require every at in 0..forecast.problem.candidates.size { forecast.is_listed(at, openings, best) }
   require is_possible(later, square, forecast.now), square.survey.allows(picks), picks.has(order)
   require square.survey.met_by(picks, later) == best.met
@@ -175,14 +160,15 @@ proof fn further_visit_is_listed(
   stand_in_earns_as_much(forecast, order, later)
   stand_ins_have_each(forecast, picks, later, order)
 
-  // The stand-ins do at least as well as the best, so they tie with it.
-  prove forecast.is_shortest(forecast.stand_ins(picks, later), best)
+  // The stand-ins do at least as well as the best, so they're a best way.
+  choice.best_ways_score_alike(forecast.problem, best, forecast.stand_ins(picks, later))
+  prove forecast.problem.is_a_best_way(forecast.stand_ins(picks, later))
 }
 
 proof fn every_way_is_listed(forecast: Forecast, best: Score, outlook: Outlook) {
   spec square = forecast.square
 
-  require forecast.is_faithful(), forecast.is_top(best)
+  require forecast.is_faithful(), forecast.problem.is_best_score(best)
   require outlook.reachable == best.met, outlook.plan.size == best.planned
   require every at in 0..forecast.problem.candidates.size {
     forecast.is_listed(at, outlook.openings, best)
