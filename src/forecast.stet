@@ -66,10 +66,7 @@ fn worth_weighing(take candidates: List<Candidate>) -> List<Candidate> {
 // if they meet the target without it, or can't even with it.
 fn Forecast.shares(self, visit: Candidate, others: [Int]) -> List<Size> {
   proved require @is_faithful(), @can_earn(visit, visit.minutes), others.size == visit.minutes.size
-  claim @can_earn(visit, result)
-  claim every target, goal in @problem.goals {
-    if others[target] + visit.minutes[target] >= goal { others[target] + result[target] >= goal }
-  }
+  claim @can_earn(visit, result) and @make_up_the_rest(result, visit, others)
 
   List.filled_by(others.size, at => @share(visit, at, others[at]))
 }

@@ -240,7 +240,7 @@ fn Problem.is_wanted(self, wanted: Wanted, base: Combination, at: Size) -> Bool 
     :all => true
     :made => not @candidates[at].is_planned
     :on_a_best_way(prospects) => prospects.after[at].any(after => {
-      @ties(base.tally, @candidates[at], after.tally, prospects.best)
+      @reaches(prospects.best.aim(), base.tally, @candidates[at], after.tally)
     })
   }
 }

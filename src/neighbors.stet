@@ -13,6 +13,16 @@ pub data Prospects { best: Score, after: List<Frontier> }
 // The best combination and its score, and the neighbors that each candidate has on the best ways.
 pub data Ways { best: Combination, score: Score, neighbors: List<Neighbors> }
 
+// What a caller wants of a combination: at least this many targets, in just this many planned
+// visits.
+pub data Aim { met: Size, planned: Size }
+
+// The combinations that reach the best score's aim are the best ways.
+pub fn Score.aim(self) -> Aim { Aim { met: @met, planned: @planned } }
+
+// What the other visits of a combination earn for each target, beside the one in question.
+pub type Support = List<Int>
+
 // Searches from the last candidate back to the first. With time to come, that keeps far fewer
 // combinations than the other way, which has each choice of past visits with each of planned ones.
 pub fn Problem.prospects(self) -> Prospects {
@@ -85,27 +95,93 @@ pub fn Problem.made_before(self) -> List<Frontier> {
   List.filled_by(@candidates.size, at => forward[@predecessors(at)])
 }
 
-// Says that a visit, with a pair of its neighbors, meets as many targets as the best combination
-// does, in as many planned visits.
-pub fn Problem.ties(self, before: Tally, visit: Candidate, after: Tally, best: Score) -> Bool {
-  claim result == @is_tie(before, visit, after, best)
+// Tries the visit between each `before` and each `after`, in order, and lists the support of each
+// pair with which it reaches the aim.
+pub fn Problem.supports(
+  self,
+  visit: Candidate,
+  before: [Kept],
+  after: [Kept],
+  aim: Aim,
+  stops_at_first: Bool = false,
+) -> List<Support> {
+  claim every support in result { @comes_from(support, visit, before, after, aim) }
+  claim every head in before {
+    if @can_reach(aim, head.tally, visit, after) { result.size > 0 }
+  }
 
-  if before.planned + Int(visit.is_planned) + after.planned != best.planned { return false }
+  var found = List<Support>()
+  for row, head in before {
+    invariant every support in found { @comes_from(support, visit, before, after, aim) }
+    invariant found.size > 0
+      or every done in before[..row] { not @can_reach(aim, done.tally, visit, after) }
+
+    spec count = found.size
+    for column, tail in after {
+      invariant every support in found { @comes_from(support, visit, before, after, aim) }
+      invariant found.size >= count
+      invariant found.size > 0 or not @can_reach(aim, head.tally, visit, after[..column])
+
+      if not @reaches(aim, head.tally, visit, tail.tally) { continue }
+      found.push(head.tally.beside(tail.tally))
+      if stops_at_first { return found }
+    }
+  }
+
+  found
+}
+
+fn Problem.reaches(self, aim: Aim, before: Tally, visit: Candidate, after: Tally) -> Bool {
+  claim result == @is_reached(aim, before, visit, after)
+
+  if before.planned + Int(visit.is_planned) + after.planned != aim.planned { return false }
   var most = @goals.size
   for target, goal in @goals {
     // It's the most targets that could still turn out to be met.
     invariant most == @goals.size - @missed(before, visit, after, target)
 
     if before.earned[target] + visit.minutes[target] + after.earned[target] < goal { most -= 1 }
-    if most < best.met { return false }
+    if most < aim.met { return false }
   }
 
-  most >= best.met
+  most >= aim.met
 }
 
-// Adds up what the two earn for each target.
-pub fn Tally.beside(self, other: Tally) -> List<Int> {
+fn Tally.beside(self, other: Tally) -> Support {
+  claim is_sum(result, self, other)
+
   List.filled_by(@earned.size, target => @earned[target] + other.earned[target])
+}
+
+spec fn is_sum(support: [Int], before: Tally, after: Tally) -> Bool {
+  support.size == before.earned.size <= after.earned.size
+    and every target, minutes in support { minutes == before.earned[target] + after.earned[target] }
+}
+
+pub spec fn Problem.can_reach(
+  self,
+  aim: Aim,
+  before: Tally,
+  visit: Candidate,
+  after: [Kept],
+) -> Bool {
+  any tail in after { @is_reached(aim, before, visit, tail.tally) }
+}
+
+// Says that the support is that of a pair with which the visit reaches the aim.
+pub spec fn Problem.comes_from(
+  self,
+  support: [Int],
+  visit: Candidate,
+  before: [Kept],
+  after: [Kept],
+  aim: Aim,
+) -> Bool {
+  any head in before {
+    any tail in after {
+      @is_reached(aim, head.tally, visit, tail.tally) and is_sum(support, head.tally, tail.tally)
+    }
+  }
 }
 
 // Says that the picks hold the candidate `at`, and that the rest of them earn these two tallies.

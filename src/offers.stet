@@ -4,7 +4,7 @@
 // those is taken and counted as watched, and the question is asked again for the next. Unless two
 // visits' windows overlap or are out of order, the first search answers it every time.
 
-import ./choice { Candidate, Frontier, Problem, Prospects, Score }
+import ./choice { Aim, Candidate, Frontier, Problem, Prospects }
 import ./survey { Square, Survey }
 import ./times { Span, Times, covers }
 import ./trips { Trip, has_a_visit_each, watched_with }
@@ -143,7 +143,7 @@ fn first_on_a_best_way(problem: Problem, offers: [Offer]) -> Size? {
   if ways.score.planned == 0 { return none }
   offers.find_where(offer => {
     neighbors = ways.neighbors[offer.version_in(problem)]
-    offer.does_as_well(problem, neighbors.before, neighbors.after, ways.score)
+    offer.reaches(ways.score.aim(), problem, neighbors.before, neighbors.after)
   })
 }
 
@@ -165,14 +165,14 @@ fn Lookahead.of(square: Square, offers: [Offer]) -> Lookahead? {
 
 // Gives the same answer as a new search would, once this many trips have been taken.
 fn Lookahead.first_on_a_best_way(self, problem: Problem, offers: [Offer], taken: Size) -> Size? {
-  best = Score { ..@prospects.best, planned: @prospects.best.planned - taken }
-  if best.planned == 0 { return none }
+  aim = Aim { met: @prospects.best.met, planned: @prospects.best.planned - taken }
+  if aim.planned == 0 { return none }
 
   // The first offer that's on a best way has no other before it.
   before = problem.made_before()
   offers.find_where(offer => {
     after = @prospects.after[offer.version_in(@problem)]
-    offer.does_as_well(problem, before[offer.version_in(problem)], after, best)
+    offer.reaches(aim, problem, before[offer.version_in(problem)], after)
   })
 }
 
@@ -189,14 +189,6 @@ fn strongest(offers: [Offer]) -> List<Candidate> {
   })
 }
 
-fn Offer.does_as_well(
-  self,
-  problem: Problem,
-  before: Frontier,
-  after: Frontier,
-  best: Score,
-) -> Bool {
-  before.any(head => {
-    after.any(tail => problem.ties(head.tally, @visit, tail.tally, best))
-  })
+fn Offer.reaches(self, aim: Aim, problem: Problem, before: Frontier, after: Frontier) -> Bool {
+  not problem.supports(@visit, before, after, aim, stops_at_first: true).is_empty()
 }

@@ -36,71 +36,39 @@ fn Forecast.lightest_opening(self, at: Size, neighbors: Neighbors, best: Score) 
   visit = @problem.candidates[at]
   sequels = @sequels(visit, neighbors.after)
   var lightest: Opening? = none
-  for row, head in neighbors.before {
+  for row, before in neighbors.before {
+    invariant if lightest is some(found) { @is_opening_for(at, found, best) }
     invariant every done in neighbors.before[..row] {
-      every tail in neighbors.after {
-        if @ties(at, done.tally, tail.tally) { lightest is not none }
-      }
+      if @problem.can_reach(best.aim(), done.tally, visit, neighbors.after) { lightest is not none }
     }
 
-    before = head.tally
-    prove every tail in neighbors.after {
-      if @ties(at, before, tail.tally) { @has_a_need(at, before, tail.tally) }
-    } by {
-      tie_has_a_need(self, at, before, tail.tally)
-    }
+    proof ties_have_a_need(self, at, before, neighbors, best)
 
     // Trying every pair would take most of the time, and few could be lighter than the first.
-    floor = @least_need(visit, before, sequels) else continue
+    floor = @least_need(visit, before.tally, sequels) else continue
     if lightest is some(found) and found.minutes() <= floor { continue }
     spec had_one = lightest is not none
-    for column, tail in neighbors.after {
-      invariant if lightest is some(found) { @is_opening_for(at, found, best) } else { not had_one }
-      invariant every done in neighbors.after[..column] {
-        if @ties(at, before, done.tally) { lightest is not none }
+    for tried, support in @problem.supports(visit, [before], neighbors.after, best.aim()) {
+      invariant if lightest is some(found) {
+        @is_opening_for(at, found, best)
+      } else {
+        not had_one and tried == 0
       }
 
-      opening = @opening_between(at, before, tail.tally, best) else continue
+      proof choice.support_can_be_given(@problem, at, neighbors, support, best.aim())
+      shares = @shares(visit, support)
+      opening = @opening(visit, shares)
+      proof support_makes_a_way(self, at, support, shares, opening, best)
       if lightest is some(found) and found.minutes() <= opening.minutes() { continue }
       lightest = opening
     }
   }
 
-  proof needed_visit_has_a_tie(self, at, neighbors)
+  proof needed_visit_has_a_tie(self, at, neighbors, best)
   lightest
 }
 
 fn Opening.minutes(self) -> Int { @needs.sum(need => need.minutes) }
-
-// Returns none unless the visit, with this pair of its neighbors, does as well as the best.
-fn Forecast.opening_between(self, at: Size, before: Tally, after: Tally, best: Score) -> Opening? {
-  proved require @is_faithful(), @is_planned(at), @problem.can_surround(at, before, after)
-  claim if result is some(opening) { @is_opening_for(at, opening, best) }
-  claim if @ties(at, before, after) { result is not none }
-
-  visit = @problem.candidates[at]
-  prove every picks: [Size] {
-    if @problem.surrounds(picks, at, before, after) {
-      @problem.is_tie(before, visit, after, best)
-        == (@problem.planned_in(picks) == best.planned and @problem.met_by(picks) >= best.met)
-    }
-  } by {
-    choice.tie_is_as_good(@problem, picks, at, before, after, best)
-  }
-
-  if not @problem.ties(before, visit, after, best) { return none }
-  shares = @shares(visit, before.beside(after))
-  opening = @opening(visit, shares)
-  prove every picks: [Size] {
-    if @problem.surrounds(picks, at, before, after) {
-      opening.is_on_a_way(best.met, best.planned, @square, @now)
-    }
-  } by {
-    shares_make_a_way(self, picks, at, shares, opening, best)
-  }
-
-  opening
-}
 
 // For one of a visit's targets, `watched` is what the visit has had so far, and `later` has each
 // different amount that the visits after it could earn.

@@ -4,7 +4,7 @@
 // give up a visit that's chosen today, if that one blocks the only dates left for another target.
 
 import time { Date }
-import ./choice { Candidate, Kept, Neighbors, Problem, Score, Tally, Ways }
+import ./choice { Aim, Candidate, Kept, Neighbors, Problem, Score, Tally, Ways }
 import ./needs { Need, are_met, sure_minutes }
 import ./survey { Derivation, Progress, Square, Survey }
 import ./times { Minute, Times, covered_before, last_minute, shared_before }

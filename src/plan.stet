@@ -146,25 +146,18 @@ fn Forecast.enough_shares(self, asked: [Candidate], at: Size, targets: Size) -> 
   neighbors = problem.ways().neighbors[position]
 
   // The visits of `asked` count as made, so a way has no planned ones.
-  enough = Score { met: targets, planned: 0, minutes: 0 }
+  aim = Aim { met: targets, planned: 0 }
   var found = List<List<Size>>()
-  for head in neighbors.before {
-    for tail in neighbors.after {
-      (before, after) = (head.tally, tail.tally)
-      if not problem.ties(before, asked[at], after, enough) { continue }
-      shares = @shares(asked[at], before.beside(after))
-      prove problem.can_surround(position, before, after)
-      prove every picks: [Size] {
-        if problem.surrounds(picks, position, before, after) {
-          @are_enough(shares, asked, at, targets)
-        }
-      } by {
-        choice.tie_is_as_good(problem, picks, position, before, after, enough)
-        shares_are_enough(self, problem, picks, position, shares, asked, at, targets)
-      }
-
-      found.push(shares)
+  for support in problem.supports(asked[at], neighbors.before, neighbors.after, aim) {
+    proof choice.support_can_be_given(problem, position, neighbors, support, aim)
+    shares = @shares(asked[at], support)
+    prove every picks: [Size] {
+      if problem.gives(picks, position, support, aim) { @are_enough(shares, asked, at, targets) }
+    } by {
+      shares_are_enough(self, problem, picks, position, shares, asked, at, targets)
     }
+
+    found.push(shares)
   }
 
   found

@@ -119,15 +119,20 @@ spec fn Problem.missed(self, before: Tally, visit: Candidate, after: Tally, coun
   @missed(before, visit, after, last) + if earned < (@goals.get(last) else 0) { 1 } else { 0 }
 }
 
-pub spec fn Problem.is_tie(
+pub spec fn Problem.is_reached(
   self,
+  aim: Aim,
   before: Tally,
   visit: Candidate,
   after: Tally,
-  best: Score,
 ) -> Bool {
-  before.planned + Int(visit.is_planned) + after.planned == best.planned
-    and @goals.size - @missed(before, visit, after, @goals.size) >= best.met
+  before.planned + Int(visit.is_planned) + after.planned == aim.planned
+    and @goals.size - @missed(before, visit, after, @goals.size) >= aim.met
+}
+
+// The same, for a whole combination.
+pub spec fn Problem.is_reached_by(self, aim: Aim, picks: [Size]) -> Bool {
+  @planned_in(picks) == aim.planned and @met_by(picks) >= aim.met
 }
 
 proof fn the_rest_are_met(
@@ -147,25 +152,72 @@ proof fn the_rest_are_met(
   }
 }
 
-pub proof fn tie_is_as_good(
+pub proof fn parts_reach_alike(
   problem: Problem,
   picks: [Size],
   at: Size,
   before: Tally,
   after: Tally,
-  best: Score,
+  aim: Aim,
 ) {
   require problem.surrounds(picks, at, before, after)
-  claim problem.is_tie(before, problem.candidates[at], after, best)
-    == (problem.planned_in(picks) == best.planned and problem.met_by(picks) >= best.met)
+  claim problem.is_reached(aim, before, problem.candidates[at], after)
+    == problem.is_reached_by(aim, picks)
 
   the_rest_are_met(problem, picks, at, before, after, problem.goals.size)
 }
 
+// Says that the picks hold the candidate `at` and reach the aim, and the rest of them earn the
+// support.
+pub spec fn Problem.gives(self, picks: [Size], at: Size, support: [Int], aim: Aim) -> Bool {
+  @allows(picks)
+    and picks.has(at)
+    and @is_reached_by(aim, picks)
+    and support.size == @goals.size
+    and every target, goal in @goals {
+      min(@total(picks, target) - @minutes_of(at, target), goal) == min(support[target], goal)
+    }
+}
+
+pub spec fn Problem.can_give(self, at: Size, support: [Int], aim: Aim) -> Bool {
+  any picks: [Size] { @gives(picks, at, support, aim) }
+}
+
+pub proof fn support_can_be_given(
+  problem: Problem,
+  at: Size,
+  neighbors: Neighbors,
+  support: [Int],
+  aim: Aim,
+) {
+  require at < problem.candidates.size, problem.are_neighbors(at, neighbors)
+  require problem.comes_from(
+    support,
+    problem.candidates[at],
+    neighbors.before,
+    neighbors.after,
+    aim,
+  )
+  claim problem.can_give(at, support, aim)
+
+  prove every head in neighbors.before {
+    every tail in neighbors.after {
+      every picks: [Size] {
+        if problem.surrounds(picks, at, head.tally, tail.tally)
+            and problem.is_reached(aim, head.tally, problem.candidates[at], tail.tally)
+            and is_sum(support, head.tally, tail.tally) {
+          problem.gives(picks, at, support, aim)
+        }
+      }
+    }
+  } by {
+    parts_reach_alike(problem, picks, at, head.tally, tail.tally, aim)
+  }
+}
+
 pub proof fn best_ways_score_alike(problem: Problem, best: Score, picks: [Size]) {
   require problem.is_best_score(best), problem.allows(picks)
-  claim problem.is_a_best_way(picks)
-    == (problem.planned_in(picks) == best.planned and problem.met_by(picks) >= best.met)
+  claim problem.is_a_best_way(picks) == problem.is_reached_by(best.aim(), picks)
 }
 
 proof fn parts_add_up(problem: Problem, head: [Size], at: Size, tail: [Size]) {
@@ -368,8 +420,7 @@ proof fn mirror_has_the_same_best(problem: Problem, mirror: Problem, picks: [Siz
 }
 
 spec fn Problem.has_tie(self, before: Tally, at: Size, after: [Kept], best: Score) -> Bool {
-  @candidates.get(at) is some(visit)
-    and any kept in after { @is_tie(before, visit, kept.tally, best) }
+  @candidates.get(at) is some(visit) and @can_reach(best.aim(), before, visit, after)
 }
 
 proof fn tail_makes_a_tie(
@@ -390,12 +441,12 @@ proof fn tail_makes_a_tie(
     every other: [Size] {
       if problem.is_tail(at, other, kept.tally)
           and problem.is_as_good(base.picks + [at] + other, base.picks + [at] + tail) {
-        problem.is_tie(base.tally, problem.candidates[at], kept.tally, best)
+        problem.is_reached(best.aim(), base.tally, problem.candidates[at], kept.tally)
       }
     }
   } by {
     pair_surrounds(problem, base, at, other, kept.tally)
-    tie_is_as_good(problem, base.picks + [at] + other, at, base.tally, kept.tally, best)
+    parts_reach_alike(problem, base.picks + [at] + other, at, base.tally, kept.tally, best.aim())
   }
 }
 

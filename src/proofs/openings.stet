@@ -11,12 +11,6 @@ spec fn Forecast.is_needed(self, at: Int) -> Bool {
   @is_planned(at) and any picks: [Size] { @problem.is_a_best_way(picks) and picks.has(at) }
 }
 
-spec fn Forecast.ties(self, at: Size, before: Tally, after: Tally) -> Bool {
-  any picks: [Size] {
-    @problem.surrounds(picks, at, before, after) and @problem.is_a_best_way(picks)
-  }
-}
-
 spec fn has_sequel(sequels: [Sequel], target: Int, after: Tally) -> Bool {
   any sequel in sequels {
     sequel.target == target and any later in sequel.later { after.earned.get(target) == later }
@@ -34,26 +28,61 @@ spec fn Forecast.has_a_need(self, at: Size, before: Tally, after: Tally) -> Bool
   any target in 0..@problem.goals.size { @problem.is_needed_for(target, at, before, after) }
 }
 
-proof fn tie_has_a_need(forecast: Forecast, at: Size, before: Tally, after: Tally) {
-  require forecast.is_planned(at), forecast.ties(at, before, after)
-  claim forecast.has_a_need(at, before, after)
+proof fn ties_have_a_need(
+  forecast: Forecast,
+  at: Size,
+  before: Kept,
+  neighbors: Neighbors,
+  best: Score,
+) {
+  spec problem = forecast.problem
 
-  prove every picks: [Size] {
-    if forecast.problem.surrounds(picks, at, before, after)
-        and forecast.problem.is_a_best_way(picks) {
-      forecast.has_a_need(at, before, after)
+  require problem.is_best_score(best), forecast.is_planned(at)
+  require problem.are_neighbors(at, neighbors), neighbors.before.has(before)
+
+  claim every after in neighbors.after {
+    if problem.is_reached(best.aim(), before.tally, problem.candidates[at], after.tally) {
+      forecast.has_a_need(at, before.tally, after.tally)
     }
   } by {
-    choice.planned_visit_is_needed(forecast.problem, picks, at, before, after)
+    prove problem.can_surround(at, before.tally, after.tally)
+    prove every picks: [Size] {
+      if problem.surrounds(picks, at, before.tally, after.tally) {
+        forecast.has_a_need(at, before.tally, after.tally)
+      }
+    } by {
+      choice.parts_reach_alike(problem, picks, at, before.tally, after.tally, best.aim())
+      choice.best_ways_score_alike(problem, best, picks)
+      choice.planned_visit_is_needed(problem, picks, at, before.tally, after.tally)
+    }
   }
 }
 
-proof fn needed_visit_has_a_tie(forecast: Forecast, at: Size, neighbors: Neighbors) {
-  require forecast.problem.are_neighbors(at, neighbors)
+proof fn needed_visit_has_a_tie(forecast: Forecast, at: Size, neighbors: Neighbors, best: Score) {
+  spec problem = forecast.problem
+
+  require problem.is_best_score(best),
+    problem.are_neighbors(at, neighbors),
+    at < problem.candidates.size
+
   claim if forecast.is_needed(at) {
     any before in neighbors.before {
-      any after in neighbors.after { forecast.ties(at, before.tally, after.tally) }
+      problem.can_reach(best.aim(), before.tally, problem.candidates[at], neighbors.after)
     }
+  }
+
+  prove every before in neighbors.before {
+    every after in neighbors.after {
+      every picks: [Size] {
+        if problem.surrounds(picks, at, before.tally, after.tally)
+            and problem.is_a_best_way(picks) {
+          problem.is_reached(best.aim(), before.tally, problem.candidates[at], after.tally)
+        }
+      }
+    }
+  } by {
+    choice.parts_reach_alike(problem, picks, at, before.tally, after.tally, best.aim())
+    choice.best_ways_score_alike(problem, best, picks)
   }
 }
 
@@ -123,6 +152,31 @@ proof fn shares_make_a_way(
     }
 
     prove opening.is_enough_with(others, best.met, square, forecast.now)
+  }
+}
+
+proof fn support_makes_a_way(
+  forecast: Forecast,
+  at: Size,
+  support: [Int],
+  shares: List<Size>,
+  opening: Opening,
+  best: Score,
+) {
+  spec problem = forecast.problem
+
+  require forecast.is_faithful(), forecast.is_planned(at), problem.can_give(at, support, best.aim())
+  require forecast.make_up_the_rest(shares, problem.candidates[at], support)
+  require forecast.secures(opening, problem.candidates[at].order, shares)
+
+  claim opening.is_on_a_way(best.met, best.planned, forecast.square, forecast.now)
+
+  prove every picks: [Size] {
+    if problem.gives(picks, at, support, best.aim()) {
+      opening.is_on_a_way(best.met, best.planned, forecast.square, forecast.now)
+    }
+  } by {
+    shares_make_a_way(forecast, picks, at, shares, opening, best)
   }
 }
 

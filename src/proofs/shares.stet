@@ -15,6 +15,14 @@ spec fn Forecast.can_earn(self, visit: Candidate, shares: [Size]) -> Bool {
   }
 }
 
+// Says that with what the others earn, the shares meet each target that the whole visit would.
+spec fn Forecast.make_up_the_rest(self, shares: [Size], visit: Candidate, others: [Int]) -> Bool {
+  shares.size == visit.minutes.size == others.size == @problem.goals.size
+    and every target, goal in @problem.goals {
+      if others[target] + visit.minutes[target] >= goal { others[target] + shares[target] >= goal }
+    }
+}
+
 spec fn Forecast.watched_for(self, order: Int, target: Int) -> Int {
   session = @square.survey.sessions.get(order) else return 0
   hours = session.target_hours.get(target) else return 0
