@@ -3,7 +3,6 @@
 
 part of outlook
 
-// Lists the planned visits that are in some combination which does as well as the best.
 fn Forecast.openings(self, all_neighbors: [Neighbors], best: Score) -> List<Opening> {
   proved require @is_faithful(),
     @problem.is_best_score(best),
@@ -26,7 +25,7 @@ fn Forecast.openings(self, all_neighbors: [Neighbors], best: Score) -> List<Open
   openings
 }
 
-// Returns none unless the visit, with some of its neighbors, does as well as the best combination.
+// Returns none unless the visit is on a best way. Of equally light openings, it gives the first.
 fn Forecast.lightest_opening(self, at: Size, neighbors: Neighbors, best: Score) -> Opening? {
   proved require @is_faithful(), @problem.is_best_score(best), @is_planned(at)
   proved require @problem.are_neighbors(at, neighbors)
@@ -34,7 +33,7 @@ fn Forecast.lightest_opening(self, at: Size, neighbors: Neighbors, best: Score) 
   claim if @is_needed(at) { result is not none }
 
   visit = @problem.candidates[at]
-  sequels = @sequels(visit, neighbors.after)
+  short_cuts = @short_cuts(visit, neighbors.after)
   var lightest: Opening? = none
   for row, before in neighbors.before {
     invariant if lightest is some(found) { @is_opening_for(at, found, best) }
@@ -45,7 +44,7 @@ fn Forecast.lightest_opening(self, at: Size, neighbors: Neighbors, best: Score) 
     proof ties_have_a_need(self, at, before, neighbors, best)
 
     // Trying every pair would take most of the time, and few could be lighter than the first.
-    floor = @least_need(visit, before.tally, sequels) else continue
+    floor = @short_cut_floor(visit, before.tally, short_cuts) else continue
     if lightest is some(found) and found.minutes() <= floor { continue }
     spec had_one = lightest is not none
     for tried, support in @problem.supports(visit, [before], neighbors.after, best.aim()) {
@@ -70,17 +69,20 @@ fn Forecast.lightest_opening(self, at: Size, neighbors: Neighbors, best: Score) 
 
 fn Opening.minutes(self) -> Int { @needs.sum(need => need.minutes) }
 
+// The rest of this file is only a short cut. It lets `lightest_opening` skip a `before` that can't
+// make the opening any lighter, and changes no answer.
+
 // For one of a visit's targets, `watched` is what the visit has had so far, and `later` has each
 // different amount that the visits after it could earn.
-data Sequel { target: Size, watched: Size, later: List<Size> }
+data ShortCut { target: Size, watched: Size, later: List<Size> }
 
-fn Forecast.sequels(self, visit: Candidate, after: [Kept]) -> List<Sequel> {
+fn Forecast.short_cuts(self, visit: Candidate, after: [Kept]) -> List<ShortCut> {
   proved require @describes(visit)
   claim every target, minutes in visit.minutes {
-    every kept in after { minutes == 0 or has_sequel(result, target, kept.tally) }
+    every kept in after { minutes == 0 or has_short_cut(result, target, kept.tally) }
   }
 
-  var sequels = List<Sequel>()
+  var short_cuts = List<ShortCut>()
   for target, hours in @square.survey.sessions[visit.order].target_hours {
     if visit.minutes[target] == 0 { continue }
     var later = List<Size>()
@@ -92,31 +94,31 @@ fn Forecast.sequels(self, visit: Candidate, after: [Kept]) -> List<Sequel> {
       later.push_unique(kept.tally.earned[target])
     }
 
-    sequels.push(Sequel { target, watched: @watched.intersection(hours).minutes(), later })
+    short_cuts.push(ShortCut { target, watched: @watched.intersection(hours).minutes(), later })
   }
 
-  sequels
+  short_cuts
 }
 
 // Returns the least that the visit could be asked for a target that needs it, whatever follows.
 // That's none if no target could need it.
-fn Forecast.least_need(self, visit: Candidate, before: Tally, sequels: [Sequel]) -> Int? {
-  claim result is not none or every sequel in sequels {
-    every later in sequel.later { not @falls_to(visit, sequel.target, before, later) }
+fn Forecast.short_cut_floor(self, visit: Candidate, before: Tally, short_cuts: [ShortCut]) -> Int? {
+  claim result is not none or every short_cut in short_cuts {
+    every later in short_cut.later { not @falls_to(visit, short_cut.target, before, later) }
   }
 
   var least: Int? = none
-  for sequel in sequels {
+  for short_cut in short_cuts {
     spec had_one = least is not none
-    for column, later in sequel.later {
+    for column, later in short_cut.later {
       invariant least is not none
-        or (not had_one and every done in sequel.later[..column] {
-          not @falls_to(visit, sequel.target, before, done)
+        or (not had_one and every done in short_cut.later[..column] {
+          not @falls_to(visit, short_cut.target, before, done)
         })
 
-      share = @share(visit, sequel.target, before.earned[sequel.target] + later)
+      share = @share(visit, short_cut.target, before.earned[short_cut.target] + later)
       if share == 0 { continue }
-      need = share - sequel.watched
+      need = share - short_cut.watched
       least = min(need, least else need)
     }
   }

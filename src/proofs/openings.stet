@@ -11,9 +11,10 @@ spec fn Forecast.is_needed(self, at: Int) -> Bool {
   @is_planned(at) and any picks: [Size] { @problem.is_a_best_way(picks) and picks.has(at) }
 }
 
-spec fn has_sequel(sequels: [Sequel], target: Int, after: Tally) -> Bool {
-  any sequel in sequels {
-    sequel.target == target and any later in sequel.later { after.earned.get(target) == later }
+spec fn has_short_cut(short_cuts: [ShortCut], target: Int, after: Tally) -> Bool {
+  any short_cut in short_cuts {
+    short_cut.target == target
+      and any later in short_cut.later { after.earned.get(target) == later }
   }
 }
 
