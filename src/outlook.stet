@@ -2,6 +2,9 @@
 //
 // The search is run again as if the square were watched in every fair minute from now on. It may
 // give up a visit that's chosen today, if that one blocks the only dates left for another target.
+//
+// forecast.stet poses that search. From its answer, plan.stet makes the suggested way and
+// openings.stet lists the dates. promises/outlook.stet says what a caller can rely on.
 
 import time { Date }
 import ./choice { Aim, Candidate, Kept, Neighbors, Problem, Score, Tally, Ways }
@@ -39,7 +42,7 @@ pub fn Outlook.of(square: Square, now: Minute) -> Outlook {
   Ways { best, score, neighbors } = forecast.problem.ways()
   outlook = Outlook {
     reachable: score.met,
-    plan: forecast.without_spare_minutes(forecast.plan(best.picks), best.picks, score.met),
+    plan: forecast.plan(best.picks, score.met),
     openings: forecast.openings(neighbors, score),
   }
 

@@ -153,7 +153,7 @@ test "the plan is first cut to a shortest way, with no minute to spare for any o
   model = Model(world, world.now)
   square = world.square()
   forecast = Forecast(square, world.now)
-  plan = forecast.plan(forecast.problem.best().picks)
+  plan = forecast.cut_by_target(forecast.problem.best().picks)
   chances = plan.map(opening => chance_for(model, opening))
   expect model.shortest_ways().any(way => {
     if way.filter(stop => stop.is_further) != chances.map(chance => model.stop(chance, true)) {
