@@ -49,7 +49,7 @@ fn Problem.frontiers(self, wanted: Wanted) -> List<Frontier> {
     ready = @predecessors(at)
     bases = @untried_bases(frontiers[ready], at)
     if not bases.is_empty() {
-      @grow(edit latest, bases, at, is_settled, wanted)
+      latest = @grown(latest, bases, at, is_settled, wanted)
       frontier = frontier_of(latest)
     }
 
@@ -80,35 +80,38 @@ fn Problem.contender(self, take kept: Kept, is_settled: [Bool]) -> Contender {
   Contender { sketch: Sketch(kept.tally.earned, @goals, is_settled, rank), kept }
 }
 
-// Tries each base with the candidate.
-fn Problem.grow(
+// Returns the contenders after each base has been tried with the candidate.
+fn Problem.grown(
   self,
-  edit latest: List<Contender>,
+  take latest: List<Contender>,
   bases: [Kept],
   at: Size,
   is_settled: [Bool],
   wanted: Wanted,
-) {
+) -> List<Contender> {
   proved require @can_tell(wanted), @are_settled(is_settled, at + 1)
   proved require @are_sound(kept_in(latest), at + 1), every base in bases { @can_lead(base, at) }
-  claim @carries_on(kept_in(latest), kept_in(old latest), at + 1)
-  claim every base in bases { @covers(kept_in(latest), base.picks + [at], at + 1, wanted) }
+  claim @carries_on(kept_in(result), kept_in(old latest), at + 1)
+  claim every base in bases { @covers(kept_in(result), base.picks + [at], at + 1, wanted) }
 
+  var next = latest
   for done, base in bases {
     // The new frontier has a match for each way without this candidate, and each one tried with it.
-    invariant @carries_on(kept_in(latest), kept_in(old latest), at + 1)
+    invariant @carries_on(kept_in(next), kept_in(old latest), at + 1)
     invariant every earlier in 0..done {
-      @covers(kept_in(latest), bases[earlier].picks + [at], at + 1, wanted)
+      @covers(kept_in(next), bases[earlier].picks + [at], at + 1, wanted)
     }
 
-    spec former = kept_in(latest)
-    @admit(edit latest, base, at, is_settled, wanted)
+    spec former = kept_in(next)
+    @admit(edit next, base, at, is_settled, wanted)
     prove every earlier in 0..done {
-      @covers(kept_in(latest), bases[earlier].picks + [at], at + 1, wanted)
+      @covers(kept_in(next), bases[earlier].picks + [at], at + 1, wanted)
     } by {
-      cover_is_kept(self, former, kept_in(latest), bases[earlier], at, wanted)
+      cover_is_kept(self, former, kept_in(next), bases[earlier], at, wanted)
     }
   }
+
+  next
 }
 
 // A tie keeps the combination that's already there, whose last visit is the earlier one.
@@ -132,11 +135,31 @@ fn Problem.admit(
   // The last to come in are the likeliest to outdo it.
   if latest.last_where(one => @displaces(one, newcomer, is_settled)) is none {
     if not @is_wanted(wanted, base, at) { return }
-    latest.retain(one => not @displaces(newcomer, one, is_settled))
+    @drop_displaced(edit latest, newcomer, is_settled)
     latest.push(newcomer)
   }
 
   proof pruning_keeps_matches(self, entrants, kept_in(latest), is_settled, at + 1)
+}
+
+// A newcomer displaces few, so finding each one is faster than `retain`, which moves the rest
+// singly.
+fn Problem.drop_displaced(
+  self,
+  edit latest: List<Contender>,
+  newcomer: Contender,
+  is_settled: [Bool],
+) {
+  claim every one in latest { (old latest).has(one) }
+  claim every one in old latest {
+    latest.has(one) or @dominates(newcomer.kept.tally, one.kept.tally, is_settled)
+  }
+
+  var end = latest.size
+  while latest[..end].find_last_where(one => @displaces(newcomer, one, is_settled)) is some(at) {
+    _ = latest.remove(at)
+    end = at
+  }
 }
 
 // Leaves out each base that the candidate adds nothing to, or that an earlier candidate which earns
@@ -239,9 +262,10 @@ fn Problem.is_wanted(self, wanted: Wanted, base: Combination, at: Size) -> Bool 
   match wanted {
     :all => true
     :made => not @candidates[at].is_planned
-    :on_a_best_way(prospects) => prospects.after[at].any(after => {
-      @reaches(prospects.best.aim(), base.tally, @candidates[at], after.tally)
-    })
+    :on_a_best_way(prospects) => {
+      @find_after(prospects.best.aim(), base.tally, @candidates[at], prospects.after[at])
+        is not none
+    }
   }
 }
 

@@ -117,18 +117,29 @@ pub fn Problem.supports(
       or every done in before[..row] { not @can_reach(aim, done.tally, visit, after) }
 
     spec count = found.size
-    for column, tail in after {
+    var tried = 0
+    while @find_after(aim, head.tally, visit, after[tried..]) is some(skipped) {
       invariant every support in found { @comes_from(support, visit, before, after, aim) }
-      invariant found.size >= count
-      invariant found.size > 0 or not @can_reach(aim, head.tally, visit, after[..column])
+      invariant found.size >= count and (found.size > 0 or tried == 0)
 
-      if not @reaches(aim, head.tally, visit, tail.tally) { continue }
-      found.push(head.tally.beside(tail.tally))
+      found.push(head.tally.beside(after[tried + skipped].tally))
       if stops_at_first { return found }
+      tried += skipped + 1
     }
   }
 
   found
+}
+
+// Finds the first `after` with which the visit and this `before` reach the aim.
+fn Problem.find_after(self, aim: Aim, before: Tally, visit: Candidate, after: [Kept]) -> Size? {
+  claim if result is some(at) {
+    at < after.size and @is_reached(aim, before, visit, after[at].tally)
+  } else {
+    not @can_reach(aim, before, visit, after)
+  }
+
+  after.find_where(tail => @reaches(aim, before, visit, tail.tally))
 }
 
 fn Problem.reaches(self, aim: Aim, before: Tally, visit: Candidate, after: Tally) -> Bool {
