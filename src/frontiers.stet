@@ -44,8 +44,6 @@ fn Problem.frontiers(self, wanted: Wanted) -> List<Frontier> {
       latest = @contenders(frontier, is_settled)
     }
 
-    prove @are_settled(is_settled, at + 1) and @are_sound(frontier, at + 1)
-    prove @has_all_matches_of(frontier, frontiers[at], at + 1)
     ready = @predecessors(at)
     bases = @untried_bases(frontiers[ready], at)
     if not bases.is_empty() {
@@ -96,8 +94,10 @@ fn Problem.grown(
 
   var next = latest
   for done, base in bases {
-    // The new frontier has a match for each way without this candidate, and each one tried with it.
+    // The new frontier has a match for each way without this candidate.
     invariant @carries_on(kept_in(next), kept_in(old latest), at + 1)
+
+    // It also has one for each way that's been tried with it.
     invariant every earlier in 0..done {
       @covers(kept_in(next), bases[earlier].picks + [at], at + 1, wanted)
     }
@@ -130,7 +130,6 @@ fn Problem.admit(
 
   newcomer = @contender(Frozen.of(@extended(base, at)), is_settled)
   spec entrants = kept_in(latest) + [newcomer.kept]
-  proof frontier_matches_itself(self, entrants, at + 1)
 
   // The last to come in are the likeliest to outdo it.
   if latest.last_where(one => @displaces(one, newcomer, is_settled)) is none {

@@ -111,15 +111,10 @@ pub fn Problem.supports(
   }
 
   var found = List<Support>()
-  for row, head in before {
-    invariant every support in found { @comes_from(support, visit, before, after, aim) }
-    invariant found.size > 0
-      or every done in before[..row] { not @can_reach(aim, done.tally, visit, after) }
-
+  for head in before {
     spec count = found.size
     var tried = 0
     while @find_after(aim, head.tally, visit, after[tried..]) is some(skipped) {
-      invariant every support in found { @comes_from(support, visit, before, after, aim) }
       invariant found.size >= count and (found.size > 0 or tried == 0)
 
       found.push(head.tally.beside(after[tried + skipped].tally))

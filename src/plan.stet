@@ -20,11 +20,7 @@ fn Forecast.plan(self, picks: [Size], targets: Size) -> List<Opening> {
   visits = picks.map(pick => copy @problem.candidates[pick]).filter(visit => visit.is_planned)
 
   // Shortening a visit never makes another's minutes spare, so one pass is enough.
-  for at in reverse 0..plan.size {
-    invariant plan.size == @problem.planned_in(picks) and @is_workable(plan, targets)
-
-    plan[at] = @without_spare_minutes(plan, visits, at, targets)
-  }
+  for at in reverse 0..plan.size { plan[at] = @without_spare_minutes(plan, visits, at, targets) }
 
   plan
 }

@@ -130,6 +130,7 @@ pub proof fn no_trip_has_a_minute_to_spare(
   claim if kept.progress(then) returns full and cut.progress(then) returns less {
     if plan.loses_an_end(squares, kept, cut, then) { less.met < full.met }
   } by {
+    // Each progress is the most that its square's watching can meet.
     survey.progress_is_the_most(kept, then, kept.progress(then))
     survey.progress_is_the_most(cut, then, cut.progress(then))
     every_end_is_needed(

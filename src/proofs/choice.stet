@@ -215,10 +215,6 @@ proof fn dominant_stays_ahead(
   }
 }
 
-proof fn frontier_matches_itself(problem: Problem, frontier: [Kept], count: Int) {
-  claim every kept in frontier { problem.has_match(frontier, kept.picks, count) }
-}
-
 proof fn pruning_keeps_matches(
   problem: Problem,
   entrants: [Kept],
@@ -288,8 +284,6 @@ proof fn further_is_as_good(problem: Problem, a: [Size], b: [Size], rest: [Size]
   prove every target, goal in problem.goals {
     problem.total(a + rest, target) >= min(problem.total(b + rest, target), goal)
   }
-
-  prove problem.met_by(a + rest) >= problem.met_by(b + rest)
 }
 
 spec fn Problem.earns_as_much(self, one: Candidate, other: Candidate) -> Bool {

@@ -46,13 +46,14 @@ proof fn ties_have_a_need(
       forecast.has_a_need(at, before.tally, after.tally)
     }
   } by {
-    prove problem.can_surround(at, before.tally, after.tally)
     prove every picks: [Size] {
       if problem.surrounds(picks, at, before.tally, after.tally) {
         forecast.has_a_need(at, before.tally, after.tally)
       }
     } by {
       choice.parts_reach_alike(problem, picks, at, before.tally, after.tally, best.aim())
+
+      // So the picks are a best way, which has no planned visit to spare.
       choice.best_ways_score_alike(problem, best, picks)
       choice.planned_visit_is_needed(problem, picks, at, before.tally, after.tally)
     }
@@ -217,7 +218,6 @@ proof fn further_visit_is_listed(
 
   // The stand-ins do at least as well as the best, so they're a best way.
   choice.best_ways_score_alike(forecast.problem, best, forecast.stand_ins(picks, later))
-  prove forecast.problem.is_a_best_way(forecast.stand_ins(picks, later))
 }
 
 proof fn every_way_is_listed(forecast: Forecast, best: Score, outlook: Outlook) {

@@ -122,6 +122,7 @@ proof fn listed_trips_fit_together(
       one == other or can_both_be_made(one, other, squares, travel)
     }
   } by {
+    // The time to travel only keeps apart trips in different squares.
     own_trips_are_apart(squares[one.square], by_square[one.square])
   }
 }
