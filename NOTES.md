@@ -25,19 +25,15 @@
 These are the rules that neither SPEC.md nor README.md gives.
 
 ### What counts
-- Minutes add up over visits, and one visit may serve several targets. A target that has to be done
-  in one visit sets its `shortest_visit` to its whole length.
-- A dawn and a dusk on one date are two visits, so only one is chosen unless `days_apart` is 0.
-  Windows of one date that overlap or touch make one visit.
+- A target that has to be done in one visit sets its `shortest_visit` to its whole length.
 - A visit's minutes needn't be unbroken, or by one person, even for `shortest_visit`.
-- The days between visits are required across seasons too.
+- The days between visits are required across seasons too, and between a dawn and a dusk of one date.
 - "More complete" means more targets met, and then more minutes in total, counting none beyond a
   target's length. So a new outing may change which targets are met.
 - Where two dates' windows overlap, the dates "could both be chosen" if they're at least `days_apart`
   apart, even if a `shortest_visit` is too long for one of them ever to earn.
 
 ### What remains
-- A square that can't be finished still gets dates for the most targets that it can meet.
 - Every hour that weather.csv doesn't list is taken to be fair.
 - The suggested way has the fewest visits, but not always the fewest minutes, and may give up a visit
   that's chosen today. Its visits are shortened last first, as far as any choice of past visits

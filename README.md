@@ -1,106 +1,120 @@
 # Bird survey visits that count
 
-A library for a bird atlas, with a small command. It trims outings to the parts that are valid,
-chooses the visits that meet the most of each map square's targets, and lists the dates and hours on
-which a volunteer could complete each unfinished square. Given volunteers' free hours, it draws up a
-rota.
+A local bird atlas needs each of its map squares watched for set lengths of time, at set times of the
+day and year. This library and its small command are for the atlas's organizer. They work out which
+parts of the volunteers' outings count, which squares are finished, and when each of the others could
+still be completed. Given volunteers' free hours, they also draw up a rota.
+
+## The words used here
+
+- A **season** is a run of dates, such as 1 to 31 May.
+- A **window** is a part of the day that goes by the sun. A dawn window might be from 30 minutes before
+  sunrise to 3 hours after it.
+- A **target** is a number of minutes for which each square has to be watched, in certain seasons and
+  windows, such as 120 minutes of dawn in May. A square is finished when it has met every target.
+- An **outing** is one person's time in one square. Its minutes are **valid** for a target if they're
+  in that target's season and window, and the weather wasn't bad.
+- A **visit** is all the valid watching of a square in one window of one date, whoever did it. Windows
+  of one date that touch or overlap make one visit. Minutes add up over visits, and one visit may
+  serve several targets.
+- The **protocol** sets out the seasons, windows and targets, and the days that are required between
+  two visits to a square. Visits that are closer can't both count, so the program **chooses** the ones
+  that meet the most targets.
+- A **way** is a set of further visits, as few as possible, that brings a square to the most targets
+  that it can still meet.
+
+## Finding what remains
+
+The folder example/ holds an atlas of four squares. Each needs 120 minutes of dawn in April (early),
+120 more in May (late), and 45 minutes of one dusk, with 7 days between visits. Build the command from
+the top of the project:
 
     stet build src/birdsurvey/main.stet -o tmp/birdsurvey
-    tmp/birdsurvey outings example --now "2027-05-22 12:00"    # the parts of each outing that count
-    tmp/birdsurvey visits example --now "2027-05-22 12:00"     # the visits chosen for each target
-    tmp/birdsurvey remaining example --now "2027-05-22 12:00"  # what's finished, and the dates left
 
-The last one prints:
+Then ask what remains at noon on 22 May:
 
-    Finished: SK12
+```console
+$ tmp/birdsurvey remaining example --now "2027-05-22 12:00"
+Finished: SK12
 
-    SK13: 2 of 3 targets met; 1 more visit can finish it
-      Any one of these:
-        Sun 2027-05-23  late dawn  120 min  within 04:29-07:59
-        ...
-        Fri 2027-05-28  late dawn   45 min  within 04:23-07:53
-        Sat 2027-05-29  late dawn   45 min  within 04:22-06:00, 06:45-07:52
-    ...
+SK13: 2 of 3 targets met; 1 more visit can finish it
+  Any one of these:
+    Sun 2027-05-23  late dawn  120 min  within 04:29-07:59
+    Mon 2027-05-24  late dawn  120 min  within 04:27-07:57
+    Tue 2027-05-25  late dawn  120 min  within 04:26-07:56
+    Wed 2027-05-26  late dawn  120 min  within 04:25-07:55
+    Thu 2027-05-27  late dawn  120 min  within 04:24-07:54
+    Fri 2027-05-28  late dawn   45 min  within 04:23-07:53
+    Sat 2027-05-29  late dawn   45 min  within 04:22-06:00, 06:45-07:52
+    Mon 2027-05-31  late dawn   45 min  within 04:20-07:50
 
-SK13 had 75 of its 120 minutes on 21 May. A visit within a week of that has to replace it, and a
-later one only has to top it up.
+SK22: 1 of 3 targets met; 2 more visits can finish it
+  One way:
+    Sat 2027-05-22  dusk        45 min  within 20:06-22:06
+    Sat 2027-05-29  late dawn  120 min  within 04:22-07:52
+  Each of these is part of some way, and needs at least:
+    Sat 2027-05-22  dusk        45 min  within 20:06-22:06
+    Sun 2027-05-23  late dawn  120 min  within 04:29-07:59
+    Sun 2027-05-23  dusk        45 min  within 20:08-22:08
+    Mon 2027-05-24  late dawn  120 min  within 04:27-07:57
+    Mon 2027-05-24  dusk        45 min  within 20:09-22:09
+    Sat 2027-05-29  late dawn  120 min  within 04:22-07:52
+    Sun 2027-05-30  dusk        45 min  within 20:17-22:17
+    Mon 2027-05-31  late dawn  120 min  within 04:20-07:50
+    Mon 2027-05-31  dusk        45 min  within 20:19-22:19
 
-A square that needs several visits also gets one suggested way. A visit has a line for each target
-that it's asked to serve, and a line's minutes count toward every target whose hours on that visit
-include all of the line's hours. So 120 minutes of dawn also give 120 to a total over all dawns and
-dusks, even if that visit's line for the total says 75. Lines whose hours have no minute in common add
-up. Counting so, no visit of the way asks for a minute that could be dropped with nothing else
-changed. Where two targets' hours only partly overlap, it may ask for more.
+SK23: 2 of 3 targets met; no other target can still be met
+```
 
-`--now` is the present unless you give it, and nothing after it counts in those three reports.
-`--square SK13` reports on one square. The exit code is 1 for a mistake in a file, 2 for a wrong
-option or a file that can't be read, and 3 if output was lost.
+Each line with a date is a visit that a volunteer could make. It gives the target, the minutes needed,
+and the hours in which they have to fall. SK13 had 75 of its 120 minutes on 21 May. A visit within a
+week of that has to replace it, and a later one only has to top it up.
 
-## The rota
+SK22 needs several visits, so it also gets a **suggested way**, under "One way". The dates listed
+after that are all the visits that are part of any way.
 
-`tmp/birdsurvey rota example --now "2027-05-22 12:00"` says who goes where:
+A visit that's asked to serve several targets has a line for each. A line's minutes count toward every
+target whose hours on that visit include all of the line's hours. So if one target were a total over
+all dawns and dusks, 120 minutes of dawn would also give it 120, even if that visit's line for the
+total said 75. Lines whose hours have no minute in common add up. Counting so, no visit of the
+suggested way asks for a minute that could be dropped with nothing else changed. Where two targets'
+hours only partly overlap, it may ask for more.
 
-    date            hours        square  observer
-    Sat 2027-05-22  20:06-20:51  SK22    Eli
-    Fri 2027-05-28  06:00-06:45  SK13    Dee
-    Sat 2027-05-29  04:22-06:22  SK22    Gus
+## Seeing what has counted
 
-    square  now  booked  rota  possible
-    SK13    2    2       3     3
-    SK22    1    1       3     3
-    SK23    2    2       2     2
+`visits` shows the visits that were chosen for each target, and `outings` shows the parts of each
+outing that are valid, and that are in a chosen visit.
 
-An outing's minutes from now on are a booking, and the rota takes it that every booking will be kept.
-The second table has each square that's unfinished now, with the targets that it meets now, with
-bookings, with bookings and trips, and at most. Recruit where `rota` is less than `possible`.
-`--square` shows one square's lines of the whole atlas's rota.
+```console
+$ tmp/birdsurvey visits example --now "2027-05-22 12:00" --square SK12
+SK12: 3 of 3 targets met
+  early dawn  120 of 120 min  142 on 2027-04-03
+  late dawn   120 of 120 min  60 on 2027-05-02, 70 on 2027-05-10
+  dusk          45 of 45 min  75 on 2027-05-18
+```
 
-A trip is one volunteer in one square for an unbroken time, within their free hours and one visit's
-windows. It may wait out bad weather, and may top up minutes that are watched or booked. A visit gets
-one trip at most. A trip never overlaps its volunteer's other trips or outings, and is at least
-`--travel MINUTES` from those in other squares, past ones included. That's 0 to 1440, and 30 unless
-you give it after `rota`.
+```console
+$ tmp/birdsurvey outings example --now "2027-05-22 12:00" --square SK12
+square  observer  date        out          valid                     counted
+SK12    Ann       2027-04-03  05:30-08:15  06:08-07:30, 08:00-08:15  06:08-07:30, 08:00-08:15
+SK12    Bo        2027-04-03  07:00-09:00  07:00-07:30, 08:00-09:00  07:00-07:30, 08:00-09:00
+SK12    Ann       2027-05-02  05:30-06:30  05:30-06:30               05:30-06:30
+SK12    Cai       2027-05-06  05:30-07:10  05:30-07:10               -
+SK12    Bo        2027-05-10  05:30-06:40  05:30-06:40               05:30-06:40
+SK12    Cai       2027-05-18  19:00-21:15  20:00-21:15               20:00-21:15
+```
 
-Squares are served one at a time. Those with the most targets met, counting bookings, go first, and
-ties are in the protocol's order. For each square, the rota:
+Ann and Bo were out together on 3 April, and earn those minutes only once. Cai's dawn of 6 May is too
+close to the two around it, which meet the target between them.
 
-1. Reaches the most targets that the hours left allow, in the fewest trips. It may give up a visit
-   that's made or booked.
-2. Prefers, among equal ways, the one whose first trip starts earliest at its longest, and then whose
-   volunteer's name sorts first by character code, and likewise for each later trip.
-3. Shortens the trips, last first, each from its end and then from its start, as far as keeps that
-   many targets.
-
-It has two limits:
-
-- Serving squares in turn may not give the best rota for the whole atlas. An earlier square's trips
-  stand, even if they take the only hours that would have finished a later one.
-- Where two dates' windows overlap, as when a night runs into the next dawn, the choice may not be
-  the best. A trip that reaches into both at its longest is the only one for either visit, so a
-  square may miss a target that two shorter trips would meet. The rules for a trip still hold.
-
-### When a volunteer drops out
-
-Leave their rows in free.csv, and add `--without NAME` to the command that gave the rota you sent
-out. Keep the same files, `--travel` and `--now`. If you didn't give `--now` then, give the time at
-which you ran it. Repeat the option for several volunteers. A name that isn't in free.csv, exactly as
-given, is refused with exit code 2.
-
-    tmp/birdsurvey rota example --now "2027-05-22 12:00" --without Dee
-
-The rota is drawn up as ever, and then their trips are taken off. No trip is added, lengthened or
-handed to someone else. `rota` becomes the targets met with bookings and everyone else's trips. The
-volunteer's own outings and bookings still count.
-
-**Check the other trips in each square that they had a trip in.** Nobody is sent out for nothing, so
-those are shortened again, as in step 3, and one that's no longer any use is left out. If Gus had 90
-minutes of a 120-minute target and Eli the other 30, `--without Eli` drops Gus's trip too. If you find
-a stand-in for Eli's trip, Gus is still needed as in the full rota.
+`--now` is the present unless you give it, and nothing after it counts in these three reports.
+`--square` reports on one square. The exit code is 1 for a mistake in a file, 2 for a wrong option or a
+file that can't be read, and 3 if output was lost.
 
 ## The organizer's files
 
-The folder holds these files, as example/ does. Only `rota` needs or reads free.csv. Times are local,
-in whole minutes.
+An atlas's folder holds these files, as example/ does. Only `rota` needs or reads free.csv. Times are
+local, in whole minutes.
 
 | File | What it has |
 |-|-|
@@ -135,10 +149,85 @@ change `days_apart`. Windows may still touch, and may overlap if:
 - every target that has the minute on the later date has it on the earlier one, which keeps it, or
 - `days_apart` is 0.
 
+## The rota
+
+The rota says who goes where. Each line of its first table is a **trip**, on which one volunteer is
+asked to spend an unbroken time in one square.
+
+```console
+$ tmp/birdsurvey rota example --now "2027-05-22 12:00"
+date            hours        square  observer
+Sat 2027-05-22  20:06-20:51  SK22    Eli
+Fri 2027-05-28  06:00-06:45  SK13    Dee
+Sat 2027-05-29  04:22-06:22  SK22    Gus
+
+square  now  booked  rota  possible
+SK13    2    2       3     3
+SK22    1    1       3     3
+SK23    2    2       2     2
+```
+
+An outing's minutes from now on are a **booking**, and the rota takes it that each will be kept.
+The second table has each square that's unfinished now, with the targets that it meets now, with
+bookings, with bookings and trips, and at most. Recruit where `rota` is less than `possible`.
+`--square` shows one square's lines of the whole atlas's rota.
+
+A trip is within its volunteer's free hours and one visit's windows. It may wait out bad weather, and
+may top up minutes that are watched or booked. A visit gets one trip at most. A trip never overlaps
+its volunteer's other trips or outings, and is at least `--travel MINUTES` from those in other
+squares, past ones included. That's 0 to 1440, and 30 unless you give it after `rota`.
+
+Squares are served one at a time. Those with the most targets met, counting bookings, go first, and
+ties are in the protocol's order. For each square, the rota:
+
+1. Reaches the most targets that the hours left allow, in the fewest trips. It may give up a visit
+   that's made or booked.
+2. Prefers, among equal ways, the one whose first trip starts earliest at its longest, and then whose
+   volunteer's name sorts first by character code, and likewise for each later trip.
+3. Shortens the trips, last first, each from its end and then from its start, as far as keeps that
+   many targets.
+
+It has two limits:
+
+- Serving squares in turn may not give the best rota for the whole atlas. An earlier square's trips
+  stand, even if they take the only hours that would have finished a later one.
+- Where two dates' windows overlap, as when a night runs into the next dawn, the choice may not be
+  the best. A trip that reaches into both at its longest is the only one for either visit, so a
+  square may miss a target that two shorter trips would meet. The rules for a trip still hold.
+
+### When a volunteer drops out
+
+Leave their rows in free.csv, and add `--without NAME` to the command that gave the rota you sent
+out. Keep the same files, `--travel` and `--now`. If you didn't give `--now` then, give the time at
+which you ran it. Repeat the option for several volunteers. A name that isn't in free.csv, exactly as
+given, is refused with exit code 2.
+
+```console
+$ tmp/birdsurvey rota example --now "2027-05-22 12:00" --without Dee
+date            hours        square  observer
+Sat 2027-05-22  20:06-20:51  SK22    Eli
+Sat 2027-05-29  04:22-06:22  SK22    Gus
+
+square  now  booked  rota  possible
+SK13    2    2       2     3
+SK22    1    1       3     3
+SK23    2    2       2     2
+```
+
+The rota is drawn up as ever, and then their trips are taken off. No trip is added, lengthened or
+handed to someone else. `rota` becomes the targets met with bookings and everyone else's trips. The
+volunteer's own outings and bookings still count.
+
+**Check the other trips in each square that they had a trip in.** Nobody is sent out for nothing, so
+those are shortened again, as in step 3, and one that's no longer any use is left out. If Gus had 90
+minutes of a 120-minute target and Eli the other 30, `--without Eli` drops Gus's trip too. If you find
+a stand-in for Eli's trip, Gus is still needed as in the full rota.
+
 ## The library
 
 Add it to a Stet program with `stet add DIR local/birdsurvey`, where DIR is this folder.
-birdsurvey.stet lists its types. A `Minute` counts minutes since 1970 began in UTC.
+birdsurvey.stet lists its types. A `Minute` counts minutes since 1970 began in UTC. An `Outlook` is
+what remains for one square: its field `plan` is the suggested way, and `openings` has the listed dates.
 
 ```stet
 import local/birdsurvey { Atlas, Files, Minute, Outlook, Rota }
@@ -157,8 +246,8 @@ pub fn print_trips(atlas: Atlas, free_csv: Str, now: Minute) {
 }
 
 pub fn print_trips_left(atlas: Atlas, free_csv: Str, now: Minute, gone: [Text]) {
-  plan = Rota.without(gone, atlas.squares, atlas.parse_free_hours(free_csv), now, travel: 45)
-  Console.print("{plan.trips.size} trips are left")
+  rota = Rota.without(gone, atlas.squares, atlas.parse_free_hours(free_csv), now, travel: 45)
+  Console.print("{rota.trips.size} trips are left")
 }
 ```
 
@@ -170,7 +259,8 @@ from a `Protocol` and a `SunTable` (src/protocol.stet). `Survey(rules, sun_table
 
 ## How long it takes
 
-The search is exact, and has no time limit. These took the times shown, on one core:
+The search is exact, and has no time limit. These took the times shown on one core, whose speed
+varied about twofold:
 
 | Atlas | Time |
 |-|-|
@@ -180,7 +270,7 @@ The search is exact, and has no time limit. These took the times shown, on one c
 | The same with 3-hour targets | 3 to 6 s for `remaining` |
 | One year, six 5-hour targets, 100 squares, 1,500 free times of up to 2 hours | 3 to 7 s for `rota` |
 
-It's still slow when a square has very many ways to be part of the way there. Each target whose
+It's slow when a square's targets could be partly met in very many combinations. Each target whose
 seasons overlap another's, or come round again, multiplies those by about the number of visits that it
 needs. So do past visits that clash, and free times of many lengths. Starting from the atlases above:
 
@@ -239,17 +329,17 @@ tested. The proofs cover every call that returns, and don't say how long it take
   minutes toward them doesn't fall.
 
 **What remains** (`Outlook.of`), provided that the bad weather and the watching before now stay as
-they were given. A square's outlook gives the most targets that it can still reach, a plan of further
-visits that reaches them, and a list of the visits that could be in such a plan.
+they were given. A square's outlook gives the most targets that it can still reach, the suggested
+way, and the listed visits.
 
 - No further outings can bring a square to more targets than its outlook says, or to as many in
-  fewer visits than its plan has.
-- If volunteers watch for the minutes that the plan asks, anywhere in the hours given, the square
-  meets that many targets. There's a plan exactly when that's more than it has met already.
+  fewer visits than its suggested way has.
+- If volunteers watch for the minutes that the suggested way asks, anywhere in the hours given, the
+  square meets that many targets. A way is suggested exactly when that's more than it has met already.
 - The hours given for a target are all of that visit's valid minutes from now on, outside bad
   weather, and no others. There are enough of them for the minutes asked.
-- If another way meets as many targets in as few visits as the plan, all of its visits are listed.
-- Each listed visit is part of such a way: its minutes are enough if the way's other visits are
+- Every visit of every way is listed.
+- Each listed visit is part of a way: its minutes are enough if the way's other visits are
   watched in full. If one visit is enough, any listed one will do.
 
 **The rota** (`Rota.of` and `Rota.without`), whether or not two dates' windows overlap. These rules
@@ -274,9 +364,9 @@ say that its trips can be made and aren't wasted. They don't say that it finds t
 
 ## What's only tested
 
-- That no visit of the plan has a minute to spare, and that a listed date asks for no more minutes
-  than are needed.
-- Which of several equally good ways the plan is.
+- That no visit of the suggested way has a minute to spare, and that a listed date asks for no more
+  minutes than are needed.
+- Which of several equally good ways is suggested.
 - That the rota reaches the most targets in the fewest trips, or finds any trips at all.
 - The order in which it serves squares, how it breaks ties, and which minutes shortening keeps.
 - Which squares are in the rota's second table, its `now` and `possible`, and the order of its lines.
@@ -297,3 +387,6 @@ with every set of them taken off. The search is compared with one that takes no 
 (src/choice.tests), and test/long_searches.py times it on large atlases.
 
 Indexes, sums and the order of the search's input are checked at run time.
+
+To check all of this, run `stet prove --thorough` and then `stet test --thorough --scripts`. The scripts
+also run this page's examples.
