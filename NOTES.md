@@ -12,8 +12,8 @@
 8. Volunteers who do what's asked get what's promised. In the weather given, a square meets just the
    number of targets that its suggested way says, or that the rota shows for its bookings and trips.
 9. No volunteer is sent out for nothing. A square would meet fewer targets without the first or last
-   minute of any trip, or if any visit of its suggested way were a minute shorter. Only where two
-   targets' hours partly overlap may that way ask for more.
+   minute of any trip, or if any visit of its suggested way were a minute shorter, counting its lines
+   as README.md says. Only where two targets' hours partly overlap may that way ask for more.
 10. The rota never sends anyone outside their free hours, or to two places at once, or leaves them too
     little time to travel.
 11. A volunteer who has been taken off the rota has no trip, and nobody else is then asked for a
@@ -47,6 +47,7 @@ These are the rules that neither SPEC.md nor README.md gives.
 
 ### The files
 - One bad row, an unknown square or a missing date in a sun table refuses the whole run.
+- A line break in a cell is an LF or a CR. It's refused even in a row that's otherwise blank.
 - Each end of a window is at most 1,440 minutes from its sunrise or sunset, and a window can't run
   from a sunset to a sunrise. For the night, write one such as `sunset+60` to `sunset+480`.
 - In sun.csv, a sunrise from 18:00 on is on the evening before its date. A sunset is the first after

@@ -182,8 +182,8 @@ ties are in the protocol's order. For each square, the rota:
 
 1. Reaches the most targets that the hours left allow, in the fewest trips. It may give up a visit
    that's made or booked.
-2. Prefers, among equal ways, the one whose first trip starts earliest at its longest, and then whose
-   volunteer's name sorts first by character code, and likewise for each later trip.
+2. Prefers, among equal sets of trips, the one whose first trip starts earliest at its longest, and
+   then whose volunteer's name sorts first by character code, and likewise for each later trip.
 3. Shortens the trips, last first, each from its end and then from its start, as far as keeps that
    many targets.
 
