@@ -276,7 +276,7 @@ needs. So do past visits that clash, and free times of many lengths. Starting fr
 
 | Change | Time |
 |-|-|
-| Four years: the eight targets are 4, 5 or 7 hours long | 0.2 s, 3 s or 12 s **for each square** |
+| Four years: the eight targets are 4, 5 or 7 hours long | 0.2 s, 3 s or 12 to 30 s **for each square** |
 | Four years: a ninth target is a total over all the windows, so each visit serves two | 1 s for each square |
 | Four years: a square has 60 or 200 short outings, and years still to come | 1 s or 30 s for that square |
 | One year's rota: the six targets are 10 hours long | 2 minutes in all |
